@@ -1,0 +1,90 @@
+// The melody, which all the verses share.
+import json { Json }
+import ./meter { Accent, Meter }
+import ./pitch { KeySignature, Pitch }
+
+pub table Length | ticks: Int | is_dotted: Bool | label: Str {
+  sixteenth      | 1          | false           | "sixteenth"
+  eighth         | 2          | false           | "eighth"
+  dotted_eighth  | 3          | true            | "dotted eighth"
+  quarter        | 4          | false           | "quarter"
+  dotted_quarter | 6          | true            | "dotted quarter"
+  half           | 8          | false           | "half"
+  dotted_half    | 12         | true            | "dotted half"
+  whole          | 16         | false           | "whole"
+}
+
+// The two notes that a note is divided into. A dotted one becomes a long note and a short one.
+pub table divide(length: Length) -> (Length, Length)? {
+  :sixteenth      => none
+  :eighth         => (:sixteenth, :sixteenth)
+  :dotted_eighth  => (:eighth, :sixteenth)
+  :quarter        => (:eighth, :eighth)
+  :dotted_quarter => (:quarter, :eighth)
+  :half           => (:quarter, :quarter)
+  :dotted_half    => (:half, :quarter)
+  :whole          => (:half, :half)
+}
+
+claim every length: Length {
+  if divide(length) is some((first, second)) { first.ticks + second.ticks == length.ticks }
+}
+
+// Whether the syllable before a note may be stretched onto it. A slur or a tie requires that.
+pub type Stretch = allowed | forbidden | required
+
+pub data Note {
+  // A rest has no pitch.
+  pitch: Pitch?,
+  length: Length,
+  has_breath: Bool = false,
+  may_divide: Bool = true,
+  stretch: Stretch = :allowed,
+}
+
+pub fn Note.is_rest(self) -> Bool { @pitch is none }
+
+// A rest would break a word just as a breath mark does, so both end a phrase.
+pub fn Note.ends_phrase(self) -> Bool { @has_breath or @is_rest() }
+
+pub fn Note.can_divide(self) -> Bool {
+  @may_divide and not @is_rest() and divide(@length) is not none
+}
+
+// Quarter notes a minute.
+pub type Tempo = Int where 30 <= it <= 200
+
+// The ticks before the first full bar.
+pub type Pickup = Int where 0 <= it < 24
+
+pub data Tune {
+  notes: List<Note> = [],
+  meter: Meter = :four_four,
+  pickup: Pickup = 0,
+  key: KeySignature = 0,
+  tempo: Tempo = 96,
+}
+
+pub Tune is Json
+
+pub fn Tune.starts_phrase(self, note: Int) -> Bool { note == 0 or @notes[note - 1].ends_phrase() }
+
+// Whether a note always carries on the syllable before it. A breath or a rest cuts a slur.
+pub fn Tune.is_slurred(self, note: Int) -> Bool {
+  @notes[note].stretch == :required and not @notes[note].is_rest() and not @starts_phrase(note)
+}
+
+pub fn Tune.start_of(self, note: Int) -> Int { @notes[..note].sum(it => it.length.ticks) }
+
+pub fn Tune.ticks(self) -> Int { @start_of(@notes.size) }
+
+pub fn Tune.offset_in_bar(self, tick: Int) -> Int { (tick - @pickup).floor_mod(@meter.bar_ticks) }
+
+// The first full bar is number 1, so a pickup is in bar 0.
+pub fn Tune.bar_at(self, tick: Int) -> Int {
+  (tick - @pickup % @meter.bar_ticks).floor_div(@meter.bar_ticks) + 1
+}
+
+pub fn Tune.accent(self, start: Int, length: Length) -> Accent {
+  @meter.accent(@offset_in_bar(start), length.ticks)
+}
