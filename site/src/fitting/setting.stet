@@ -1,0 +1,57 @@
+// A verse set to the tune, with all that the page has to say about it.
+import ../music/tune { Tune }
+import ./costs { is_misplaced }
+import ./fitter { Fit, Obstacle }
+import ./lyrics { Syllable }
+import ./rules { Pin, Place, Problem }
+import ./sounds { Sound }
+
+pub data Setting { syllables: List<Syllable>, pins: List<Pin>, fit: Fit }
+
+pub fn Setting.new(problem: Problem) -> Setting {
+  Setting { syllables: problem.syllables, pins: problem.pins, fit: fitter.fit(problem) }
+}
+
+// A verse that doesn't fit has no sounds, since singing a part of it would leave syllables out.
+pub fn Setting.sounds(self) -> [Sound] {
+  if @fit is :fitted(sung) { sung } else { [] }
+}
+
+pub fn Setting.obstacle(self) -> Obstacle? {
+  if @fit is :blocked(obstacle) { obstacle } else { none }
+}
+
+pub fn Setting.sound_of(self, syllable: Int) -> Sound? {
+  @sounds().first_where(sound => sound.voice == :begins(syllable))
+}
+
+pub fn Setting.is_pinned(self, syllable: Int) -> Bool { @pins.any(pin => pin.syllable == syllable) }
+
+pub fn Setting.is_misplaced(self, tune: Tune, sound: Sound) -> Bool {
+  at = sound.begun() else return false
+  is_misplaced(@syllables[at].stress, tune.accent(sound.start, sound.length))
+}
+
+// One syllable from each word whose stress fights the tune. That's its stressed one, if that's
+// wrong.
+pub fn Setting.misplaced_stresses(self, tune: Tune) -> List<Int> {
+  var by_word = Map<Int, Int>()
+  for sound in @sounds() {
+    at = sound.begun() else continue
+    if not @is_misplaced(tune, sound) { continue }
+    word = lyrics.word_start(@syllables, at)
+    if not by_word.has(word) or @syllables[at].stress == :stressed { by_word[word] = at }
+  }
+
+  by_word.values()
+}
+
+pub fn Setting.divided_notes(self) -> Int { @sounds().count(sound => sound.place.is_second) }
+
+pub fn Setting.stretched_syllables(self) -> Int {
+  Set.of(@sounds().filter(sound => sound.voice is :holds(_)).map(sound => sound.voice)).size
+}
+
+pub fn Setting.wordless_notes(self, tune: Tune) -> Int {
+  @sounds().count(sound => sound.voice == :wordless and not tune.notes[sound.place.note].is_rest())
+}

@@ -1,0 +1,45 @@
+// The sentences that tell the translator how a verse sits.
+import ../music/tune { Tune }
+import ./fitter { Obstacle }
+import ./lyrics { Syllable, word_at }
+import ./setting { Setting }
+
+pub fn bar_name(tune: Tune, tick: Int) -> Text {
+  if tune.bar_at(tick) == 0 { "the pickup" } else { "bar {tune.bar_at(tick)}" }
+}
+
+pub fn explain(obstacle: Obstacle, tune: Tune, verse: [Syllable]) -> Text {
+  match obstacle {
+    :too_many_syllables(extra) =>
+      "It has {extra.with_noun("syllable", "syllables")} more than the tune can carry."
+    :broken_word(syllable, note) => {
+      gap = if tune.notes[note].is_rest() { "rest" } else { "breath" }
+      "The {gap} in {bar_name(tune, tune.start_of(note + 1) - 1)} would break “{word_at(verse, syllable)}”."
+    }
+    :pins => "The syllables can’t all be sung in order around the pins."
+  }
+}
+
+pub fn describe_stress(verse: Setting, tune: Tune, at: Int) -> Text {
+  sound = verse.sound_of(at) else panic("only a sung syllable can be misplaced")
+  (syllable, word) = (verse.syllables[at], word_at(verse.syllables, at))
+  quoted = if word == syllable.bare() { "“{word}”" } else { "“{syllable.bare()}” in “{word}”" }
+  clash = if syllable.stress == :stressed {
+    "stressed, but falls on a weak"
+  } else {
+    "light, but falls on a strong"
+  }
+
+  "{quoted} is {clash} beat in {bar_name(tune, sound.start)}."
+}
+
+pub fn summarize(verse: Setting) -> Text {
+  var parts: List<Text> = [verse.syllables.size.with_noun("syllable", "syllables")]
+  if verse.stretched_syllables() > 0 { parts.push("{verse.stretched_syllables()} stretched") }
+  if verse.divided_notes() > 0 {
+    parts.push("{verse.divided_notes().with_noun("note", "notes")} divided")
+  }
+
+  if verse.pins.size > 0 { parts.push(verse.pins.size.with_noun("pin", "pins")) }
+  parts.join(" · ")
+}

@@ -1,0 +1,54 @@
+import ../music/shorthand { notes }
+import ./lyrics { syllables }
+import ./rules { Pin, Place, Problem }
+
+fn remarks(melody: Str, text: Str, pins: [(Size, Size)] = []) -> List<Text> {
+  tune = Tune { notes: notes(melody) }
+  pinned = pins.map(((syllable, note)) => Pin { syllable, place: Place { note } })
+  verse = Setting(Problem { tune, syllables: syllables(text), pins: pinned })
+  if verse.obstacle() is some(obstacle) { return [explain(obstacle, tune, verse.syllables)] }
+  var said: List<Text> = [summarize(verse)]
+  for at in verse.misplaced_stresses(tune) { said.push(describe_stress(verse, tune, at)) }
+  said
+}
+
+expect remarks("C4:4 C4:4! C4:1 C4:4~ r:4", "a b c d")
+  == ["4 syllables · 1 stretched · 1 note divided"]
+
+expect remarks("C4:4 C4:4! C4:1 C4:4~ r:4", "a b c d e f")
+  == ["It has 2 syllables more than the tune can carry."]
+
+expect remarks("C4:4 C4:4 C4:4", "ah") == ["1 syllable · 1 stretched"]
+
+test "a word that's stressed the wrong way round is reported once" {
+  expect remarks("C4:4! C4:4!", "a-*way,")
+    == ["2 syllables", "“way” in “a-way” is stressed, but falls on a weak beat in bar 1."]
+  expect remarks("C4:16! C4:4!", "*o-ver")[1]
+    == "“ver” in “o-ver” is light, but falls on a strong beat in bar 2."
+}
+
+test "a note is divided to keep a word clear of a breath" {
+  expect remarks("C4:4 C4:4, C4:4", "go a-way") == ["3 syllables · 1 stretched · 1 note divided"]
+}
+
+test "the word that a breath has to break is named" {
+  expect remarks("C4:8! C4:8!, C4:8! C4:8!, C4:4!", "o-ver and a-way")
+    == ["The breath in bar 2 would break “a-way”."]
+  expect remarks("C4:4! r:4 C4:4!", "a-way") == ["The rest in bar 1 would break “a-way”."]
+}
+
+test "a pin is never given up to make a fit" {
+  expect remarks("C4:4 C4:4, C4:4", "go a-way", pins: [(2, 2)])
+    == ["The breath in bar 1 would break “a-way”."]
+  expect remarks("C4:4 C4:4 C4:4", "a b c", pins: [(1, 2), (2, 1)])
+    == ["The syllables can’t all be sung in order around the pins."]
+}
+
+test "any problem gets a fit or a reason" (problem: Problem) {
+  verse = Setting(problem)
+  if verse.obstacle() is some(obstacle) {
+    expect not explain(obstacle, problem.tune, verse.syllables).is_empty()
+  } else {
+    expect verse.sounds().count(it => it.begun() is not none) == problem.syllables.size
+  }
+}
