@@ -32,20 +32,22 @@ pub fn syllables(verse: Str) -> List<Syllable> {
 type Reader { found: List<Syllable> = [], opening: Text = "" }
 
 fn Reader.read_piece(edit self, piece: Str, from: Int) {
-  // An apostrophe is a letter in many languages, so it can't be the mark for a stress.
-  text = piece.replace("*", "").replace("ˈ", "").replace("_", "‿")
+  text = without_marks(piece).replace("_", "‿")
   if text.is_empty() { return }
   if is_punctuation(text) { return @read_punctuation(text) }
 
   @found.push(Syllable {
     text: @opening + text,
-    stress: if piece.has('*') or piece.contains("ˈ") { :stressed } else { :free },
+    stress: if without_marks(piece) != piece { :stressed } else { :free },
     from,
     to: from + piece.size,
   })
 
   @opening = ""
 }
+
+// An apostrophe is a letter in many languages, so it can't be the mark for a stress.
+pub fn without_marks(piece: Str) -> Text { piece.replace("*", "").replace("ˈ", "") }
 
 fn is_punctuation(text: Str) -> Bool {
   unicode.trim_where(text, unicode.is_punctuation_or_symbol).is_empty()

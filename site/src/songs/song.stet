@@ -1,0 +1,63 @@
+// A tune and its verses. Fits aren't stored. Each is worked out from the tune and one verse, so
+// there's no way for a note that's divided in one verse to reach another.
+import json { Json }
+import ../fitting/fitter
+import ../fitting/lyrics { syllables }
+import ../fitting/rules { Pin, Place, Problem }
+import ../music/tune { Note, Tune }
+import ./verse { Verse }
+
+pub data Song { title: Text = "", credit: Text = "", tune: Tune = Tune {}, verses: List<Verse> }
+
+pub Song is Json
+
+pub fn Song.new() -> Song { Song { verses: [Verse { id: 1 }] } }
+
+pub fn problem_for(tune: Tune, verse: Verse) -> Problem {
+  Problem { tune, syllables: syllables(verse.text), pins: verse.pins }
+}
+
+// Fails with the obstacle, and changes nothing, if the verse couldn't be sung with this pin.
+pub fn Song.pin(edit self, verse: Int, syllable: Size, place: Place) {
+  require 0 <= verse < @verses.size
+  claim if fails { identical(self, old self) }
+  claim if succeeds { @verses[verse].pins.has(Pin { syllable, place }) }
+  claim every pin in old @verses[verse].pins {
+    pin.syllable == syllable or @verses[verse].pins.has(pin)
+  }
+
+  claim identical(@tune, old @tune) and @verses.size == old @verses.size
+  claim every at, other in old @verses { at == verse or identical(@verses[at], other) }
+
+  var pinned = copy @verses[verse]
+  pinned.pins.retain(pin => pin.syllable != syllable)
+  pinned.pins.push(Pin { syllable, place })
+  if fitter.fit(problem_for(@tune, pinned)) is :blocked(obstacle) { fail obstacle }
+  @verses[verse] = pinned
+}
+
+pub fn Song.add_verse(edit self) {
+  @verses.push(Verse { id: (@verses.map(verse => verse.id).max() else 0) + 1 })
+}
+
+pub fn Song.insert_note(edit self, at: Int, note: Note) {
+  @tune.notes.insert(at, note)
+  for edit verse in @verses {
+    for edit pin in verse.pins {
+      if pin.place.note >= at { pin.place.note += 1 }
+    }
+  }
+}
+
+// The pins on the note go with it.
+pub fn Song.remove_note(edit self, at: Size) {
+  _ = @tune.notes.remove(at)
+  for edit verse in @verses {
+    verse.pins.retain(pin => pin.place.note != at)
+    for edit pin in verse.pins {
+      if pin.place.note > at { pin.place.note -= 1 }
+    }
+  }
+}
+
+pub fn Song.pin_count(self) -> Int { @verses.sum(verse => verse.pins.size) }

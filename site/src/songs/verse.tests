@@ -1,0 +1,55 @@
+import ../fitting/rules { Place }
+
+fn pinned(text: Str, positions: [Size]) -> Verse {
+  Verse { id: 1, text, pins: positions.map(at => Pin { syllable: at, place: Place { note: at } }) }
+}
+
+fn Verse.pinned_syllables(self) -> List<Int> { @pins.map(pin => Int(pin.syllable)) }
+
+fn after_typing(text: Str, positions: [Size], typed: Str) -> List<Int> {
+  var verse = pinned(text, positions)
+  verse.retype(typed)
+  verse.pinned_syllables()
+}
+
+expect after_typing("lit-tle star", [0, 2], "oh lit-tle star") == [1, 3]
+expect after_typing("lit-tle star", [0, 2], "lit-tle red star") == [0, 3]
+expect after_typing("lit-tle star", [0, 2], "star") == [0]
+expect after_typing("lit-tle star", [0, 2], "Lit-tle moon") == [0, 2]
+expect after_typing("lit-tle star", [0, 1, 2], "little star") == [0, 1]
+expect after_typing("lit-tle star", [2], "") == []
+expect after_typing("tŵr sêr", [1], "tŷr y sêr") == [2]
+
+test "a pin stays on its syllable while a word is typed in front of it, and then rubbed out" {
+  word = each("so ", "star ", "*a-ny ")
+  var verse = pinned("the star", [1])
+  for count in 1..=word.size { verse.retype("the {word[..count]}star", caret: 4 + count) }
+  expect verse.pinned_syllables() == [syllables(verse.text).size - 1]
+  for count in reverse 0..word.size { verse.retype("the {word[..count]}star", caret: 4 + count) }
+  expect verse.pinned_syllables() == [1]
+}
+
+test "the caret tells repeated syllables apart" {
+  (caret, expected) = each((3, 2), (8, 1))
+  var verse = pinned("la la", [1])
+  verse.retype("la la la", caret: caret)
+  expect verse.pinned_syllables() == [expected]
+}
+
+test "a stress is marked and unmarked in the typed text" {
+  var verse = pinned("ˈa-way now", [1])
+  verse.toggle_stress(0)
+  verse.toggle_stress(1)
+  expect verse.text == "a-*way now" and verse.pinned_syllables() == [1]
+}
+
+test "whatever is typed, each pin is on a syllable of its own" (
+  first: Text,
+  second: Text,
+  caret: u8,
+) {
+  var verse = pinned("a b {first} c", [0, 1, 2])
+  verse.retype("a {second} c", caret: caret)
+  expect verse.pins.all(pin => pin.syllable < syllables(verse.text).size)
+  expect Set.of(verse.pinned_syllables()).size == verse.pins.size
+}
