@@ -31,6 +31,13 @@ table stress_cost(stress: Stress, accent: Accent) -> Int {
   _           | _         => 0
 }
 
+// An accented note asks for a syllable of its own.
+table held_accent_cost(accent: Accent) -> Int {
+  :weak     => 0
+  :middling => 8
+  :strong   => 12
+}
+
 // `sung_end` is the position after the last note that isn't a rest.
 pub type Costs { tune: Tune, syllables: List<Syllable>, starts: List<Int>, sung_end: Int }
 
@@ -87,6 +94,6 @@ fn Costs.of_stretch(self, at: Int, held: Int) -> Int {
   is_stressed = held >= 0 and @syllables[held].stress == :stressed
   stretch_cost
     + note.length.ticks
-    + (if @tune.accent(@starts[at], note.length) == :strong { 10 } else { 0 })
+    + held_accent_cost(@tune.accent(@starts[at], note.length))
     + (if is_stressed { 0 } else { 3 })
 }
