@@ -1,0 +1,126 @@
+// Cuts a tune into bars and columns. A column is a moment at which a note is drawn or a syllable
+// could begin. All the verses share the columns, which is what keeps them aligned.
+import ../fitting/rules { Place }
+import ../fitting/setting { Setting }
+import ../music/pitch { key_shift, spell }
+import ../music/tune { Length, Tune, divide }
+import ./lettering { text_width }
+
+const word_gap = 4.0
+const hyphen_gap = 11.0
+const breath_width = 9.0
+const accidental_width = 20.0
+
+// A written note, or a rest if it has no step. One note becomes several tied heads at a barline.
+pub data Head { length: Length, step: Int?, accidental: Int? = none }
+
+// `left` and `right` are the room that it needs on each side of `x`, which is set with its system.
+pub data Column {
+  note: Size,
+  start: Int,
+  place: Place? = none,
+  head: Head? = none,
+  has_breath: Bool = false,
+  left: F64 = 2.0,
+  right: F64 = 2.0,
+  x: F64 = 0.0,
+}
+
+pub data Bar { number: Int, columns: List<Column> }
+
+pub fn bars(tune: Tune, verses: [Setting]) -> List<Bar> {
+  room = room_for_words(verses)
+  var found = List<Bar>()
+  for note in 0..tune.notes.size {
+    for bare in take columns_of(tune, note) {
+      number = tune.bar_at(bare.start)
+      if found.last()?.number != number { found.push(Bar { number, columns: [] }) }
+      found[found.size - 1].columns.push(widened(bare, room))
+    }
+  }
+
+  for edit bar in found { bar.add_accidentals(tune) }
+  found
+}
+
+fn columns_of(tune: Tune, at: Size) -> List<Column> {
+  (note, start) = (tune.notes[at], tune.start_of(at))
+  step = note.pitch.map(it => spell(tune.key, it).step)
+  var found = tied_lengths(tune, start, note.length).map(((tick, length)) => Column {
+    note: at,
+    start: tick,
+    head: Head { length, step },
+    left: 9.0,
+    right: 10.0 + 5.0 * F64(length.ticks).sqrt(),
+  })
+
+  found[0].place = Place { note: at }
+
+  if not note.is_rest() and divide(note.length) is some((first, _)) {
+    middle = start + first.ticks
+    position = found.partition_point(column => column.start < middle)
+    if found.get(position)?.start != middle {
+      found.insert(position, Column { note: at, start: middle })
+    }
+
+    found[position].place = Place { note: at, is_second: true }
+  }
+
+  found[found.size - 1].has_breath = note.has_breath
+  found
+}
+
+// The start and length of each head that's needed to write a note without crossing a barline.
+fn tied_lengths(tune: Tune, start: Int, length: Length) -> List<(Int, Length)> {
+  var heads = List<(Int, Length)>(), tick = start
+  while tick < start + length.ticks {
+    room = min(start + length.ticks - tick, tune.meter.bar_ticks - tune.offset_in_bar(tick))
+    longest = Length.all.last_where(it => it.ticks <= room) else panic("a sixteenth always fits")
+    heads.push((tick, longest))
+    tick += longest.ticks
+  }
+
+  heads
+}
+
+// The room that the widest syllable at each place needs, to its left and its right.
+fn room_for_words(verses: [Setting]) -> Map<Place, (F64, F64)> {
+  var room = Map<Place, (F64, F64)>()
+  for verse in verses {
+    for sound in verse.sounds() {
+      syllable = verse.syllables[sound.begun() else continue]
+      half = text_width(syllable.text) / 2.0
+      gap = if syllable.ends_word { word_gap } else { hyphen_gap }
+      (left, right) = room.get(sound.place) else (0.0, 0.0)
+      room[sound.place] = (max(left, half + word_gap), max(right, half + gap))
+    }
+  }
+
+  room
+}
+
+fn widened(column: Column, room: Map<Place, (F64, F64)>) -> Column {
+  var wider = column
+  if column.place is some(place) and room.get(place) is some((left, right)) {
+    wider.left = max(column.left, left)
+    wider.right = max(column.right, right)
+  }
+
+  if column.has_breath { wider.right += breath_width }
+  wider
+}
+
+// An accidental lasts to the end of its bar, and isn't repeated on a tied head.
+fn Bar.add_accidentals(edit self, tune: Tune) {
+  var shifts = Map<Int, Int>()
+  for edit column in @columns {
+    if column.place != (Place { note: column.note }) { continue }
+    written = spell(tune.key, tune.notes[column.note].pitch else continue)
+    in_force = shifts.get(written.step) else key_shift(tune.key, written.step)
+    if written.shift != in_force and edit column.head is some(head) {
+      head.accidental = written.shift
+      column.left = max(column.left, accidental_width)
+      shifts[written.step] = written.shift
+    }
+  }
+}
