@@ -23,3 +23,9 @@ body { background: var(--desk) }
 .meter { font: 700 24px "Times New Roman", "Liberation Serif", serif; text-anchor: middle }
 .bar-number { font-size: 11px; font-style: italic; opacity: 0.7 }
 .breath { fill: var(--breath) }
+.slur.dashed { stroke-dasharray: 2.5 3.5; stroke-width: 1.1 }
+.lyric { font-size: 15px; text-anchor: middle }
+.verse-number { font-size: 14px; font-weight: 700; fill: var(--verse, currentColor) }
+.hyphen, .extender { stroke: var(--verse, currentColor); stroke-width: 1.1 }
+.cue { color: var(--verse, currentColor); fill: currentColor }
+.cue .pen { stroke-width: 2.2 }

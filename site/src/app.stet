@@ -1,17 +1,23 @@
-import ./engraving/heights { system_height }
-import ./engraving/systems { lay_out }
+import ./engraving/engraving { engrave }
+import ./fitting/setting { Setting }
 import ./songs/samples
+import ./songs/song { problem_for }
 import ./views/staff { Staff }
+import ./views/words { Lettering, RowMarks }
 
 view Page() {
-  song = samples.silent_night()
-  lines = lay_out(song.tune, [], 900.0)
+  sample = samples.silent_night()
+  verses = sample.verses.map(verse => Setting(problem_for(sample.tune, verse)))
 
   <main class="paper">
-    <h1>{song.title}</h1>
-    for at, system in lines key at {
-      <svg class="system" viewBox="0 0 {system.width} {system_height(0)}">
-        <Staff tune={song.tune} system={system} is_first={at == 0} is_last={at == lines.size - 1}/>
+    <h1>{sample.title}</h1>
+    for line in engrave(sample.tune, verses, 900.0) {
+      <svg class="system" viewBox="0 0 {line.system.width} {line.height()}">
+        <Staff tune={sample.tune} line={line}/>
+        for at, row in line.rows key at {
+          <RowMarks row={row} position={at} number={at + 1}/>
+          for label in row.labels { <Lettering label={label} position={at}/> }
+        }
       </svg>
     }
   </main>

@@ -24,7 +24,12 @@ pub data System {
 
 pub fn System.right(self) -> F64 { @barlines.last() else @width }
 
+pub fn System.has_note(self, note: Int) -> Bool {
+  not @columns.is_empty() and @columns[0].note <= note <= @columns[@columns.size - 1].note
+}
+
 pub fn System.x_of(self, place: Place) -> F64? {
+  if not @has_note(place.note) { return none }
   @columns.first_where(column => column.place == place)?.x
 }
 

@@ -1,27 +1,29 @@
 // One system's staff and notes. The editor and the printed sheet both draw it.
 import ../engraving/columns { Column, Head }
+import ../engraving/engraving { Line }
 import ../engraving/heights { bottom_line, ledger_steps, middle_line, step_y, top_line }
-import ../engraving/systems { System, clef_width, sign_width }
+import ../engraving/systems { clef_width, sign_width }
 import ../music/tune { Tune }
 import ./glyphs { Accidental, At, Clef, NoteSign, RestSign }
 
 const sharp_steps = [10, 7, 11, 8, 5, 9]
 const flat_steps = [6, 9, 5, 8, 4, 7]
 
-pub view Staff(tune: Tune, system: System, is_first: Bool, is_last: Bool) {
+pub view Staff(tune: Tune, line: Line) {
+  system = line.system
   (top, bottom) = (step_y(top_line), step_y(bottom_line))
 
   <g class="staff" aria-hidden="true">
-    for line in bottom_line..=top_line by 2 {
-      <path class="staff-line" d="M0 {step_y(line)}H{system.right()}"/>
+    for step in bottom_line..=top_line by 2 {
+      <path class="staff-line" d="M0 {step_y(step)}H{system.right()}"/>
     }
     for at, x in system.barlines key at { <path class="barline" d="M{x - 0.5} {top}V{bottom}"/> }
-    if is_last {
+    if line.is_last {
       <path d="M{system.right()} {top}V{bottom}h-4V{top}m-3 0V{bottom}h-1V{top}"/>
     }
     <At x={17.0} y={step_y(4)}><Clef/></At>
     <KeySignature sharps={tune.key}/>
-    if is_first {
+    if line.index == 0 {
       <text class="meter" x={system.left - 12.0} y={step_y(middle_line) - 1.0}>
         {tune.meter.upper}
       </text>
@@ -32,6 +34,9 @@ pub view Staff(tune: Tune, system: System, is_first: Bool, is_last: Bool) {
     for at, column in system.columns key at {
       if column.head is some(head) { <Written x={column.x} head={head}/> }
       if column.has_breath { <Breath column={column}/> }
+    }
+    for at, slur in line.slurs key at {
+      <path class="pen slur {slur.stroke.name}" d={slur.path()}/>
     }
   </g>
 }

@@ -1,0 +1,26 @@
+// The parts of a verse's row that the editor and the printed sheet share.
+import ../engraving/heights { baseline }
+import ../engraving/underlay { Label, Row }
+import ./glyphs { At, NoteSign }
+
+// A row's number, hyphens and extenders.
+pub view RowMarks(row: Row, position: Int, number: Int) {
+  y = baseline(position)
+
+  <g aria-hidden="true">
+    <text class="verse-number" x="8" y={y}>"{number}."</text>
+    for at, x in row.hyphens key at { <path class="hyphen" d="M{x - 2.5} {y - 4.0}h5"/> }
+    for at, line in row.extenders key at { <path class="extender" d="M{line.0} {y}H{line.1}"/> }
+  </g>
+}
+
+pub view Lettering(label: Label, position: Int) {
+  <text class="lyric" x={label.x} y={baseline(position)}>{label.text}</text>
+  if label.cue is some(length) {
+    <g class="cue">
+      <At x={label.x - 1.0} y={baseline(position) - 16.0} scale={0.42}>
+        <NoteSign length={length}/>
+      </At>
+    </g>
+  }
+}
