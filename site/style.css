@@ -29,3 +29,11 @@ body { background: var(--desk) }
 .hyphen, .extender { stroke: var(--verse, currentColor); stroke-width: 1.1 }
 .cue { color: var(--verse, currentColor); fill: currentColor }
 .cue .pen { stroke-width: 2.2 }
+
+/* Each verse has a color, in the score and on its card. */
+.verse-0 { --verse: light-dark(#1b6b78, #72c9d6) }
+.verse-1 { --verse: light-dark(#7a46a8, #c9a3ee) }
+.verse-2 { --verse: light-dark(#4a7322, #a4d178) }
+.verse-3 { --verse: light-dark(#96600a, #e8bb6a) }
+.verse-4 { --verse: light-dark(#a53872, #f09cc6) }
+.verse-5 { --verse: light-dark(#3757b3, #9db4f5) }

@@ -1,24 +1,45 @@
-import ./engraving/engraving { engrave }
-import ./fitting/setting { Setting }
-import ./songs/samples
-import ./songs/song { problem_for }
-import ./views/staff { Staff }
-import ./views/words { Lettering, RowMarks }
+import widgets/toasts
+import widgets/tooltips
+import ./state/editor
+import ./views/score { Score }
+import ./views/top_bar { TopBar }
+import ./views/verses { Verses }
 
 view Page() {
-  sample = samples.silent_night()
-  verses = sample.verses.map(verse => Setting(problem_for(sample.tune, verse)))
+  <div class="app">
+    <div class="top-bar"><TopBar/></div>
+    <main>
+      if editor.is_unreadable {
+        <p class="alert warning" role="alert">
+          "The song that was saved in this browser couldn’t be read, so this is a sample."
+        </p>
+      }
+      <div class="paper">
+        <Heading/>
+        <Score/>
+      </div>
+    </main>
+    <div class="verses"><Verses/></div>
+    <toasts.ToastList/>
+    <tooltips.Tooltips/>
+  </div>
+}
 
-  <main class="paper">
-    <h1>{sample.title}</h1>
-    for line in engrave(sample.tune, verses, 900.0) {
-      <svg class="system" viewBox="0 0 {line.system.width} {line.height()}">
-        <Staff tune={sample.tune} line={line}/>
-        for at, row in line.rows key at {
-          <RowMarks row={row} position={at} number={at + 1}/>
-          for label in row.labels { <Lettering label={label} position={at}/> }
-        }
-      </svg>
-    }
-  </main>
+view Heading() {
+  <input
+    class="title"
+    aria-label="Title"
+    placeholder="Name your song"
+    value={editor.current.title}
+    on.input={editor.change(song => song.title = value, burst: :title)}
+    on.blur={editor.end_burst()}
+  />
+  <input
+    class="credit"
+    aria-label="Credit"
+    placeholder="Composer, poet and translator"
+    value={editor.current.credit}
+    on.input={editor.change(song => song.credit = value, burst: :credit)}
+    on.blur={editor.end_burst()}
+  />
 }

@@ -1,0 +1,34 @@
+import json
+import test_tabs { BrowserTab, css, open_tab }
+import ./music/shorthand { notes }
+import ./music/tune { Tune }
+import ./songs/song { Song }
+import ./songs/verse { Verse }
+
+pub fn open_song(melody: Str, texts: [Str]) -> BrowserTab {
+  verses = List.filled_by(texts.size, at => Verse { id: at + 1, text: texts[at] })
+  tab = open_tab("/")
+  tab.store(:local, "song", json.encode(Song { tune: Tune { notes: notes(melody) }, verses }))
+  tab.reload()
+  tab
+}
+
+// Reads a verse off the drawing. Each syllable is followed by the number of the head that it's
+// under, or by "+" if it's between two.
+pub fn underlaid(tab: BrowserTab, row: Int) -> Text {
+  heads = List.filled_by(tab.count(css(".score .head")), at => {
+    transform = tab.attribute(css(".score .staff > :nth-child({at + 1} of .head) > g"), "transform")
+    (transform else "").replace("translate(", "").cut(' ').0.to_float()
+      else panic("a head has an x")
+  })
+
+  var found = List<Text>()
+  for at, text in tab.texts(css(".score .verse-{row} .lyric")) {
+    x = tab.attribute(css("#syllable-{row}-{at} text"), "x")?.to_float()
+      else panic("a lyric has an x")
+    head = heads.find_where(it => (it - x).abs() < 0.1)
+    found.push(if head is some(index) { "{text}{index + 1}" } else { "{text}+" })
+  }
+
+  found.join(" ")
+}

@@ -1,0 +1,75 @@
+import test_tabs { css, open_tab }
+import ./helpers { open_song, underlaid }
+
+with test_tabs
+
+const four_notes = "C4:4 D4:4 E4:4 F4:4"
+
+test "a verse is fitted as it's typed, and dividing a note leaves the other verse alone" {
+  tab = open_song(four_notes, ["*star *shin-ing", ""])
+  expect underlaid(tab, 0) == "star1 shin3 ing4"
+  tab.type("Verse 2", "*mer-ri-ly *row-ing")
+  expect underlaid(tab, 1) == "mer1 ri+ ly2 row3 ing4"
+  expect underlaid(tab, 0) == "star1 shin3 ing4" and tab.count(css(".head")) == 4
+  expect tab.texts(css(".tally")) == ["3 syllables · 1 stretched", "5 syllables · 1 note divided"]
+  expect tab.texts(css(".badge")) == ["Fits", "Fits"]
+}
+
+test "a misplaced stress is marked, and its remark leads to it" {
+  tab = open_song("C4:4! D4:4! E4:8!", ["a-*way *now"])
+  expect tab.texts(css(".misplaced")) == ["a", "way"]
+  expect tab.texts(css(".badge")) == ["1 misplaced stress"]
+  tab.click("“way” in “a-way” is stressed, but falls on a weak beat in bar 1.")
+  expect tab.texts(css(".syllable[aria-pressed=true]")) == ["way"]
+}
+
+test "a word that a breath would break is named, and the verse isn't set" {
+  tab = open_song("C4:4! D4:4!, E4:8!", ["go a-way"])
+  expect tab.texts(css(".remark")) == ["The breath in bar 1 would break “a-way”."]
+  expect tab.texts(css(".badge")) == ["Doesn’t fit"] and underlaid(tab, 0) == ""
+  tab.type("Verse 1", "a-way now")
+  expect underlaid(tab, 0) == "a1 way2 now3"
+}
+
+test "a verse that's too short says how many notes are left" {
+  tab = open_song("C4:4 D4:4, E4:4 r:4 F4:4", ["go on"])
+  expect tab.texts(css(".badge, .remark")) == ["Ends early", "2 notes have no words yet."]
+}
+
+test "verses are added and deleted, and each step can be undone" {
+  tab = open_song(four_notes, ["one"])
+  expect tab.is_disabled("Delete verse 1") and tab.is_disabled("Undo")
+  tab.click("Add a verse")
+  expect tab.is_focused("Verse 2")
+  tab.type("Verse 2", "tw")
+  tab.type("Verse 2", "two")
+  tab.click("Delete verse 1")
+  expect tab.value("Verse 1") == "two"
+  tab.click("Undo")
+  tab.click("Undo")
+  expect (tab.value("Verse 1"), tab.value("Verse 2")) == ("one", "")
+  tab.click("Redo")
+  tab.reload()
+  expect tab.value("Verse 2") == "two"
+}
+
+test "verses are put in order from the keyboard" {
+  tab = open_song(four_notes, ["one", "two"])
+  tab.focus(css(".cards li:first-child > button"))
+  for key in ["space", "down", "space"] { tab.press(key) }
+  expect tab.texts(css(".lyric")) == ["two", "one"]
+}
+
+test "undo can't erase another tab's work" {
+  first = open_song(four_notes, ["one"])
+  first.type("Title", "Mine")
+  open_tab("/").type("Verse 1", "theirs")
+  expect first.value("Verse 1") == "theirs" and first.is_disabled("Undo")
+}
+
+test "a saved song that's damaged is reported" {
+  tab = open_tab("/")
+  tab.store(:local, "song", "nonsense")
+  tab.reload()
+  expect tab.has_text(css(".alert"), "couldn’t be read")
+}

@@ -1,0 +1,121 @@
+// The verses as they're typed, each with what the fitter has to say about it.
+import icons { Icon }
+import extra/sortable { Sortable }
+import ../fitting/setting { Setting }
+import ../fitting/wording { describe_stress, explain, summarize }
+import ../songs/verse { Verse }
+import ../state/editor
+import ../state/selection
+
+fn position_of(id: Int) -> Int? { editor.current.verses.find_where(it => it.id == id) }
+
+fn add_verse() {
+  editor.change(song => song.add_verse())
+  Window.focus("words-{editor.current.verses.size - 1}")
+}
+
+pub view Verses() {
+  <aside aria-label="Verses">
+    <h2>"Verses"</h2>
+    <p class="hint">
+      "Put "
+      <code>"-"</code>
+      " between syllables and "
+      <code>"*"</code>
+      " before a stress: "
+      <code>"a-*maz-ing"</code>
+      ". Start a new line at each breath."
+    </p>
+    <Sortable
+      class="cards"
+      items={editor.current.verses}
+      id={it => it.id}
+      name={it => it.text.lines().first() else "Empty verse"}
+      label="Order of the verses"
+      by_handle_only={true}
+      on.move={editor.change(song => value.apply(edit song.verses, it => it.id))}
+    >
+      view row(item) {
+        if position_of(item.id) is some(at) { <Card typed={item} at={at}/> }
+      }
+    </Sortable>
+    <button on.click={add_verse()}><Icon name={icons.plus}/>"Add a verse"</button>
+  </aside>
+}
+
+view Card(typed: Verse, at: Int) {
+  fn retype(text: Str, caret: Int) {
+    editor.change_and_count_pins(
+      song => song.verses[at].retype(text, caret: caret),
+      burst: :words(typed.id),
+    )
+  }
+
+  set = editor.settings.get(at) else return
+
+  <div class="verse-card verse-{at % 6}" class.active={at == selection.verse}>
+    <div class="top">
+      <label for="words-{at}">"Verse {at + 1}"</label>
+      <Verdict set={set}/>
+      <button
+        class="ghost icon small"
+        aria-label="Delete verse {at + 1}"
+        disabled={editor.current.verses.size == 1}
+        on.click={editor.change(song => song.verses.retain(it => it.id != typed.id))}
+      >
+        <Icon name={icons.trash_2}/>
+      </button>
+    </div>
+    <textarea
+      id="words-{at}"
+      spellcheck="false"
+      autocapitalize="off"
+      placeholder="*Twin-kle, *twin-kle, *lit-tle *star"
+      value={typed.text}
+      on.input={retype(value, event.selection?.1 else 0)}
+      on.focus={
+        selection.clear()
+        selection.choose_verse(at)
+      }
+      on.blur={editor.end_burst()}
+    ></textarea>
+    if not set.syllables.is_empty() and not editor.tune.notes.is_empty() {
+      <Remarks set={set} at={at}/>
+    }
+    <p class="tally">{summarize(set)}</p>
+  </div>
+}
+
+view Verdict(set: Setting) {
+  if set.syllables.is_empty() { return }
+
+  clashes = set.misplaced_stresses(editor.tune).size
+
+  if editor.tune.notes.is_empty() {
+    <span class="badge">"Needs a tune"</span>
+  } else if set.obstacle() is not none {
+    <span class="badge danger">"Doesn’t fit"</span>
+  } else if clashes > 0 {
+    <span class="badge warning">{clashes.with_noun("misplaced stress", "misplaced stresses")}</span>
+  } else if set.wordless_notes(editor.tune) > 0 {
+    <span class="badge">"Ends early"</span>
+  } else {
+    <span class="badge success">"Fits"</span>
+  }
+}
+
+view Remarks(set: Setting, at: Int) {
+  wordless = set.wordless_notes(editor.tune)
+
+  if set.obstacle() is some(obstacle) {
+    <p class="remark clash">{explain(obstacle, editor.tune, set.syllables)}</p>
+  }
+  for syllable in set.misplaced_stresses(editor.tune) {
+    <button class="plain remark clash" on.click={selection.choose_syllable(at, syllable)}>
+      {describe_stress(set, editor.tune, syllable)}
+    </button>
+  }
+  if wordless > 0 {
+    <p class="remark">"{wordless.with_noun("note has", "notes have")} no words yet."</p>
+  }
+}
