@@ -37,3 +37,11 @@ body { background: var(--desk) }
 .verse-3 { --verse: light-dark(#96600a, #e8bb6a) }
 .verse-4 { --verse: light-dark(#a53872, #f09cc6) }
 .verse-5 { --verse: light-dark(#3757b3, #9db4f5) }
+
+/* The tools under the score. */
+.guide { color: var(--muted-foreground); font-size: 0.85rem; text-align: center }
+.guide strong { color: var(--ink) }
+.tools { display: flex; flex-wrap: wrap; justify-content: center; gap: 0.3rem 0.5rem }
+.tool-group { display: flex; padding: 2px; border: 1px solid var(--border); border-radius: 9px; background: var(--paper) }
+.tool { min-width: 2.1rem; padding-inline: 0.45rem }
+.tool[aria-pressed="true"] { background: var(--primary); color: var(--primary-foreground) }

@@ -3,23 +3,24 @@
 .credit { font-style: italic; color: var(--muted-foreground) }
 
 @media screen {
-  .app { display: grid; grid-template: "top" auto "score" auto "verses" 1fr / minmax(0, 1fr); min-height: 100dvh }
+  .app { display: grid; grid-template: "top" auto "score" auto "verses" 1fr "dock" auto / minmax(0, 1fr); min-height: 100dvh }
   .top-bar { grid-area: top }
   main { grid-area: score }
   .verses { grid-area: verses }
+  .dock { grid-area: dock; position: sticky; bottom: 0; z-index: 2; display: grid; gap: 0.4rem; justify-items: center; align-content: start; min-height: 9rem; padding: 0.5rem 0.75rem; border-top: 1px solid var(--border); background: var(--desk) }
   .paper { max-width: 72rem; margin-inline: auto; padding: 1rem 0.75rem; background: var(--paper) }
   .title:hover, .credit:hover { border-color: var(--border) }
 }
 
 /* state/layout.stet estimates the score's width from these sizes. */
 @media screen and (min-width: 960px) {
-  .app { grid-template: "top top" auto "score verses" minmax(0, 1fr) / minmax(0, 1fr) 380px; height: 100dvh }
+  .app { grid-template: "top top" auto "score verses" minmax(0, 1fr) "dock verses" auto / minmax(0, 1fr) 380px; height: 100dvh }
   main, .verses { position: relative; overflow-y: auto }
   main { padding: 1rem 0.25rem 1rem 1rem }
   .paper { min-height: 100%; padding: 1rem 1.75rem; border-radius: 6px; box-shadow: 0 1px 2px #0002, 0 4px 14px #0001 }
 }
 
 @media print {
-  .top-bar, .verses { display: none }
+  .top-bar, .dock, .verses { display: none }
   ::placeholder { color: transparent }
 }

@@ -1,12 +1,14 @@
 import widgets/toasts
 import widgets/tooltips
+import ./state/commands
 import ./state/editor
+import ./views/dock { Dock }
 import ./views/score { Score }
 import ./views/top_bar { TopBar }
 import ./views/verses { Verses }
 
 view Page() {
-  <div class="app">
+  <div class="app" on.keydown={commands.press(event)}>
     <div class="top-bar"><TopBar/></div>
     <main>
       if editor.is_unreadable {
@@ -19,6 +21,7 @@ view Page() {
         <Score/>
       </div>
     </main>
+    <section class="dock" aria-label="Tools"><Dock/></section>
     <div class="verses"><Verses/></div>
     <toasts.ToastList/>
     <tooltips.Tooltips/>

@@ -1,4 +1,5 @@
 // The sentences that tell the translator how a verse sits.
+import ../music/pitch { spell }
 import ../music/tune { Tune }
 import ./fitter { Obstacle }
 import ./lyrics { Syllable, word_at }
@@ -6,6 +7,11 @@ import ./setting { Setting }
 
 pub fn bar_name(tune: Tune, tick: Int) -> Text {
   if tune.bar_at(tick) == 0 { "the pickup" } else { "bar {tune.bar_at(tick)}" }
+}
+
+pub fn describe_note(tune: Tune, at: Int) -> Text {
+  name = tune.notes[at].pitch.map(it => spell(tune.key, it).name()) else "Rest"
+  "{name}, {tune.notes[at].length.label}, in {bar_name(tune, tune.start_of(at))}"
 }
 
 pub fn explain(obstacle: Obstacle, tune: Tune, verse: [Syllable]) -> Text {

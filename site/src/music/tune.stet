@@ -14,6 +14,16 @@ pub table Length | ticks: Int | is_dotted: Bool | label: Str {
   whole          | 16         | false           | "whole"
 }
 
+pub const plain_lengths = Length.all.filter(length => not length.is_dotted)
+
+pub fn Length.with_dot_toggled(self) -> Length? {
+  Length.all.first_where(other => if @is_dotted {
+    3 * other.ticks == 2 * @ticks
+  } else {
+    2 * other.ticks == 3 * @ticks
+  })
+}
+
 // The two notes that a note is divided into. A dotted one becomes a long note and a short one.
 pub table divide(length: Length) -> (Length, Length)? {
   :sixteenth      => none

@@ -36,3 +36,15 @@ pub fn choose_syllable(row: Int, at: Size) {
 }
 
 pub fn clear() { @choice = :nothing }
+
+// Goes to the next or the previous of whatever is chosen.
+pub fn move(way: Int) {
+  if @syllable is some(at) {
+    choose_syllable(@verse, (at + way).clamp(0, editor.settings[@verse].syllables.size - 1))
+  } else if not editor.tune.notes.is_empty() {
+    last = editor.tune.notes.size - 1
+    choose_note(
+      if @note is some(at) { (at + way).clamp(0, last) } else if way > 0 { 0 } else { last }
+    )
+  }
+}

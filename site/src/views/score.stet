@@ -5,6 +5,7 @@ import ../engraving/underlay { Label, Row }
 import ../state/editor
 import ../state/layout
 import ../state/selection
+import ./note_buttons { NoteButtons }
 import ./staff { Staff }
 import ./words { Lettering, RowMarks }
 
@@ -18,6 +19,7 @@ pub view Score() {
         role="group"
         aria-label="Line {line.index + 1}"
       >
+        <NoteButtons system={line.system}/>
         <Staff tune={editor.tune} line={line}/>
         for at, row in line.rows key at { <VerseRow line={line} row={row} verse={at}/> }
       </svg>

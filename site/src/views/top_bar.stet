@@ -1,5 +1,5 @@
 import icons { Icon }
-import ../state/editor
+import ./tool { Tool }
 
 pub view TopBar() {
   <header>
@@ -9,23 +9,7 @@ pub view TopBar() {
       </svg>
       <span>"Fitting Verses to Tunes"</span>
     </h1>
-    <button
-      class="ghost icon"
-      aria-label="Undo"
-      data-tip="Undo"
-      disabled={not editor.can_undo}
-      on.click={editor.step_back()}
-    >
-      <Icon name={icons.undo_2}/>
-    </button>
-    <button
-      class="ghost icon"
-      aria-label="Redo"
-      data-tip="Redo"
-      disabled={not editor.can_redo}
-      on.click={editor.step_forward()}
-    >
-      <Icon name={icons.redo_2}/>
-    </button>
+    <Tool does={:undo}><Icon name={icons.undo_2}/></Tool>
+    <Tool does={:redo}><Icon name={icons.redo_2}/></Tool>
   </header>
 }

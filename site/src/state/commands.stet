@@ -1,0 +1,99 @@
+// What the keys and the buttons do. One list feeds the shortcuts, the tooltips and the help.
+import widgets/shortcuts { Command, Listener }
+import ../music/pitch { letters }
+import ../music/tune { Length, plain_lengths }
+import ./editor
+import ./melody
+import ./selection
+
+pub type Action =
+  | undo
+  | redo
+  | deselect
+  | select(Int)
+  | add_letter(Int)
+  | add_rest
+  | length(Length)
+  | dot
+  | step(Int)
+  | semitone(Int)
+  | breath
+  | slur
+  | remove_note
+
+pub const all = list_commands()
+
+var listener = Listener()
+
+fn command(id: Action, keys: shortcuts.Keys, label: Str) -> Command<Action> {
+  Command { id, keys, label }
+}
+
+fn list_commands() -> List<Command<Action>> {
+  var found: List<Command<Action>> = [
+    command(:undo, "mod+z", "Undo"),
+    command(:redo, "mod+shift+z", "Redo"),
+    command(:select(-1), "left", "Previous note or syllable"),
+    command(:select(1), "right", "Next note or syllable"),
+    command(:deselect, "escape", "Deselect"),
+    command(:step(1), "up", "Up a step"),
+    command(:step(-1), "down", "Down a step"),
+    command(:semitone(1), "shift+up", "Up a semitone"),
+    command(:semitone(-1), "shift+down", "Down a semitone"),
+    command(:breath, ",", "Breath after"),
+    command(:slur, "s", "Slur from the note before"),
+    command(:remove_note, "backspace", "Delete the note"),
+    command(:remove_note, "delete", "Delete the note"),
+    command(:add_rest, "r", "Add a rest"),
+    command(:dot, ".", "Dotted"),
+  ]
+  for at, length in plain_lengths {
+    found.push(command(:length(length), "{at + 1}", "Length: {length.label}"))
+  }
+
+  for at, letter in letters {
+    found.push(command(:add_letter(at), letter.lower_ascii(), "Add the nearest {letter}"))
+  }
+
+  found
+}
+
+pub fn press(key: KeyEvent) {
+  if @listener.press(key, all.filter(it => is_possible(it.id))) is some(action) { run(action) }
+}
+
+pub fn is_possible(action: Action) -> Bool {
+  match action {
+    :undo => editor.can_undo
+    :redo => editor.can_redo
+    :select(_) => not editor.tune.notes.is_empty()
+    :deselect => selection.note is not none or selection.syllable is not none
+    :add_letter(_) | :add_rest | :length(_) => selection.syllable is none
+    :dot => selection.syllable is none and melody.length.with_dot_toggled() is not none
+    :step(_) | :semitone(_) | :breath => melody.chosen?.pitch is not none
+    :slur => selection.note is some(at)
+      and melody.chosen?.pitch is not none
+      and not editor.tune.starts_phrase(at)
+    :remove_note => selection.note is not none
+  }
+}
+
+pub fn run(action: Action) {
+  match action {
+    :undo => editor.step_back()
+    :redo => editor.step_forward()
+    :select(way) => selection.move(way)
+    :deselect => selection.clear()
+    :add_letter(letter) => melody.add_letter(letter)
+    :add_rest => melody.add(none)
+    :length(length) => melody.set_length(length)
+    :dot => melody.set_length(melody.length.with_dot_toggled() else return)
+    :step(way) => melody.move_by_step(way)
+    :semitone(way) => melody.move_by_semitone(way)
+    :breath => melody.change(note => note.has_breath = not note.has_breath)
+    :slur => melody.change(
+      note => note.stretch = if note.stretch == :required { :allowed } else { :required }
+    )
+    :remove_note => melody.remove()
+  }
+}

@@ -1,0 +1,18 @@
+// The strip under the score, which says what's chosen and has the tools for it.
+import ../fitting/wording { describe_note }
+import ../state/editor
+import ../state/selection
+import ./note_tools { NoteTools }
+
+pub view Dock() {
+  <p class="guide" role="status">
+    if selection.note is some(at) {
+      <strong>"{describe_note(editor.tune, at)}."</strong> " New notes go after it."
+    } else if editor.tune.notes.is_empty() {
+      <strong>"Start with the tune."</strong> " Play the keys below, or type the letters A to G."
+    } else {
+      "Click a note to change it, or drag a syllable to pin it. The keys add to the tune."
+    }
+  </p>
+  <NoteTools/>
+}

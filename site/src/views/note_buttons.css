@@ -1,0 +1,12 @@
+.note { cursor: pointer; scroll-margin: 3rem }
+.note:focus:not(:focus-visible) { outline: none }
+rect { fill: var(--ball); opacity: 0 }
+.note:hover rect { opacity: 0.12 }
+.note[aria-pressed="true"] rect { opacity: 0.28 }
+.strong-beat { opacity: 0.35 }
+.limit { font-size: 13px; text-anchor: middle; opacity: 0.7 }
+.limit path { stroke: var(--clash) }
+
+@media print {
+  .note { display: none }
+}
