@@ -55,9 +55,11 @@ test "verses are added and deleted, and each step can be undone" {
 
 test "verses are put in order from the keyboard" {
   tab = open_song(four_notes, ["one", "two"])
+  tab.press("right")
   tab.focus(css(".cards li:first-child > button"))
   for key in ["space", "down", "space"] { tab.press(key) }
   expect tab.texts(css(".lyric")) == ["two", "one"]
+  expect tab.has_text(css(".guide"), "C4, quarter")
 }
 
 test "undo can't erase another tab's work" {

@@ -33,6 +33,11 @@ pub fn System.x_of(self, place: Place) -> F64? {
   @columns.first_where(column => column.place == place)?.x
 }
 
+pub fn System.nearest(self, places: [Place], x: F64) -> Place? {
+  open = @columns.filter(column => column.place is some(place) and places.has(place))
+  open.min_by(column => (column.x - x).abs())?.place
+}
+
 // There's always a system, so that an empty tune has a staff to start on.
 pub fn lay_out(tune: Tune, verses: [Setting], width: F64) -> List<System> {
   margin = clef_width + sign_width * F64(tune.key.abs())

@@ -30,6 +30,17 @@ pub fn can_carry(tune: Tune, at: Int, syllables: Int) -> Bool {
   }
 }
 
+// Every place where the tune lets a syllable begin, in order.
+pub fn open_places(tune: Tune) -> List<Place> {
+  var places = List<Place>()
+  for note in 0..tune.notes.size {
+    if can_carry(tune, note, 1) { places.push(Place { note }) }
+    if can_carry(tune, note, 2) { places.push(Place { note, is_second: true }) }
+  }
+
+  places
+}
+
 // Whether the singer would breathe inside a word, with `begun` syllables begun by this note's end.
 pub fn Problem.breaks_word(self, note: Int, begun: Int) -> Bool {
   @tune.notes[note].ends_phrase() and begun > 0 and not @syllables[begun - 1].ends_word

@@ -22,7 +22,7 @@ pub fn explain(obstacle: Obstacle, tune: Tune, verse: [Syllable]) -> Text {
       gap = if tune.notes[note].is_rest() { "rest" } else { "breath" }
       "The {gap} in {bar_name(tune, tune.start_of(note + 1) - 1)} would break “{word_at(verse, syllable)}”."
     }
-    :pins => "The syllables can’t all be sung in order around the pins."
+    :pins => "The pins would leave some notes with too many syllables, or too few."
   }
 }
 
@@ -37,6 +37,13 @@ pub fn describe_stress(verse: Setting, tune: Tune, at: Int) -> Text {
   }
 
   "{quoted} is {clash} beat in {bar_name(tune, sound.start)}."
+}
+
+pub fn describe_syllable(verse: Setting, tune: Tune, at: Int) -> Text {
+  sound = verse.sound_of(at) else return ""
+  if verse.is_misplaced(tune, sound) { return describe_stress(verse, tune, at) }
+  accent = tune.accent(sound.start, sound.length)
+  "“{verse.syllables[at].bare()}” falls on a {accent.name} beat in {bar_name(tune, sound.start)}."
 }
 
 pub fn summarize(verse: Setting) -> Text {

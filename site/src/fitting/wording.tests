@@ -41,7 +41,7 @@ test "a pin is never given up to make a fit" {
   expect remarks("C4:4 C4:4, C4:4", "go a-way", pins: [(2, 2)])
     == ["The breath in bar 1 would break “a-way”."]
   expect remarks("C4:4 C4:4 C4:4", "a b c", pins: [(1, 2), (2, 1)])
-    == ["The syllables can’t all be sung in order around the pins."]
+    == ["The pins would leave some notes with too many syllables, or too few."]
 }
 
 test "any problem gets a fit or a reason" (problem: Problem) {

@@ -36,14 +36,24 @@ pub fn Verse.toggle_stress(edit self, at: Int) {
 }
 
 fn find_change(before: [u8], after: [u8], caret: Int) -> Change {
-  var old_end = before.size, new_end = after.size, from = 0
-  while old_end > 0 and new_end > max(caret, 0) and before[old_end - 1] == after[new_end - 1] {
-    old_end -= 1
-    new_end -= 1
+  untouched = min(shared_end(before, after), max(after.size - caret, 0))
+  var from = 0
+  while from < min(before.size, after.size) - untouched and before[from] == after[from] {
+    from += 1
   }
 
-  while from < min(old_end, new_end) and before[from] == after[from] { from += 1 }
-  Change { from, old_end, new_end }
+  // More than that may be unchanged, as when a revised verse is pasted over the old one.
+  tail = shared_end(before[from..], after[from..])
+  Change { from, old_end: before.size - tail, new_end: after.size - tail }
+}
+
+fn shared_end(a: [u8], b: [u8]) -> Int {
+  var count = 0
+  while count < min(a.size, b.size) and a[a.size - 1 - count] == b[b.size - 1 - count] {
+    count += 1
+  }
+
+  count
 }
 
 // Returns none if the pin's syllable was deleted.

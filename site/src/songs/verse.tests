@@ -8,7 +8,7 @@ fn Verse.pinned_syllables(self) -> List<Int> { @pins.map(pin => Int(pin.syllable
 
 fn after_typing(text: Str, positions: [Size], typed: Str) -> List<Int> {
   var verse = pinned(text, positions)
-  verse.retype(typed)
+  verse.retype(typed, caret: typed.size)
   verse.pinned_syllables()
 }
 

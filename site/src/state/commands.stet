@@ -4,9 +4,12 @@ import ../music/pitch { letters }
 import ../music/tune { Length, plain_lengths }
 import ./editor
 import ./melody
+import ./pinning
+import ./player
 import ./selection
 
 pub type Action =
+  | play
   | undo
   | redo
   | deselect
@@ -20,6 +23,9 @@ pub type Action =
   | breath
   | slur
   | remove_note
+  | nudge(Int)
+  | pin
+  | stress
 
 pub const all = list_commands()
 
@@ -31,11 +37,16 @@ fn command(id: Action, keys: shortcuts.Keys, label: Str) -> Command<Action> {
 
 fn list_commands() -> List<Command<Action>> {
   var found: List<Command<Action>> = [
+    command(:play, "space", "Sing along, or stop"),
     command(:undo, "mod+z", "Undo"),
     command(:redo, "mod+shift+z", "Redo"),
     command(:select(-1), "left", "Previous note or syllable"),
     command(:select(1), "right", "Next note or syllable"),
     command(:deselect, "escape", "Deselect"),
+    command(:nudge(-1), "shift+left", "Pin it earlier"),
+    command(:nudge(1), "shift+right", "Pin it later"),
+    command(:pin, "p", "Pin or unpin"),
+    command(:stress, "*", "Stressed"),
     command(:step(1), "up", "Up a step"),
     command(:step(-1), "down", "Down a step"),
     command(:semitone(1), "shift+up", "Up a semitone"),
@@ -59,11 +70,14 @@ fn list_commands() -> List<Command<Action>> {
 }
 
 pub fn press(key: KeyEvent) {
+  // The space bar belongs to a button that has the focus.
+  if key.key == " " and not Window.find("button:focus", "").is_empty() { return }
   if @listener.press(key, all.filter(it => is_possible(it.id))) is some(action) { run(action) }
 }
 
 pub fn is_possible(action: Action) -> Bool {
   match action {
+    :play => player.can_play
     :undo => editor.can_undo
     :redo => editor.can_redo
     :select(_) => not editor.tune.notes.is_empty()
@@ -75,11 +89,13 @@ pub fn is_possible(action: Action) -> Bool {
       and melody.chosen?.pitch is not none
       and not editor.tune.starts_phrase(at)
     :remove_note => selection.note is not none
+    :nudge(_) | :pin | :stress => selection.syllable is not none
   }
 }
 
 pub fn run(action: Action) {
   match action {
+    :play => player.toggle()
     :undo => editor.step_back()
     :redo => editor.step_forward()
     :select(way) => selection.move(way)
@@ -95,5 +111,8 @@ pub fn run(action: Action) {
       note => note.stretch = if note.stretch == :required { :allowed } else { :required }
     )
     :remove_note => melody.remove()
+    :nudge(way) => pinning.nudge(way)
+    :pin => pinning.toggle_pin()
+    :stress => pinning.toggle_stress()
   }
 }

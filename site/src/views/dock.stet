@@ -3,8 +3,18 @@ import ../fitting/wording { describe_note }
 import ../state/editor
 import ../state/selection
 import ./note_tools { NoteTools }
+import ./syllable_tools { SyllableTools }
 
 pub view Dock() {
+  if selection.syllable is some(at) {
+    <SyllableTools set={editor.settings[selection.verse]} at={at}/>
+  } else {
+    <NoteGuide/>
+    <NoteTools/>
+  }
+}
+
+view NoteGuide() {
   <p class="guide" role="status">
     if selection.note is some(at) {
       <strong>"{describe_note(editor.tune, at)}."</strong> " New notes go after it."
@@ -14,5 +24,4 @@ pub view Dock() {
       "Click a note to change it, or drag a syllable to pin it. The keys add to the tune."
     }
   </p>
-  <NoteTools/>
 }

@@ -3,3 +3,11 @@ h1 { display: flex; align-items: center; gap: 0.5rem; margin: 0 auto 0 0; font-s
 h1 svg { width: 2.2rem; flex: none }
 h1 path { fill: none; stroke: var(--primary-text); stroke-width: 2; stroke-linecap: round; stroke-dasharray: 0.1 4 }
 h1 circle { fill: var(--ball) }
+
+@media (max-width: 959px) {
+  header { flex-wrap: wrap; padding-inline: 0.75rem }
+}
+
+@media (max-width: 560px) {
+  h1 { width: 8.5rem; font-size: 0.85rem; line-height: 1.1; white-space: normal }
+}

@@ -1,5 +1,6 @@
 import icons { Icon }
 import ./tool { Tool }
+import ./transport { Transport }
 
 pub view TopBar() {
   <header>
@@ -9,6 +10,7 @@ pub view TopBar() {
       </svg>
       <span>"Fitting Verses to Tunes"</span>
     </h1>
+    <Transport/>
     <Tool does={:undo}><Icon name={icons.undo_2}/></Tool>
     <Tool does={:redo}><Icon name={icons.redo_2}/></Tool>
   </header>

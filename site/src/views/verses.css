@@ -12,6 +12,8 @@ h2 { margin: 0; font: 700 1.2rem var(--font-lyrics) }
 .top { display: flex; align-items: center; gap: 0.5rem; padding-left: 1.7rem }
 .top label { color: var(--verse); font: 700 1rem var(--font-lyrics); white-space: nowrap }
 .top button { margin-left: auto }
+.bottom { display: flex; justify-content: space-between; align-items: baseline; gap: 0.5rem; font-size: 0.8rem }
+.bottom button { flex: none; font-size: inherit }
 textarea { width: 100%; min-height: 5rem; max-height: none; font: 0.95rem/1.4 var(--font-lyrics); resize: none }
 
 .remark { padding: 0.35rem 0.55rem; border-radius: 6px; background: var(--muted); font-size: 0.82rem; text-align: left; overflow-wrap: anywhere }

@@ -82,7 +82,14 @@ view Card(typed: Verse, at: Int) {
     if not set.syllables.is_empty() and not editor.tune.notes.is_empty() {
       <Remarks set={set} at={at}/>
     }
-    <p class="tally">{summarize(set)}</p>
+    <div class="bottom">
+      <p class="tally">{summarize(set)}</p>
+      if not typed.pins.is_empty() {
+        <button class="link" on.click={editor.change(song => song.verses[at].pins.clear())}>
+          "Remove pins"
+        </button>
+      }
+    </div>
   </div>
 }
 

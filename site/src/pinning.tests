@@ -1,0 +1,93 @@
+import test_tabs { BrowserTab, css }
+import ./helpers { open_song, underlaid }
+
+with test_tabs
+
+const four_notes = "C4:4 D4:4 E4:4 F4:4"
+
+fn pinned(tab: BrowserTab) -> List<Text> { tab.texts(css(".syllable:has(.pin)")) }
+
+fn type_and_in_front(tab: BrowserTab) {
+  for key in ["home", "a", "n", "d", "space"] { tab.press_in("Verse 1", key) }
+}
+
+fn carry(tab: BrowserTab, syllable: Str, to: Str) {
+  tab.point_at(css(syllable), 10, 10)
+  tab.pointer_down()
+  tab.point_at(css(to), 10, 20)
+  tab.point_at(css(to), 13, 25)
+}
+
+test "a nudge pins a syllable, and only its own verse moves" {
+  tab = open_song(four_notes, ["one two three", "one two three"])
+  tab.click("two, verse 1")
+  tab.click("Pin it later")
+  expect underlaid(tab, 0).contains("two3")
+  for _ in 0..2 { tab.press("shift+left") }
+  expect underlaid(tab, 0) == "one1 two+ three3" and pinned(tab) == ["two"]
+  expect underlaid(tab, 1) == "one1 two2 three3"
+  tab.click("Pin or unpin")
+  expect underlaid(tab, 0) == "one1 two2 three3" and pinned(tab) == []
+}
+
+test "a pin outlasts typing, a new note and a reload" {
+  tab = open_song(four_notes, ["one two three"])
+  tab.click("two, verse 1")
+  tab.press("p")
+  type_and_in_front(tab)
+  expect underlaid(tab, 0) == "and1 one+ two2 three3"
+  tab.focus(css("#score"))
+  for key in ["right", "r"] { tab.press(key) }
+  tab.reload()
+  expect underlaid(tab, 0).starts_with("and1 one+ two2") and pinned(tab) == ["two"]
+}
+
+test "a pin that would break a word is refused, with the reason" {
+  tab = open_song("C4:4! D4:4!, E4:4 F4:4", ["a-way now"])
+  tab.click("way, verse 1")
+  tab.click("Pin it later")
+  expect tab.has_text(css(".toast"), "It can’t go there. The breath in bar 1 would break “a-way”.")
+  expect pinned(tab) == [] and tab.is_disabled("Undo")
+}
+
+test "pins that no longer leave room are kept until she removes them" {
+  tab = open_song(four_notes, ["one two"])
+  tab.click("one, verse 1")
+  tab.press("p")
+  type_and_in_front(tab)
+  expect tab.texts(css(".badge, .tally")) == ["Doesn’t fit", "3 syllables · 1 pin"]
+  tab.click("Remove pins")
+  expect tab.texts(css(".badge, .tally")) == ["Fits", "3 syllables · 1 stretched"]
+}
+
+test "she's told when a deletion takes a pin with it" {
+  tab = open_song(four_notes, ["one two"])
+  tab.click("two, verse 1")
+  tab.press("p")
+  tab.type("Verse 1", "one")
+  expect tab.has_text(css(".toast"), "That also removed 1 pin.")
+}
+
+test "marking a stress changes the typed verse" {
+  tab = open_song("C4:4! D4:4!", ["a-way"])
+  tab.click("way, verse 1")
+  expect tab.is_visible("“way” falls on a weak beat in bar 1.")
+  tab.click("Stressed")
+  expect tab.value("Verse 1") == "a-*way" and tab.texts(css(".badge")) == ["1 misplaced stress"]
+}
+
+test "a syllable is pinned where it's dropped" {
+  tab = open_song(four_notes, ["one two three"])
+  carry(tab, "#syllable-0-2", "#note-3")
+  expect tab.texts(css(".landing")) == ["three"]
+  tab.pointer_up()
+  expect underlaid(tab, 0).ends_with("three4") and pinned(tab) == ["three"]
+}
+
+test "a drag that's abandoned changes nothing" {
+  tab = open_song(four_notes, ["one two three"])
+  carry(tab, "#syllable-0-2", "#note-3")
+  if each(true, false) { tab.press("escape") } else { tab.point_at(css("h1"), 5, 5) }
+  tab.pointer_up()
+  expect tab.is_disabled("Undo") and tab.count(css(".landing")) == 0
+}

@@ -1,0 +1,65 @@
+// The preview, which plays one verse.
+import ../engraving/bounce { ball_at, sound_at }
+import ../fitting/sounds { Sound }
+import ../music/meter { ticks_per_quarter }
+import ./editor
+import ./layout
+import ./selection
+import ./speaker
+
+// How far the preview has got, or none while it's stopped.
+var tick: F64? = none
+
+live sung: List<Sound> = editor.settings.get(selection.verse)?.sounds() else []
+live ticks_per_second = F64(editor.tune.tempo * ticks_per_quarter) / 60.0
+
+live sounding: Sound? = if @tick is some(now) and sound_at(@sung, now) is some(at) {
+  @sung[at]
+} else {
+  none
+}
+
+pub live is_playing = @tick is not none
+pub live can_play = not @sung.is_empty()
+pub live ball = if @tick is some(now) { ball_at(layout.lines, @sung, now) } else { none }
+pub live syllable = @sounding?.syllable()
+
+pub fn toggle() {
+  @tick = if @is_playing { none } else { F64(editor.tune.start_of(first_note())) }
+  speaker.hush()
+}
+
+// With a syllable chosen, it starts from the breath before that, so a correction is quick to try.
+fn first_note() -> Int {
+  at = selection.syllable else return 0
+  sound = editor.settings[selection.verse].sound_of(at) else return 0
+  editor.tune.notes[..sound.place.note]
+      .find_last_where(note => note.ends_phrase())
+      .map(it => it + 1)
+    else 0
+}
+
+task advance {
+  run while @is_playing
+
+  var last_frame = await Window.next_frame()
+  while @sounding is not none {
+    now = await Window.next_frame()
+
+    // A hidden tab gets no frames, and should carry on from where it was.
+    seconds = min(now - last_frame, 100.0) / 1000.0
+    last_frame = now
+    if @tick is some(before) { @tick = before + seconds * @ticks_per_second }
+  }
+
+  @tick = none
+}
+
+task sound_each_note {
+  restart on @sounding
+
+  sound = @sounding else return
+  if @ball is some(drawn) { Window.scroll_into_view("system-{drawn.line}") }
+  pitch = editor.tune.notes[sound.place.note].pitch else return
+  speaker.play(pitch, F64(sound.length.ticks) / @ticks_per_second)
+}
