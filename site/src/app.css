@@ -1,7 +1,3 @@
-.title, .credit { display: block; width: 100%; height: auto; min-height: 0; padding: 0.1rem; border-color: transparent; background: none; box-shadow: none; text-align: center; font-family: var(--font-lyrics) }
-.title { font-size: 1.8rem; font-weight: 700; color: var(--ink) }
-.credit { font-style: italic; color: var(--muted-foreground) }
-
 @media screen {
   .app { display: grid; grid-template: "top" auto "score" auto "verses" 1fr "dock" auto / minmax(0, 1fr); min-height: 100dvh }
   .top-bar { grid-area: top }
@@ -9,7 +5,6 @@
   .verses { grid-area: verses }
   .dock { grid-area: dock; position: sticky; bottom: 0; z-index: 2; display: grid; gap: 0.4rem; justify-items: center; align-content: start; min-height: 9rem; padding: 0.5rem 0.75rem; border-top: 1px solid var(--border); background: var(--desk) }
   .paper { max-width: 72rem; margin-inline: auto; padding: 1rem 0.75rem; background: var(--paper) }
-  .title:hover, .credit:hover { border-color: var(--border) }
 }
 
 /* state/layout.stet estimates the score's width from these sizes. */
@@ -22,5 +17,4 @@
 
 @media print {
   .top-bar, .dock, .verses { display: none }
-  ::placeholder { color: transparent }
 }

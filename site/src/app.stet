@@ -3,6 +3,7 @@ import widgets/tooltips
 import ./state/commands
 import ./state/editor
 import ./views/dock { Dock }
+import ./views/heading { Heading }
 import ./views/score { Score }
 import ./views/top_bar { TopBar }
 import ./views/verses { Verses }
@@ -26,23 +27,4 @@ view Page() {
     <toasts.ToastList/>
     <tooltips.Tooltips/>
   </div>
-}
-
-view Heading() {
-  <input
-    class="title"
-    aria-label="Title"
-    placeholder="Name your song"
-    value={editor.current.title}
-    on.input={editor.change(song => song.title = value, burst: :title)}
-    on.blur={editor.end_burst()}
-  />
-  <input
-    class="credit"
-    aria-label="Credit"
-    placeholder="Composer, poet and translator"
-    value={editor.current.credit}
-    on.input={editor.change(song => song.credit = value, burst: :credit)}
-    on.blur={editor.end_burst()}
-  />
 }

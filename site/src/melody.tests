@@ -74,3 +74,22 @@ test "a note can be made to carry a syllable on, or to take a new one" {
   tab.click("Stretching onto this note")
   expect underlaid(tab, 0) == "one1 two3 three4" and written(tab)[3] == "F4, quarter, in bar 1"
 }
+
+test "the time signature and the pickup decide which stresses are misplaced" {
+  tab = open_song("C4:4! D4:4! E4:4! F4:4!", ["a-*way a-*gain"])
+  expect tab.texts(css(".badge")) == ["2 misplaced stresses"]
+  tab.type("Pickup", "1 quarter")
+  expect tab.texts(css(".badge")) == ["Fits"]
+  tab.type("Time", "3/4")
+  expect tab.texts(css(".misplaced")) == ["gain"] and tab.texts(css(".meter")) == ["3", "4"]
+}
+
+test "a new key only respells the notes, and transposing moves them as far as they can go" {
+  tab = open_song("F#4:4 B5:4", [""])
+  tab.type("Key", "A♭ major / F minor")
+  expect written(tab)[0] == "G♭4, quarter, in bar 1"
+  tab.click("Transpose up")
+  expect written(tab) == ["G4, quarter, in bar 1", "C6, quarter, in bar 1"]
+  expect tab.texts(css(".settings option:checked"))[2] == "A major / F♯ minor"
+  expect tab.is_disabled("Transpose up")
+}

@@ -98,3 +98,18 @@ pub fn Tune.bar_at(self, tick: Int) -> Int {
 pub fn Tune.accent(self, start: Int, length: Length) -> Accent {
   @meter.accent(@offset_in_bar(start), length.ticks)
 }
+
+pub fn Tune.set_meter(edit self, wanted: Meter) {
+  @meter = wanted
+  @pickup %= wanted.bar_ticks
+}
+
+// Moves the notes and the key together. Returns none if a note would go out of range.
+pub fn Tune.transposed(self, semitones: Int) -> Tune? {
+  var moved = Tune { ..self, key: (@key + 7 * semitones + 5).floor_mod(12) - 5 }
+  for edit note in moved.notes {
+    if note.pitch is some(before) { note.pitch = try Pitch.of(before + semitones) }
+  }
+
+  moved
+}
