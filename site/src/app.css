@@ -16,5 +16,5 @@
 }
 
 @media print {
-  .top-bar, .dock, .verses { display: none }
+  .dock, .verses, .app:has(:global(dialog)) main { display: none }
 }

@@ -11,3 +11,7 @@ h1 circle { fill: var(--ball) }
 @media (max-width: 560px) {
   h1 { width: 8.5rem; font-size: 0.85rem; line-height: 1.1; white-space: normal }
 }
+
+@media print {
+  header { display: none }
+}

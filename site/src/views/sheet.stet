@@ -1,0 +1,95 @@
+// The sheet for the singers. While this dialog is open, it's printed in place of the page.
+import icons { Icon }
+import widgets/dialog
+import ../engraving/engraving { Line, engrave }
+import ../fitting/setting { Setting }
+import ../state/editor
+import ./staff { Staff }
+import ./words { Lettering, RowMarks }
+
+// The drawing is scaled to the paper, so a narrower layout gives larger print.
+const normal_width = 840.0
+const large_print_width = 600.0
+
+fn is_printable(verse: Setting) -> Bool {
+  not verse.syllables.is_empty() and verse.obstacle() is none
+}
+
+pub view SheetDialog(on.close) {
+  var left_out = Set<Int>()
+  var is_large = false
+
+  live printed = List
+    .filled_by(editor.settings.size, at => Int(at))
+    .filter(at => is_printable(editor.settings[at]) and not @left_out.has(at))
+  live lines = engrave(
+    editor.tune,
+    @printed.map(at => editor.settings[at]),
+    if @is_large { large_print_width } else { normal_width },
+  )
+
+  <dialog.Dialog class="sheet-dialog" aria-label="Song sheet" on.close={on.close()}>
+    <div class="options">
+      for at, verse in editor.settings key at {
+        <label>
+          <input
+            type="checkbox"
+            checked={@printed.has(at)}
+            disabled={not is_printable(verse)}
+            on.change={if checked { _ = @left_out.swap_remove(at) } else { _ = @left_out.add(at) }}
+          />
+          "Verse {at + 1}"
+        </label>
+      }
+      <label><input type="checkbox" role="switch" checked={edit @is_large}/>"Large print"</label>
+      <button class="ghost end" on.click={on.close()}>"Close"</button>
+      <button class="primary" autofocus on.click={Window.print()}>
+        <Icon name={icons.printer}/>"Print"
+      </button>
+    </div>
+    <Warnings/>
+    <article class="printout">
+      <h2>{editor.current.title}</h2>
+      <p class="credit">{editor.current.credit}</p>
+      for line in @lines { <PrintedLine line={line} verses={@printed}/> }
+      <Footnote lines={@lines}/>
+    </article>
+  </dialog.Dialog>
+}
+
+view Warnings() {
+  for at, verse in editor.settings key at {
+    if verse.obstacle() is not none {
+      <p class="alert warning">
+        "Verse {at + 1} doesn’t fit the tune yet, so it’s left off the sheet."
+      </p>
+    }
+  }
+}
+
+// A verse keeps its own number, even if one before it is left out.
+view PrintedLine(line: Line, verses: [Int]) {
+  <svg
+    class="system"
+    viewBox="0 0 {line.system.width} {line.height()}"
+    role="group"
+    aria-label="Line {line.index + 1}"
+  >
+    <Staff tune={editor.tune} line={line}/>
+    for at, row in line.rows key at {
+      <RowMarks row={row} position={at} number={verses[at] + 1}/>
+      for label in row.labels { <Lettering label={label} position={at}/> }
+    }
+  </svg>
+}
+
+view Footnote(lines: [Line]) {
+  <p class="footnote">
+    if lines.any(line => line.slurs.any(slur => slur.stroke == :dashed)) {
+      "A dashed slur is for some verses only. "
+    }
+    if lines.any(line => line.rows.any(row => row.labels.any(it => it.cue is not none))) {
+      "Small notes show how the verse below them divides a note."
+    }
+  </p>
+}
