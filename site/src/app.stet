@@ -1,3 +1,4 @@
+import widgets/dialog
 import widgets/toasts
 import widgets/tooltips
 import ./state/commands
@@ -24,6 +25,7 @@ view Page() {
     </main>
     <section class="dock" aria-label="Tools"><Dock/></section>
     <div class="verses"><Verses/></div>
+    <dialog.ConfirmDialog/>
     <toasts.ToastList/>
     <tooltips.Tooltips/>
   </div>

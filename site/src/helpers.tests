@@ -8,7 +8,7 @@ import ./songs/verse { Verse }
 pub fn open_song(melody: Str, texts: [Str]) -> BrowserTab {
   verses = List.filled_by(texts.size, at => Verse { id: at + 1, text: texts[at] })
   tab = open_tab("/")
-  tab.store(:local, "song", json.encode(Song { tune: Tune { notes: notes(melody) }, verses }))
+  tab.store(:unsent, "song", json.encode(Song { tune: Tune { notes: notes(melody) }, verses }))
   tab.reload()
   tab
 }

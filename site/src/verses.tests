@@ -71,7 +71,7 @@ test "undo can't erase another tab's work" {
 
 test "a saved song that's damaged is reported" {
   tab = open_tab("/")
-  tab.store(:local, "song", "nonsense")
+  tab.store(:unsent, "song", "nonsense")
   tab.reload()
   expect tab.has_text(css(".alert"), "couldn’t be read")
 }

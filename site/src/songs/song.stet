@@ -13,6 +13,18 @@ pub Song is Json
 
 pub fn Song.new() -> Song { Song { verses: [Verse { id: 1 }] } }
 
+// The text may have been written by hand, so its ids and its pickup aren't trusted.
+pub fn read_song(text: Str) -> Song? {
+  var song = try json.try_decode<Song>(text)
+  if song.verses.is_empty() { return none }
+  if Set.of(song.verses.map(verse => verse.id)).size < song.verses.size {
+    for at in 0..song.verses.size { song.verses[at].id = at + 1 }
+  }
+
+  song.tune.set_meter(song.tune.meter)
+  song
+}
+
 pub fn problem_for(tune: Tune, verse: Verse) -> Problem {
   Problem { tune, syllables: syllables(verse.text), pins: verse.pins }
 }

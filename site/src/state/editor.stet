@@ -4,12 +4,19 @@ import extra/undo { History }
 import widgets/toasts
 import ../fitting/setting { Setting }
 import ../songs/samples
-import ../songs/song { Song, problem_for }
+import ../songs/song { Song, problem_for, read_song }
 
 // A run of changes of one of these kinds is undone as a single step.
 pub type Burst = title | credit | tempo | words(verse_id: Int)
 
-live saved = storage.slot("song", samples.silent_night(), on.outside_change: forget_history())
+live saved = storage.slot(
+  "song",
+  samples.silent_night(),
+  from_text: read_song,
+  area: :unsent,
+  on.outside_change: forget_history(),
+)
+
 var history = History<Song>.new(max_steps: 200)
 var last_burst: Burst? = none
 

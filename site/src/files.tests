@@ -1,0 +1,35 @@
+import test_tabs { css, open_tab }
+import ./helpers { open_song, underlaid }
+
+with test_tabs
+
+test "a sample is replaced at once, but her own work only if she agrees" {
+  tab = open_tab("/")
+  for button in ["Songs", "New song", "Add C4", "Songs", "Amazing Grace", "Cancel"] {
+    tab.click(button)
+  }
+
+  expect tab.count(css(".note")) == 1
+  for button in ["Songs", "Amazing Grace", "Replace"] { tab.click(button) }
+  expect tab.value("Title") == "Amazing Grace"
+  tab.click("Undo")
+  expect tab.count(css(".note")) == 1
+}
+
+test "a song is saved to a file, and opens in another browser with its pins" {
+  tab = open_song("C4:4 D4:4", ["one two"])
+  tab.click("two, verse 1")
+  for button in ["Pin it earlier", "Songs", "Save to a file"] { tab.click(button) }
+  other = open_tab("/", browser: "friend")
+  other.add_file("Song.json", "application/json", tab.downloads()[0].body)
+  other.type(css("input[type=file]"), "Song.json")
+  expect underlaid(other, 0) == "one1 two+"
+}
+
+test "a file that isn't a song is refused" {
+  tab = open_tab("/")
+  text = each("hello", "\{}", `{"verses":[]}`, `{"verses":[{"id":1}],"tune":{"tempo":0}}`)
+  tab.add_file("odd.json", "application/json", text.bytes)
+  tab.type(css("input[type=file]"), "odd.json")
+  expect tab.has_text(css(".toast"), "isn’t a song") and tab.value("Title") == "Silent Night"
+}
