@@ -7,3 +7,11 @@ test "the page opens on a sample song" {
   expect tab.count(css(".head")) == 46 and tab.count(css(".breath")) == 5
   expect tab.texts(css(".meter")) == ["6", "8"]
 }
+
+test "the help lists the keys, which do nothing while it's open" {
+  tab = open_tab("/")
+  tab.click("Help")
+  expect tab.has_text(css("dialog"), "Add the nearest G")
+  for key in ["g", "escape"] { tab.press(key) }
+  expect tab.count(css("dialog")) == 0 and tab.is_disabled("Undo")
+}

@@ -4,12 +4,14 @@ import widgets/menus
 import ../songs/samples
 import ../songs/song { Song }
 import ../state/library
+import ./help { HelpDialog }
 import ./sheet { SheetDialog }
 import ./tool { Tool }
 import ./transport { Transport }
 
 pub view TopBar() {
   var shows_sheet = false
+  var shows_help = false
 
   <header>
     <h1>
@@ -32,10 +34,12 @@ pub view TopBar() {
     >
       <Icon name={icons.folder_open}/>
     </uploads.FileButton>
+    <button class="ghost tool" aria-label="Help" data-tip="Help" on.click={@shows_help = true}><Icon name={icons.circle_question_mark}/></button>
     <button aria-label="Print sheet" on.click={@shows_sheet = true}>
       <Icon name={icons.printer}/><span class="wide-only">"Print sheet"</span>
     </button>
   </header>
+  if @shows_help { <HelpDialog on.close={@shows_help = false}/> }
   if @shows_sheet { <SheetDialog on.close={@shows_sheet = false}/> }
 }
 

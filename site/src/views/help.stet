@@ -1,0 +1,41 @@
+import widgets/dialog
+import widgets/shortcuts
+import ../state/commands
+
+pub view HelpDialog(on.close) {
+  <dialog.Dialog class="help" aria-label="How it works" on.close={on.close()}>
+    <div class="row">
+      <h2>"How it works"</h2>
+      <button class="end" on.click={on.close()}>"Close"</button>
+    </div>
+    <p>"Enter a tune and its breaths, and then type the verses. Each is fitted as you type. If you’d sing it differently, drag a syllable to the note that you want."</p>
+    <div class="columns">
+      <div><TypingHelp/></div>
+      <div><ScoreHelp/></div>
+    </div>
+    <h3>"Keys"</h3>
+    <shortcuts.Sheet class="keys" commands={commands.all}/>
+  </dialog.Dialog>
+}
+
+view TypingHelp() {
+  <h3>"Typing a verse"</h3>
+  <ul>
+    <li><code>"twin-kle"</code> " is two syllables of one word. No breath will fall between them."</li>
+    <li><code>"a-*way"</code> " has its stress on “way”. A word with no star sits on any beat."</li>
+    <li><code>"mi_a-mor"</code> " sings “mi a” as one syllable."</li>
+    <li><code>"a=nochd"</code> " is a break whose hyphen is part of the spelling."</li>
+    <li>"A new line starts after a breath, if it can."</li>
+  </ul>
+}
+
+view ScoreHelp() {
+  <h3>"Reading the score"</h3>
+  <ul>
+    <li>"A dot over a note marks a strong beat, and a comma marks a breath."</li>
+    <li><strong>"Bold"</strong> " syllables are stressed."</li>
+    <li><strong class="clash">"Red"</strong> " ones are stressed on a weak beat, or light on a strong one."</li>
+    <li>"Small notes show a note that’s divided for that verse alone."</li>
+    <li>"A dashed slur is a stretch that only some verses make."</li>
+  </ul>
+}
