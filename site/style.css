@@ -39,7 +39,7 @@ body { background: var(--desk) }
 .verse-5 { --verse: light-dark(#3757b3, #9db4f5) }
 
 /* The tools under the score. */
-.guide { color: var(--muted-foreground); font-size: 0.85rem; text-align: center }
+.guide { margin: 0; color: var(--muted-foreground); font-size: 0.85rem; text-align: center }
 .guide strong { color: var(--ink) }
 .tools { display: flex; flex-wrap: wrap; justify-content: center; gap: 0.3rem 0.5rem }
 .tool-group { display: flex; padding: 2px; border: 1px solid var(--border); border-radius: 9px; background: var(--paper) }

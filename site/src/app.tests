@@ -6,6 +6,7 @@ test "the page opens on a sample song" {
   tab = open_tab("/")
   expect tab.count(css(".head")) == 46 and tab.count(css(".breath")) == 5
   expect tab.texts(css(".meter")) == ["6", "8"]
+  expect tab.texts(css(".badge")) == ["Fits", "Fits", "1 misplaced stress"]
 }
 
 test "the help lists the keys, which do nothing while it's open" {
@@ -14,4 +15,15 @@ test "the help lists the keys, which do nothing while it's open" {
   expect tab.has_text(css("dialog"), "Add the nearest G")
   for key in ["g", "escape"] { tab.press(key) }
   expect tab.count(css("dialog")) == 0 and tab.is_disabled("Undo")
+}
+
+test "the page fits a phone and a small laptop" {
+  tab = open_tab("/")
+  tab.resize(each(360, 960), 800)
+  expect not tab.overflows_horizontally(css("html"))
+}
+
+test "nothing that's pressed or typed makes the page panic" {
+  set_time_limit(180s)
+  open_tab("/").run_random_steps(150)
 }

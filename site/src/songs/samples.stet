@@ -36,9 +36,9 @@ pub fn silent_night() -> Song {
   scots = """
     *Quate is the *nicht, *ha-ly the *nicht!
     *A-thing is *lown, the *starns are *bricht,
-    *roon the *mith-er an *bairn-ie sae *sma.
+    a-*roon *mith-er an *bairn-ie sae *sma.
     *Hap-pit an *co-sy he *lies in the *straw,
-    a-*sleep, *soond till the *daw,
+    *sleep-in *soond till the *daw,
     *sleep-in *soond till the *daw.
     """
   Song {

@@ -1,5 +1,5 @@
 .note { cursor: pointer; scroll-margin: 3rem }
-.note:focus:not(:focus-visible) { outline: none }
+.note:is([tabindex="-1"], [aria-pressed="true"], :not(:focus-visible)) { outline: none }
 rect { fill: var(--ball); opacity: 0 }
 .note:hover rect { opacity: 0.12 }
 .note[aria-pressed="true"] rect { opacity: 0.28 }

@@ -4,7 +4,9 @@
 .unfitted { font-size: 13px; font-style: italic; fill: var(--clash) }
 .syllable { cursor: grab; scroll-margin: 5rem }
 .syllable rect { fill: transparent; stroke-width: 1.5 }
-[role="button"]:focus:not(:focus-visible) { outline: none }
+
+/* The arrow keys move the selection and not the focus, so only a stop for Tab shows a focus ring. */
+.syllable:is([tabindex="-1"], [aria-pressed="true"], :not(:focus-visible)) { outline: none }
 .pin, .spot, .landing rect { fill: var(--verse) }
 .pin path, .landing path { stroke: var(--verse); stroke-width: 1.3 }
 .landing path { stroke-dasharray: 3 3 }

@@ -1,6 +1,6 @@
 aside { display: grid; gap: 0.6rem; align-content: start; padding: 1rem; grid-template-columns: minmax(0, 1fr) }
 h2 { margin: 0; font: 700 1.2rem var(--font-lyrics) }
-.hint, .tally { color: var(--muted-foreground); font-size: 0.8rem }
+.hint, .tally { margin: 0; color: var(--muted-foreground); font-size: 0.8rem }
 .hint code { white-space: nowrap; background: var(--paper) }
 
 .cards { display: grid; gap: 0.6rem; grid-template-columns: minmax(0, 1fr) }
@@ -16,6 +16,6 @@ h2 { margin: 0; font: 700 1.2rem var(--font-lyrics) }
 .bottom button { flex: none; font-size: inherit }
 textarea { width: 100%; min-height: 5rem; max-height: none; font: 0.95rem/1.4 var(--font-lyrics); resize: none }
 
-.remark { padding: 0.35rem 0.55rem; border-radius: 6px; background: var(--muted); font-size: 0.82rem; text-align: left; overflow-wrap: anywhere }
+.remark { margin: 0; padding: 0.35rem 0.55rem; border-radius: 6px; background: var(--muted); font-size: 0.82rem; text-align: left; overflow-wrap: anywhere }
 .clash { color: var(--clash); background: color-mix(in srgb, var(--clash) 9%, var(--paper)) }
 button.remark:hover { text-decoration: underline }
