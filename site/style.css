@@ -45,3 +45,8 @@ body { background: var(--desk) }
 .tool-group { display: flex; padding: 2px; border: 1px solid var(--border); border-radius: 9px; background: var(--paper) }
 .tool { min-width: 2.1rem; padding-inline: 0.45rem }
 .tool[aria-pressed="true"] { background: var(--primary); color: var(--primary-foreground) }
+
+/* Whatever is scrolled into view has to clear the bars that stick to a narrow screen. */
+@media (max-width: 959px) {
+  :root { scroll-padding-block: 4rem 13rem }
+}

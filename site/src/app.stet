@@ -12,7 +12,7 @@ import ./views/verses { Verses }
 view Page() {
   <div class="app" on.keydown={commands.press(event)}>
     <div class="top-bar"><TopBar/></div>
-    <main>
+    <main id="song" tabindex="-1">
       if editor.is_unreadable {
         <p class="alert warning" role="alert">
           "The song that was saved in this browser couldn’t be read, so this is a sample."

@@ -22,7 +22,7 @@ pub data Column {
   head: Head? = none,
   has_breath: Bool = false,
   left: F64 = 2.0,
-  right: F64 = 2.0,
+  right: F64 = 7.0,
   x: F64 = 0.0,
 }
 
@@ -51,7 +51,7 @@ fn columns_of(tune: Tune, at: Size) -> List<Column> {
     start: tick,
     head: Head { length, step },
     left: 9.0,
-    right: 10.0 + 5.0 * F64(length.ticks).sqrt(),
+    right: 8.0 + 4.0 * F64(length.ticks).sqrt(),
   })
 
   found[0].place = Place { note: at }

@@ -29,7 +29,10 @@ pub action open_song(next: Song) {
   editor.save(next)
   selection.clear()
   selection.choose_verse(0)
-  Window.focus("score")
+
+  // With the focus on the menu, the space bar would open that again.
+  Window.focus("song")
+  Window.scroll("song", 0, 0)
 }
 
 pub action open_file(file: File) {

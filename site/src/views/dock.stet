@@ -17,11 +17,11 @@ pub view Dock() {
 view NoteGuide() {
   <p class="guide" role="status">
     if selection.note is some(at) {
-      <strong>"{describe_note(editor.tune, at)}."</strong> " New notes go after it."
+      <strong>"{describe_note(editor.tune, at)}."</strong> " The buttons change it, and the piano adds a note after it."
     } else if editor.tune.notes.is_empty() {
       <strong>"Start with the tune."</strong> " Play the keys below, or type the letters A to G."
     } else {
-      "Click a note to change it, or drag a syllable to pin it. The keys add to the tune."
+      "Click a note to change it, or drag a syllable to pin it. The piano adds to the end."
     }
   </p>
 }

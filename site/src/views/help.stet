@@ -25,7 +25,7 @@ view TypingHelp() {
     <li><code>"a-*way"</code> " has its stress on “way”. A word with no star sits on any beat."</li>
     <li><code>"mi_a-mor"</code> " sings “mi a” as one syllable."</li>
     <li><code>"a=nochd"</code> " is a break whose hyphen is part of the spelling."</li>
-    <li>"A new line starts after a breath, if it can."</li>
+    <li>"A new line prefers to start after a breath."</li>
   </ul>
 }
 

@@ -8,6 +8,7 @@
 /* The arrow keys move the selection and not the focus, so only a stop for Tab shows a focus ring. */
 .syllable:is([tabindex="-1"], [aria-pressed="true"], :not(:focus-visible)) { outline: none }
 .pin, .spot, .landing rect { fill: var(--verse) }
+.spot.divides { fill: var(--paper); stroke: var(--verse) }
 .pin path, .landing path { stroke: var(--verse); stroke-width: 1.3 }
 .landing path { stroke-dasharray: 3 3 }
 .landing text { fill: var(--paper); font-size: 15px; text-anchor: middle }

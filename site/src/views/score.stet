@@ -67,8 +67,9 @@ view Landings(line: Line, verse: Int) {
   text = editor.settings[verse].syllables[selection.syllable else return].text
   (y, half) = (baseline(verse), text_width(text) / 2.0 + 6.0)
 
-  for at, x in carrying.places.filter_map(place => line.system.x_of(place)) key at {
-    <circle class="spot" cx={x} cy={y - 19.0} r="2.5"/>
+  for at, place in carrying.places key at {
+    x = line.system.x_of(place) else continue
+    <circle class="spot" class.divides={place.is_second} cx={x} cy={y - 19.0} r="2.5"/>
   }
   if carrying.target is some(place) and line.system.x_of(place) is some(x) {
     <g class="landing">

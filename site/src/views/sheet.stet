@@ -8,7 +8,7 @@ import ./staff { Staff }
 import ./words { Lettering, RowMarks }
 
 // The drawing is scaled to the paper, so a narrower layout gives larger print.
-const normal_width = 840.0
+const normal_width = 800.0
 const large_print_width = 600.0
 
 fn is_printable(verse: Setting) -> Bool {

@@ -9,7 +9,9 @@ h1 circle { fill: var(--ball) }
 }
 
 @media (max-width: 560px) {
-  h1 { width: 8.5rem; font-size: 0.85rem; line-height: 1.1; white-space: normal }
+  header { column-gap: 0 }
+  h1 { flex: 1 1 0; font-size: 0.9rem; line-height: 1.1; white-space: normal }
+  h1 svg { display: none }
 }
 
 @media print {

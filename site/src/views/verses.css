@@ -1,6 +1,7 @@
 aside { display: grid; gap: 0.6rem; align-content: start; padding: 1rem; grid-template-columns: minmax(0, 1fr) }
 h2 { margin: 0; font: 700 1.2rem var(--font-lyrics) }
 .hint, .tally { margin: 0; color: var(--muted-foreground); font-size: 0.8rem }
+aside > button { border: 1px dashed var(--muted-foreground); background: none }
 .hint code { white-space: nowrap; background: var(--paper) }
 
 .cards { display: grid; gap: 0.6rem; grid-template-columns: minmax(0, 1fr) }
