@@ -93,3 +93,10 @@ test "a new key only respells the notes, and transposing moves them as far as th
   expect tab.texts(css(".settings option:checked"))[2] == "A major / F♯ minor"
   expect tab.is_disabled("Transpose up")
 }
+
+test "a forgotten first note is put in front of the tune" {
+  tab = open_song("G4:4,", [""])
+  for key in ["right", "i", "down"] { tab.press(key) }
+  expect written(tab) == ["F4, quarter, in bar 1", "G4, quarter, in bar 1"]
+  expect tab.count(css(".breath")) == 1
+}

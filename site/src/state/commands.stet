@@ -16,6 +16,7 @@ pub type Action =
   | select(Int)
   | add_letter(Int)
   | add_rest
+  | add_before
   | length(Length)
   | dot
   | step(Int)
@@ -56,6 +57,7 @@ fn list_commands() -> List<Command<Action>> {
     command(:remove_note, "backspace", "Delete the note"),
     command(:remove_note, "delete", "Delete the note"),
     command(:add_rest, "r", "Add a rest"),
+    command(:add_before, "i", "Insert a note before"),
     command(:dot, ".", "Dotted"),
   ]
   for at, length in plain_lengths {
@@ -88,7 +90,7 @@ pub fn is_possible(action: Action) -> Bool {
     :slur => selection.note is some(at)
       and melody.chosen?.pitch is not none
       and not editor.tune.starts_phrase(at)
-    :remove_note => selection.note is not none
+    :add_before | :remove_note => selection.note is not none
     :nudge(_) | :pin | :stress => selection.syllable is not none
   }
 }
@@ -102,6 +104,7 @@ pub fn run(action: Action) {
     :deselect => selection.clear()
     :add_letter(letter) => melody.add_letter(letter)
     :add_rest => melody.add(none)
+    :add_before => melody.add_before()
     :length(length) => melody.set_length(length)
     :dot => melody.set_length(melody.length.with_dot_toggled() else return)
     :step(way) => melody.move_by_step(way)

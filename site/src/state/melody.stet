@@ -29,6 +29,13 @@ pub fn add_letter(letter: Int) {
   add(nearest_with_letter(editor.tune.key, letter, near))
 }
 
+// This is the way to put a note in front of the first.
+pub fn add_before() {
+  (some(at), some(note)) = (selection.note, @chosen) else return
+  editor.change(song => song.insert_note(at, Note { pitch: note.pitch, length: note.length }))
+  pick(at)
+}
+
 // Chooses a note, and lets it be heard.
 pub fn pick(at: Size) {
   selection.choose_note(at)

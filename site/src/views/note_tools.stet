@@ -32,6 +32,7 @@ pub view NoteTools() {
       <Tool does={:step(-1)}><Icon name={icons.arrow_down}/></Tool>
       <Tool does={:semitone(1)}>"♯"</Tool>
       <Tool does={:semitone(-1)}>"♭"</Tool>
+      <Tool does={:add_before}><Icon name={icons.copy_plus}/></Tool>
       <Tool does={:remove_note}><Icon name={icons.delete}/></Tool>
     </div>
     <div class="tool-group">
