@@ -60,6 +60,20 @@ test "pins that no longer leave room are kept until she removes them" {
   expect tab.texts(css(".badge, .tally")) == ["Fits", "3 syllables · 1 stretched"]
 }
 
+test "if a new breath clashes with one pin, she can remove just that one" {
+  tab = open_song(four_notes, ["go a-way now"])
+  for syllable in ["way, verse 1", "now, verse 1"] {
+    tab.click(syllable)
+    tab.press("p")
+  }
+
+  tab.click(css("#note-1"))
+  tab.press(",")
+  expect tab.texts(css(".remark")) == ["The breath in bar 1 would break “a-way”."]
+  tab.click("Remove the 1 pin in the way")
+  expect underlaid(tab, 0) == "go1 a3 way+ now4" and pinned(tab) == ["now"]
+}
+
 test "she's told when a deletion takes a pin with it" {
   tab = open_song(four_notes, ["one two"])
   tab.click("two, verse 1")

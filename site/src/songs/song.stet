@@ -48,6 +48,18 @@ pub fn Song.pin(edit self, verse: Int, syllable: Size, place: Place) {
   @verses[verse] = pinned
 }
 
+// The pins that can stay if the verse is to fit, oldest first. It's none if the pins aren't to blame.
+pub fn workable_pins(tune: Tune, verse: Verse) -> List<Pin>? {
+  var trial = Problem { tune, syllables: syllables(verse.text) }
+  if fitter.fit(trial) is :blocked(_) { return none }
+  for pin in verse.pins {
+    trial.pins.push(pin)
+    if fitter.fit(trial) is :blocked(_) { _ = trial.pins.pop() }
+  }
+
+  trial.pins
+}
+
 pub fn Song.add_verse(edit self) {
   @verses.push(Verse { id: (@verses.map(verse => verse.id).max() else 0) + 1 })
 }

@@ -3,6 +3,7 @@ import icons { Icon }
 import extra/sortable { Sortable }
 import ../fitting/setting { Setting }
 import ../fitting/wording { describe_stress, explain, summarize }
+import ../songs/song { workable_pins }
 import ../songs/verse { Verse }
 import ../state/editor
 import ../state/selection
@@ -82,6 +83,7 @@ view Card(typed: Verse, at: Int) {
     if not set.syllables.is_empty() and not editor.tune.notes.is_empty() {
       <Remarks set={set} at={at}/>
     }
+    if set.obstacle() is not none and not typed.pins.is_empty() { <Unblock typed={typed} at={at}/> }
     <div class="bottom">
       <p class="tally">{summarize(set)}</p>
       if not typed.pins.is_empty() {
@@ -125,4 +127,11 @@ view Remarks(set: Setting, at: Int) {
   if wordless > 0 {
     <p class="remark">"{wordless.with_noun("note has", "notes have")} no words yet."</p>
   }
+}
+
+view Unblock(typed: Verse, at: Int) {
+  kept = workable_pins(editor.tune, typed) else return
+  <button class="small" on.click={editor.change(song => song.verses[at].pins = kept)}>
+    "Remove the {(typed.pins.size - kept.size).with_noun("pin", "pins")} in the way"
+  </button>
 }
