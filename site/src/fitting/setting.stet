@@ -9,6 +9,8 @@ import ./sounds { Sound }
 pub data Setting { syllables: List<Syllable>, pins: List<Pin>, fit: Fit }
 
 pub fn Setting.new(problem: Problem) -> Setting {
+  claim result.syllables == problem.syllables and fitter.is_fair(problem, result.fit)
+
   Setting { syllables: problem.syllables, pins: problem.pins, fit: fitter.fit(problem) }
 }
 

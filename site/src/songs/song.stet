@@ -4,6 +4,7 @@ import json { Json }
 import ../fitting/fitter
 import ../fitting/lyrics { syllables }
 import ../fitting/rules { Pin, Place, Problem }
+import ../fitting/setting { Setting }
 import ../music/tune { Note, Tune }
 import ./verse { Verse }
 
@@ -26,7 +27,17 @@ pub fn read_song(text: Str) -> Song? {
 }
 
 pub fn problem_for(tune: Tune, verse: Verse) -> Problem {
+  claim result.tune == tune and result.pins == verse.pins
+
   Problem { tune, syllables: syllables(verse.text), pins: verse.pins }
+}
+
+// Everything that the page draws, plays or prints of the verses comes from these.
+pub fn Song.settings(self) -> List<Setting> {
+  claim result.size == @verses.size
+  claim every at, verse in @verses { result[at] == Setting(problem_for(@tune, verse)) }
+
+  @verses.map(verse => Setting(problem_for(@tune, verse)))
 }
 
 // Fails with the obstacle, and changes nothing, if the verse couldn't be sung with this pin.
@@ -48,7 +59,8 @@ pub fn Song.pin(edit self, verse: Int, syllable: Size, place: Place) {
   @verses[verse] = pinned
 }
 
-// The pins that can stay if the verse is to fit, oldest first. It's none if the pins aren't to blame.
+// The pins that can stay if the verse is to fit, oldest first. It's none if the pins aren't to
+// blame.
 pub fn workable_pins(tune: Tune, verse: Verse) -> List<Pin>? {
   var trial = Problem { tune, syllables: syllables(verse.text) }
   if fitter.fit(trial) is :blocked(_) { return none }

@@ -2,9 +2,8 @@
 import storage
 import extra/undo { History }
 import widgets/toasts
-import ../fitting/setting { Setting }
 import ../songs/samples
-import ../songs/song { Song, problem_for, read_song }
+import ../songs/song { Song, read_song }
 
 // A run of changes of one of these kinds is undone as a single step.
 pub type Burst = title | credit | tempo | words(verse_id: Int)
@@ -22,7 +21,7 @@ var last_burst: Burst? = none
 
 pub live current = @saved.value
 pub live tune = @current.tune
-pub live settings = @current.verses.map(verse => Setting(problem_for(@tune, verse)))
+pub live settings = @current.settings()
 pub live is_unreadable = @saved.is_unreadable
 pub live can_undo = @history.can_undo()
 pub live can_redo = @history.can_redo()

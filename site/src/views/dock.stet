@@ -17,7 +17,8 @@ pub view Dock() {
 view NoteGuide() {
   <p class="guide" role="status">
     if selection.note is some(at) {
-      <strong>"{describe_note(editor.tune, at)}."</strong> " The buttons change it, and the piano adds a note after it."
+      <strong>"{describe_note(editor.tune, at)}."</strong>
+      " The buttons change it, and the piano adds a note after it."
     } else if editor.tune.notes.is_empty() {
       <strong>"Start with the tune."</strong> " Play the keys below, or type the letters A to G."
     } else {

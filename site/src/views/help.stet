@@ -8,7 +8,9 @@ pub view HelpDialog(on.close) {
       <h2>"How it works"</h2>
       <button class="end" on.click={on.close()}>"Close"</button>
     </div>
-    <p>"Enter a tune and its breaths, and then type the verses. Each is fitted as you type. If you’d sing it differently, drag a syllable to the note that you want."</p>
+    <p>
+      "Enter a tune and its breaths, and then type the verses. Each is fitted as you type. If you’d sing it differently, drag a syllable to the note that you want."
+    </p>
     <div class="columns">
       <div><TypingHelp/></div>
       <div><ScoreHelp/></div>
@@ -21,7 +23,9 @@ pub view HelpDialog(on.close) {
 view TypingHelp() {
   <h3>"Typing a verse"</h3>
   <ul>
-    <li><code>"twin-kle"</code> " is two syllables of one word. No breath will fall between them."</li>
+    <li>
+      <code>"twin-kle"</code> " is two syllables of one word. No breath will fall between them."
+    </li>
     <li><code>"a-*way"</code> " has its stress on “way”. A word with no star sits on any beat."</li>
     <li><code>"mi_a-mor"</code> " sings “mi a” as one syllable."</li>
     <li><code>"a=nochd"</code> " is a break whose hyphen is part of the spelling."</li>
@@ -34,7 +38,10 @@ view ScoreHelp() {
   <ul>
     <li>"A dot over a note marks a strong beat, and a comma marks a breath."</li>
     <li><strong>"Bold"</strong> " syllables are stressed."</li>
-    <li><strong class="clash">"Red"</strong> " ones are stressed on a weak beat, or light on a strong one."</li>
+    <li>
+      <strong class="clash">"Red"</strong>
+      " ones are stressed on a weak beat, or light on a strong one."
+    </li>
     <li>"Small notes show a note that’s divided for that verse alone."</li>
     <li>"A dashed slur is a stretch that only some verses make."</li>
   </ul>

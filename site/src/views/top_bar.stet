@@ -34,7 +34,9 @@ pub view TopBar() {
     >
       <Icon name={icons.folder_open}/>
     </uploads.FileButton>
-    <button class="ghost tool" aria-label="Help" data-tip="Help" on.click={@shows_help = true}><Icon name={icons.circle_question_mark}/></button>
+    <button class="ghost tool" aria-label="Help" data-tip="Help" on.click={@shows_help = true}>
+      <Icon name={icons.circle_question_mark}/>
+    </button>
     <button aria-label="Print sheet" on.click={@shows_sheet = true}>
       <Icon name={icons.printer}/><span class="wide-only">"Print sheet"</span>
     </button>
