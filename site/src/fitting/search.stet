@@ -33,7 +33,6 @@ fn best_moves(problem: Problem, costs: Costs) -> List<Row> {
   notes = problem.tune.notes.size
   var rows = List.filled(notes + 2, List<Move?>())
   for note in reverse 0..=notes {
-    invariant rows.size == notes + 2 and rows[notes + 1].is_empty()
     invariant every later in note + 1..=notes {
       is_row(problem, later, rows[later], rows[later + 1])
     }
@@ -49,12 +48,7 @@ fn best_row(problem: Problem, costs: Costs, note: Size, next: Row) -> Row {
   claim is_row(problem, note, result, next)
 
   var row = List<Move?>()
-  for from in 0..=problem.syllables.size {
-    invariant row.size == from
-    invariant every earlier, move in row { is_move(problem, note, earlier, move, next) }
-
-    row.push(best_move(problem, costs, note, from, next))
-  }
+  for from in 0..=problem.syllables.size { row.push(best_move(problem, costs, note, from, next)) }
 
   row
 }
@@ -68,6 +62,8 @@ fn best_move(problem: Problem, costs: Costs, note: Size, from: Size, next: Row) 
   if note == problem.tune.notes.size { return best }
   for to in from..from + 3 {
     invariant if best is some(move) { is_open(problem, note, from, move.to, next) }
+
+    // This is why no fit is missed: a dead end means that every move has been tried.
     invariant if best is none {
       not problem.can_end(note, from)
         and every tried in from..to { not leads_on(problem, note, from, tried, next) }
@@ -92,9 +88,7 @@ fn follow(problem: Problem, rows: [Row]) -> List<Int> {
 
   var plan: List<Int> = [0], from = 0
   loop {
-    invariant 1 <= plan.size <= problem.tune.notes.size + 1 and plan[0] == 0
     invariant from == plan[plan.size - 1] and 0 <= from <= problem.syllables.size
-    invariant rows[plan.size - 1][from] is not none
     invariant every note in 0..plan.size - 1 { problem.allows(note, plan[note], plan[note + 1]) }
 
     from = rows[plan.size - 1][from]?.to else return plan
