@@ -27,3 +27,15 @@ test "nothing that's pressed or typed makes the page panic" {
   set_time_limit(180s)
   open_tab("/").run_random_steps(150)
 }
+
+test "the score shows the key, the stresses and the stretches" {
+  tab = open_tab("/")
+  expect tab.count(css(".slur.dashed")) == 3 and tab.count(css(".slur.solid")) == 2
+  expect tab.count(css(".verse-2 .cue")) == 6 and tab.count(css(".cue")) == 6
+  for button in ["Songs", "Amazing Grace"] { tab.click(button) }
+  expect tab.count(css("#system-0 .sharp")) == 1
+  expect tab.texts(css(".verse-0 .stressed"))[..4] == ["maz", "grace,", "sweet", "sound"]
+  expect tab.count(css(".verse-0 .hyphen")) == 2 and tab.count(css(".verse-0 .extender")) == 9
+  tab.click("Transpose up")
+  expect tab.count(css("#system-0 .flat")) == 4 and tab.count(css(".sharp")) == 0
+}

@@ -20,6 +20,7 @@ test "the ball follows the chosen verse in time, through a division and a stretc
   expect tab.texts(css(".singing")) == ["mer"]
   (from, to) = (number(tab, "#syllable-1-0 text", "x"), number(tab, "#syllable-1-1 text", "x"))
   expect 0.4 < (number(tab, ".ball", "cx") - from) / (to - from) < 0.6
+  expect 20.0 < number(tab, "#syllable-1-0 text", "y") - number(tab, ".ball", "cy") < 50.0
   for syllable in ["ri", "ly", "ly"] {
     wait(1s)
     expect tab.texts(css(".singing")) == [syllable]
