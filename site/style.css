@@ -50,3 +50,8 @@ body { background: var(--desk) }
 @media (max-width: 959px) {
   :root { scroll-padding-block: 4rem 13rem }
 }
+
+@media (max-width: 560px) {
+  .guide { font-size: 0.72rem }
+  .tool-group .tool { min-width: 1.8rem; padding-inline: 0.3rem; font-size: 0.8rem }
+}
