@@ -1,6 +1,6 @@
 // What the page promises about a fitted verse, said from the singer's side. None of this runs, and
 // none of it uses the rules that the search follows, so a slip in those can't hide here.
-import ../music/tune { Tune }
+import ../music/tune { Tune, divide }
 import ./rules { Problem }
 import ./sounds { Sound }
 
@@ -62,10 +62,82 @@ pub spec fn keeps_limits(tune: Tune, sounds: [Sound]) -> Bool {
   }
 }
 
+// The sounds take every note in turn, whole or in two parts.
+pub spec fn keeps_notes(tune: Tune, sounds: [Sound]) -> Bool {
+  notes_begun(sounds, sounds.size) == tune.notes.size
+    and every at in 0..sounds.size { takes_its_turn(tune, sounds, at) }
+}
+
+pub spec fn takes_its_turn(tune: Tune, sounds: [Sound], at: Int) -> Bool {
+  if sounds[at].place.is_second {
+    at > 0 and is_division(tune, sounds[at - 1], sounds[at])
+  } else {
+    sounds[at].place.note == notes_begun(sounds, at)
+  }
+}
+
+// How many notes the first `count` sounds have reached.
+pub spec fn notes_begun(sounds: [Sound], count: Int) -> Int {
+  if count == 0 { 0 } else { sounds[count - 1].place.note + 1 }
+}
+
+// A note is only divided to carry two syllables.
+pub spec fn is_division(tune: Tune, first: Sound, second: Sound) -> Bool {
+  first.place.note == second.place.note
+    and not first.place.is_second
+    and first.voice is :begins(_)
+    and second.voice is :begins(_)
+    and tune.notes.get(first.place.note) is some(note)
+    and divide(note.length) == some((first.length, second.length))
+}
+
+// A stretch carries on the syllable of the sound before it, and never across a breath or a rest.
+pub spec fn keeps_stretches(tune: Tune, sounds: [Sound]) -> Bool {
+  every at, sound in sounds {
+    if sound.voice is :holds(held) {
+      at > 0
+        and (sounds[at - 1].voice == :begins(held) or sounds[at - 1].voice == :holds(held))
+        and is_in_one_breath(tune, sound.place.note)
+    }
+  }
+}
+
+// No syllable begins on a slurred note, and the verse doesn't end partway through a slur.
+pub spec fn keeps_slurs(tune: Tune, sounds: [Sound]) -> Bool {
+  every at, sound in sounds {
+    if is_in_one_breath(tune, sound.place.note)
+        and tune.notes[sound.place.note].stretch == :required {
+      sound.voice is :holds(_)
+        or (sound.voice == :wordless and at > 0 and sounds[at - 1].voice == :wordless)
+    }
+  }
+}
+
+// Whether this note and the one before it are both sung, with no breath between them.
+pub spec fn is_in_one_breath(tune: Tune, note: Int) -> Bool {
+  0 < note < tune.notes.size
+    and tune.notes[note].pitch is not none
+    and tune.notes[note - 1].pitch is not none
+    and not tune.notes[note - 1].has_breath
+}
+
+// A note that isn't a rest is only left without words once the verse is over.
+pub spec fn leaves_no_gap(tune: Tune, sounds: [Sound]) -> Bool {
+  every at, sound in sounds {
+    if sound.voice == :wordless and tune.notes.get(sound.place.note)?.pitch is not none {
+      every later in at..sounds.size { sounds[later].voice == :wordless }
+    }
+  }
+}
+
 pub spec fn are_kept(problem: Problem, sounds: [Sound]) -> Bool {
   sings_each_once(problem, sounds)
     and keeps_words_whole(problem, sounds)
     and keeps_pins(problem, sounds)
     and keeps_time(problem.tune, sounds)
     and keeps_limits(problem.tune, sounds)
+    and keeps_notes(problem.tune, sounds)
+    and keeps_stretches(problem.tune, sounds)
+    and keeps_slurs(problem.tune, sounds)
+    and leaves_no_gap(problem.tune, sounds)
 }

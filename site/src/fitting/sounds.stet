@@ -42,6 +42,19 @@ pub fn sing(problem: Problem, plan: [Int]) -> List<Sound> {
     invariant every i, sound in sounds { sound.start == promises.end_of(sounds, i) }
     invariant every sound in sounds { promises.is_within_note(problem.tune, sound) }
     invariant promises.keeps_limits(problem.tune, sounds)
+    invariant at == promises.notes_begun(sounds, sounds.size)
+    invariant every i in 0..sounds.size { promises.takes_its_turn(problem.tune, sounds, i) }
+    invariant every sound in sounds { sound.place.note < at }
+    invariant if at > 0 {
+      sounds[sounds.size - 1].syllable() == still_sounding(problem, plan, at)
+    }
+
+    invariant promises.keeps_stretches(problem.tune, sounds)
+    invariant promises.keeps_slurs(problem.tune, sounds)
+    invariant promises.leaves_no_gap(problem.tune, sounds)
+    invariant at >= plan.size or every sound in sounds {
+      sound.voice != :wordless or problem.tune.notes[sound.place.note].is_rest()
+    }
 
     whole = Sound { place: Place { note: at }, start, length: note.length, voice: :wordless }
     if at + 1 >= plan.size or note.is_rest() {
@@ -68,6 +81,11 @@ pub fn sing(problem: Problem, plan: [Int]) -> List<Sound> {
 }
 
 spec fn begun_before(plan: [Int], note: Int) -> Int { plan[min(note, plan.size - 1)] }
+
+// The syllable that's being sung as the note before this one ends.
+spec fn still_sounding(problem: Problem, plan: [Int], note: Int) -> Int? {
+  if note >= plan.size or problem.tune.notes[note - 1].is_rest() { none } else { plan[note] - 1 }
+}
 
 // A sound only begins a syllable that the plan gives to its note.
 spec fn follows(plan: [Int], sound: Sound) -> Bool {
