@@ -19,11 +19,12 @@ pub fn fit(problem: Problem) -> Fit {
   :fitted(sing(problem, plan))
 }
 
-// A fit keeps every promise, and a verse is only turned away if it has no legal plan at all.
+// A fit keeps every promise, and a verse is only turned away if no way of singing it would.
 pub spec fn is_fair(problem: Problem, outcome: Fit) -> Bool {
   match outcome {
     :fitted(sung) => promises.are_kept(problem, sung)
-    :blocked(_) => every plan: List<Int> { not problem.is_legal(plan) }
+    :blocked(_) => promises.cannot_be_kept(problem)
+      and every plan: List<Int> { not problem.is_legal(plan) }
   }
 }
 

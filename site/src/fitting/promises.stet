@@ -141,3 +141,8 @@ pub spec fn are_kept(problem: Problem, sounds: [Sound]) -> Bool {
     and keeps_slurs(problem.tune, sounds)
     and leaves_no_gap(problem.tune, sounds)
 }
+
+// No way of singing the verse keeps all the promises.
+pub spec fn cannot_be_kept(problem: Problem) -> Bool {
+  every sounds: List<Sound> { not are_kept(problem, sounds) }
+}

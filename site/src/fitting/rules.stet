@@ -13,6 +13,9 @@ pub data Problem { tune: Tune, syllables: List<Syllable>, pins: List<Pin> = [] }
 // Whether the syllables `from..to` may be the ones that begin on a note. With none, the note is a
 // rest or stretches the syllable before it. With two, it's divided.
 pub fn Problem.allows(self, note: Int, from: Int, to: Int) -> Bool {
+  require 0 <= note < @tune.notes.size
+  claim never panics
+
   0 <= from <= to <= @syllables.size
     and can_carry(@tune, note, to - from)
     and not @breaks_word(note, to)
@@ -43,7 +46,9 @@ pub fn open_places(tune: Tune) -> List<Place> {
 
 // Whether the singer would breathe inside a word, with `begun` syllables begun by this note's end.
 pub fn Problem.breaks_word(self, note: Int, begun: Int) -> Bool {
-  @tune.notes[note].ends_phrase() and begun > 0 and not @syllables[begun - 1].ends_word
+  @tune.notes[note].ends_phrase()
+    and 0 < begun < @syllables.size
+    and not @syllables[begun - 1].ends_word
 }
 
 fn Pin.is_kept(self, from: Int, to: Int) -> Bool {

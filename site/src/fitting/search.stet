@@ -1,6 +1,9 @@
 // Finds the cheapest legal plan, by working back from the end of the tune.
 import ./costs { Costs }
+import ./coverage { is_between_notes, syllables_begun }
+import ./promises { are_kept, notes_begun }
 import ./rules { Problem }
+import ./sounds { Sound }
 
 // The best way to go on from a note. `to` is how many syllables have begun after it, or none if
 // the verse ends before it.
@@ -15,10 +18,16 @@ pub fn cheapest_plan(problem: Problem, costs: Costs) -> List<Int>? {
     every plan: List<Int> { not problem.is_legal(plan) }
   }
 
+  claim if result is none { promises.cannot_be_kept(problem) }
+
   rows = best_moves(problem, costs)
   if rows[0][0] is none {
     prove every plan: List<Int> { not problem.is_legal(plan) } by {
       if problem.is_legal(plan) { is_never_missed(problem, rows, plan, 0) }
+    }
+
+    prove every sung: List<Sound> { not are_kept(problem, sung) } by {
+      if are_kept(problem, sung) { is_never_refused(problem, rows, sung, 0) }
     }
 
     return none
@@ -136,4 +145,24 @@ proof fn is_never_missed(problem: Problem, rows: [Row], plan: [Int], note: Int) 
   claim 0 <= plan[note] < rows[note].size and rows[note][plan[note]] is not none
 
   if note + 1 < plan.size { is_never_missed(problem, rows, plan, note + 1) }
+}
+
+proof fn is_never_refused(problem: Problem, rows: [Row], sung: [Sound], at: Int) {
+  require is_table(problem, rows) and are_kept(problem, sung) and is_between_notes(sung, at)
+  require at == 0 or not coverage.is_over(problem, sung, at - 1)
+
+  spec note = notes_begun(sung, at)
+  spec from = syllables_begun(sung, at)
+  claim 0 <= note <= problem.tune.notes.size
+    and from < rows[note].size
+    and rows[note][from] is not none
+
+  decreases sung.size - at
+
+  if coverage.is_over(problem, sung, at) {
+    coverage.may_end(problem, sung, at)
+  } else {
+    coverage.may_go_on(problem, sung, at)
+    is_never_refused(problem, rows, sung, coverage.note_end(sung, at))
+  }
 }
