@@ -1,7 +1,7 @@
 // What the page promises about a fitted verse, said from the singer's side. None of this runs, and
 // none of it uses the rules that the search follows, so a slip in those can't hide here.
 import ../music/tune { Tune, divide }
-import ./rules { Problem }
+import ./rules { Pin, Problem }
 import ./sounds { Sound }
 
 // Every syllable is sung once, in its typed order.
@@ -23,10 +23,12 @@ pub spec fn keeps_words_whole(problem: Problem, sounds: [Sound]) -> Bool {
 }
 
 pub spec fn keeps_pins(problem: Problem, sounds: [Sound]) -> Bool {
-  every pin in problem.pins {
-    any sound in sounds {
-      sound.place == pin.place and sound.voice == :begins(pin.syllable)
-    }
+  every pin in problem.pins { keeps_pin(pin, sounds) }
+}
+
+pub spec fn keeps_pin(pin: Pin, sounds: [Sound]) -> Bool {
+  any sound in sounds {
+    sound.place == pin.place and sound.voice == :begins(pin.syllable)
   }
 }
 

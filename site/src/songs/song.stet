@@ -3,8 +3,10 @@
 import json { Json }
 import ../fitting/fitter
 import ../fitting/lyrics { syllables }
+import ../fitting/promises { are_kept, cannot_be_kept }
 import ../fitting/rules { Pin, Place, Problem }
 import ../fitting/setting { Setting }
+import ../fitting/sounds { Sound }
 import ../music/tune { Note, Tune }
 import ./verse { Verse }
 
@@ -43,12 +45,22 @@ pub fn Song.settings(self) -> List<Setting> {
 // Fails with the obstacle, and changes nothing, if the verse couldn't be sung with this pin.
 pub fn Song.pin(edit self, verse: Int, syllable: Size, place: Place) {
   require 0 <= verse < @verses.size
+  spec wanted = Pin { syllable, place }
+  claim fails
+    == not any sung: List<Sound> { sings_with(old @tune, old @verses[verse], wanted, sung) }
   claim if fails { identical(self, old self) }
   claim if succeeds { @verses[verse].pins.has(Pin { syllable, place }) }
   claim every pin in old @verses[verse].pins {
     pin.syllable == syllable or @verses[verse].pins.has(pin)
   }
 
+  claim if succeeds {
+    every pin in @verses[verse].pins {
+      pin == wanted or (pin.syllable != syllable and old @verses[verse].pins.has(pin))
+    }
+  }
+
+  claim @verses[verse].text == old @verses[verse].text
   claim identical(@tune, old @tune) and @verses.size == old @verses.size
   claim every at, other in old @verses { at == verse or identical(@verses[at], other) }
 
@@ -59,17 +71,48 @@ pub fn Song.pin(edit self, verse: Int, syllable: Size, place: Place) {
   @verses[verse] = pinned
 }
 
+// Whether these sounds keep every promise and the new pin, along with the pins on other syllables.
+pub spec fn sings_with(tune: Tune, verse: Verse, new: Pin, sung: [Sound]) -> Bool {
+  are_kept(Problem { tune, syllables: syllables(verse.text) }, sung)
+    and promises.keeps_pin(new, sung)
+    and every pin in verse.pins {
+      pin.syllable == new.syllable or promises.keeps_pin(pin, sung)
+    }
+}
+
 // The pins that can stay if the verse is to fit, oldest first. It's none if the pins aren't to
 // blame.
 pub fn workable_pins(tune: Tune, verse: Verse) -> List<Pin>? {
+  spec unpinned = Problem { tune, syllables: syllables(verse.text) }
+  claim (result is none) == cannot_be_kept(unpinned)
+  claim if result is some(kept) {
+    not cannot_be_kept(Problem { ..unpinned, pins: kept })
+      and (every pin in kept { verse.pins.has(pin) })
+      and every pin in verse.pins {
+        kept.has(pin) or is_in_the_way(pin, Problem { ..unpinned, pins: kept })
+      }
+  }
+
   var trial = Problem { tune, syllables: syllables(verse.text) }
   if fitter.fit(trial) is :blocked(_) { return none }
-  for pin in verse.pins {
+  for at, pin in verse.pins {
+    invariant trial.tune == tune and trial.syllables == unpinned.syllables
+    invariant not cannot_be_kept(trial) and every kept in trial.pins { verse.pins.has(kept) }
+    invariant every tried in verse.pins[..at] {
+      trial.pins.has(tried) or is_in_the_way(tried, trial)
+    }
+
     trial.pins.push(pin)
     if fitter.fit(trial) is :blocked(_) { _ = trial.pins.pop() }
   }
 
   trial.pins
+}
+
+pub spec fn is_in_the_way(pin: Pin, problem: Problem) -> Bool {
+  every sung: List<Sound> {
+    not (are_kept(problem, sung) and promises.keeps_pin(pin, sung))
+  }
 }
 
 pub fn Song.add_verse(edit self) {
