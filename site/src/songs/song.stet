@@ -120,22 +120,63 @@ pub fn Song.add_verse(edit self) {
 }
 
 pub fn Song.insert_note(edit self, at: Int, note: Note) {
-  @tune.notes.insert(at, note)
-  for edit verse in @verses {
-    for edit pin in verse.pins {
-      if pin.place.note >= at { pin.place.note += 1 }
-    }
+  require 0 <= at <= @tune.notes.size
+  claim @tune.notes == old @tune.notes[..at] + [note] + old @tune.notes[at..]
+  claim has_same_words(old @verses, @verses)
+  claim every row, verse in old @verses { are_shifted(verse.pins, @verses[row].pins, at, 1) }
+  claim every row, verse in old @verses {
+    are_on_like_notes(old @tune, verse.pins, @tune, @verses[row].pins)
   }
+
+  @tune.notes.insert(at, note)
+  for edit verse in @verses { shift(edit verse.pins, at, 1) }
 }
 
 // The pins on the note go with it.
 pub fn Song.remove_note(edit self, at: Size) {
+  require at < @tune.notes.size
+  claim @tune.notes == old @tune.notes[..at] + old @tune.notes[at + 1..]
+  claim has_same_words(old @verses, @verses)
+  claim every row, verse in old @verses {
+    others = verse.pins.filter(pin => pin.place.note != at)
+    are_shifted(others, @verses[row].pins, at + 1, -1)
+      and are_on_like_notes(old @tune, others, @tune, @verses[row].pins)
+  }
+
   _ = @tune.notes.remove(at)
   for edit verse in @verses {
     verse.pins.retain(pin => pin.place.note != at)
-    for edit pin in verse.pins {
-      if pin.place.note > at { pin.place.note -= 1 }
-    }
+    shift(edit verse.pins, at + 1, -1)
+  }
+}
+
+fn shift(edit pins: List<Pin>, from: Int, steps: Int) {
+  claim are_shifted(old pins, pins, from, steps)
+
+  for edit pin in pins {
+    if pin.place.note >= from { pin.place.note += steps }
+  }
+}
+
+pub spec fn has_same_words(before: [Verse], after: [Verse]) -> Bool {
+  after.size == before.size
+    and every row, verse in before { after[row].id == verse.id and after[row].text == verse.text }
+}
+
+// Whether the pins are as they were, except that those from the note `from` on have moved.
+pub spec fn are_shifted(before: [Pin], after: [Pin], from: Int, steps: Int) -> Bool {
+  after.size == before.size and every at, pin in before {
+    after[at].syllable == pin.syllable
+      and after[at].letter == pin.letter
+      and after[at].place.is_second == pin.place.is_second
+      and after[at].place.note == pin.place.note + if pin.place.note >= from { steps } else { 0 }
+  }
+}
+
+// No pin has slipped onto a note that sounds different, or off the end of the tune.
+pub spec fn are_on_like_notes(old_tune: Tune, before: [Pin], tune: Tune, after: [Pin]) -> Bool {
+  after.size == before.size and every at, pin in before {
+    tune.notes.get(after[at].place.note) == old_tune.notes.get(pin.place.note)
   }
 }
 
