@@ -105,3 +105,33 @@ test "a drag that's abandoned changes nothing" {
   tab.pointer_up()
   expect tab.is_disabled("Undo") and tab.count(css(".landing")) == 0
 }
+
+fn paste_over(tab: BrowserTab, text: Str) {
+  tab.press_in("Verse 1", "ctrl+a")
+  tab.paste("Verse 1", text)
+}
+
+test "pins stay on their syllables through a paste, and she's told of any that don't" {
+  tab = open_song("C4:4 ".repeat(8), ["the *sun is *bright to-*day"])
+  for syllable in ["sun, verse 1", "bright, verse 1"] {
+    tab.click(syllable)
+    tab.press("p")
+  }
+
+  paste_over(tab, "oh the *sun is *bright *now")
+  expect pinned(tab) == ["sun", "bright"] and tab.count(css(".toast")) == 0
+  paste_over(tab, "see the *moon is *bright")
+  expect pinned(tab) == ["moon", "bright"]
+  expect tab.has_text(css(".toast"), "That also moved 1 pin to a new syllable.")
+  paste_over(tab, "un dau tri pe-dwar")
+  expect pinned(tab) == [] and tab.has_text(css("body"), "That also removed 2 pins.")
+}
+
+test "the caret tells repeated syllables apart after letters that aren't ASCII" {
+  tab = open_song(four_notes, ["ŵŵŵŵŵ la"])
+  tab.click("la, verse 1")
+  tab.press("p")
+  tab.press_in("Verse 1", "end")
+  tab.paste("Verse 1", " la")
+  expect tab.value("Verse 1") == "ŵŵŵŵŵ la la" and tab.count(css("#syllable-0-1 .pin")) == 1
+}

@@ -49,6 +49,16 @@ fn Reader.read_piece(edit self, piece: Str, from: Int) {
 // An apostrophe is a letter in many languages, so it can't be the mark for a stress.
 pub fn without_marks(piece: Str) -> Text { piece.replace("*", "").replace("ˈ", "") }
 
+// Where each letter of a typed syllable is, in bytes. Its marks and punctuation are left out.
+pub fn letter_offsets(piece: Str) -> List<Int> {
+  var offsets = List<Int>()
+  for (at, char) in unicode.char_indices(piece) {
+    if char != 'ˈ' and not unicode.is_punctuation_or_symbol(char) { offsets.push(at) }
+  }
+
+  offsets
+}
+
 fn is_punctuation(text: Str) -> Bool {
   unicode.trim_where(text, unicode.is_punctuation_or_symbol).is_empty()
 }

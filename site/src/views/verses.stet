@@ -1,6 +1,7 @@
 // The verses as they're typed, each with what the fitter has to say about it.
 import icons { Icon }
 import extra/sortable { Sortable }
+import widgets/toasts
 import ../fitting/setting { Setting }
 import ../fitting/wording { describe_stress, explain, summarize }
 import ../songs/song { workable_pins }
@@ -46,10 +47,16 @@ pub view Verses() {
 
 view Card(typed: Verse, at: Int) {
   fn retype(text: Str, caret: Int) {
+    var passed = 0
     editor.change_and_count_pins(
-      song => song.verses[at].retype(text, caret: caret),
+      song => passed = song.verses[at].retype(text, caret: caret),
       burst: :words(typed.id),
     )
+    if passed > 0 {
+      toasts.show(
+        "That also moved {passed.with_noun("pin to a new syllable", "pins to new syllables")}."
+      )
+    }
   }
 
   set = editor.settings.get(at) else return
