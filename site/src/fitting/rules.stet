@@ -5,8 +5,9 @@ import ./lyrics { Syllable }
 // Where a syllable can begin: on a note, or on the second part of that note once it's divided.
 pub data Place { note: Size, is_second: Bool = false }
 
-// `letter` is how many bytes into its syllable the pin sits, so that it can follow the typing.
-pub data Pin { syllable: Size, place: Place, letter: Size = 0 }
+// So that it can follow the typing, a pin knows which letters of its syllable are its own. They run
+// from `letter` to `last_letter` or the end, which are counted in bytes.
+pub data Pin { syllable: Size, place: Place, letter: Size = 0, last_letter: Size? = none }
 
 pub data Problem { tune: Tune, syllables: List<Syllable>, pins: List<Pin> = [] }
 

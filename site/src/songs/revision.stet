@@ -78,11 +78,11 @@ pub fn Revision.follow(self, pin: Pin) -> Pin? {
   }
 
   if pin.syllable >= @before.spellings.size { return none }
-  by_letter = @follow_letter(pin)
+  by_letter = @follow_letters(pin)
   at = @changed.new_position(pin.syllable) else try @guess(pin, by_letter)
   if not may_pass(@before.spellings, pin.syllable, @after.spellings, at) { return none }
   if by_letter is some(moved) and moved.syllable == at { return moved }
-  Pin { syllable: at, place: pin.place }
+  Pin { syllable: at, place: pin.place, letter: 0, last_letter: none }
 }
 
 // A pin only passes to another spelling if the edit did away with its own, and brought in that one.
@@ -95,24 +95,34 @@ pub fn may_pass(before: [Text], was: Int, after: [Text], now: Int) -> Bool {
 }
 
 fn Revision.guess(self, pin: Pin, by_letter: Pin?) -> Int? {
-  // The letters at the two ends of a paste may only be shared by chance.
-  edited: Int? = if @bytes.is_replacement() { none } else { by_letter.map(it => Int(it.syllable)) }
-  at = @matches.get(pin.syllable) else (edited else try @typed_over.get(pin.syllable))
+  // The letters at the two ends of a replacement may only be shared by chance.
+  edited = if @bytes.is_replacement() {
+    @typed_over.get(pin.syllable)
+  } else {
+    by_letter.map(it => Int(it.syllable))
+  }
+
+  at = @matches.get(pin.syllable) else try edited
   if @changed.from <= at < @changed.new_end { at } else { none }
 }
 
-// The pin holds on to its own letter, or failing that to another of its syllable's. That takes it
-// through the keystrokes that join syllables and split them.
-fn Revision.follow_letter(self, pin: Pin) -> Pin? {
+// The pin goes with the first of its own letters that's left. That takes it through the keystrokes
+// that join syllables and split them, without leaving it on a neighbor.
+fn Revision.follow_letters(self, pin: Pin) -> Pin? {
   claim if result is some(moved) { moved.place == pin.place }
 
-  syllable = @before.syllables[pin.syllable]
-  letters = lyrics.letter_offsets(@before.text[syllable.from..syllable.to])
-  for letter in letters.sorted_by(it => it < pin.letter) {
-    at = @bytes.new_position(syllable.from + letter) else continue
-    found = @after.syllables.find_where(it => it.from <= at < it.to) else continue
-    return Pin { syllable: found, place: pin.place, letter: at - @after.syllables[found].from }
-  }
+  left = own_letters(@before, pin).filter_map(at => @bytes.new_position(at))
+  first = try left.first()
+  found = try @after.syllables.find_where(it => it.from <= first < it.to)
+  (start, end) = (@after.syllables[found].from, @after.syllables[found].to)
+  last = left.last_where(at => at < end) else first
+  Pin { syllable: found, place: pin.place, letter: first - start, last_letter: last - start }
+}
 
-  none
+// Where a pin's letters are in the verse. One from a file may name none, and then has them all.
+fn own_letters(draft: Draft, pin: Pin) -> List<Int> {
+  syllable = draft.syllables[pin.syllable]
+  all = lyrics.letter_offsets(draft.text[syllable.from..syllable.to])
+  own = all.filter(at => pin.letter <= at <= (pin.last_letter else at))
+  (if own.is_empty() { all } else { own }).map(at => syllable.from + at)
 }

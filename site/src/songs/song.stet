@@ -168,6 +168,7 @@ pub spec fn are_shifted(before: [Pin], after: [Pin], from: Int, steps: Int) -> B
   after.size == before.size and every at, pin in before {
     after[at].syllable == pin.syllable
       and after[at].letter == pin.letter
+      and after[at].last_letter == pin.last_letter
       and after[at].place.is_second == pin.place.is_second
       and after[at].place.note == pin.place.note + if pin.place.note >= from { steps } else { 0 }
   }

@@ -48,6 +48,12 @@ test "a pin stays behind a star that's given to a new word" {
   expect verse.pinned_syllables() == [1]
 }
 
+test "a pinned word that's rubbed out from the next word's side doesn't leave its pin there" {
+  var verse = pinned("sun is", [0])
+  for count in reverse 0..=3 { _ = verse.retype("{"sun"[..count]}is", caret: count) }
+  expect verse.pins == []
+}
+
 test "a pin goes back to its half of a word that's joined, stressed and split again" {
   var verse = pinned("a-way", [1])
   _ = verse.retype("away", caret: 1)
