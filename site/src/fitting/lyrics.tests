@@ -50,3 +50,79 @@ test "every letter that's typed is in one syllable, in order" (strokes: List<Key
 test "any text can be read" (verse: Text) {
   expect syllables(verse).all(it => not it.text.is_empty())
 }
+
+// A syllable as it's typed and as it's shown.
+table Piece   | typed: Str | shown: Str | is_stressed: Bool {
+  plain       | "la"       | "la"       | false
+  starred     | "*la"      | "la"       | true
+  star_inside | "“*Ŵy"     | "“Ŵy"      | true
+  marked      | "ˈsêr,"    | "sêr,"     | true
+  apostrophe  | "’tis"     | "’tis"     | false
+  elided      | "mi_a"     | "mi‿a"     | false
+  wide        | "星"       | "星"       | false
+}
+
+// What's typed after a syllable. `adds` is the part of it that's shown with the syllable.
+table Gap        | typed: Str  | adds: Str | ends_word: Bool | ends_line: Bool {
+  space          | " "         | ""        | true            | false
+  spaces         | " \t "      | ""        | true            | false
+  no_break_space | "\u{a0}"    | ""        | true            | false
+  wide_space     | "\u{3000}"  | ""        | true            | false
+  line           | "\n"        | ""        | true            | true
+  blank_line     | " \r\n\r\n" | ""        | true            | true
+  lone_star      | " * "       | ""        | true            | false
+  exclamation    | " ! "       | " !"      | true            | false
+  dash           | " —\n"      | " —"      | true            | true
+  hyphen         | "-"         | ""        | false           | false
+  true_hyphen    | "‐"         | ""        | false           | false
+  two_hyphens    | "--"        | ""        | false           | false
+  spaced_hyphen  | " - "       | ""        | false           | false
+  hyphen_at_end  | "-\n"       | ""        | false           | true
+  hyphen_first   | "\n-"       | ""        | false           | true
+  comma_between  | "- , "      | " ,"      | false           | false
+  spelled_hyphen | "="         | "-"       | false           | false
+}
+
+test "words, lines and stresses are read as they were typed" (
+  opening: Gap,
+  drawn: List<(Piece, Gap)>,
+) {
+  // Punctuation there would go with the first syllable.
+  var verse: Text = if opening.adds.starts_with(" ") { "" } else { opening.typed }
+  var expected = List<Syllable>()
+  for at, (piece, gap) in drawn {
+    is_last = at == drawn.size - 1
+    follows_stress = at > 0 and drawn[at - 1].0.is_stressed and not drawn[at - 1].1.ends_word
+    leads_to_stress = not is_last and drawn[at + 1].0.is_stressed and not gap.ends_word
+    expected.push(Syllable {
+      text: "{piece.shown}{gap.adds}",
+      stress: if piece.is_stressed {
+        :stressed
+      } else if follows_stress or leads_to_stress {
+        :unstressed
+      } else {
+        :free
+      },
+      ends_word: gap.ends_word or is_last,
+      ends_line: gap.ends_line or is_last,
+      from: verse.size,
+      to: verse.size + piece.typed.size,
+    })
+
+    verse.add("{piece.typed}{gap.typed}")
+  }
+
+  expect syllables(verse) == expected
+}
+
+test "whatever is typed, a word goes on just where there's a hyphen before the next syllable" (
+  strokes: List<Keystroke>,
+) {
+  verse = strokes.map(typed).join("")
+  found = syllables(verse)
+  for at, syllable in found {
+    between = verse[syllable.to..found.get(at + 1)?.from else syllable.to]
+    expect syllable.ends_word == not (between.has('-') or between.has('='))
+    expect not verse[syllable.from..syllable.to].bytes.any(it => it is ' ' | '\n' | '-' | '=')
+  }
+}
