@@ -1,8 +1,11 @@
 import ../fitting/lyrics { syllables }
 import ../fitting/rules { Problem }
 import ../music/shorthand { notes }
+import ../sketches { Sketch, barlines_before }
 import ../songs/samples
 import ../songs/song { problem_for }
+import ./bounce { ball_at }
+import ./underlay { Label }
 
 fn one_line(melody: Str, verses: [Str]) -> Line {
   tune = Tune { notes: notes(melody) }
@@ -42,5 +45,82 @@ test "at any width, every syllable is drawn once, in order, clear of its neighbo
       labels = line.rows[at].labels
       for next in 1..labels.size { expect labels[next - 1].right() < labels[next].left() }
     }
+  }
+}
+
+// From a phone's score to one that has a bar on each line.
+type Width = Int where 100 <= it <= 920
+
+// Each label of a verse, with the line that it's on.
+fn labels_of(lines: [Line], verse: Int) -> List<(Int, Label)> {
+  lines.flat_map(line => line.rows[verse].labels.map(label => (line.index, label)))
+}
+
+fn drawn_barlines_before(lines: [Line], index: Int, x: F64) -> Int {
+  lines[..index].sum(line => line.system.barlines.size)
+    + lines[index].system.barlines.count(it => it < x)
+}
+
+test "on any tune, each syllable is drawn once, in order, at its own moment" (
+  sketch: Sketch,
+  width: Width,
+) {
+  (song, lyrics) = sketch.song()
+  verses = song.settings()
+  lines = engrave(song.tune, verses, F64(width))
+  for row, verse in verses {
+    labels = labels_of(lines, row)
+    expect labels.map(it => it.1.text) == lyrics[row].map(it => it.text)
+    sung = verse.sounds().filter(sound => sound.voice is :begins(_))
+    for at, (index, label) in labels {
+      (system, start) = (lines[index].system, sung[at].start)
+      expect label.syllable == at and label.is_pinned == (lyrics[row][at].tick is not none)
+      expect start == (lyrics[row][at].tick else start)
+      expect system.columns.filter(it => it.x == label.x).map(it => it.start) == [start]
+      expect drawn_barlines_before(lines, index, label.x) == barlines_before(song.tune, start)
+      expect system.left < label.left() and label.right() < system.width
+      if at > 0 and labels[at - 1].0 == index { expect labels[at - 1].1.right() < label.left() }
+
+      is_divided = sung.count(it => it.place.note == sung[at].place.note) == 2
+      expect label.cue == if is_divided { some(sung[at].length) } else { none }
+    }
+  }
+}
+
+test "on any tune, a word has a hyphen between its syllables, and no breath or rest" (
+  sketch: Sketch,
+  width: Width,
+) {
+  (song, lyrics) = sketch.song()
+  lines = engrave(song.tune, song.settings(), F64(width))
+  var gaps = List<(Int, F64)>()
+  for line in lines {
+    for column in line.system.columns {
+      if column.has_breath { gaps.push((line.index, column.x + column.right)) }
+      if column.head is some(head) and head.step is none { gaps.push((line.index, column.x)) }
+    }
+  }
+
+  expect gaps.size >= song.tune.notes.count(note => note.ends_phrase())
+  for row, verse in lyrics {
+    spots = labels_of(lines, row).map(((index, label)) => (index, label.x))
+    hyphens = lines.flat_map(line => line.rows[row].hyphens.map(x => (line.index, x)))
+    for next in 1..verse.size {
+      (from, to) = (spots[next - 1], spots[next])
+      expect hyphens.any(it => from < it < to) == not verse[next - 1].ends_word
+      expect verse[next - 1].ends_word or not gaps.any(it => from < it < to)
+    }
+  }
+}
+
+test "on any tune, the ball lands on each syllable as it begins" (sketch: Sketch, width: Width) {
+  song = sketch.song().0
+  verses = song.settings()
+  lines = engrave(song.tune, verses, F64(width))
+  for row, verse in verses {
+    sung = verse.sounds().filter(sound => sound.voice is :begins(_))
+    expect sung.map(
+      sound => ball_at(lines, verse.sounds(), F64(sound.start)).map(it => (it.line, it.x, it.lift))
+    ) == labels_of(lines, row).map(((index, label)) => some((index, label.x, 0.0)))
   }
 }
