@@ -7,8 +7,12 @@ import ./songs/verse { Verse }
 
 pub fn open_song(melody: Str, texts: [Str]) -> BrowserTab {
   verses = List.filled_by(texts.size, at => Verse { id: at + 1, text: texts[at] })
+  open_saved(Song { tune: Tune { notes: notes(melody) }, verses })
+}
+
+pub fn open_saved(song: Song) -> BrowserTab {
   tab = open_tab("/")
-  tab.store(:unsent, "song", json.encode(Song { tune: Tune { notes: notes(melody) }, verses }))
+  tab.store(:unsent, "song", json.encode(song))
   tab.reload()
   tab
 }
