@@ -16,18 +16,6 @@ pub Song is Json
 
 pub fn Song.new() -> Song { Song { verses: [Verse { id: 1 }] } }
 
-// The text may have been written by hand, so its ids and its pickup aren't trusted.
-pub fn read_song(text: Str) -> Song? {
-  var song = try json.try_decode<Song>(text)
-  if song.verses.is_empty() { return none }
-  if Set.of(song.verses.map(verse => verse.id)).size < song.verses.size {
-    for at in 0..song.verses.size { song.verses[at].id = at + 1 }
-  }
-
-  song.tune.set_meter(song.tune.meter)
-  song
-}
-
 pub fn problem_for(tune: Tune, verse: Verse) -> Problem {
   claim result.tune == tune and result.pins == verse.pins
 
@@ -115,8 +103,14 @@ pub spec fn is_in_the_way(pin: Pin, problem: Problem) -> Bool {
   }
 }
 
+// It takes the lowest free id, since a file's highest may have no number after it.
 pub fn Song.add_verse(edit self) {
-  @verses.push(Verse { id: (@verses.map(verse => verse.id).max() else 0) + 1 })
+  claim @verses.size == old @verses.size + 1 and @verses[..@verses.size - 1] == old @verses
+  claim every verse in old @verses { verse.id != @verses[@verses.size - 1].id }
+
+  var id = 1
+  while @verses.any(verse => verse.id == id) { id += 1 }
+  @verses.push(Verse { id })
 }
 
 pub fn Song.insert_note(edit self, at: Int, note: Note) {

@@ -37,9 +37,3 @@ test "pins stay on their notes as others come and go" {
   song.remove_note(1)
   expect pinned_pitches(song) == [64]
 }
-
-test "a song reads back from its file" (song: Song) {
-  expect json.try_decode<Song>(json.encode(song)) == song
-}
-
-expect read_song(`{"verses":[{"id":7},{"id":7}]}`)?.verses.map(it => it.id) == some([1, 2])

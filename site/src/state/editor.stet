@@ -2,8 +2,9 @@
 import storage
 import extra/undo { History }
 import widgets/toasts
+import ../songs/opening { read_song }
 import ../songs/samples
-import ../songs/song { Song, read_song }
+import ../songs/song { Song }
 
 // A run of changes of one of these kinds is undone as a single step.
 pub type Burst = title | credit | tempo | words(verse_id: Int)

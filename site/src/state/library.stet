@@ -3,8 +3,9 @@ import browser
 import json
 import widgets/dialog
 import widgets/toasts
+import ../songs/opening { read_song }
 import ../songs/samples
-import ../songs/song { Song, read_song }
+import ../songs/song { Song }
 import ./editor
 import ./player
 import ./selection

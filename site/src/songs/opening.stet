@@ -1,0 +1,84 @@
+// Reads a song from a file, or from the browser's storage. The text may have been written by hand,
+// so its ids, its pins, its line ends and its pickup aren't trusted.
+import json
+import ../fitting/lyrics { syllables }
+import ../fitting/rules { Pin }
+import ./song { Song }
+import ./verse { Verse, are_apart }
+
+pub fn read_song(text: Str) -> Song? {
+  claim if result is some(found) { is_well_formed(found) }
+
+  found = try json.try_decode<Song>(text)
+  if found.verses.is_empty() { none } else { mended(found) }
+}
+
+// What the page relies on in a song.
+pub spec fn is_well_formed(song: Song) -> Bool {
+  not song.verses.is_empty()
+    and song.tune.pickup < song.tune.meter.bar_ticks
+    and have_own_ids(song.verses)
+    and every verse in song.verses { has_real_pins(verse, song.tune.notes.size) }
+}
+
+pub fn have_own_ids(verses: [Verse]) -> Bool {
+  every later, verse in verses {
+    every earlier in 0..later { verses[earlier].id != verse.id }
+  }
+}
+
+pub spec fn has_real_pins(verse: Verse, notes: Int) -> Bool {
+  are_apart(verse.pins) and every pin in verse.pins {
+    pin.syllable < syllables(verse.text).size and pin.place.note < notes
+  }
+}
+
+fn mended(saved: Song) -> Song {
+  require not saved.verses.is_empty()
+  claim is_well_formed(result)
+  claim if is_well_formed(saved) and every verse in saved.verses { not verse.text.has('\r') } {
+    result == saved
+  }
+
+  claim result.tune.notes == saved.tune.notes and result.verses.size == saved.verses.size
+  claim every at, verse in saved.verses {
+    result.verses[at].text == with_plain_line_ends(verse.text)
+  }
+
+  keeps_ids = have_own_ids(saved.verses)
+  var fixed = copy saved
+  for at, verse in saved.verses {
+    if not keeps_ids { fixed.verses[at].id = at + 1 }
+    text = with_plain_line_ends(verse.text)
+    fixed.verses[at].pins = real_pins(verse.pins, syllables(text).size, saved.tune.notes.size)
+    fixed.verses[at].text = text
+  }
+
+  fixed.tune.set_meter(saved.tune.meter)
+  fixed
+}
+
+// A text box changes any other kind, which would make the first keystroke look like a paste.
+fn with_plain_line_ends(text: Str) -> Text {
+  if text.has('\r') { text.replace("\r\n", "\n").replace("\r", "\n") } else { text }
+}
+
+// Leaves out a pin on a syllable or a note that isn't there, and a second pin on one syllable.
+fn real_pins(pins: [Pin], syllable_count: Int, note_count: Int) -> List<Pin> {
+  claim are_apart(result)
+  claim every pin in result {
+    pins.has(pin) and pin.syllable < syllable_count and pin.place.note < note_count
+  }
+
+  claim if are_apart(pins) {
+    result == pins.filter(pin => pin.syllable < syllable_count and pin.place.note < note_count)
+  }
+
+  var kept = List<Pin>()
+  for pin in pins {
+    if pin.syllable >= syllable_count or pin.place.note >= note_count { continue }
+    if not kept.any(other => other.syllable == pin.syllable) { kept.push(pin) }
+  }
+
+  kept
+}

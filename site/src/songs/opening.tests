@@ -1,0 +1,35 @@
+import ../music/tune { Note }
+import ./song { workable_pins }
+
+test "a song reads back from its file" (song: Song) {
+  expect json.try_decode<Song>(json.encode(song)) == song
+}
+
+expect read_song(`{"verses":[{"id":7},{"id":7}]}`)?.verses.map(it => it.id) == some([1, 2])
+
+test "a verse can be added after one that has the highest id" {
+  var song = read_song(`{"verses":[{"id":9223372036854775807},{"id":1}]}`) else panic("it's a song")
+  song.add_verse()
+  expect song.verses.map(verse => verse.id) == [Int.max_value(), 1, 2]
+}
+
+test "whatever a file holds, every edit can be made to it" (saved: Song, note: Note, typed: Text) {
+  var song = read_song(json.encode(saved)) else {
+    expect saved.verses.is_empty()
+    return
+  }
+
+  in_text_box = typed.replace("\r", "\n")
+  song.add_verse()
+  song.insert_note(0, note)
+  for at, verse in song.settings() {
+    _ = workable_pins(song.tune, song.verses[at])
+    if not verse.syllables.is_empty() { song.verses[at].toggle_stress(0) }
+    _ = song.verses[at].retype("{in_text_box}{song.verses[at].text}", caret: in_text_box.size)
+  }
+
+  song.remove_note(song.tune.notes.size - 1)
+
+  // The page's own edits leave nothing to mend.
+  expect read_song(json.encode(song)) == song
+}
