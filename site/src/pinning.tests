@@ -82,6 +82,19 @@ test "she's told when a deletion takes a pin with it" {
   expect tab.has_text(css(".toast"), "That also removed 1 pin.")
 }
 
+test "deleting a note takes its own pin, with a notice, and leaves the others on their notes" {
+  tab = open_song(four_notes, ["one two three"])
+  for syllable in ["two, verse 1", "three, verse 1"] {
+    tab.click(syllable)
+    tab.press("p")
+  }
+
+  tab.click(css("#note-1"))
+  tab.click("Delete the note")
+  expect tab.has_text(css(".toast"), "That also removed 1 pin.")
+  expect underlaid(tab, 0) == "one1 two+ three2" and pinned(tab) == ["three"]
+}
+
 test "marking a stress changes the typed verse" {
   tab = open_song("C4:4! D4:4!", ["a-way"])
   tab.click("way, verse 1")

@@ -3,6 +3,7 @@ import ../music/tune { Tune }
 import ./costs { is_misplaced }
 import ./fitter { Fit, Obstacle }
 import ./lyrics { Syllable }
+import ./promises
 import ./rules { Pin, Place, Problem }
 import ./sounds { Sound }
 
@@ -10,8 +11,18 @@ pub data Setting { syllables: List<Syllable>, pins: List<Pin>, fit: Fit }
 
 pub fn Setting.new(problem: Problem) -> Setting {
   claim result.syllables == problem.syllables and fitter.is_fair(problem, result.fit)
+  claim result.shows(problem)
 
   Setting { syllables: problem.syllables, pins: problem.pins, fit: fitter.fit(problem) }
+}
+
+// What the views read from a setting: sounds that keep every promise, or none and a reason.
+pub spec fn Setting.shows(self, problem: Problem) -> Bool {
+  @syllables == problem.syllables and @pins == problem.pins and if @obstacle() is none {
+    promises.are_kept(problem, @sounds())
+  } else {
+    @sounds().is_empty() and promises.cannot_be_kept(problem)
+  }
 }
 
 // A verse that doesn't fit has no sounds, since singing a part of it would leave syllables out.

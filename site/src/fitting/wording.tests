@@ -1,4 +1,5 @@
 import ../music/shorthand { notes }
+import ../sketches { Sketch }
 import ./lyrics { syllables }
 import ./rules { Pin, Place, Problem }
 
@@ -51,4 +52,32 @@ test "any problem gets a fit or a reason" (problem: Problem) {
   } else {
     expect verse.sounds().count(it => it.begun() is not none) == problem.syllables.size
   }
+}
+
+test "the reason that's given for a verse that doesn't fit is true" (
+  sketch: Sketch,
+  other: Sketch,
+  has_pins: Bool,
+) {
+  (tune, typed) = (sketch.song().0.tune, other.song().0.verses[0])
+  problem = Problem {
+    tune,
+    syllables: syllables(typed.text),
+    pins: if has_pins { typed.pins } else { [] },
+  }
+
+  obstacle = Setting(problem).obstacle() else return
+  match obstacle {
+    :too_many_syllables(extra) => {
+      most = problem.syllables.size - extra
+      expect extra > 0 and can_carry_words(tune, most) and not can_carry_words(tune, most + 1)
+    }
+    :broken_word(syllable, note) =>
+      expect tune.notes[note].ends_phrase() and not problem.syllables[syllable].ends_word
+    :pins => expect not problem.pins.is_empty()
+  }
+}
+
+fn can_carry_words(tune: Tune, count: Int) -> Bool {
+  Setting(Problem { tune, syllables: syllables("la ".repeat(count)) }).obstacle() is none
 }

@@ -18,6 +18,7 @@ pub fn Song.new() -> Song { Song { verses: [Verse { id: 1 }] } }
 
 pub fn problem_for(tune: Tune, verse: Verse) -> Problem {
   claim result.tune == tune and result.pins == verse.pins
+  claim result.syllables == syllables(verse.text)
 
   Problem { tune, syllables: syllables(verse.text), pins: verse.pins }
 }
@@ -26,6 +27,7 @@ pub fn problem_for(tune: Tune, verse: Verse) -> Problem {
 pub fn Song.settings(self) -> List<Setting> {
   claim result.size == @verses.size
   claim every at, verse in @verses { result[at] == Setting(problem_for(@tune, verse)) }
+  claim every at, verse in @verses { result[at].shows(problem_for(@tune, verse)) }
 
   @verses.map(verse => Setting(problem_for(@tune, verse)))
 }
