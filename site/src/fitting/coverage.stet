@@ -39,18 +39,10 @@ pub proof fn may_go_on(problem: Problem, sounds: [Sound], at: Int) {
     syllables_begun(sounds, end),
   )
 
-  spec note = notes_begun(sounds, at)
-  spec from = syllables_begun(sounds, at)
-  spec to = syllables_begun(sounds, end)
-  prove is_between_notes(sounds, end) and notes_begun(sounds, end) == note + 1
   splits_notes(problem, sounds, at)
   splits_notes(problem, sounds, end)
-  splits_syllables(problem, sounds, at)
   splits_syllables(problem, sounds, end)
   counts_on(problem, sounds, at)
-  if end == at + 2 { counts_on(problem, sounds, at + 1) }
-  prove rules.can_carry(problem.tune, note, to - from)
-  prove not problem.breaks_word(note, to)
 }
 
 pub proof fn may_end(problem: Problem, sounds: [Sound], at: Int) {

@@ -42,6 +42,7 @@ fn best_moves(problem: Problem, costs: Costs) -> List<Row> {
   notes = problem.tune.notes.size
   var rows = List.filled(notes + 2, List<Move?>())
   for note in reverse 0..=notes {
+    // Each row is worked out from the one after it, so the later rows are done.
     invariant every later in note + 1..=notes {
       is_row(problem, later, rows[later], rows[later + 1])
     }

@@ -18,11 +18,13 @@ pub fn Setting.new(problem: Problem) -> Setting {
 
 // What the views read from a setting: sounds that keep every promise, or none and a reason.
 pub spec fn Setting.shows(self, problem: Problem) -> Bool {
-  @syllables == problem.syllables and @pins == problem.pins and if @obstacle() is none {
-    promises.are_kept(problem, @sounds())
-  } else {
-    @sounds().is_empty() and promises.cannot_be_kept(problem)
-  }
+  @syllables == problem.syllables
+    and @pins == problem.pins
+    and if @obstacle() is none {
+      promises.are_kept(problem, @sounds())
+    } else {
+      @sounds().is_empty() and promises.cannot_be_kept(problem)
+    }
 }
 
 // A verse that doesn't fit has no sounds, since singing a part of it would leave syllables out.

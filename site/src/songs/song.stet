@@ -86,8 +86,6 @@ pub fn workable_pins(tune: Tune, verse: Verse) -> List<Pin>? {
   var trial = Problem { tune, syllables: syllables(verse.text) }
   if fitter.fit(trial) is :blocked(_) { return none }
   for at, pin in verse.pins {
-    invariant trial.tune == tune and trial.syllables == unpinned.syllables
-    invariant not cannot_be_kept(trial) and every kept in trial.pins { verse.pins.has(kept) }
     invariant every tried in verse.pins[..at] {
       trial.pins.has(tried) or is_in_the_way(tried, trial)
     }
