@@ -54,6 +54,12 @@ pub fn Change.is_replacement(self) -> Bool { @from < @old_end and @from < @new_e
 
 // Whether the edit only added text, or only deleted some, just before the caret.
 pub fn is_typed_at(before: [u8], after: [u8], caret: Int) -> Bool {
+  spec rest = after.size - caret
+  claim result
+    == (0 <= rest <= min(before.size, after.size)
+      and before[before.size - rest..] == after[caret..]
+      and before[..min(before.size - rest, caret)] == after[..min(before.size - rest, caret)])
+
   if caret < 0 or caret > after.size { return false }
   was = before.strip_suffix(after[caret..]) else return false
   was.starts_with(after[..caret]) or after[..caret].starts_with(was)

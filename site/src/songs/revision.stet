@@ -87,7 +87,7 @@ pub fn Revision.follow(self, pin: Pin) -> Pin? {
 
 // A pin only passes to another spelling if the edit did away with its own, and brought in that one.
 // So it can't leave a syllable that's still there, or land on one that was there already.
-pub fn may_pass(before: [Text], was: Int, after: [Text], now: Int) -> Bool {
+fn may_pass(before: [Text], was: Int, after: [Text], now: Int) -> Bool {
   (some(own), some(other)) = (before.get(was), after.get(now)) else return false
   own == other
     or (after.count(it => it == own) < before.count(it => it == own)

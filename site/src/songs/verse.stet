@@ -3,7 +3,7 @@ import json { Json }
 import ../fitting/lyrics { syllables }
 import ../fitting/rules { Pin }
 import ./change { is_typed_at }
-import ./revision { Revision, may_pass }
+import ./revision { Revision }
 
 pub data Verse { key id: Int, text: Text = "", pins: List<Pin> = [] }
 
@@ -68,9 +68,18 @@ pub spec fn are_apart(pins: [Pin]) -> Bool {
   }
 }
 
+// A pin keeps its note. It keeps its spelling too, unless the verse lost that one and gained the
+// other.
 pub spec fn carries_on(revision: Revision, was: Pin, pin: Pin) -> Bool {
+  (before, after) = (revision.before.spellings, revision.after.spellings)
   pin.place == was.place
-    and may_pass(revision.before.spellings, was.syllable, revision.after.spellings, pin.syllable)
+    and before.get(was.syllable) is some(own)
+    and after.get(pin.syllable) is some(other)
+    and (own == other or (gain(before, after, own) < 0 and gain(before, after, other) > 0))
+}
+
+pub spec fn gain(before: [Text], after: [Text], spelling: Text) -> Int {
+  after.count(it => it == spelling) - before.count(it => it == spelling)
 }
 
 // A pin stays if its syllable is before the first one that changed, or after the last.
