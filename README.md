@@ -23,25 +23,43 @@ The browser keeps one song, and *Songs* saves it to a file or opens a sample. *H
 
 ### Proved
 
-These hold for every tune, list of syllables and set of pins. They're stated in [promises.stet](site/src/fitting/promises.stet), [fitter.stet](site/src/fitting/fitter.stet) and [song.stet](site/src/songs/song.stet).
+**Fitting.** These hold for every tune, list of syllables and set of pins. They're stated in [promises.stet](site/src/fitting/promises.stet), and claimed of each verse that the views read in [song.stet](site/src/songs/song.stet).
 
-- In a fitted verse, every syllable is sung once, in order.
-- Dividing a note never changes the length of its bar. A verse's sounds fill the tune exactly, and each stays within the time of its own note.
-- Dividing a note never changes how another verse is sung. A verse's fit depends only on the tune and that verse, and pinning changes neither the tune nor another verse.
-- A fit keeps every pin. Pinning a syllable keeps the pins on the others, and a pin that's refused changes nothing.
+- In a fitted verse, every syllable is sung once, in order, and every pin is kept.
 - A fit never puts a breath or a rest between two syllables of a word.
-- Nothing is sung on a rest, and a note is only divided or stretched onto if it allows that.
-- A verse is only said not to fit if no alignment meets the rules in [rules.stet](site/src/fitting/rules.stet).
+- A stretch carries on the syllable just before it, and never across a breath or a rest.
+- No syllable begins on a slurred note, and a verse doesn't end partway through a slur.
+- A note that isn't a rest is only left without words after the verse's end.
+- Nothing is sung on a rest. A note is only divided or stretched onto if it allows that, and only divided to carry two syllables.
+- Dividing a note never changes the length of its bar. A verse's sounds fill the tune exactly, and each stays within the time of its own note.
+- Dividing a note never changes how another verse is sung. A verse's fit depends only on the tune and that verse.
+- A verse is only said not to fit if no way of singing it keeps all of these promises.
 
-The proofs are about calls that return. They don't rule out a panic.
+**Pins and edits,** in [song.stet](site/src/songs/song.stet) and [verse.stet](site/src/songs/verse.stet).
+
+- A pin is refused exactly when the verse can't be sung with it and the pins on its other syllables. A refused pin changes nothing. One that's taken leaves the tune, the words and the other syllables' pins as they were, in every verse.
+- Removing "the pins in the way" leaves a verse that fits, and none of those pins could have stayed with the rest.
+- Adding or deleting a note leaves every pin on its syllable and its note, except that a deleted note's pins go with it.
+- Retyping a verse never moves a pin to another note, or leaves two on one syllable. Pins before the first changed syllable and after the last stay on their syllables.
+- A pin only passes to a syllable that's spelled differently if the edit did away with one of the old spelling and brought in one of the new. That's checked on every call, and a pin that fails the check is deleted. Unless the edit only added or only deleted text at the caret, such a pin is counted for a notice.
+
+**Files,** in [opening.stet](site/src/songs/opening.stet). A song that opens has a verse, no two verses with one id, a pickup shorter than a bar, and only pins on syllables and notes that exist, one to a syllable. Mending it changes no note, and nothing in its words but the line ends. A song that needs no mending isn't changed.
+
+### Where the proofs stop
+
+- They start from the syllables that the reading finds, and end at the sounds. Reading and drawing are only tested.
+- They're about the edits themselves. That each control calls the right one is only tested.
+- They're about calls that return, and don't rule out a panic. That an edit is given a verse or a note that exists is checked at run time.
 
 ### Only tested
 
-- Reading the typed text into syllables, words and stresses.
-- That the fit is the least awkward one by the scores in [costs.stet](site/src/fitting/costs.stet). It's compared with trying every alignment of short tunes, and with how the three samples are usually sung.
+- **Reading the typed text** into syllables, ends of words and lines, and stresses, on generated verses with each kind of separator.
+- **Where a pin goes within the changed part of a verse,** and the notices. Generated pastes, and words that are typed and rubbed out a key at a time, are compared with where the edit says each pin belongs. Which of two syllables that are spelled alike gets a pin after a paste is a guess.
+- **That each syllable is drawn once and in order,** on generated tunes with pickups, rests, slurs and notes that are divided across a barline. The layout is checked for each syllable's moment and bar, for hyphens and breaths, and for where the ball lands. Tunes of up to 12 notes are also read back off the screen and the sheet.
+- **That the fit is the least awkward one** by the scores in [costs.stet](site/src/fitting/costs.stet). It's compared with trying every alignment of short tunes, and with how the three samples are usually sung.
 - Which stresses are called misplaced, and the reason that's given when a verse doesn't fit.
-- That pins follow their syllables and notes through edits.
-- The score, the ball, the sheet, dragging, Undo, saving and files.
+- That a generated file can be opened and edited without a panic.
+- The rest of the score and the sheet, the ball's timing, dragging, Undo and saving.
 
 No test listens to the sound, or drags with a finger.
 
@@ -51,12 +69,15 @@ No test listens to the sound, or drags with a finger.
 - A rest counts as a breath. A syllable isn't stretched across either.
 - A note divides in two, evenly or, if it's dotted, long then short. Any note but a sixteenth or one that's slurred onto may be divided until you say otherwise. That permission belongs to the tune, so changing it refits every verse.
 - A verse that can't keep the rules isn't set at all, and is left off the sheet with a warning. Its card says why. A verse that's much too short ends early, and its card counts the notes that are left.
-- Deleting a syllable or a note deletes its pins, with a notice. So can pasting over a verse, for pins between the first and the last difference. Undo brings them back.
+- Deleting a syllable or a note deletes its pins, with a notice. Undo brings them back.
+- A pin stays on its syllable while that's respelled, joined or split a key at a time. Capitals, stars and the punctuation round a syllable don't make it a different one.
+- When a verse is pasted over, pins stay on the syllables that are still there in the same order. If one syllable is typed or pasted over with one other, that takes its pin, with a notice. A pin that can't be placed is deleted, with a notice.
+- A file that was written by hand is mended as it opens, with no notice. It loses any pin on a syllable or a note that isn't there, and any second pin on a syllable.
 - A tune has one key and one time signature, on the treble staff from G3 to C6. There are no triplets or repeat signs.
 
 ## The code
 
-In site/src, `music/` has tunes, `fitting/` fits a verse, `songs/` has the edits that move pins, and `engraving/` lays out a score. None of those has a var or a view. `state/` and `views/` are the page.
+In site/src, `music/` has tunes, `fitting/` fits a verse, `songs/` opens songs and has the edits that move pins, and `engraving/` lays out a score. None of those has a var or a view. `state/` and `views/` are the page.
 
 The page uses Stet's look, icons, dialog, menus, toasts, tooltips, shortcuts, uploads, undo and sortable, whose dragging also carries the syllables. Three parts that might have fitted were left:
 
