@@ -12,3 +12,49 @@ test "Undo brings back a verse that was wiped just after it was typed" {
   tab.click("Undo")
   expect tab.value("Verse 1") == "one two three"
 }
+
+type Stroke = add | backspace | type_over_one | type_over_all | delete_all
+
+// Whether `text` can be had from `whole` by leaving letters out.
+fn is_within(text: Str, whole: Str) -> Bool {
+  var found = 0
+  for byte in whole.bytes {
+    if text.bytes.get(found) == byte { found += 1 }
+  }
+
+  found == text.size
+}
+
+fn Stroke.keys(self, letter: Str) -> List<Text> {
+  match self {
+    :add => [letter]
+    :backspace => ["backspace"]
+    :type_over_one => ["shift+left", letter]
+    :type_over_all => ["ctrl+a", letter]
+    :delete_all => ["ctrl+a", "delete"]
+  }
+}
+
+test "whatever a box has held, Undo can reach all of it at once" {
+  set_time_limit(120s)
+  (box, first) = (each("Verse 1", "Title", "Credit"), each(Stroke.all))
+  tab = open_song(four_notes, [""])
+  for second in Stroke.all {
+    var held = List<Text>()
+    tab.focus(box)
+
+    // No letter is typed twice, so that one can't stand in for another.
+    for key in Stroke.add.keys("a") + Stroke.add.keys("b") + first.keys("c") + second.keys("d") {
+      tab.press(key)
+      held.push(tab.value(box))
+    }
+
+    var reached: List<Text> = [tab.value(box)]
+    while tab.is_enabled("Undo") {
+      tab.click("Undo")
+      reached.push(tab.value(box))
+    }
+
+    for text in held { expect reached.any(it => is_within(text, it)) }
+  }
+}
