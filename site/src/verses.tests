@@ -42,7 +42,7 @@ test "verses are added and deleted, and each step can be undone" {
   tab.click("Add a verse")
   expect tab.is_focused("Verse 2")
   tab.type("Verse 2", "tw")
-  tab.type("Verse 2", "two")
+  tab.press("o")
   tab.click("Delete verse 1")
   expect tab.value("Verse 1") == "two"
   tab.click("Undo")

@@ -2,12 +2,15 @@
 import storage
 import extra/undo { History }
 import widgets/toasts
+import ../songs/change { find_change }
 import ../songs/opening { read_song }
 import ../songs/samples
 import ../songs/song { Song }
 
+pub type Field = title | credit | words(verse_id: Int)
+
 // A run of changes of one of these kinds is undone as a single step.
-pub type Burst = title | credit | tempo | words(verse_id: Int)
+pub type Burst = tempo | adding(Field) | deleting(Field)
 
 live saved = storage.slot(
   "song",
@@ -48,6 +51,12 @@ pub fn change_and_count_pins(make_change: fn(edit Song), burst: Burst? = none) {
   if lost > 0 {
     toasts.show("That also removed {lost.with_noun("pin", "pins")}.")
   }
+}
+
+// No step both adds text and deletes it, or what came and went within it couldn't be had back.
+pub fn typing(field: Field, before: Str, after: Str) -> Burst? {
+  if find_change(before.bytes, after.bytes, 0).is_replacement() { return none }
+  if after.size > before.size { :adding(field) } else { :deleting(field) }
 }
 
 pub fn end_burst() { @last_burst = none }

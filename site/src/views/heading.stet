@@ -11,7 +11,10 @@ pub view Heading() {
     aria-label="Title"
     placeholder="Name your song"
     value={editor.current.title}
-    on.input={editor.change(song => song.title = value, burst: :title)}
+    on.input={editor.change(
+      song => song.title = value,
+      burst: editor.typing(:title, editor.current.title, value),
+    )}
     on.blur={editor.end_burst()}
   />
   <input
@@ -19,7 +22,10 @@ pub view Heading() {
     aria-label="Credit"
     placeholder="Composer, poet and translator"
     value={editor.current.credit}
-    on.input={editor.change(song => song.credit = value, burst: :credit)}
+    on.input={editor.change(
+      song => song.credit = value,
+      burst: editor.typing(:credit, editor.current.credit, value),
+    )}
     on.blur={editor.end_burst()}
   />
   <div class="settings">

@@ -50,7 +50,7 @@ view Card(typed: Verse, at: Int) {
     var passed = 0
     editor.change_and_count_pins(
       song => passed = song.verses[at].retype(text, caret: caret),
-      burst: :words(typed.id),
+      burst: editor.typing(:words(typed.id), editor.current.verses[at].text, text),
     )
     if passed > 0 {
       toasts.show(
