@@ -1,4 +1,4 @@
-import test_tabs
+import test_tabs { css }
 import ./helpers { open_song }
 
 with test_tabs
@@ -57,4 +57,15 @@ test "whatever a box has held, Undo can reach all of it at once" {
 
     for text in held { expect reached.any(it => is_within(text, it)) }
   }
+}
+
+test "Ctrl+Z in a verse's box brings back a syllable with its pin" {
+  tab = open_song(four_notes, ["one two"])
+  tab.click("two, verse 1")
+  tab.press("p")
+  for key in ["end", "backspace", "backspace", "backspace", "ctrl+z"] {
+    tab.press_in("Verse 1", key)
+  }
+
+  expect tab.value("Verse 1") == "one two" and tab.texts(css(".syllable:has(.pin)")) == ["two"]
 }
