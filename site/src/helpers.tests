@@ -17,6 +17,10 @@ pub fn open_saved(song: Song) -> BrowserTab {
   tab
 }
 
+pub fn saved_song(tab: BrowserTab) -> Song {
+  json.try_decode<Song>(tab.stored(:unsent, "song") else "") else panic("a song is saved")
+}
+
 // Reads a verse off the drawing. Each syllable is followed by the number of the head that it's
 // under, or by "+" if it's between two.
 pub fn underlaid(tab: BrowserTab, row: Int) -> Text {

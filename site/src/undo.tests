@@ -1,5 +1,10 @@
 import test_tabs { css }
-import ./helpers { open_song }
+import ./fitting/rules { Pin, Place }
+import ./helpers { open_saved, open_song, saved_song }
+import ./music/shorthand { notes }
+import ./music/tune { Tune }
+import ./songs/song { Song }
+import ./songs/verse { Verse }
 
 with test_tabs
 
@@ -68,4 +73,23 @@ test "Ctrl+Z in a verse's box brings back a syllable with its pin" {
   }
 
   expect tab.value("Verse 1") == "one two" and tab.texts(css(".syllable:has(.pin)")) == ["two"]
+}
+
+test "the keys in a verse's box take the whole song back and forth, whatever was typed" {
+  stroke = each(Stroke.all)
+  pins = [0, 1, 2].map(at => Pin { syllable: at, place: Place { note: at } })
+  tab = open_saved(Song {
+    tune: Tune { notes: notes(four_notes) },
+    verses: [Verse { id: 1, text: "we go i", pins }],
+  })
+
+  before = saved_song(tab)
+  tab.press_in("Verse 1", "end")
+  for key in stroke.keys("x") + Stroke.backspace.keys("") { tab.press(key) }
+  after = saved_song(tab)
+  for _ in 0..2 { tab.press("ctrl+z") }
+  expect saved_song(tab) == before
+  redo = each("ctrl+shift+z", "ctrl+y")
+  for _ in 0..2 { tab.press(redo) }
+  expect saved_song(tab) == after
 }
