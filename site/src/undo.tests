@@ -93,3 +93,9 @@ test "the keys in a verse's box take the whole song back and forth, whatever was
   for _ in 0..2 { tab.press(redo) }
   expect saved_song(tab) == after
 }
+
+test "after Ctrl+Z, typing goes on from where the change was" {
+  tab = open_song(four_notes, ["ŵ two"])
+  for key in ["home", "right", "backspace", "ctrl+z", "s"] { tab.press_in("Verse 1", key) }
+  expect tab.value("Verse 1") == "ŵs two"
+}

@@ -41,6 +41,7 @@ fn list_commands() -> List<Command<Action>> {
     command(:play, "space", "Sing along, or stop"),
     command(:undo, "mod+z", "Undo"),
     command(:redo, "mod+shift+z", "Redo"),
+    command(:redo, "mod+y", "Redo"),
     command(:select(-1), "left", "Previous note or syllable"),
     command(:select(1), "right", "Next note or syllable"),
     command(:deselect, "escape", "Deselect"),
@@ -75,6 +76,10 @@ pub fn press(key: KeyEvent) {
   // The space bar belongs to a button that has the focus.
   if key.key == " " and not Window.find("button:focus", "").is_empty() { return }
   if @listener.press(key, all.filter(it => is_possible(it.id))) is some(action) { run(action) }
+}
+
+pub fn undo_or_redo(key: KeyEvent) -> Action? {
+  all.first_where(it => it.id is :undo | :redo and it.keys == shortcuts.keys_of(key))?.id
 }
 
 pub fn is_possible(action: Action) -> Bool {

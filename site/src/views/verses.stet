@@ -4,8 +4,10 @@ import extra/sortable { Sortable }
 import widgets/toasts
 import ../fitting/setting { Setting }
 import ../fitting/wording { describe_stress, explain, summarize }
+import ../songs/change { find_change }
 import ../songs/song { workable_pins }
 import ../songs/verse { Verse }
+import ../state/commands
 import ../state/editor
 import ../state/selection
 
@@ -59,6 +61,18 @@ view Card(typed: Verse, at: Int) {
     }
   }
 
+  // The browser's own undo would bring back the words without their pins.
+  fn undo_by_key(key: KeyEvent) {
+    action = commands.undo_or_redo(key) else return
+    key.prevent_default()
+    before = copy editor.current.verses[at].text
+    commands.run(action)
+    after = editor.current.verses.get(at)?.text else return
+    if after == before { return }
+    changed = find_change(before.bytes, after.bytes, after.size)
+    Window.place_caret("words-{at}", after.first_bytes(changed.new_end))
+  }
+
   set = editor.settings.get(at) else return
 
   <div class="verse-card verse-{at % 6}" class.active={at == selection.verse}>
@@ -81,6 +95,7 @@ view Card(typed: Verse, at: Int) {
       placeholder="*Twin-kle, *twin-kle, *lit-tle *star"
       value={typed.text}
       on.input={retype(value, event.selection?.1 else 0)}
+      on.keydown={undo_by_key(event)}
       on.focus={
         selection.clear()
         selection.choose_verse(at)
