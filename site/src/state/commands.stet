@@ -74,9 +74,15 @@ fn list_commands() -> List<Command<Action>> {
 
 pub fn press(key: KeyEvent) {
   // The space bar belongs to a button that has the focus.
-  if key.key == " " and not Window.find("button:focus", "").is_empty() { return }
-  if @listener.press(key, all.filter(it => is_possible(it.id))) is some(action) { run(action) }
+  if key.key == " " and is_on_page("button:focus") { return }
+
+  // A slider and a menu use keys too, so those that work on the score keep out of them.
+  is_in_control = is_on_page("input[type=range]:focus, [role=menu]:focus-within")
+  heard = all.filter(it => not is_in_control or it.id is :play | :undo | :redo | :deselect)
+  if @listener.press(key, heard.filter(it => is_possible(it.id))) is some(action) { run(action) }
 }
+
+fn is_on_page(selector: Str) -> Bool { not Window.find(selector, "").is_empty() }
 
 pub fn undo_or_redo(key: KeyEvent) -> Action? {
   all.first_where(it => it.id is :undo | :redo and it.keys == shortcuts.keys_of(key))?.id
