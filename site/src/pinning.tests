@@ -148,3 +148,10 @@ test "the caret tells repeated syllables apart after letters that aren't ASCII" 
   tab.paste("Verse 1", " la")
   expect tab.value("Verse 1") == "ŵŵŵŵŵ la la" and tab.count(css("#syllable-0-1 .pin")) == 1
 }
+
+test "a long word can be nudged past a breath" {
+  tab = open_song("{"C4:2! ".repeat(7)}C4:2!, {"C4:2! ".repeat(7)}", ["oh i-nuk-ti-tu-suu-ngu-vit"])
+  tab.click("i, verse 1")
+  tab.press("shift+right")
+  expect pinned(tab) == ["i"] and underlaid(tab, 0).starts_with("oh1 i9 nuk10")
+}
