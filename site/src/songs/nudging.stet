@@ -1,0 +1,28 @@
+// Moves a syllable earlier or later without a pointer.
+import ../fitting/fitter { Obstacle }
+import ../fitting/rules { Place, open_places }
+import ./song { Song }
+
+// A nudge steps over places that can't work, but gives up before it has jumped far.
+const furthest_nudge = 6
+
+// A refusal has what's in the way at the very next place.
+pub type Nudge = pinned(Song) | refused(Obstacle) | at_end
+
+// Pins a syllable at the nearest place to `from` that works, earlier for -1 or later for 1.
+pub fn nudge(song: Song, verse: Int, syllable: Size, from: Place, way: Int) -> Nudge {
+  places = open_places(song.tune)
+  here = places.find(from) else panic("a syllable is on an open place")
+  var next = copy song, outcome = Nudge.at_end
+  for distance in 1..=furthest_nudge {
+    place = places.get(here + way * distance) else break
+    next.pin(verse, syllable, place) catch obstacle {
+      if outcome is :at_end { outcome = :refused(obstacle) }
+      continue
+    }
+
+    return :pinned(next)
+  }
+
+  outcome
+}
