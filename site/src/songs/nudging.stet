@@ -3,9 +3,6 @@ import ../fitting/fitter { Obstacle }
 import ../fitting/rules { Place, open_places }
 import ./song { Song }
 
-// A nudge steps over places that can't work, but gives up before it has jumped far.
-const furthest_nudge = 6
-
 // A refusal has what's in the way at the very next place.
 pub type Nudge = pinned(Song) | refused(Obstacle) | at_end
 
@@ -14,10 +11,14 @@ pub fn nudge(song: Song, verse: Int, syllable: Size, from: Place, way: Int) -> N
   places = open_places(song.tune)
   here = places.find(from) else panic("a syllable is on an open place")
   var next = copy song, outcome = Nudge.at_end
-  for distance in 1..=furthest_nudge {
+  for distance in 1..places.size {
     place = places.get(here + way * distance) else break
     next.pin(verse, syllable, place) catch obstacle {
       if outcome is :at_end { outcome = :refused(obstacle) }
+
+      // A broken word may be whole again further on. But if the notes on one side have too many
+      // syllables or too few, going further only makes that worse.
+      if obstacle is :pins and not place.is_second { break }
       continue
     }
 
