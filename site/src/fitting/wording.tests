@@ -28,6 +28,10 @@ test "a word that's stressed the wrong way round is reported once" {
     == "“ver” in “o-ver” is light, but falls on a strong beat in bar 2."
 }
 
+test "a word that's stressed on the first beat may end in the middle of the bar" {
+  expect remarks("C4:8 C4:8 C4:8 C4:4", "*glo-ry *glo-ry") == ["4 syllables"]
+}
+
 test "a note is divided to keep a word clear of a breath" {
   expect remarks("C4:4 C4:4, C4:4", "go a-way") == ["3 syllables · 1 stretched · 1 note divided"]
 }
