@@ -1,4 +1,6 @@
+import ../music/meter { Meter }
 import ../music/shorthand { notes }
+import ../music/tune { Length, Note }
 import ../sketches { Sketch }
 import ./lyrics { syllables }
 import ./rules { Pin, Place, Problem }
@@ -30,6 +32,27 @@ test "a word that's stressed the wrong way round is reported once" {
 
 test "a word that's stressed on the first beat may end in the middle of the bar" {
   expect remarks("C4:8 C4:8 C4:8 C4:4", "*glo-ry *glo-ry") == ["4 syllables"]
+}
+
+// No beat outweighs the first of a bar, whatever the time signature.
+test "a word is reported if a light syllable has a first beat, and not if only its stress has" (
+  meter: Meter,
+  lengths: (Length, Length, Length),
+) {
+  melody =
+    [lengths.0, lengths.1, lengths.2].map(length => Note { pitch: 60, length, may_divide: false })
+
+  starts = [0, lengths.0.ticks, lengths.0.ticks + lengths.1.ticks]
+  for pickup in 0..meter.bar_ticks {
+    tune = Tune { notes: melody, meter, pickup }
+    verse = Setting(Problem { tune, syllables: syllables("a-*maz-ing") })
+    is_first_beat = starts.map(start => start % meter.bar_ticks == pickup)
+    if is_first_beat[0] or is_first_beat[2] {
+      expect verse.misplaced_stresses(tune).size == 1
+    } else if is_first_beat[1] {
+      expect verse.misplaced_stresses(tune) == []
+    }
+  }
 }
 
 test "a note is divided to keep a word clear of a breath" {
