@@ -65,7 +65,7 @@ No test listens to the sound, or drags with a finger.
 
 ## Where the brief was silent
 
-- A stress is misplaced if a starred syllable is on a weak beat, or its neighbor in the same word is on a strong one. A word with no star suits any beat.
+- A stress is misplaced if a starred syllable is on a weak beat, or its neighbor in the same word is on a strong one. The neighbor may have a strong beat later in a bar if the star has a first beat. A word with no star suits any beat.
 - A rest counts as a breath. A syllable isn't stretched across either.
 - A note divides in two, evenly or, if it's dotted, long then short. Any note but a sixteenth or one that's slurred onto may be divided until you say otherwise. That permission belongs to the tune, so changing it refits every verse.
 - A verse that can't keep the rules isn't set at all, and is left off the sheet with a warning. Its card says why. A verse that's much too short ends early, and its card counts the notes that are left.

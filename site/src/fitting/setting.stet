@@ -45,6 +45,20 @@ pub fn Setting.is_pinned(self, syllable: Int) -> Bool { @pins.any(pin => pin.syl
 pub fn Setting.is_misplaced(self, tune: Tune, sound: Sound) -> Bool {
   at = sound.begun() else return false
   is_misplaced(@syllables[at].stress, tune.accent(sound.start, sound.length))
+    and not @is_outweighed(tune, at)
+}
+
+// A light syllable can bear a strong beat later in a bar, if the stress beside it has a first beat.
+fn Setting.is_outweighed(self, tune: Tune, at: Int) -> Bool {
+  if @syllables[at].stress != :unstressed or @has_first_beat(tune, at) { return false }
+  var beside = List<Int>()
+  if at > 0 and not @syllables[at - 1].ends_word { beside.push(at - 1) }
+  if at + 1 < @syllables.size and not @syllables[at].ends_word { beside.push(at + 1) }
+  beside.any(other => @syllables[other].stress == :stressed and @has_first_beat(tune, other))
+}
+
+fn Setting.has_first_beat(self, tune: Tune, syllable: Int) -> Bool {
+  @sound_of(syllable) is some(sound) and tune.offset_in_bar(sound.start) == 0
 }
 
 // One syllable from each word whose stress fights the tune. That's its stressed one, if that's
