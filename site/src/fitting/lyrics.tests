@@ -126,3 +126,9 @@ test "whatever is typed, a word goes on just where there's a hyphen before the n
     expect not verse[syllable.from..syllable.to].bytes.any(it => it is ' ' | '\n' | '-' | '=')
   }
 }
+
+// Text that's pasted from elsewhere is read as it looks.
+expect texts("a-\u{200b}\nway") == ["a", "way"]
+expect texts("one\u{2009}two") == ["one", "two"]
+expect texts("a\u{2011}way") == ["a", "way"]
+expect texts("« oh\n»") == ["« oh »"]
