@@ -132,3 +132,48 @@ expect texts("a-\u{200b}\nway") == ["a", "way"]
 expect texts("one\u{2009}two") == ["one", "two"]
 expect texts("a\u{2011}way") == ["a", "way"]
 expect texts("« oh\n»") == ["« oh »"]
+
+// The characters with a Unicode property. Of a long run of them, it takes the first hundred.
+fn chars_with(property: Str) -> List<Char> {
+  var found = List<Char>()
+  for run in (unicode.property_ranges(property) else panic("it's a property")).chunks(2) {
+    for code in run[0]..=min(run[1], run[0] + 99) {
+      found.push(Char.of(u32(code)) else panic("it's a character"))
+    }
+  }
+
+  found
+}
+
+fn word_ends(verse: Str) -> List<Bool> { syllables(verse).map(it => it.ends_word) }
+
+test "every kind of space comes between words, and every kind of line end between lines" {
+  for space in chars_with("White_Space") {
+    expect texts("a{space}b") == ["a", "b"] and word_ends("a{space}b") == [true, true]
+    is_line_end = "\n\u{b}\u{c}\u{85}\u{2028}\u{2029}".contains("{space}")
+    expect syllables("a{space}b")[0].ends_line == is_line_end
+  }
+}
+
+test "every form of the hyphen comes between syllables" {
+  for dash in chars_with("Dash") {
+    is_hyphen = unicode.nfkc("{dash}") is "-" | "‐"
+    expect (word_ends("a{dash}b") == [false, true]) == is_hyphen
+  }
+}
+
+test "nothing that's invisible is sung, or ends a word" {
+  for char in chars_with(each("Default_Ignorable_Code_Point", "Control")) {
+    expect word_ends("{char} a-{char} b !{char} c\n{char}") == [false, true, true]
+  }
+}
+
+test "all the punctuation that's typed is shown, in order" (strokes: List<Keystroke>) {
+  mark = each(",", "«", "»", "(")
+  verse = "{strokes.map(typed).join("")}a{strokes.map(typed).join("")}".replace(",", mark)
+  expect without_breaks(texts(verse).join("")) == without_breaks(verse)
+}
+
+fn without_breaks(text: Str) -> Text {
+  unicode.split_where(text, it => it is ' ' | '\n' | '-' | '=' | '*').join("")
+}
