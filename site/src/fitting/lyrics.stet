@@ -18,9 +18,9 @@ pub fn syllables(verse: Str) -> List<Syllable> {
   var reader = Reader {}
   var from = 0
   for (at, char) in unicode.char_indices(verse) {
-    if char is not (' ' | '\t' | '\r' | '\n' | '\u{a0}' | '\u{3000}' | '-' | '‐' | '=') { continue }
+    separator = as_separator(char) else continue
     reader.read_piece(verse[from..at], from)
-    reader.read_separator(char)
+    reader.read_separator(separator)
     from = at + "{char}".size
   }
 
@@ -28,13 +28,25 @@ pub fn syllables(verse: Str) -> List<Syllable> {
   reader.finish()
 }
 
+type Separator = space | line_end | hyphen | spelled_hyphen
+
+// Text that's pasted from a word processor or a web page has other forms of these.
+fn as_separator(char: Char) -> Separator? {
+  match char {
+    '-' | '\u{2010}' | '\u{2011}' | '\u{fe63}' | '\u{ff0d}' => :hyphen
+    '=' => :spelled_hyphen
+    '\n' | '\u{b}' | '\u{c}' | '\u{85}' | '\u{2028}' | '\u{2029}' => :line_end
+    else => if char.is_space() { :space } else { none }
+  }
+}
+
 // `opening` is punctuation that's waiting for a syllable to go in front of.
 type Reader { found: List<Syllable> = [], opening: Text = "" }
 
 fn Reader.read_piece(edit self, piece: Str, from: Int) {
   text = without_marks(piece).replace("_", "‿")
-  if text.is_empty() { return }
-  if is_punctuation(text) { return @read_punctuation(text) }
+  if is_all(text, is_invisible) { return }
+  if is_all(text, is_silent) { return @read_punctuation(text) }
 
   @found.push(Syllable {
     text: @opening + text,
@@ -53,14 +65,20 @@ pub fn without_marks(piece: Str) -> Text { piece.replace("*", "").replace("ˈ", 
 pub fn letter_offsets(piece: Str) -> List<Int> {
   var offsets = List<Int>()
   for (at, char) in unicode.char_indices(piece) {
-    if char != 'ˈ' and not unicode.is_punctuation_or_symbol(char) { offsets.push(at) }
+    if char != 'ˈ' and not is_silent(char) { offsets.push(at) }
   }
 
   offsets
 }
 
-fn is_punctuation(text: Str) -> Bool {
-  unicode.trim_where(text, unicode.is_punctuation_or_symbol).is_empty()
+fn is_invisible(char: Char) -> Bool {
+  unicode.is_default_ignorable(char) or char is '\u{0}'..='\u{1f}' | '\u{7f}'..='\u{9f}'
+}
+
+fn is_silent(char: Char) -> Bool { unicode.is_punctuation_or_symbol(char) or is_invisible(char) }
+
+fn is_all(text: Str, is_kind: fn(Char) -> Bool) -> Bool {
+  unicode.trim_where(text, is_kind).is_empty()
 }
 
 // Punctuation that stands alone isn't sung, so it joins a neighbor.
@@ -73,16 +91,16 @@ fn Reader.read_punctuation(edit self, text: Str) {
   }
 }
 
-fn Reader.read_separator(edit self, separator: Char) {
+fn Reader.read_separator(edit self, separator: Separator) {
   edit last = @found.last() else return
   match separator {
-    '-' | '‐' => last.ends_word = false
-    '=' => {
+    :hyphen => last.ends_word = false
+    :spelled_hyphen => {
       last.ends_word = false
       last.text.add("-")
     }
-    '\n' => last.ends_line = true
-    else => {}
+    :line_end => last.ends_line = true
+    :space => {}
   }
 }
 
@@ -91,6 +109,7 @@ fn Reader.finish(take self) -> List<Syllable> {
   if edit found.last() is some(last) {
     last.ends_word = true
     last.ends_line = true
+    if not @opening.is_empty() { last.text.add(" {@opening.trim()}") }
   }
 
   // Only the neighbors of a stress are light. The end of "*mer-ri-ly" can bear a strong beat.
@@ -119,8 +138,5 @@ pub fn word_at(verse: [Syllable], at: Int) -> Text {
 
 // Its text without the punctuation round it, to quote in a sentence.
 pub fn Syllable.bare(self) -> Text {
-  unicode.trim_where(
-    @text,
-    char => char is not ('\'' | '’') and (char == ' ' or unicode.is_punctuation_or_symbol(char)),
-  )
+  unicode.trim_where(@text, char => char is not ('\'' | '’') and (char == ' ' or is_silent(char)))
 }
