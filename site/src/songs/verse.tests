@@ -26,6 +26,11 @@ test "pins find their syllables in a verse that's pasted over them" {
   expect after_typing("the sun, is", [1], "A *Sun! was here") == [1]
 }
 
+test "a paste doesn't take a pin to the same syllable in the next line" {
+  (before, after) = ("oh\nsleep in peace\nsleep in peace", "ah\nrest you now\nsleep in calm")
+  expect after_typing(before, [1], after) == [] and after_typing(before, [4], after) == [4]
+}
+
 test "a letter or a star that's shared by chance doesn't carry a pin away" {
   expect after_typing("sun is", [0], "so sun is") == [1]
   expect after_typing("my sun", [1], "a sun barn") == [1]
