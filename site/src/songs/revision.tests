@@ -62,6 +62,37 @@ test "a paste keeps the pins of the syllables that it keeps, and accounts for th
   expect pairs(verse.pins) == pairs(expected)
 }
 
+// What a paste does to a line of three like syllables.
+table Rewrite | text: Str  | kept: List<Int> {
+  untouched   | "la la la" | [0, 1, 2]
+  first       | "x la la"  | [1, 2]
+  middle      | "la x la"  | [0, 2]
+  last        | "la la x"  | [0, 1]
+  shorter     | "x x"      | []
+  longer      | "x x x x"  | []
+}
+
+test "a paste that rewrites some of a refrain leaves the rest of its pins where they were" (
+  lines: List<Rewrite>,
+) {
+  var verse = Verse { id: 1, text: "oh\n{"la la la\n".repeat(lines.size)}end" }
+  var expected = List<Pin>(), start = 1
+  for row, line in lines {
+    for at in 0..3 {
+      note = 1 + 3 * row + at
+      verse.pins.push(pin_on(note, note))
+      if line.kept.has(at) { expected.push(pin_on(start + at, note)) }
+    }
+
+    start += syllables(line.text).size
+  }
+
+  pasted = "ah\n{lines.map(it => "{it.text}\n").join("")}stop"
+  _ = verse.retype(pasted, caret: pasted.size)
+  found = syllables(pasted)
+  expect pairs(verse.pins.filter(pin => found[pin.syllable].text == "la")) == pairs(expected)
+}
+
 // There are few, and they overlap, so that a syllable is often next to its like.
 table Word | text: Str {
   la       | "la"
