@@ -31,7 +31,7 @@ pub fn Revision.new(old_text: Str, text: Str, caret: Int) -> Revision {
   (before, after) = (Draft(old_text), Draft(text))
   changed =
     find_change(before.spellings, after.spellings, after.syllables.count(it => it.from < caret))
-  (matches, typed_over) = compare(before.spellings, after.spellings, changed)
+  (matches, typed_over) = compare(before, after, changed)
   Revision {
     before,
     after,
@@ -43,13 +43,12 @@ pub fn Revision.new(old_text: Str, text: Str, caret: Int) -> Revision {
 }
 
 // A paste can leave many syllables as they were, between its first difference and its last.
-fn compare(before: [Text], after: [Text], changed: Change) -> (Map<Int, Int>, Map<Int, Int>) {
+fn compare(before: Draft, after: Draft, changed: Change) -> (Map<Int, Int>, Map<Int, Int>) {
+  // Songs repeat themselves, so of the matchings that keep the most, the strictest is taken.
   var pairs = List<(Int, Int)>()
-  for item in diff.items(
-    before[changed.from..changed.old_end],
-    after[changed.from..changed.new_end],
-  ) {
-    if item is :same(was, now) { pairs.push((changed.from + was, changed.from + now)) }
+  for likeness in Likeness.all {
+    found = matching(before.keys(likeness), after.keys(likeness), changed)
+    if found.size > pairs.size { pairs = found }
   }
 
   // A syllable was typed over if it's alone between two that stayed, and another is there now.
@@ -60,6 +59,40 @@ fn compare(before: [Text], after: [Text], changed: Change) -> (Map<Int, Int>, Ma
   }
 
   (Map.of(pairs, pair => pair), typed_over)
+}
+
+// What two syllables have to share, besides their spelling. The strictest comes first.
+type Likeness = place_in_line | line | nothing
+
+fn Draft.keys(self, likeness: Likeness) -> List<Text> {
+  var found = List<Text>(), line = 0, line_start = 0
+  for at, spelling in @spellings {
+    found.push(match likeness {
+      :place_in_line => "{line} {at - line_start} {spelling}"
+      :line => "{line} {spelling}"
+      :nothing => spelling
+    })
+
+    if @syllables[at].ends_line {
+      line += 1
+      line_start = at + 1
+    }
+  }
+
+  found
+}
+
+// The old and new position of each syllable that's the same within the change.
+fn matching(before: [Text], after: [Text], changed: Change) -> List<(Int, Int)> {
+  var pairs = List<(Int, Int)>()
+  for item in diff.items(
+    before[changed.from..changed.old_end],
+    after[changed.from..changed.new_end],
+  ) {
+    if item is :same(was, now) { pairs.push((changed.from + was, changed.from + now)) }
+  }
+
+  pairs
 }
 
 // Returns none if the pin's syllable is gone.
