@@ -84,9 +84,13 @@ pub spec fn gain(before: [Text], after: [Text], spelling: Text) -> Int {
 
 // A pin stays if its syllable is before the first one that changed, or after the last.
 pub spec fn is_left_alone(revision: Revision, was: Pin, pins: [Pin]) -> Bool {
-  if was.syllable < revision.before.spellings.size
-      and revision.changed.new_position(was.syllable) is some(at) {
-    any pin in pins { pin.syllable == at and pin.place == was.place }
+  (old_count, new_count) = (revision.before.spellings.size, revision.after.spellings.size)
+  if was.syllable < revision.changed.from {
+    any pin in pins { pin.place == was.place and pin.syllable == was.syllable }
+  } else if revision.changed.old_end <= was.syllable < old_count {
+    any pin in pins {
+      pin.place == was.place and new_count - pin.syllable == old_count - was.syllable
+    }
   } else {
     true
   }
