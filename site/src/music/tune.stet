@@ -40,6 +40,9 @@ claim every length: Length {
   if divide(length) is some((first, second)) { first.ticks + second.ticks == length.ticks }
 }
 
+// The promises rely on this table too, so they wouldn't notice a length that stopped dividing.
+claim every length: Length { (divide(length) is none) == (length.ticks == 1) }
+
 // Whether the syllable before a note may be stretched onto it. A slur or a tie requires that.
 pub type Stretch = allowed | forbidden | required
 
