@@ -3,11 +3,15 @@
 import json
 import ../fitting/lyrics { syllables }
 import ../fitting/rules { Pin }
+import ../music/tune { Tune }
 import ./song { Song }
 import ./verse { Verse, are_apart }
 
 pub fn read_song(text: Str) -> Song? {
   claim if result is some(found) { is_well_formed(found) }
+  claim if json.try_decode<Song>(text) is some(saved) and not saved.verses.is_empty() {
+    result is some(found) and loses_nothing(saved, found)
+  }
 
   found = try json.try_decode<Song>(text)
   if found.verses.is_empty() { none } else { mended(found) }
@@ -33,6 +37,28 @@ pub spec fn has_real_pins(verse: Verse, notes: Int) -> Bool {
   }
 }
 
+// Only the ids, the pickup, the line ends and the pins that can't be used may differ.
+spec fn loses_nothing(saved: Song, opened: Song) -> Bool {
+  opened.title == saved.title
+    and opened.credit == saved.credit
+    and opened.tune == (Tune { ..saved.tune, pickup: opened.tune.pickup })
+    and (saved.tune.pickup >= saved.tune.meter.bar_ticks or opened.tune.pickup == saved.tune.pickup)
+    and opened.verses.size == saved.verses.size
+    and every at, verse in saved.verses {
+      keeps_verse(verse, opened.verses[at], saved.tune.notes.size)
+    }
+}
+
+spec fn keeps_verse(saved: Verse, opened: Verse, notes: Int) -> Bool {
+  (saved.text.has('\r') or opened.text == saved.text)
+    and (every pin in opened.pins { saved.pins.has(pin) })
+    and every pin in saved.pins {
+      pin.syllable >= syllables(opened.text).size
+        or pin.place.note >= notes
+        or any kept in opened.pins { kept.syllable == pin.syllable }
+    }
+}
+
 fn mended(saved: Song) -> Song {
   require not saved.verses.is_empty()
   claim is_well_formed(result)
@@ -40,7 +66,7 @@ fn mended(saved: Song) -> Song {
     result == saved
   }
 
-  claim result.tune.notes == saved.tune.notes and result.verses.size == saved.verses.size
+  claim loses_nothing(saved, result)
   claim every at, verse in saved.verses {
     result.verses[at].text == with_plain_line_ends(verse.text)
   }
@@ -72,6 +98,12 @@ fn real_pins(pins: [Pin], syllable_count: Int, note_count: Int) -> List<Pin> {
 
   claim if are_apart(pins) {
     result == pins.filter(pin => pin.syllable < syllable_count and pin.place.note < note_count)
+  }
+
+  claim every pin in pins {
+    pin.syllable >= syllable_count
+      or pin.place.note >= note_count
+      or any other in result { other.syllable == pin.syllable }
   }
 
   var kept = List<Pin>()

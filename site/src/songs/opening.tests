@@ -33,3 +33,21 @@ test "whatever a file holds, every edit can be made to it" (saved: Song, note: N
   // The page's own edits leave nothing to mend.
   expect read_song(json.encode(song)) == song
 }
+
+table LineEnd | text: Str {
+  unix        | "\n"
+  windows     | "\r\n"
+  old_mac     | "\r"
+}
+
+test "a file's lines come through whichever way they end" (lines: List<(Text, LineEnd)>) {
+  var saved = "", expected = ""
+  for (typed, line_end) in lines {
+    line = "a{typed.replace("\r", "")}."
+    saved.add("{line}{line_end.text}")
+    expected.add("{line}\n")
+  }
+
+  opened = read_song(json.encode(Song { verses: [Verse { id: 1, text: saved }] }))
+  expect opened?.verses.map(verse => verse.text) == some([expected])
+}
