@@ -1,4 +1,4 @@
-import test_tabs { BrowserTab, css }
+import test_tabs { BrowserTab, css, wait }
 import ./helpers { open_song, underlaid }
 
 with test_tabs
@@ -109,6 +109,21 @@ test "a syllable is pinned where it's dropped" {
   expect tab.texts(css(".landing")) == ["three"]
   tab.pointer_up()
   expect underlaid(tab, 0).ends_with("three4") and pinned(tab) == ["three"]
+}
+
+test "a finger carries a syllable once it has rested on it, and otherwise only scrolls" {
+  tab = open_song(four_notes, ["one two three"])
+  tab.resize(390, 800)
+  has_rested = each(true, false)
+  tab.finger_down(css("#syllable-0-2"), 10, 10)
+  if has_rested { wait(1s) }
+  tab.finger_move(css("#note-3"), 13, 25)
+  tab.finger_up()
+  if has_rested {
+    expect underlaid(tab, 0).ends_with("three4") and pinned(tab) == ["three"]
+  } else {
+    expect tab.is_disabled("Undo") and tab.count(css(".landing")) == 0
+  }
 }
 
 test "a drag that's abandoned changes nothing" {
