@@ -9,6 +9,16 @@ It's written in Stet, whose pages are experimental. It has only been tried in Ch
     stet test --thorough --scripts    # some tests need Chromium
     stet release                      # writes the site to site/dist
 
+## Open questions
+
+- **Should a song's size be limited?** It isn't. A keystroke takes about 50 ms with 120 notes and six verses, and 150 ms with 300 notes, or a second in a verse there that 60 pins block. A file of 8,000 notes freezes the page for 20 seconds, and again on each reload.
+- **Should a paste that's in doubt ask, or drop the pin?** If it adds or removes a line beside a like one, or a syllable beside a like one, which of them gets a pin is a guess, with no notice.
+- **Should "&" be sung?** A sign that stands alone is taken for punctuation, and gets no note.
+- **Is a lone "-" a dash?** It joins the words on each side, even across lines, so no breath can fall there.
+- **Should a tie sound as one note?** The preview strikes both.
+- **Should the piano be a stop for Tab?** Without a mouse, notes are added by the letters A to G, which needs a Latin keyboard layout.
+- **Should she hear of what's mended in a file, or be offered a saved song that can't be read?** Neither happens. Only a song that this version didn't write can need it.
+
 ## Using it
 
 1. **Enter the tune** with the piano or the letters A to G, and set each note's length after you add it. Mark the breaths. *Slur* makes a note carry on the syllable before it, and *Allow…* can stop a note from being divided or stretched onto.
@@ -30,7 +40,7 @@ The browser keeps one song, and *Songs* saves it to a file or opens a sample. *H
 - A stretch carries on the syllable just before it, and never across a breath or a rest.
 - No syllable begins on a slurred note, and a verse doesn't end partway through a slur.
 - A note that isn't a rest is only left without words after the verse's end.
-- Nothing is sung on a rest. A note is only divided or stretched onto if it allows that, and only divided to carry two syllables.
+- Nothing is sung on a rest. A note is only divided or stretched onto if it allows that, and only divided to carry two syllables. Every length but a sixteenth has a way to divide.
 - Dividing a note never changes the length of its bar. A verse's sounds fill the tune exactly, and each stays within the time of its own note.
 - Dividing a note never changes how another verse is sung. A verse's fit depends only on the tune and that verse.
 - A verse is only said not to fit if no way of singing it keeps all of these promises.
@@ -43,7 +53,7 @@ The browser keeps one song, and *Songs* saves it to a file or opens a sample. *H
 - Retyping a verse never moves a pin to another note, or leaves two on one syllable. Pins before the first changed syllable and after the last stay on their syllables.
 - A pin only passes to a syllable that's spelled differently if the edit did away with one of the old spelling and brought in one of the new. That's checked on every call, and a pin that fails the check is deleted. Unless the edit only added or only deleted text at the caret, such a pin is counted for a notice.
 
-**Files,** in [opening.stet](site/src/songs/opening.stet). A song that opens has a verse, no two verses with one id, a pickup shorter than a bar, and only pins on syllables and notes that exist, one to a syllable. Mending it changes no note, and nothing in its words but the line ends. A song that needs no mending isn't changed.
+**Files,** in [opening.stet](site/src/songs/opening.stet). A song that opens has a verse, no two verses with one id, a pickup shorter than a bar, and only pins on syllables and notes that exist, one to a syllable. Any file that decodes as a song with a verse opens. It keeps its title, its credit, its tune but for a pickup that's too long, and a pin on each syllable that had a usable one. A verse's words are untouched unless they hold a carriage return, and what becomes of those is only tested.
 
 ### Where the proofs stop
 
@@ -53,15 +63,17 @@ The browser keeps one song, and *Songs* saves it to a file or opens a sample. *H
 
 ### Only tested
 
-- **Reading the typed text** into syllables, ends of words and lines, and stresses, on generated verses with each kind of separator.
-- **Where a pin goes within the changed part of a verse,** and the notices. Generated pastes, and words that are typed and rubbed out a key at a time, are compared with where the edit says each pin belongs. Which of two syllables that are spelled alike gets a pin after a paste is a guess.
+- **Reading the typed text** into syllables, ends of words and lines, and stresses, on generated verses with each kind of separator, and on Unicode's lists of spaces, dashes and invisible characters.
+- **Where a pin goes within the changed part of a verse,** and the notices. Generated pastes, and words that are typed and rubbed out a key at a time, are compared with where the edit says each pin belongs. That includes pastes over a refrain whose syllables are all alike.
 - **That each syllable is drawn once and in order,** on generated tunes with pickups, rests, slurs and notes that are divided across a barline. The layout is checked for each syllable's moment and bar, for hyphens and breaths, and for where the ball lands. Tunes of up to 12 notes are also read back off the screen and the sheet.
 - **That the fit is the least awkward one** by the scores in [costs.stet](site/src/fitting/costs.stet). It's compared with trying every alignment of short tunes, and with how the three samples are usually sung.
 - Which stresses are called misplaced, and the reason that's given when a verse doesn't fit.
+- That a nudge goes to the nearest place that a drag could, on generated tunes.
+- That Undo can reach all that a box has held, for each pair of kinds of edit, and that no shortcut changes the notes from inside a field or a menu.
 - That a generated file can be opened and edited without a panic.
 - The rest of the score and the sheet, the ball's timing, dragging, Undo and saving.
 
-No test listens to the sound, or drags with a finger.
+No test listens to the sound.
 
 ## Where the brief was silent
 
@@ -70,8 +82,10 @@ No test listens to the sound, or drags with a finger.
 - A note divides in two, evenly or, if it's dotted, long then short. Any note but a sixteenth or one that's slurred onto may be divided until you say otherwise. That permission belongs to the tune, so changing it refits every verse.
 - A verse that can't keep the rules isn't set at all, and is left off the sheet with a warning. Its card says why. A verse that's much too short ends early, and its card counts the notes that are left.
 - Deleting a syllable or a note deletes its pins, with a notice. Undo brings them back.
+- Undo takes back a run of typing, or a run of deleting, as one step. Typing over a selection is a step of its own. In a verse's box, Ctrl+Z is the page's Undo.
+- Any kind of space ends a word. Invisible characters aren't sung, and don't end one.
 - A pin stays on its syllable while that's respelled, joined or split a key at a time. Capitals, stars and the punctuation round a syllable don't make it a different one.
-- When a verse is pasted over, pins stay on the syllables that are still there in the same order. If one syllable is typed or pasted over with one other, that takes its pin, with a notice. A pin that can't be placed is deleted, with a notice.
+- When a verse is pasted over, pins stay on the syllables that are still there in the same order. Between like ones, that in the same line and place is preferred. If one syllable is typed or pasted over with one other, that takes its pin, with a notice. A pin that can't be placed is deleted, with a notice.
 - A file that was written by hand is mended as it opens, with no notice. It loses any pin on a syllable or a note that isn't there, and any second pin on a syllable.
 - A tune has one key and one time signature, on the treble staff from G3 to C6. There are no triplets or repeat signs.
 
