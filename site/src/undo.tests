@@ -99,3 +99,11 @@ test "after Ctrl+Z, typing goes on from where the change was" {
   for key in ["home", "right", "backspace", "ctrl+z", "s"] { tab.press_in("Verse 1", key) }
   expect tab.value("Verse 1") == "ŵs two"
 }
+
+test "typing stays in its verse after Ctrl+Z has put another in front of it" {
+  tab = open_song(four_notes, ["one", "two", "three"])
+  tab.click("Delete verse 1")
+  for key in ["end", "ctrl+z"] { tab.press_in("Verse 1", key) }
+  tab.press("s")
+  expect saved_song(tab).verses.map(verse => verse.text) == ["one", "twos", "three"]
+}

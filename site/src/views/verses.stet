@@ -67,10 +67,11 @@ view Card(typed: Verse, at: Int) {
     key.prevent_default()
     before = copy editor.current.verses[at].text
     commands.run(action)
-    after = editor.current.verses.get(at)?.text else return
+    row = position_of(typed.id) else return
+    after = editor.current.verses[row].text
     if after == before { return }
     changed = find_change(before.bytes, after.bytes, after.size)
-    Window.place_caret("words-{at}", after.first_bytes(changed.new_end))
+    Window.place_caret("words-{row}", after.first_bytes(changed.new_end))
   }
 
   set = editor.settings.get(at) else return
