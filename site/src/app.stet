@@ -3,11 +3,14 @@ import widgets/toasts
 import widgets/tooltips
 import ./state/commands
 import ./state/editor
+import ./state/synthesizer { Synthesizer, WebAudio }
 import ./views/dock { Dock }
 import ./views/heading { Heading }
 import ./views/score { Score }
 import ./views/top_bar { TopBar }
 import ./views/verses { Verses }
+
+with Synthesizer = WebAudio {}
 
 view Page() {
   <div class="app" on.keydown={commands.press(event)}>

@@ -1,0 +1,110 @@
+// Listens to the preview, and compares what's heard with what's written.
+import test_tabs { BrowserTab, wait }
+import ./helpers { open_saved, open_song, saved_song }
+import ./music/tune { Length, Note, Tune }
+import ./songs/song { Song }
+import ./songs/verse { Verse }
+import ./state/synthesizer { Synthesizer }
+
+// Times are in seconds. A tone that's never told to fade goes on for ever.
+data Heard { hertz: F64, from: F64, fades_at: F64 = 1e9 }
+
+shared type Ear { heard: List<Heard> = [] }
+
+fn now() -> F64 { F64(Clock.now().ms()) / 1000.0 }
+
+Ear is Synthesizer {
+  fn strike(edit self, hertz: F64) {
+    @hush()
+    @heard.push(Heard { hertz, from: now() })
+  }
+
+  fn fade_after(edit self, seconds: F64) {
+    if edit @heard.last() is some(tone) { tone.fades_at = now() + seconds }
+  }
+
+  fn hush(edit self) {
+    if edit @heard.last() is some(tone) { tone.fades_at = min(tone.fades_at, now()) }
+  }
+}
+
+with test_tabs, Synthesizer = Ear {}
+
+// A tone that should be heard, and the length of each note that's in it. Times are in seconds.
+data Written { hertz: F64, from: F64, lengths: List<F64> }
+
+fn written(hertz: F64, from: F64, lengths: List<F64>) -> Written {
+  Written { hertz, from, lengths }
+}
+
+// The preview moves a frame at a time, so it can be this much early or late.
+const frame = 0.02
+
+// A tone is at its pitch and its time, and only fades in the last fifth of its last note.
+fn expect_heard(start: F64, expected: [Written]) {
+  heard = Synthesizer.heard.filter(it => it.from >= start)
+  expect heard.size == expected.size
+  for at, tone in expected {
+    end = start + tone.from + tone.lengths.sum()
+    expect (heard[at].hertz - tone.hertz).abs() < 0.01
+    expect (heard[at].from - start - tone.from).abs() < frame
+    expect end - tone.lengths[tone.lengths.size - 1] / 5.0 - frame
+      < heard[at].fades_at
+      < end + frame
+  }
+}
+
+// Returns when it began.
+fn start_singing(tab: BrowserTab, tempo: Int) -> F64 {
+  tab.type("Tempo", "{tempo}")
+  start = now()
+  tab.click("Sing along")
+  start
+}
+
+fn expect_preview(tab: BrowserTab, expected: [Written], tempo: Int = 60) {
+  start = start_singing(tab, tempo)
+  wait(Duration.from_ms(saved_song(tab).tune.ticks() * 15_000 / tempo + 100))
+  expect tab.is_visible("Sing along")
+  expect_heard(start, expected)
+}
+
+const a4 = 440.0
+const c5 = 523.25
+
+test "each note is heard at its pitch, at its time and for its length" {
+  tab = open_song("A4:4! A4:4! C5:8!", ["one two three"])
+  expect_preview(tab, [written(a4, 0.0, [1.0]), written(a4, 1.0, [1.0]), written(c5, 2.0, [2.0])])
+}
+
+test "every pitch and every length is heard as it's written, and a rest is silent" {
+  var notes = List<Note>(), expected = List<Written>(), hertz = 195.9977, from = 0.0
+  for pitch in 55..=84 {
+    length = Length.all[pitch % Length.all.size]
+    notes.extend([Note { pitch, length }, Note { pitch: none, length: :sixteenth }])
+
+    // At this tempo, a sixteenth takes a tenth of a second.
+    expected.push(written(hertz, from, [0.1 * F64(length.ticks)]))
+    from += 0.1 * F64(length.ticks + 1)
+    hertz *= 1.0594631
+  }
+
+  verse = Verse { id: 1, text: "la ".repeat(30) }
+  expect_preview(open_saved(Song { tune: Tune { notes }, verses: [verse] }), expected, tempo: 150)
+}
+
+test "a divided note is heard in two parts, in its own verse alone" {
+  tab = open_song("A4:6", ["a-way", "go"])
+  expect_preview(tab, [written(a4, 0.0, [1.0]), written(a4, 1.0, [0.5])])
+  tab.type("Verse to sing", "verse 2")
+  expect_preview(tab, [written(a4, 0.0, [1.5])])
+}
+
+test "Stop ends the sound" {
+  tab = open_song("A4:4! C5:4!", ["one two"])
+  start = start_singing(tab, 60)
+  wait(500ms)
+  tab.click("Stop")
+  wait(2s)
+  expect_heard(start, [written(a4, 0.0, [0.5])])
+}
