@@ -1,5 +1,6 @@
 // Listens to the preview, and compares what's heard with what's written.
 import test_tabs { BrowserTab, wait }
+import ./fitting/rules { Place }
 import ./helpers { open_saved, open_song, saved_song }
 import ./music/tune { Length, Note, Tune }
 import ./songs/song { Song }
@@ -107,4 +108,45 @@ test "Stop ends the sound" {
   tab.click("Stop")
   wait(2s)
   expect_heard(start, [written(a4, 0.0, [0.5])])
+}
+
+const tied = "A4:4! A4:4~ C5:8"
+
+test "a tie is one tone, and a new pitch or a new syllable is struck" {
+  tab = open_song(tied, ["one two"])
+  expect_preview(tab, [written(a4, 0.0, [1.0, 1.0]), written(c5, 2.0, [2.0])])
+  tab.type("Verse 1", "one two three")
+  expect_preview(tab, [
+    written(a4, 0.0, [1.0, 1.0]),
+    written(c5, 2.0, [1.0]),
+    written(c5, 3.0, [1.0]),
+  ])
+}
+
+test "a stretch over one pitch is one tone, in its own verse alone" {
+  var song = saved_song(open_song("A4:4! A4:4! C5:8!", ["one two", "one two three"]))
+  song.pin(0, 1, Place { note: 2 })
+  tab = open_saved(song)
+  expect_preview(tab, [written(a4, 0.0, [1.0, 1.0]), written(c5, 2.0, [2.0])])
+  tab.type("Verse to sing", "verse 2")
+  expect_preview(tab, [written(a4, 0.0, [1.0]), written(a4, 1.0, [1.0]), written(c5, 2.0, [2.0])])
+}
+
+test "a tone doesn't fade before a short last note has begun" {
+  expect_preview(open_song("A4:16 A4:1~", ["ah"]), [written(a4, 0.0, [4.0, 0.25])])
+}
+
+test "each note after the verse's end is struck, even under a slur" {
+  tab = open_song("C5:4, A4:4 A4:4~", ["ah"])
+  expect_preview(tab, [written(c5, 0.0, [1.0]), written(a4, 1.0, [1.0]), written(a4, 2.0, [1.0])])
+}
+
+test "a tone keeps to its notes when the tempo is changed under it" {
+  tab = open_song("A4:8 A4:4~ r:4", ["ah"])
+  start = start_singing(tab, 60)
+  wait(1s)
+  (tempo, beat) = each((30, 2.0), (120, 0.5))
+  tab.type("Tempo", "{tempo}")
+  wait(7s)
+  expect_heard(start, [written(a4, 0.0, [1.0 + beat, beat])])
 }
