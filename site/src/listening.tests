@@ -3,6 +3,7 @@ import test_tabs { BrowserTab, wait }
 import ./fitting/rules { Place }
 import ./helpers { open_saved, open_song, saved_song }
 import ./music/tune { Length, Note, Tune }
+import ./sketches { Sketch }
 import ./songs/song { Song }
 import ./songs/verse { Verse }
 import ./state/synthesizer { Synthesizer }
@@ -149,4 +150,32 @@ test "a tone keeps to its notes when the tempo is changed under it" {
   tab.type("Tempo", "{tempo}")
   wait(7s)
   expect_heard(start, [written(a4, 0.0, [1.0 + beat, beat])])
+}
+
+// Every frame has to be drawn, so these are short.
+type ShortSketch = Sketch where 1 <= it.steps.size <= 8
+
+test "on any tune, what's heard is what's written for the verse" (
+  sketch: ShortSketch,
+  is_second_verse: Bool,
+) {
+  set_time_limit(120s)
+  (song, row) = (sketch.song().0, if is_second_verse { 1 } else { 0 })
+  var expected = List<Written>(), from = 0.0, previous: Int? = none
+  for sound in song.settings()[row].sounds() {
+    (pitch, seconds) = (song.tune.notes[sound.place.note].pitch, 0.1 * F64(sound.length.ticks))
+    if sound.voice is :holds(_) and pitch == previous {
+      expected[expected.size - 1].lengths.push(seconds)
+    } else if pitch is not none {
+      // A sketch has only C♯4 and G5.
+      expected.push(written(if pitch == 61 { 277.18 } else { 783.99 }, from, [seconds]))
+    }
+
+    from += seconds
+    previous = pitch
+  }
+
+  tab = open_saved(song)
+  tab.type("Verse to sing", "verse {row + 1}")
+  expect_preview(tab, expected, tempo: 150)
 }
