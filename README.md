@@ -15,7 +15,6 @@ It's written in Stet, whose pages are experimental. It has only been tried in Ch
 - **Should a paste that's in doubt ask, or drop the pin?** If it adds or removes a line beside a like one, or a syllable beside a like one, which of them gets a pin is a guess, with no notice.
 - **Should "&" be sung?** A sign that stands alone is taken for punctuation, and gets no note.
 - **Is a lone "-" a dash?** It joins the words on each side, even across lines, so no breath can fall there.
-- **Should a tie sound as one note?** The preview strikes both.
 - **Should the piano be a stop for Tab?** Without a mouse, notes are added by the letters A to G, which needs a Latin keyboard layout.
 - **Should she hear of what's mended in a file, or be offered a saved song that can't be read?** Neither happens. Only a song that this version didn't write can need it.
 
@@ -79,6 +78,7 @@ No test listens to the sound.
 
 - A stress is misplaced if a starred syllable is on a weak beat, or its neighbor in the same word is on a strong one. The neighbor may have a strong beat later in a bar if the star has a first beat. A word with no star suits any beat.
 - A rest counts as a breath. A syllable isn't stretched across either.
+- Where the verse that's playing carries one syllable over neighboring notes of one pitch, by a slur or a stretch, they sound as one tone, which only fades within its last note. A new syllable or a new pitch is struck, and so is each note after the verse's end.
 - A note divides in two, evenly or, if it's dotted, long then short. Any note but a sixteenth or one that's slurred onto may be divided until you say otherwise. That permission belongs to the tune, so changing it refits every verse.
 - A verse that can't keep the rules isn't set at all, and is left off the sheet with a warning. Its card says why. A verse that's much too short ends early, and its card counts the notes that are left.
 - Deleting a syllable or a note deletes its pins, with a notice. Undo brings them back.

@@ -9,7 +9,7 @@ import ./songs/verse { Verse }
 import ./state/synthesizer { Synthesizer }
 
 // Times are in seconds. A tone that's never told to fade goes on for ever.
-data Heard { hertz: F64, from: F64, fades_at: F64 = 1e9 }
+data Heard { hertz: F64, from: F64, fades_at: F64 = 1e12 }
 
 shared type Ear { heard: List<Heard> = [] }
 
@@ -22,7 +22,9 @@ Ear is Synthesizer {
   }
 
   fn fade_after(edit self, seconds: F64) {
-    if edit @heard.last() is some(tone) { tone.fades_at = now() + seconds }
+    if edit @heard.last() is some(tone) and tone.fades_at > now() {
+      tone.fades_at = now() + seconds
+    }
   }
 
   fn hush(edit self) {

@@ -1,6 +1,7 @@
 // The preview, which plays one verse.
 import ../engraving/bounce { ball_at, sound_at }
 import ../fitting/sounds { Sound }
+import ../fitting/tones { Tone, tone_at }
 import ../music/meter { ticks_per_quarter }
 import ./editor
 import ./layout
@@ -13,11 +14,9 @@ var tick: F64? = none
 live sung: List<Sound> = editor.settings.get(selection.verse)?.sounds() else []
 live ticks_per_second = F64(editor.tune.tempo * ticks_per_quarter) / 60.0
 
-live sounding: Sound? = if @tick is some(now) and sound_at(@sung, now) is some(at) {
-  @sung[at]
-} else {
-  none
-}
+live position: Int? = if @tick is some(now) { sound_at(@sung, now) } else { none }
+live sounding: Sound? = @position.map(at => @sung[at])
+live tone: Tone? = if @position is some(at) { tone_at(editor.tune, @sung, at) } else { none }
 
 pub live is_playing = @tick is not none
 pub live can_play = not @sung.is_empty()
@@ -55,11 +54,30 @@ task advance {
   @tick = none
 }
 
-task sound_each_note {
+task follow_ball {
   restart on @sounding
 
-  sound = @sounding else return
   if @ball is some(drawn) { Window.scroll_into_view("system-{drawn.line}") }
-  pitch = editor.tune.notes[sound.place.note].pitch else return
-  speaker.play(pitch, F64(sound.length.ticks) / @ticks_per_second)
+}
+
+task strike_each_tone {
+  restart on @tone
+
+  speaker.strike(@tone?.pitch else return speaker.hush())
+  time_tone()
+}
+
+// A tie can be long, and mustn't be struck again because the tempo has changed.
+task follow_tempo {
+  restart on @ticks_per_second
+
+  time_tone()
+}
+
+fn time_tone() {
+  (some(heard), some(now)) = (@tone, @tick) else return
+  speaker.end_after(
+    (F64(heard.end) - now) / @ticks_per_second,
+    F64(heard.last_ticks) / @ticks_per_second,
+  )
 }

@@ -4,11 +4,12 @@ import browser
 pub port Synthesizer {
   // Begins a tone, and ends the one before it.
   strike(hertz: F64)
+  // A later call moves the fade, unless that has begun.
   fade_after(seconds: F64)
   hush()
 }
 
-data Playing { tone: OscillatorNode, volume: GainNode }
+data Playing { tone: OscillatorNode, volume: GainNode, fades_at: F64? = none }
 
 // A browser only allows sound after a click or a key press, so this is made for the first note.
 var audio: AudioContext? = none
@@ -36,8 +37,15 @@ pub WebAudio is Synthesizer {
 
   fn fade_after(self, seconds: F64) {
     (some(context), some(latest)) = (synthesizer.audio, synthesizer.playing) else return
-    latest.volume.gain.set_target_at_time(0.0, context.current_time + seconds, 0.03)
-    latest.tone.stop(context.current_time + seconds + 0.3)
+    if latest.fades_at is some(planned) {
+      if planned <= context.current_time { return }
+      latest.volume.gain.cancel_scheduled_values(planned)
+    }
+
+    fades_at = context.current_time + seconds
+    latest.volume.gain.set_target_at_time(0.0, fades_at, 0.03)
+    latest.tone.stop(fades_at + 0.3)
+    synthesizer.playing = Playing { ..latest, fades_at }
   }
 
   fn hush(self) {
