@@ -75,3 +75,25 @@ test "a saved song that's damaged is reported" {
   tab.reload()
   expect tab.has_text(css(".alert"), "couldn’t be read")
 }
+
+const two_phrases = "C4:4! D4:4! E4:4! F4:4!, G4:4! F4:4! E4:4! D4:4!"
+
+test "a dash that's typed with hyphens is shown, and doesn't move the breath" {
+  (typed, middle) = each(
+    ("I love you so -\nyou love me too", "so -4 you5"),
+    ("I love you so --\nyou love me too", "so --4 you5"),
+    ("I love you so\n- you love me too", "so4 - you5"),
+  )
+  expect underlaid(open_song(two_phrases, [typed]), 0) == "I1 love2 you3 {middle} love6 me7 too8"
+}
+
+test "any other hyphen joins a word" {
+  tab = open_song(two_phrases, [
+    "I love you be-\nyond the deep sea",
+    "I love you be - yond the deep sea",
+    "A - maz - ing grace\nhow sweet the sound",
+  ])
+  expect tab.texts(css(".remark")) == List.filled(2, "The breath in bar 1 would break “be-yond”.")
+  expect underlaid(tab, 2) == "A1 maz2 ing3 grace4 how5 sweet6 the7 sound8"
+  expect tab.count(css(".verse-2 .hyphen")) == 2
+}
