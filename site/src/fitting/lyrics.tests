@@ -73,6 +73,7 @@ table Gap        | typed: Str  | adds: Str | ends_word: Bool | ends_line: Bool {
   lone_star      | " * "       | ""        | true            | false
   exclamation    | " ! "       | " !"      | true            | false
   dash           | " —\n"      | " —"      | true            | true
+  typed_dash     | " --\n"     | " --"     | true            | true
   hyphen         | "-"         | ""        | false           | false
   true_hyphen    | "‐"         | ""        | false           | false
   two_hyphens    | "--"        | ""        | false           | false
@@ -92,10 +93,14 @@ test "words, lines and stresses are read as they were typed" (
   var expected = List<Syllable>()
   for at, (piece, gap) in drawn {
     is_last = at == drawn.size - 1
+
+    // At either end of the verse, these hyphens stand alone, and are first or last on their line.
+    first_dash = if at == 0 and opening is :spaced_hyphen | :hyphen_at_end { "- " } else { "" }
+    last_dash = if is_last and gap is :spaced_hyphen | :hyphen_first { " -" } else { "" }
     follows_stress = at > 0 and drawn[at - 1].0.is_stressed and not drawn[at - 1].1.ends_word
     leads_to_stress = not is_last and drawn[at + 1].0.is_stressed and not gap.ends_word
     expected.push(Syllable {
-      text: "{piece.shown}{gap.adds}",
+      text: "{first_dash}{piece.shown}{gap.adds}{last_dash}",
       stress: if piece.is_stressed {
         :stressed
       } else if follows_stress or leads_to_stress {
@@ -115,15 +120,67 @@ test "words, lines and stresses are read as they were typed" (
   expect syllables(verse) == expected
 }
 
+// Puts `mark` for each hyphen that's in a dash.
+fn with_dashes_as(verse: Str, mark: Str) -> Text {
+  var lines = List<Text>()
+  for line in verse.split('\n') {
+    var words = line.split(' ').list().map(word => "{word}")
+    ends = [words.find_where(it => it != ""), words.find_last_where(it => it != "")]
+    for at in ends.filter_map(it => it) {
+      if words[at].replace("-", "") == "" { words[at] = mark.repeat(words[at].size) }
+    }
+
+    lines.push(words.join(" "))
+  }
+
+  lines.join("\n")
+}
+
 test "whatever is typed, a word goes on just where there's a hyphen before the next syllable" (
   strokes: List<Keystroke>,
 ) {
   verse = strokes.map(typed).join("")
-  found = syllables(verse)
+  (found, without_dashes) = (syllables(verse), with_dashes_as(verse, " "))
   for at, syllable in found {
-    between = verse[syllable.to..found.get(at + 1)?.from else syllable.to]
+    between = without_dashes[syllable.to..found.get(at + 1)?.from else syllable.to]
     expect syllable.ends_word == not (between.has('-') or between.has('='))
     expect not verse[syllable.from..syllable.to].bytes.any(it => it is ' ' | '\n' | '-' | '=')
+  }
+}
+
+table Token | typed: Str {
+  word      | "*la"
+  opening   | "be-"
+  closing   | "-yond"
+  hyphen    | "-"
+  hyphens   | "---"
+  quote     | "«"
+  comma     | ","
+  equals    | "="
+  space     | ""
+}
+
+// All but where each syllable was typed, with "—" shown as "-".
+fn reading(verse: Str) -> List<Syllable> {
+  syllables(verse).map(it => Syllable { ..it, text: it.text.replace("—", "-"), from: 0, to: 0 })
+}
+
+test "hyphens that stand alone at either end of a line are read as “—” is" (
+  lines: List<List<Token>>,
+) {
+  verse = lines.map(line => line.map(it => it.typed).join(" ")).join("\n")
+  expect reading(verse) == reading(with_dashes_as(verse, "—"))
+}
+
+test "a dash can be made of any form of the hyphen, among any spaces and invisible characters" {
+  dash = each("-", "\u{2010}", "\u{2011}\u{fe63}", "\u{ff0d}", "-\u{200b}-")
+  (space, line_end) = (each("\t", "\u{a0}", " \u{200b} "), each("\r\n", "\u{2028}"))
+  last = "a{space}{dash}{space}{line_end}b"
+  first = "a{line_end}{space}{dash}{space}b"
+  expect texts(last) == ["a {dash}", "b"] and word_ends(last) == [true, true]
+  expect texts(first) == ["a", "{dash} b"] and word_ends(first) == [true, true]
+  for joined in ["a{space}{dash}{space}b", "a\u{200b}{dash}{line_end}b"] {
+    expect texts(joined) == ["a", "b"] and word_ends(joined) == [false, true]
   }
 }
 
