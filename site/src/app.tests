@@ -13,6 +13,7 @@ test "the help lists the keys, which do nothing while it's open" {
   tab = open_tab("/")
   tab.click("Help")
   expect tab.has_text(css("dialog"), "Add the nearest G")
+  expect tab.has_text(css("dialog"), "Hyphens that stand alone, first or last on a line")
   for key in ["g", "escape"] { tab.press(key) }
   expect tab.count(css("dialog")) == 0 and tab.is_disabled("Undo")
 }

@@ -16,9 +16,13 @@ pub data Syllable {
 
 pub fn syllables(verse: Str) -> List<Syllable> {
   var reader = Reader {}
-  var from = 0
+  var from = 0, dash_end = 0
   for (at, char) in unicode.char_indices(verse) {
     separator = as_separator(char) else continue
+
+    // A dash's hyphens don't separate anything, so they're read as punctuation.
+    if separator == :hyphen and at >= dash_end { dash_end = at + dash_size(verse, at) }
+    if at < dash_end { continue }
     reader.read_piece(verse[from..at], from)
     reader.read_separator(separator)
     from = at + "{char}".size
@@ -38,6 +42,34 @@ fn as_separator(char: Char) -> Separator? {
     '\n' | '\u{b}' | '\u{c}' | '\u{85}' | '\u{2028}' | '\u{2029}' => :line_end
     else => if char.is_space() { :space } else { none }
   }
+}
+
+// The bytes in the dash that begins here, or 0 if there's none. A dash is one or more hyphens that
+// stand alone, first or last on their line.
+fn dash_size(verse: Str, at: Int) -> Int {
+  (earlier, gap_before) = unicode.split_suffix_where(verse[..at], is_blank)
+  before = neighbor(gap_before, earlier)
+  if before == :touching { return 0 }
+  (hyphens, rest) = unicode.split_prefix_where(verse[at..], is_hyphen_or_unseen)
+  (gap_after, later) = unicode.split_prefix_where(rest, is_blank)
+  match (before, neighbor(gap_after, later)) {
+    (:absent, :absent | :apart) | (:apart, :absent) => hyphens.size
+    else => 0
+  }
+}
+
+// What's on one side of a hyphen, on its own line.
+type Neighbor = absent | apart | touching
+
+fn neighbor(gap: Str, beyond: Str) -> Neighbor {
+  if beyond.is_empty() or not is_all(gap, it => as_separator(it) != :line_end) { return :absent }
+  if is_all(gap, it => as_separator(it) is none) { :touching } else { :apart }
+}
+
+fn is_blank(char: Char) -> Bool { char.is_space() or is_invisible(char) }
+
+fn is_hyphen_or_unseen(char: Char) -> Bool {
+  if as_separator(char) is some(separator) { separator == :hyphen } else { is_invisible(char) }
 }
 
 // `opening` is punctuation that's waiting for a syllable to go in front of.

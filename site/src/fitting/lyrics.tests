@@ -179,8 +179,9 @@ test "a dash can be made of any form of the hyphen, among any spaces and invisib
   first = "a{line_end}{space}{dash}{space}b"
   expect texts(last) == ["a {dash}", "b"] and word_ends(last) == [true, true]
   expect texts(first) == ["a", "{dash} b"] and word_ends(first) == [true, true]
-  for joined in ["a{space}{dash}{space}b", "a\u{200b}{dash}{line_end}b"] {
-    expect texts(joined) == ["a", "b"] and word_ends(joined) == [false, true]
+  for (before, after) in [("a{space}", space), ("a\u{200b}", line_end)] {
+    verse = "{before}{dash}{after}b"
+    expect texts(verse) == texts(before) + ["b"] and word_ends(verse) == [false, true]
   }
 }
 

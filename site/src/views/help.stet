@@ -29,6 +29,9 @@ view TypingHelp() {
     <li><code>"a-*way"</code> " has its stress on “way”. A word with no star sits on any beat."</li>
     <li><code>"mi_a-mor"</code> " sings “mi a” as one syllable."</li>
     <li><code>"a=nochd"</code> " is a break whose hyphen is part of the spelling."</li>
+    <li>
+      <code>"so -"</code> " has a dash. Hyphens that stand alone, first or last on a line, are shown as typed and join nothing. Any other hyphen joins, even in " <code>"A - maz - ing"</code> "."
+    </li>
     <li>"A new line prefers to start after a breath."</li>
   </ul>
 }
