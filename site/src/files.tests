@@ -1,4 +1,4 @@
-import test_tabs { css, open_tab }
+import test_tabs { BrowserTab, css, open_tab }
 import ./helpers { open_song, underlaid }
 
 with test_tabs
@@ -63,4 +63,47 @@ test "a file with values that the page never writes can be worked on like any ot
   // The pickup is cut to 7 ticks, so the second note is tied over the barline and has two heads.
   expect underlaid(tab, 0) == "a1 one2 two4" and tab.texts(css(".syllable:has(.pin)")) == ["one"]
   expect tab.count(css("textarea")) == 2
+}
+
+// This is what the page saved when it didn't sing "&", with "wine" pinned to E4.
+const bread_and_wine = `{"title":"","credit":"","tune":{"notes":[NOTES],"meter":"four_four","pickup":0,"key":0,"tempo":96},"verses":[{"id":1,"text":"bread & wine too","pins":[{"syllable":1,"place":{"note":2,"is_second":false},"letter":0}]}]}`.replace(
+  "NOTES",
+  [60, 62, 64, 65].map(pitch => saved_note.replace("PITCH", "{pitch}")).join(","),
+)
+
+const saved_note =
+  `{"pitch":PITCH,"length":"quarter","has_breath":false,"may_divide":false,"stretch":"allowed"}`
+
+fn open_file(browser: Str, body: [u8]) -> BrowserTab {
+  tab = open_tab("/", browser: browser)
+  tab.add_file("Song.json", "application/json", body)
+  tab.type(css("input[type=file]"), "Song.json")
+  tab
+}
+
+fn expect_pin_on_wine(tab: BrowserTab) {
+  expect underlaid(tab, 0) == "bread1 &2 wine3 too4"
+  expect tab.texts(css(".syllable:has(.pin)")) == ["wine"]
+}
+
+test "a pin that was saved before “&” was sung stays on its syllable, through any saves" {
+  is_from_file = each(false, true)
+  tab = if is_from_file { open_file("hers", bread_and_wine.bytes) } else { open_tab("/") }
+  if not is_from_file {
+    tab.store(:unsent, "song", bread_and_wine)
+    tab.reload()
+  }
+
+  expect_pin_on_wine(tab)
+  for title in ["Bread", "Wine"] {
+    tab.type("Title", title)
+    tab.reload()
+    expect_pin_on_wine(tab)
+  }
+
+  for button in ["Songs", "Save to a file"] { tab.click(button) }
+  other = open_file("friend", tab.downloads()[0].body)
+  expect_pin_on_wine(other)
+  other.reload()
+  expect_pin_on_wine(other)
 }

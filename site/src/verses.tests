@@ -97,3 +97,24 @@ test "any other hyphen joins a word" {
   expect underlaid(tab, 2) == "A1 maz2 ing3 grace4 how5 sweet6 the7 sound8"
   expect tab.count(css(".verse-2 .hyphen")) == 2
 }
+
+test "an “&” that has no letters with it is sung, and other lone signs aren't" {
+  (typed, count, shown) = each(
+    ("bread & wine too", 4, "bread1 &2 wine3 too4"),
+    ("bread ⁊ wine too", 4, "bread1 ⁊2 wine3 too4"),
+    ("bread *&, wine too", 4, "bread1 &,2 wine3 too4"),
+    ("bread + wine too", 3, "bread +1 wine2 too3"),
+    ("R&B wine too", 3, "R&B1 wine2 too3"),
+  )
+  tab = open_song("C4:4! D4:4! E4:4! F4:4!", [typed])
+  expect underlaid(tab, 0) == shown and tab.has_text(css(".tally"), "{count} syllables")
+}
+
+test "an “&” takes a star and a pin, and is named in what's said of it" {
+  tab = open_song(four_notes, ["bread &, wine too"])
+  tab.click("&,, verse 1")
+  for key in ["p", "*"] { tab.press(key) }
+  expect tab.value("Verse 1") == "bread *&, wine too"
+  expect tab.texts(css(".syllable:has(.pin)")) == ["&,"]
+  expect tab.texts(css(".remark")) == ["“&” is stressed, but falls on a weak beat in bar 1."]
+}
