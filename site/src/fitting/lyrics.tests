@@ -59,6 +59,9 @@ table Piece   | typed: Str | shown: Str | is_stressed: Bool {
   marked      | "ˈsêr,"    | "sêr,"     | true
   apostrophe  | "’tis"     | "’tis"     | false
   elided      | "mi_a"     | "mi‿a"     | false
+  and_sign    | "&"        | "&"        | false
+  tironian    | "(*⁊,"     | "(⁊,"      | true
+  initials    | "R&B"      | "R&B"      | false
   wide        | "星"       | "星"       | false
 }
 
@@ -225,6 +228,16 @@ test "nothing that's invisible is sung, or ends a word" {
     expect word_ends("{char} a-{char} b !{char} c\n{char}") == [false, true, true]
   }
 }
+
+test "of the signs that stand alone, just “&” and “⁊” are sung" {
+  for code in 0x21..0x20000 {
+    sign = Char.of(u32(code)) else continue
+    if not unicode.is_punctuation_or_symbol(sign) { continue }
+    expect syllables("a {sign} b").size == if sign is '&' | '⁊' { 3 } else { 2 }
+  }
+}
+
+expect syllables("“&,” « ⁊ » &c. R&B&").map(it => it.bare()) == ["&", "⁊", "c", "R&B"]
 
 test "all the punctuation that's typed is shown, in order" (strokes: List<Keystroke>) {
   mark = each(",", "«", "»", "(")

@@ -1,4 +1,5 @@
 import ../music/tune { Note }
+import ../fitting/rules { Place }
 import ./song { workable_pins }
 
 test "a song reads back from its file" (song: Song) {
@@ -50,4 +51,54 @@ test "a file's lines come through whichever way they end" (lines: List<(Text, Li
 
   opened = read_song(json.encode(Song { verses: [Verse { id: 1, text: saved }] }))
   expect opened?.verses.map(verse => verse.text) == some([expected])
+}
+
+// What can come before a syllable. The page didn't use to sing any of it.
+table Lead | typed: Str         | sung: Int {
+  space    | " "                | 0
+  hyphen   | "-"                | 0
+  dash     | " -\r\n"           | 0
+  plus     | " + "              | 0
+  and_sign | " & "              | 1
+  joined   | "-&-"              | 1
+  dressed  | "\n« *⁊, » "       | 1
+  several  | " & && \u{200b}& " | 3
+  touching | " &"               | 0
+}
+
+test "a song that was saved before “&” was sung keeps each pin on its syllable and its note" (
+  words: List<(Lead, Place?)>,
+) {
+  var text = "", saved_pins = List<Text>(), expected = List<Pin>(), count = 0
+  for at, (lead, pinned_to) in words {
+    text.add("{lead.typed}la")
+    count += lead.sung
+    if pinned_to is some(drawn) {
+      place = Place { ..drawn, note: drawn.note % 3 }
+      saved_pins.push(
+        json.fill(
+          `{"syllable":?,"place":{"note":?,"is_second":?},"letter":1,"last_letter":2}`,
+          at,
+          place.note,
+          place.is_second,
+        )
+      )
+      expected.push(Pin { syllable: count, place, letter: 1, last_letter: 2 })
+    }
+
+    count += 1
+  }
+
+  // Only a hand can have written this one. It was on no syllable, and mustn't land on one.
+  saved_pins.push(json.fill(`{"syllable":?,"place":{"note":0}}`, words.size))
+
+  var saved = `{"tune":{"notes":[NOTE,NOTE,NOTE]},"verses":[{"id":1,"text":TEXT,"pins":[PINS]}]}`
+    .replace("NOTE", `{"pitch":60,"length":"quarter"}`)
+    .replace("PINS", saved_pins.join(","))
+    .replace("TEXT", json.quote("{text} &"))
+  for _ in 0..3 {
+    song = read_song(saved) else panic("it's a song")
+    expect song.verses[0].pins == expected and syllables(song.verses[0].text).size == count + 1
+    saved = json.encode(song)
+  }
 }
