@@ -13,7 +13,6 @@ It's written in Stet, whose pages are experimental. It has only been tried in Ch
 
 - **Should a song's size be limited?** It isn't. A keystroke takes about 50 ms with 120 notes and six verses, and 150 ms with 300 notes, or a second in a verse there that 60 pins block. A file of 8,000 notes freezes the page for 20 seconds, and again on each reload.
 - **Should a paste that's in doubt ask, or drop the pin?** If it adds or removes a line beside a like one, or a syllable beside a like one, which of them gets a pin is a guess, with no notice.
-- **Should "&" be sung?** A sign that stands alone is taken for punctuation, and gets no note.
 - **Should the piano be a stop for Tab?** Without a mouse, notes are added by the letters A to G, which needs a Latin keyboard layout.
 - **Should she hear of what's mended in a file, or be offered a saved song that can't be read?** Neither happens. Only a song that this version didn't write can need it.
 
@@ -83,6 +82,8 @@ No test listens to the sound.
 - Deleting a syllable or a note deletes its pins, with a notice. Undo brings them back.
 - Undo takes back a run of typing, or a run of deleting, as one step. Typing over a selection is a step of its own. In a verse's box, Ctrl+Z is the page's Undo.
 - One hyphen, or a run of them, that stands alone and is first or last on its line is a dash. It's shown as typed, and otherwise read as "—" is. Any other hyphen joins, as in `A - maz - ing`, and so does the first in `so - -`.
+- An "&" or "⁊" that has no letters with it is a syllable. Any other sign that stands alone is punctuation, and gets no note.
+- A saved verse has `"stet_version":2`. One without that is from before "&" was sung, so its pins are counted again as it opens, and stay on their syllables and notes. The "&" needs a note too, so such a verse may no longer fit. The older page can't read what this one saves.
 - Any kind of space ends a word. Invisible characters aren't sung, and don't end one.
 - A pin stays on its syllable while that's respelled, joined or split a key at a time. Capitals, stars and the punctuation round a syllable don't make it a different one.
 - When a verse is pasted over, pins stay on the syllables that are still there in the same order. Between like ones, that in the same line and place is preferred. If one syllable is typed or pasted over with one other, that takes its pin, with a notice. A pin that can't be placed is deleted, with a notice.

@@ -94,10 +94,14 @@ fn Reader.read_piece(edit self, piece: Str, from: Int) {
 pub fn without_marks(piece: Str) -> Text { piece.replace("*", "").replace("ˈ", "") }
 
 // Where each letter of a typed syllable is, in bytes. Its marks and punctuation are left out.
-pub fn letter_offsets(piece: Str) -> List<Int> {
+pub fn letter_offsets(piece: Str) -> List<Int> { offsets_where(piece, is_letter) }
+
+pub fn sign_offsets(piece: Str) -> List<Int> { offsets_where(piece, is_and_sign) }
+
+fn offsets_where(piece: Str, is_kind: fn(Char) -> Bool) -> List<Int> {
   var offsets = List<Int>()
   for (at, char) in unicode.char_indices(piece) {
-    if char != 'ˈ' and not is_silent(char) { offsets.push(at) }
+    if is_kind(char) { offsets.push(at) }
   }
 
   offsets
@@ -107,7 +111,15 @@ fn is_invisible(char: Char) -> Bool {
   unicode.is_default_ignorable(char) or char is '\u{0}'..='\u{1f}' | '\u{7f}'..='\u{9f}'
 }
 
-fn is_silent(char: Char) -> Bool { unicode.is_punctuation_or_symbol(char) or is_invisible(char) }
+fn is_and_sign(char: Char) -> Bool { char is '&' | '⁊' }
+
+fn is_silent(char: Char) -> Bool {
+  (unicode.is_punctuation_or_symbol(char) and not is_and_sign(char)) or is_invisible(char)
+}
+
+fn is_letter(char: Char) -> Bool {
+  char is not (' ' | 'ˈ') and not is_silent(char) and not is_and_sign(char)
+}
 
 fn is_all(text: Str, is_kind: fn(Char) -> Bool) -> Bool {
   unicode.trim_where(text, is_kind).is_empty()
@@ -167,6 +179,9 @@ pub fn word_at(verse: [Syllable], at: Int) -> Text {
   last = at + (verse[at..].find_where(syllable => syllable.ends_word) else 0)
   verse[word_start(verse, at)..last + 1].map(syllable => syllable.bare()).join("-")
 }
+
+// Whether it's an "&" or a "⁊" that has no letters with it.
+pub fn Syllable.is_sign(self) -> Bool { is_all(@text, it => not is_letter(it)) }
 
 // Its text without the punctuation round it, to quote in a sentence.
 pub fn Syllable.bare(self) -> Text {

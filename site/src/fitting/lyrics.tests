@@ -237,7 +237,7 @@ test "of the signs that stand alone, just “&” and “⁊” are sung" {
   }
 }
 
-expect syllables("“&,” « ⁊ » &c. R&B&").map(it => it.bare()) == ["&", "⁊", "c", "R&B"]
+expect syllables("“&,” « ⁊ » &c. R&B").map(it => it.bare()) == ["&", "⁊", "&c", "R&B"]
 
 test "all the punctuation that's typed is shown, in order" (strokes: List<Keystroke>) {
   mark = each(",", "«", "»", "(")

@@ -153,9 +153,15 @@ fn Revision.follow_letters(self, pin: Pin) -> Pin? {
 }
 
 // Where a pin's letters are in the verse. One from a file may name none, and then has them all.
+// A pin on an "&" holds on to that, even while a word is being typed against it.
 fn own_letters(draft: Draft, pin: Pin) -> List<Int> {
   syllable = draft.syllables[pin.syllable]
-  all = lyrics.letter_offsets(draft.text[syllable.from..syllable.to])
-  own = all.filter(at => pin.letter <= at <= (pin.last_letter else at))
-  (if own.is_empty() { all } else { own }).map(at => syllable.from + at)
+  piece = draft.text[syllable.from..syllable.to]
+  (letters, signs) = (lyrics.letter_offsets(piece), lyrics.sign_offsets(piece))
+  choices = [named_by(pin, letters), named_by(pin, signs), letters]
+  (choices.first_where(it => not it.is_empty()) else signs).map(at => syllable.from + at)
+}
+
+fn named_by(pin: Pin, offsets: [Int]) -> List<Int> {
+  offsets.filter(at => pin.letter <= at <= (pin.last_letter else at))
 }

@@ -100,6 +100,7 @@ table Word | text: Str {
   lala     | "lala"
   starred  | "*la"
   accent   | "ŵa,"
+  and_sign | "&"
 }
 
 // The ways to add or rub out a word, a key at a time, along with the space on one side of it.
@@ -250,4 +251,14 @@ test "marking a stress changes that alone" (pieces: List<Piece>, choice: u8) {
   for at in 0..was.size {
     expect ((was[at].stress == :stressed) != (now[at].stress == :stressed)) == (at == toggled)
   }
+}
+
+test "a pin stays on an “&” that a word is typed against, and on a word that one is split from" {
+  var sign = Verse { id: 1, text: "&", pins: [pin_on(0, 0)] }
+  for at, typed in ["a", " "] { press(edit sign, at, at, typed) }
+  expect sign.text == "a &" and pairs(sign.pins) == [(1, 0)]
+
+  var word = Verse { id: 1, text: "&wine", pins: [pin_on(0, 0)] }
+  press(edit word, 1, 1, " ")
+  expect pairs(word.pins) == [(1, 0)]
 }

@@ -12,7 +12,7 @@ import ./verse { Verse }
 
 pub data Song { title: Text = "", credit: Text = "", tune: Tune = Tune {}, verses: List<Verse> }
 
-pub Song is Json
+pub Song is Json { is_saved = true }
 
 pub fn Song.new() -> Song { Song { verses: [Verse { id: 1 }] } }
 

@@ -1,13 +1,54 @@
 // A verse as it's typed, with pins that stay on their syllables while the words change round them.
 import json { Json }
-import ../fitting/lyrics { syllables }
+import ../fitting/lyrics { Syllable, syllables }
 import ../fitting/rules { Pin }
 import ./change { is_typed_at }
 import ./revision { Revision }
 
 pub data Verse { key id: Int, text: Text = "", pins: List<Pin> = [] }
 
-pub Verse is Json
+pub Verse is Json {
+  version = 2
+  fn upgrade(take old: VerseV1) -> Verse {
+    Verse { id: old.id, text: old.text, pins: counting_signs(old.pins, syllables(old.text)) }
+  }
+}
+
+// A verse from before "&" was sung. Its pins count only the syllables that have letters.
+data VerseV1 { key id: Int, text: Text = "", pins: List<Pin> = [] }
+
+pub VerseV1 is Json
+
+// A pin that was on no syllable is left out, so that it doesn't land on one.
+fn counting_signs(pins: [Pin], sung: [Syllable]) -> List<Pin> {
+  claim every pin in result {
+    any was in pins { is_same_pin(was, pin, sung) }
+  }
+
+  claim every was in pins {
+    was.syllable >= sung.count(it => not it.is_sign())
+      or any pin in result { is_same_pin(was, pin, sung) }
+  }
+
+  var lettered = List<Size>()
+  for at, syllable in sung {
+    invariant lettered.size == sung[..at].count(it => not it.is_sign())
+    invariant every was, now in lettered { is_nth_with_letters(sung, was, now) }
+
+    if not syllable.is_sign() { lettered.push(at) }
+  }
+
+  pins.filter_map(pin => Pin { ..pin, syllable: try lettered.get(pin.syllable) })
+}
+
+spec fn is_same_pin(was: Pin, pin: Pin, sung: [Syllable]) -> Bool {
+  pin == (Pin { ..was, syllable: pin.syllable })
+    and is_nth_with_letters(sung, was.syllable, pin.syllable)
+}
+
+spec fn is_nth_with_letters(sung: [Syllable], nth: Int, at: Size) -> Bool {
+  at < sung.size and not sung[at].is_sign() and sung[..at].count(it => not it.is_sign()) == nth
+}
 
 // `caret` is where the typing stopped. It tells which of several equal syllables is the new one.
 // Returns how many pins passed to syllables that were typed or pasted over their own.

@@ -4,6 +4,7 @@ import browser
 pub port Synthesizer {
   // Begins a tone, and ends the one before it.
   strike(hertz: F64)
+
   // A later call moves the fade, unless that has begun.
   fade_after(seconds: F64)
   hush()

@@ -30,7 +30,9 @@ view TypingHelp() {
     <li><code>"mi_a-mor"</code> " sings “mi a” as one syllable."</li>
     <li><code>"a=nochd"</code> " is a break whose hyphen is part of the spelling."</li>
     <li>
-      <code>"so -"</code> " has a dash. Hyphens that stand alone, first or last on a line, are shown as typed and join nothing. Any other hyphen joins, even in " <code>"A - maz - ing"</code> "."
+      <code>"so -"</code>
+      " has a dash. Hyphens that stand alone, first or last on a line, are shown as typed and join nothing. Any other hyphen joins, even in "
+      <code>"A - maz - ing"</code> "."
     </li>
     <li>"A new line prefers to start after a breath."</li>
   </ul>
