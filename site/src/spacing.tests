@@ -1,6 +1,10 @@
 // Measures what Chromium draws, to see that the marks keep clear of each other.
 import test_tabs { BoundingBox, BrowserTab, css }
-import ./helpers { open_song }
+import ./helpers { open_saved, open_song }
+import ./music/pitch { KeySignature }
+import ./music/tune { Note, Tune }
+import ./songs/song { Song }
+import ./songs/verse { Verse }
 
 with test_tabs
 
@@ -45,5 +49,41 @@ test "small notes are clear of low notes and the verse above, and a low sharp of
   tab = open_song("A3:4 A3:4 G#3:4 A3:4", ["la ".repeat(8), "gy ".repeat(8), "py ".repeat(8)])
   expect boxes(tab, ".score", ".cue").size == 24 and boxes(tab, ".score", ".sharp").size == 1
   expect boxes(tab, ".score", ".barline").size == 9
+  expect_clear_on_screen_and_sheet(tab)
+}
+
+test "the marks are clear of each other at every pitch" {
+  set_time_limit(180s)
+
+  // Between them, these keys give the lowest notes a sharp, a flat and a natural.
+  pitch = each(55..=84)
+  key = if pitch < 60 { each(-2, 0, 3) } else { 0 }
+  notes = [Note { pitch, length: :dotted_eighth }, Note { pitch, length: :half }]
+  verses = [Verse { id: 1, text: "Ŵy ".repeat(4) }, Verse { id: 2, text: "Él Él" }]
+  tab = open_saved(Song { tune: Tune { notes, key }, verses })
+  expect_clear_on_screen_and_sheet(tab)
+
+  // Now the first row has no small notes.
+  tab.click(css(".options label:first-child input"))
+  expect_clear(tab, ".printout")
+}
+
+// Between them, these are stretched, divided, misplaced and refused.
+table Words | text: Str {
+  blank     | ""
+  one       | "jy"
+  few       | "Ŵy-*gy Ål"
+  many      | "*py-*gy *py-*gy *py-*gy"
+}
+
+// Each of these is measured in Chromium, so they're small.
+data Drawn { notes: List<Note>, key: KeySignature, verses: (Words, Words, Words) }
+  where 1 <= notes.size <= 4
+
+test "the marks are clear of each other in any song" (drawn: Drawn) {
+  set_time_limit(180s)
+  texts = [drawn.verses.0.text, drawn.verses.1.text, drawn.verses.2.text]
+  verses = List.filled_by(3, at => Verse { id: at + 1, text: texts[at] })
+  tab = open_saved(Song { tune: Tune { notes: drawn.notes, key: drawn.key }, verses })
   expect_clear_on_screen_and_sheet(tab)
 }
