@@ -88,6 +88,7 @@ No test listens to the sound.
 - A pin stays on its syllable while that's respelled, joined or split a key at a time. Capitals, stars and the punctuation round a syllable don't make it a different one.
 - When a verse is pasted over, pins stay on the syllables that are still there in the same order. Between like ones, that in the same line and place is preferred. If one syllable is typed or pasted over with one other, that takes its pin, with a notice. A pin that can't be placed is deleted, with a notice.
 - A file that was written by hand is mended as it opens, with no notice. It loses any pin on a syllable or a note that isn't there, and any second pin on a syllable.
+- Words keep clear of low notes, and small notes keep clear of the music, their own words and the verse above. A row moves down only on a line where something is in its way. That allows for one accent over a capital, so a stack of marks can still reach a small note.
 - A tune has one key and one time signature, on the treble staff from G3 to C6. There are no triplets or repeat signs.
 
 ## The code

@@ -1,6 +1,5 @@
 // Reads drawn songs back off the screen and the sheet.
 import test_tabs { BrowserTab, css }
-import ./engraving/heights
 import ./helpers { open_saved }
 import ./sketches { Lyric, Sketch, Step, Wish }
 
@@ -29,11 +28,14 @@ fn expect_drawn(tab: BrowserTab, part: Str, row: Int, number: Int, lyrics: [Lyri
   var count = 0
   for line in 1..=tab.count(css("{part} .system")) {
     system = "{part} .system[aria-label='Line {line}']"
+    baselines = tab.texts(css("{system} .verse-number"))
+      .map(text => coordinate(tab, css("{system} .verse-number", text: text), "y"))
+    expect baselines[row] >= (baselines.get(row - 1) else 85.0) + 34.0
     var previous = 0.0
     for text in read_verse(tab, system, number) {
       lyric = css("{system} .lyric", text: text)
       expect coordinate(tab, lyric, "x") > previous
-      expect coordinate(tab, lyric, "y") == heights.baseline(row)
+      expect coordinate(tab, lyric, "y") == baselines[row]
       previous = coordinate(tab, lyric, "x")
       count += 1
     }

@@ -2,6 +2,7 @@
 import ../fitting/setting { Setting }
 import ../music/tune { Tune }
 import ./slurs { Slur, joins, slurs_on }
+import ./stacking { stacked }
 import ./systems { System, lay_out }
 import ./underlay { Row }
 import ./heights
@@ -11,13 +12,12 @@ pub data Line { key index: Int, system: System, slurs: List<Slur>, rows: List<Ro
 
 pub fn engrave(tune: Tune, verses: [Setting], width: F64) -> List<Line> {
   (laid_out, strokes) = (lay_out(tune, verses, width), joins(tune, verses))
-  List.filled_by(laid_out.size, index => Line {
-    index,
-    system: laid_out[index],
-    slurs: slurs_on(laid_out[index], strokes),
-    rows: verses.map(verse => underlay.row_under(tune, laid_out[index], verse)),
-    is_last: index == laid_out.size - 1,
+  List.filled_by(laid_out.size, index => {
+    system = laid_out[index]
+    slurs = slurs_on(system, strokes)
+    rows = stacked(system, slurs, verses.map(verse => underlay.row_under(tune, system, verse)))
+    Line { index, system, slurs, rows, is_last: index == laid_out.size - 1 }
   })
 }
 
-pub fn Line.height(self) -> F64 { heights.system_height(@rows.size) }
+pub fn Line.height(self) -> F64 { heights.system_height(@rows.last()?.baseline) }

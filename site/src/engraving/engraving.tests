@@ -124,3 +124,27 @@ test "on any tune, the ball lands on each syllable as it begins" (sketch: Sketch
     ) == labels_of(lines, row).map(((index, label)) => some((index, label.x, 0.0)))
   }
 }
+
+fn baselines(melody: Str, verses: [Str]) -> List<F64> {
+  one_line(melody, verses).rows.map(row => row.baseline)
+}
+
+test "a row only moves down if something is in its way" {
+  usual = [119.0, 153.0]
+  expect baselines("G3:4 C#4:4 B4:4 C6:4", ["la la la la", "gy gy gy gy"]) == usual
+  expect baselines("G4:4", ["la la", "la"]) == usual
+
+  // The low note is nowhere near the small notes, and there's no word over those of verse 2.
+  expect baselines("G3:8! G4:8", ["la la la", ""]) == usual
+  expect baselines("G4:4", ["", "la la"]) == usual
+
+  expect baselines("G4:4", ["la", "la la"]) == [119.0, 159.0]
+  expect baselines("G#3:4", ["strength", "la"]) == [124.5, 158.5]
+  expect baselines("G3:4", ["la la", "la"]) == [136.5, 170.5]
+}
+
+test "only the line that needs more height gets it" {
+  tune = Tune { notes: notes("G3:16 G4:16!") }
+  verse = Setting(Problem { tune, syllables: syllables("la la la") })
+  expect engrave(tune, [verse], 100.0).map(line => line.height()) == [153.5, 136.0]
+}

@@ -4,17 +4,20 @@ pub const step_height = 4.5
 pub const bottom_line = 2
 pub const middle_line = 6
 pub const top_line = 10
-pub const row_height = 34.0
 const middle_c_y = 81.0
-const first_row_y = 92.0
+
+// The words stand on these, unless they have to make room for something above them.
+pub const first_baseline = 119.0
+pub const row_height = 34.0
+
+// How far above the baseline a small note's head is.
+pub const cue_lift = 18.0
 
 pub fn step_y(step: Int) -> F64 { middle_c_y - step_height * F64(step) }
 
-pub fn row_top(row: Int) -> F64 { first_row_y + row_height * F64(row) }
-
-pub fn baseline(row: Int) -> F64 { row_top(row) + 27.0 }
-
-pub fn system_height(rows: Int) -> F64 { row_top(rows) + 10.0 }
+pub fn system_height(last_baseline: F64?) -> F64 {
+  (last_baseline else first_baseline - row_height) + 17.0
+}
 
 // The steps beyond the staff that need a short line, to reach a note.
 pub fn ledger_steps(step: Int) -> List<Int> {

@@ -49,9 +49,12 @@ pub fn slurs_on(system: System, strokes: [Stroke?]) -> List<Slur> {
   found
 }
 
-// The curve goes on the side away from the stems, and clears every head under it.
+// The curve goes on the side away from the stems.
+pub fn Slur.is_above(self) -> Bool { @heads.any(head => head.1 >= middle_line) }
+
+// It clears every head under it.
 pub fn Slur.path(self) -> Text {
-  side = if @heads.any(head => head.1 >= middle_line) { -1.0 } else { 1.0 }
+  side = if @is_above() { -1.0 } else { 1.0 }
   ys = @heads.map(head => step_y(head.1) + 7.0 * side)
   peak = side * ((ys.map(y => y * side).max() else 0.0) + 7.0)
   (left, right) = (@heads[0].0 + 1.0, @heads[@heads.size - 1].0 - 1.0)

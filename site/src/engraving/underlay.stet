@@ -22,10 +22,17 @@ pub fn Label.left(self) -> F64 { @x - @width / 2.0 }
 pub fn Label.right(self) -> F64 { @x + @width / 2.0 }
 
 // An extender is the line that follows the last syllable of a word for as long as it's held.
-pub data Row { labels: List<Label> = [], hyphens: List<F64> = [], extenders: List<(F64, F64)> = [] }
+// `baseline` is set once the rows are stacked.
+pub data Row {
+  is_unfitted: Bool,
+  labels: List<Label> = [],
+  hyphens: List<F64> = [],
+  extenders: List<(F64, F64)> = [],
+  baseline: F64 = 0.0,
+}
 
 pub fn row_under(tune: Tune, system: System, verse: Setting) -> Row {
-  var row = Row {}
+  var row = Row { is_unfitted: verse.obstacle() is not none }
 
   // This is where the last syllable ended, while its word still needs a hyphen.
   var open_end: F64? = none

@@ -1,6 +1,5 @@
 // The score that's edited on the screen.
 import ../engraving/engraving { Line }
-import ../engraving/heights { baseline, row_height, row_top }
 import ../engraving/lettering { text_width }
 import ../engraving/underlay { Label, Row }
 import ../state/carrying
@@ -32,15 +31,15 @@ pub view Score() {
         <NoteButtons system={line.system}/>
         <Staff tune={editor.tune} line={line}/>
         for at, row in line.rows key at { <VerseRow line={line} row={row} verse={at}/> }
-        <Ball line={line.index}/>
+        <Ball line={line}/>
       </svg>
     }
   </div>
 }
 
-view Ball(line: Int) {
-  if player.ball is some(ball) and ball.line == line {
-    <circle class="ball" cx={ball.x} cy={baseline(selection.verse) - 20.0 - ball.lift} r="7"/>
+view Ball(line: Line) {
+  if player.ball is some(ball) and ball.line == line.index and line.rows.get(selection.verse) is some(row) {
+    <circle class="ball" cx={ball.x} cy={row.baseline - 20.0 - ball.lift} r="7"/>
   }
 }
 
@@ -48,24 +47,24 @@ view VerseRow(line: Line, row: Row, verse: Int) {
   <g class="verse-row verse-{verse % 6}" class.active={verse == selection.verse}>
     <rect
       class="band"
-      y={row_top(verse) + 10.0}
+      y={row.baseline - 17.0}
       width={line.system.right()}
-      height={row_height - 10.0}
+      height="24"
       rx="6"
     />
-    <RowMarks row={row} position={verse} number={verse + 1}/>
-    if editor.settings.get(verse)?.obstacle() is not none {
-      <text class="unfitted" x="34" y={baseline(verse)}>"This verse doesn’t fit yet."</text>
+    <RowMarks row={row} number={verse + 1}/>
+    if row.is_unfitted {
+      <text class="unfitted" x="34" y={row.baseline}>"This verse doesn’t fit yet."</text>
     }
-    for label in row.labels { <SyllableButton label={label} verse={verse}/> }
-    if carrying.is_lifted and verse == selection.verse { <Landings line={line} verse={verse}/> }
+    for label in row.labels { <SyllableButton label={label} verse={verse} y={row.baseline}/> }
+    if carrying.is_lifted and verse == selection.verse { <Landings line={line} verse={verse} y={row.baseline}/> }
   </g>
 }
 
 // The places where the dragged syllable could be dropped, and a copy of it at the nearest.
-view Landings(line: Line, verse: Int) {
+view Landings(line: Line, verse: Int, y: F64) {
   text = editor.settings[verse].syllables[selection.syllable else return].text
-  (y, half) = (baseline(verse), text_width(text) / 2.0 + 6.0)
+  half = text_width(text) / 2.0 + 6.0
 
   for at, place in carrying.places key at {
     x = line.system.x_of(place) else continue
@@ -80,11 +79,9 @@ view Landings(line: Line, verse: Int) {
   }
 }
 
-view SyllableButton(label: Label, verse: Int) {
+view SyllableButton(label: Label, verse: Int, y: F64) {
   live is_chosen = selection.verse == verse and selection.syllable == label.syllable
   live is_sung = selection.verse == verse and player.syllable == label.syllable
-
-  y = baseline(verse)
 
   <g
     id="syllable-{verse}-{label.syllable}"
@@ -101,7 +98,7 @@ view SyllableButton(label: Label, verse: Int) {
     on.keydown.enter={selection.choose_syllable(verse, label.syllable)}
   >
     <rect x={label.left() - 4.0} y={y - 16.0} width={label.width + 8.0} height="22" rx="5"/>
-    <Lettering label={label} position={verse}/>
+    <Lettering label={label} baseline={y}/>
     if label.is_pinned {
       <g class="pin" transform="translate({label.right() + 3.0} {y - 18.0})">
         <path d="M0 0l-4 8"/><circle r="3.4"/>

@@ -77,8 +77,8 @@ view PrintedLine(line: Line, verses: [Int]) {
   >
     <Staff tune={editor.tune} line={line}/>
     for at, row in line.rows key at {
-      <RowMarks row={row} position={at} number={verses[at] + 1}/>
-      for label in row.labels { <Lettering label={label} position={at}/> }
+      <RowMarks row={row} number={verses[at] + 1}/>
+      for label in row.labels { <Lettering label={label} baseline={row.baseline}/> }
     }
   </svg>
 }

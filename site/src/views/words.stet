@@ -1,11 +1,11 @@
 // The parts of a verse's row that the editor and the printed sheet share.
-import ../engraving/heights { baseline }
+import ../engraving/heights { cue_lift }
 import ../engraving/underlay { Label, Row }
 import ./glyphs { At, NoteSign }
 
 // A row's number, hyphens and extenders.
-pub view RowMarks(row: Row, position: Int, number: Int) {
-  y = baseline(position)
+pub view RowMarks(row: Row, number: Int) {
+  y = row.baseline
 
   <g aria-hidden="true">
     <text class="verse-number" x="8" y={y}>"{number}."</text>
@@ -14,11 +14,11 @@ pub view RowMarks(row: Row, position: Int, number: Int) {
   </g>
 }
 
-pub view Lettering(label: Label, position: Int) {
-  <text class="lyric" x={label.x} y={baseline(position)}>{label.text}</text>
+pub view Lettering(label: Label, baseline: F64) {
+  <text class="lyric" x={label.x} y={baseline}>{label.text}</text>
   if label.cue is some(length) {
     <g class="cue">
-      <At x={label.x - 1.0} y={baseline(position) - 16.0} scale={0.42}>
+      <At x={label.x - 1.0} y={baseline - cue_lift} scale={0.42}>
         <NoteSign length={length}/>
       </At>
     </g>

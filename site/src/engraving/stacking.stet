@@ -1,0 +1,84 @@
+// Puts each verse's row under the one before it, and lower than usual only where it would
+// otherwise touch something.
+import ./columns { Column }
+import ./heights { cue_lift, first_baseline, middle_line, row_height, step_y }
+import ./slurs { Slur }
+import ./systems { System }
+import ./underlay { Row }
+
+const clearance = 3.0
+
+// How far a word reaches from its baseline, with an accented capital and a "g".
+const word_rise = 14.0
+const word_drop = 4.0
+const squiggle_drop = 7.0
+
+const cue_rise = cue_lift + 15.0
+
+// One edge of a mark that's drawn by views/. The sizes below are taken from those drawings.
+data Edge { left: F64, right: F64, y: F64 }
+
+pub fn stacked(system: System, slurs: [Slur], take rows: List<Row>) -> List<Row> {
+  var above = system.columns.flat_map(note_bottoms) + slurs.filter_map(slur_bottom)
+  var usual = first_baseline
+  for edit row in rows {
+    row.baseline = usual
+    for top in tops(row) {
+      for bottom in above {
+        if top.left < bottom.right + clearance and bottom.left < top.right + clearance {
+          row.baseline = max(row.baseline, bottom.y + clearance - top.y)
+        }
+      }
+    }
+
+    above = bottoms(row)
+    usual = row.baseline + row_height
+  }
+
+  rows
+}
+
+// A rest is too high up to matter.
+fn note_bottoms(column: Column) -> List<Edge> {
+  step = column.head?.step else return []
+  (x, y) = (column.x, step_y(step))
+  drop = if step >= middle_line and column.head?.length != :whole { 31.0 } else { 6.0 }
+  var found: List<Edge> = [Edge { left: x - 10.0, right: x + 14.0, y: y + drop }]
+  if column.head?.accidental is some(shift) {
+    found.push(Edge { left: x - 18.5, right: x - 9.5, y: y + if shift < 0 { 6.0 } else { 13.0 } })
+  }
+
+  found
+}
+
+fn slur_bottom(slur: Slur) -> Edge? {
+  if slur.is_above() { return none }
+  lowest = try slur.heads.map(head => head.1).min()
+  Edge { left: slur.heads[0].0, right: slur.heads[slur.heads.size - 1].0, y: step_y(lowest) + 13.0 }
+}
+
+// These are measured from the row's baseline.
+fn tops(row: Row) -> List<Edge> {
+  var found = words(row).map(word => Edge { ..word, y: -word_rise })
+  for label in row.labels {
+    if label.cue is none { continue }
+    found.push(Edge { left: label.x - 5.0, right: label.x + 6.0, y: -cue_rise })
+  }
+
+  found
+}
+
+fn bottoms(row: Row) -> List<Edge> {
+  lines = row.extenders.map(((left, right)) => Edge { left, right, y: 1.0 })
+  (words(row) + lines).map(edge => Edge { ..edge, y: row.baseline + edge.y })
+}
+
+// The bottom of each word, from the baseline. A verse that doesn't fit has a notice in their place.
+fn words(row: Row) -> List<Edge> {
+  if row.is_unfitted { return [Edge { left: 34.0, right: 200.0, y: word_drop }] }
+  row.labels.map(label => Edge {
+    left: min(label.left(), label.x - 9.0),
+    right: max(label.right(), label.x + 9.0),
+    y: if label.is_misplaced { squiggle_drop } else { word_drop },
+  })
+}
