@@ -87,3 +87,9 @@ test "the marks are clear of each other in any song" (drawn: Drawn) {
   tab = open_saved(Song { tune: Tune { notes: drawn.notes, key: drawn.key }, verses })
   expect_clear_on_screen_and_sheet(tab)
 }
+
+test "wide letters don't run into the next syllable" {
+  tab = open_song("G4:1 ".repeat(32), ["ᙱᙱᖅ ᙵᖅ ᖄᖅ ᙳᖅ ".repeat(8)])
+  expect boxes(tab, ".score", ".lyric").size == 32
+  expect_clear_on_screen_and_sheet(tab)
+}
