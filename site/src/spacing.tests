@@ -1,5 +1,6 @@
 // Measures what Chromium draws, to see that the marks keep clear of each other.
 import test_tabs { BoundingBox, BrowserTab, css }
+import unicode
 import ./helpers { open_saved, open_song }
 import ./music/pitch { KeySignature }
 import ./music/tune { Note, Tune }
@@ -92,4 +93,34 @@ test "wide letters don't run into the next syllable" {
   tab = open_song("G4:1 ".repeat(32), ["ᙱᙱᖅ ᙵᖅ ᖄᖅ ᙳᖅ ".repeat(8)])
   expect boxes(tab, ".score", ".lyric").size == 32
   expect_clear_on_screen_and_sheet(tab)
+}
+
+// The layout keeps the boxes round the syllables from overlapping, so each has to stay in its own.
+fn expect_within_their_boxes(words: [Text]) {
+  tab = open_song("G4:1 ".repeat(words.size), [words.map(word => "*{word}").join(" ")])
+  (drawn, rooms) = (boxes(tab, ".score", ".lyric"), boxes(tab, ".syllable", "rect"))
+  expect drawn.size == words.size
+  for at, word in words {
+    expect (word, drawn[at].width < rooms[at].width) == (word, true)
+  }
+}
+
+fn letters_in(script: unicode.Script) -> List<Text> {
+  List
+    .filled_by(0x2e00, code => Char.of(u32(code)) else panic("it's a character"))
+    .filter(char => unicode.is_letter(char) and unicode.script(char) == script)
+    .map(char => "{char}")
+}
+
+test "every letter of a script has room, even in bold and three at a time" {
+  set_time_limit(180s)
+  script: unicode.Script =
+    each(:canadian_aboriginal, :armenian, :georgian, :arabic, :ogham, :tifinagh)
+  expect_within_their_boxes(letters_in(script).map(letter => letter.repeat(3)))
+}
+
+test "Latin, Greek and Cyrillic have room for any letter, and for wide words" {
+  set_time_limit(180s)
+  script: unicode.Script = each(:latin, :greek, :cyrillic)
+  expect_within_their_boxes(letters_in(script) + ["ЖМЫШЬ", "ЩЮШ", "ÆŴŒ", "шьющ", "ψωμ"])
 }
