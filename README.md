@@ -89,6 +89,7 @@ No test listens to the sound.
 - When a verse is pasted over, pins stay on the syllables that are still there in the same order. Between like ones, that in the same line and place is preferred. If one syllable is typed or pasted over with one other, that takes its pin, with a notice. A pin that can't be placed is deleted, with a notice.
 - A file that was written by hand is mended as it opens, with no notice. It loses any pin on a syllable or a note that isn't there, and any second pin on a syllable.
 - Words keep clear of low notes, and small notes keep clear of the music, their own words and the verse above. A row moves down only on a line where something is in its way. That allows for one accent over a capital, so a stack of marks can still reach a small note.
+- A syllable's width is estimated, and not measured. Any letter that isn't Latin, Greek or Cyrillic is given 1.7 em, which covers Inuktitut's widest, and an unusual capital is given as much as a W. The limit is that a syllable may still touch the next if the font draws it over half an em wider than its estimate, as it might a row of very wide small letters such as "щщщщ" in bold. The price is that a narrow script, such as Hebrew, is spaced loosely and takes more lines.
 - A tune has one key and one time signature, on the treble staff from G3 to C6. There are no triplets or repeat signs.
 
 ## The code

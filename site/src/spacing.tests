@@ -100,9 +100,12 @@ fn expect_within_their_boxes(words: [Text]) {
   tab = open_song("G4:1 ".repeat(words.size), [words.map(word => "*{word}").join(" ")])
   (drawn, rooms) = (boxes(tab, ".score", ".lyric"), boxes(tab, ".syllable", "rect"))
   expect drawn.size == words.size
+  var too_wide = List<Text>()
   for at, word in words {
-    expect (word, drawn[at].width < rooms[at].width) == (word, true)
+    if drawn[at].width >= rooms[at].width { too_wide.push(word) }
   }
+
+  expect too_wide == []
 }
 
 fn letters_in(script: unicode.Script) -> List<Text> {
