@@ -51,3 +51,62 @@ test "after a click on the piano, the arrows move the choice in the score" {
   tab.press("left")
   expect pitches(tab) == [60, 62, 69, 69] and tab.has_text(css(".guide"), "D4, quarter")
 }
+
+test "Tab, the arrows and Enter can add every pitch" {
+  tab = open_song("", [""])
+  tab_to_piano(tab)
+  for _ in 55..60 { tab.press("left") }
+  for _ in 55..=84 {
+    for key in ["enter", "right"] { tab.press(key) }
+  }
+
+  expect pitches(tab) == List.filled_by(30, at => 55 + at)
+}
+
+type Step = left | right | enter | click_lowest | click_highest | tab_out_and_back | tab_from_score
+
+// Each is taken in Chromium.
+type Steps = List<Step> where it.size <= 8
+
+test "the arrows are the piano's after a Tab and the score's after a click" (steps: Steps) {
+  set_time_limit(120s)
+  tab = open_song("E4:4 F4:4", [""])
+  var tune: List<Int> = [64, 65], chosen = 0, key = 60, is_clicked = false
+  for step in [Step.tab_from_score] + steps {
+    match step {
+      :left | :right => {
+        tab.press(step.name)
+        way = if step == :left { -1 } else { 1 }
+        if is_clicked {
+          chosen = (chosen + way).clamp(0, tune.size - 1)
+        } else {
+          key = (key + way).clamp(55, 84)
+        }
+      }
+      :enter => tab.press("enter")
+      :click_lowest | :click_highest => {
+        key = if step == :click_lowest { 55 } else { 84 }
+        is_clicked = true
+        tab.click(css(".piano > :nth-child({key - 54})"))
+      }
+      :tab_out_and_back => {
+        is_clicked = false
+        for pressed in ["tab", "shift+tab"] { tab.press(pressed) }
+      }
+      :tab_from_score => {
+        (chosen, is_clicked) = (0, false)
+        tab.click(css("#note-0"))
+        tab.focus("Allow…")
+        tab.press("tab")
+      }
+    }
+
+    if step is :enter | :click_lowest | :click_highest {
+      chosen += 1
+      tune.insert(chosen, key)
+    }
+
+    expect pitches(tab) == tune and tab.attribute(css("#note-{chosen}"), "aria-pressed") == "true"
+    expect tab.is_focused(css(".piano > :nth-child({key - 54})"))
+  }
+}
