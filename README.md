@@ -13,7 +13,6 @@ It's written in Stet, whose pages are experimental. It has only been tried in Ch
 
 - **Should a song's size be limited?** It isn't. A keystroke takes about 50 ms with 120 notes and six verses, and 150 ms with 300 notes, or a second in a verse there that 60 pins block. A file of 8,000 notes freezes the page for 20 seconds, and again on each reload.
 - **Should a paste that's in doubt ask, or drop the pin?** If it adds or removes a line beside a like one, or a syllable beside a like one, which of them gets a pin is a guess, with no notice.
-- **Should the piano be a stop for Tab?** Without a mouse, notes are added by the letters A to G, which needs a Latin keyboard layout.
 - **Should she hear of what's mended in a file, or be offered a saved song that can't be read?** Neither happens. Only a song that this version didn't write can need it.
 
 ## Using it
@@ -90,6 +89,7 @@ No test listens to the sound.
 - A file that was written by hand is mended as it opens, with no notice. It loses any pin on a syllable or a note that isn't there, and any second pin on a syllable.
 - Words keep clear of low notes, and small notes keep clear of the music, their own words and the verse above. A row moves down only on a line where something is in its way. That allows for one accent over a capital, so a stack of marks can still reach a small note.
 - A syllable's width is estimated, and not measured. Any letter that isn't Latin, Greek or Cyrillic is given 1.7 em, which covers Inuktitut's widest, and an unusual capital is given as much as a W. The limit is that a syllable may still touch the next if the font draws it over half an em wider than its estimate, as it might a row of very wide small letters such as "щщщщ" in bold. The price is that a narrow script, such as Hebrew, is spaced loosely and takes more lines.
+- The piano is one stop for Tab, at first on C4 and then on the key that last had the focus. There, Left and Right move by a semitone, and Enter adds the note. After a click on the piano, the arrows move the choice in the score, until the next Tab.
 - A tune has one key and one time signature, on the treble staff from G3 to C6. There are no triplets or repeat signs.
 
 ## The code

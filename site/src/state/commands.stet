@@ -4,6 +4,7 @@ import ../music/pitch { letters }
 import ../music/tune { Length, plain_lengths }
 import ./editor
 import ./melody
+import ./piano
 import ./pinning
 import ./player
 import ./selection
@@ -73,6 +74,8 @@ fn list_commands() -> List<Command<Action>> {
 }
 
 pub fn press(key: KeyEvent) {
+  if piano.press(key) { return }
+
   // The space bar belongs to a button that has the focus.
   if key.key == " " and is_on_page("button:focus") { return }
 

@@ -16,6 +16,7 @@ pub view HelpDialog(on.close) {
       <div><ScoreHelp/></div>
     </div>
     <h3>"Keys"</h3>
+    <p>"Tab stops on the piano. There, Left and Right pick a key, and Enter adds its note."</p>
     <shortcuts.Sheet class="keys" commands={commands.all}/>
   </dialog.Dialog>
 }

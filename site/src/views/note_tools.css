@@ -5,3 +5,7 @@ svg { width: 1.15rem; height: 1.5rem; fill: currentColor }
 .piano .black { z-index: 1; flex: 0 0 3.4%; height: 58%; min-height: 0; margin-inline: -1.7%; border: 0; background: #2b2622 }
 .piano button:hover { background: #f3d9ad }
 .piano button.chosen { background: #f6b85c; color: #2b2622 }
+
+/* The ring is inside the key, where its neighbors can't cover it. The keys are alike in dark mode. */
+.piano button:focus-visible { outline: 3px solid #1f5f6b; outline-offset: -3px }
+.piano .black:focus-visible { outline-color: #72c9d6 }

@@ -5,6 +5,7 @@ import ../music/pitch { Pitch, highest_pitch, lowest_pitch, spell }
 import ../music/tune { Length, plain_lengths }
 import ../state/editor
 import ../state/melody
+import ../state/piano
 import ./glyphs { NoteSign, RestSign }
 import ./tool { Tool }
 
@@ -65,7 +66,7 @@ view Permissions() {
 }
 
 view Piano() {
-  <div class="piano" role="group" aria-label="Piano">
+  <div class="piano" role="group" aria-label="Piano" on.pointerdown={piano.note_click()}>
     for number in lowest_pitch..=highest_pitch { <PianoKey sounds={number}/> }
   </div>
 }
@@ -75,11 +76,13 @@ view PianoKey(sounds: Pitch) {
   written = spell(if is_black { editor.tune.key } else { 0 }, sounds)
 
   <button
+    id="piano-{sounds}"
     class="plain"
     class.black={is_black}
     class.chosen={melody.chosen?.pitch == sounds}
     aria-label="Add {written.name()}"
-    tabindex="-1"
+    tabindex={if sounds == piano.stop { 0 } else { -1 }}
+    on.focus={piano.note_focus(sounds)}
     on.click={melody.add(sounds)}
   >
     if not is_black { {written.letter()} }
