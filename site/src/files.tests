@@ -107,3 +107,27 @@ test "a pin that was saved before “&” was sung stays on its syllable, throug
   other.reload()
   expect_pin_on_wine(other)
 }
+
+fn open_damaged(text: Str) -> BrowserTab {
+  tab = open_tab("/")
+  tab.store(:unsent, "song", text)
+  tab.reload()
+  tab
+}
+
+fn expect_rescued(tab: BrowserTab, text: Str) {
+  expect tab.has_text(css(".alert"), "An edit will replace it")
+  tab.click("Download the saved text")
+  expect tab.downloads().last()?.body == text.bytes
+  expect tab.stored(:unsent, "song") == text and tab.count(css(".alert")) == 1
+}
+
+const cut_off = `{"title":"My work","verses":[{"id":1,"text":"precious"`
+
+test "a saved song that can't be read can be downloaded, until an edit replaces it" {
+  tab = open_damaged(cut_off)
+  expect tab.value("Title") == "Silent Night"
+  expect_rescued(tab, cut_off)
+  tab.type("Title", "Mine")
+  expect tab.count(css(".alert")) == 0
+}
