@@ -131,3 +131,28 @@ test "a saved song that can't be read can be downloaded, until an edit replaces 
   tab.type("Title", "Mine")
   expect tab.count(css(".alert")) == 0
 }
+
+test "whatever can't be read is downloaded byte for byte" (before: Text, cut: u8, after: Text) {
+  set_time_limit(120s)
+  text = "{before}{bread_and_wine.first_bytes(cut)}{after}"
+  expect_rescued(open_damaged(text), text)
+}
+
+test "text that's odd, or that's JSON but not a song, is downloaded byte for byte" {
+  text = each(
+    "",
+    "\u{feff} a\r\nb\r\u{0}星🎵\n",
+    `{ "verses": [] }`,
+    `{"verses":[{"stet_version":3,"id":1}]}`,
+  )
+  expect_rescued(open_damaged(text), text)
+}
+
+test "looking and listening leave it there, and it's the newest text that's downloaded" {
+  tab = open_damaged("older")
+  tab.store(:unsent, "song", cut_off)
+  tab.click(css("#note-1"))
+  for button in ["Sing along", "Stop", "Print sheet", "Close"] { tab.click(button) }
+  tab.focus("Verse 1")
+  expect_rescued(tab, cut_off)
+}
