@@ -90,6 +90,7 @@ No test listens to the sound.
 - Words keep clear of low notes, and small notes keep clear of the music, their own words and the verse above. A row moves down only on a line where something is in its way. That allows for one accent over a capital, so a stack of marks can still reach a small note.
 - A syllable's width is estimated, and not measured. Any letter that isn't Latin, Greek or Cyrillic is given 1.7 em, which covers Inuktitut's widest, and an unusual capital is given as much as a W. The limit is that a syllable may still touch the next if the font draws it over half an em wider than its estimate, as it might a row of very wide small letters such as "щщщщ" in bold. The price is that a narrow script, such as Hebrew, is spaced loosely and takes more lines.
 - The piano is one stop for Tab, at first on C4 and then on the key that last had the focus. There, Left and Right move by a semitone, and Enter adds the note. After a click on the piano, the arrows move the choice in the score, until the next Tab.
+- If the song in the browser can't be read, the page shows a sample and a warning, whose button downloads the saved text exactly as it is. That text stays in the browser until an edit replaces it.
 - A tune has one key and one time signature, on the treble staff from G3 to C6. There are no triplets or repeat signs.
 
 ## The code

@@ -4,6 +4,7 @@
   /* On a narrow screen the bar's first row scrolls away, and Stop stays in reach. */
   .top-bar { grid-area: top; position: sticky; top: -2.6rem; z-index: 3 }
   main { grid-area: score; outline: none }
+  .alert { flex-wrap: wrap; align-items: center }
   .verses { grid-area: verses }
   .dock { grid-area: dock; position: sticky; bottom: 0; z-index: 2; display: grid; gap: 0.4rem; justify-items: center; align-content: start; min-height: 9rem; padding: 0.5rem 0.75rem; border-top: 1px solid var(--border); background: var(--desk) }
   .paper { max-width: 72rem; margin-inline: auto; padding: 1rem 0.75rem; background: var(--paper) }

@@ -3,6 +3,7 @@ import widgets/toasts
 import widgets/tooltips
 import ./state/commands
 import ./state/editor
+import ./state/library
 import ./state/synthesizer { Synthesizer, WebAudio }
 import ./views/dock { Dock }
 import ./views/heading { Heading }
@@ -18,7 +19,8 @@ view Page() {
     <main id="song" tabindex="-1">
       if editor.is_unreadable {
         <p class="alert warning" role="alert">
-          "The song that was saved in this browser couldn’t be read, so this is a sample."
+          "The song that was saved in this browser couldn’t be read. An edit will replace it, so download it first if you want to keep it. The song below is a sample. "
+          <button class="small" on.click={library.download_saved_text()}>"Download the saved text"</button>
         </p>
       }
       <div class="paper">

@@ -12,8 +12,10 @@ pub type Field = title | credit | words(verse_id: Int)
 // A run of changes of one of these kinds is undone as a single step.
 pub type Burst = tempo | adding(Field) | deleting(Field)
 
+const storage_key = "song"
+
 live saved = storage.slot(
-  "song",
+  storage_key,
   samples.silent_night(),
   from_text: read_song,
   area: :unsent,
@@ -29,6 +31,9 @@ pub live settings = @current.settings()
 pub live is_unreadable = @saved.is_unreadable
 pub live can_undo = @history.can_undo()
 pub live can_redo = @history.can_redo()
+
+// What the browser holds, even if it can't be read as a song.
+pub fn saved_text() -> Text? { Storage.get(:unsent, storage_key) }
 
 pub fn save(next: Song, burst: Burst? = none) {
   if next == @current { return }

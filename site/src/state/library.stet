@@ -50,3 +50,9 @@ pub fn save_file() {
   name = if editor.current.title.is_blank() { "Song" } else { editor.current.title.trim() }
   Files.download(File([json.encode(editor.current)], "{name}.json"))
 }
+
+// It's named as a song is, so that it can be opened once it has been mended.
+pub fn download_saved_text() {
+  text = editor.saved_text() else return
+  Files.download(File([text], "Unreadable song.json"))
+}
