@@ -49,8 +49,11 @@ async function listen(example) {
   const browser = spawn(
     process.env.CHROME_PATH ?? process.env.CHROME ?? "chromium",
     ["--headless", "--no-sandbox", `--user-data-dir=${profile}`, `http://127.0.0.1:${server.address().port}/`],
-    { stdio: "ignore" },
+    { stdio: ["ignore", "ignore", "pipe"] },
   )
+
+  // Its helpers outlive it, and write to the profile. The pipe closes once they've gone too.
+  browser.stderr.resume()
   const closed = once(browser, "close")
   try {
     return (await once(server, "heard", { signal: AbortSignal.timeout(120_000) }))[0]
@@ -58,7 +61,7 @@ async function listen(example) {
     browser.kill()
     await closed
     server.close().closeAllConnections()
-    rmSync(profile, { recursive: true, maxRetries: 10 })
+    rmSync(profile, { recursive: true })
   }
 }
 
