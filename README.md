@@ -9,15 +9,9 @@ It's written in Stet, whose pages are experimental. It has only been tried in Ch
     stet test --thorough --scripts    # some tests need Chromium
     stet release                      # writes the site to site/dist
 
-## Open questions
-
-- **Should a song's size be limited?** It isn't. A keystroke takes about 50 ms with 120 notes and six verses, and 150 ms with 300 notes, or a second in a verse there that 60 pins block. A file of 8,000 notes freezes the page for 20 seconds, and again on each reload.
-- **Should a paste that's in doubt ask, or drop the pin?** If it adds or removes a line beside a like one, or a syllable beside a like one, which of them gets a pin is a guess, with no notice.
-- **Should she hear of what's mended in a file, or be offered a saved song that can't be read?** Neither happens. Only a song that this version didn't write can need it.
-
 ## Using it
 
-1. **Enter the tune** with the piano or the letters A to G, and set each note's length after you add it. Mark the breaths. *Slur* makes a note carry on the syllable before it, and *Allow…* can stop a note from being divided or stretched onto.
+1. **Enter the tune** with the piano, which Tab also reaches, or the letters A to G, and set each note's length after you add it. Mark the breaths. *Slur* makes a note carry on the syllable before it, and *Allow…* can stop a note from being divided or stretched onto.
 2. **Type the verses** with `-` between syllables, `*` before a stress, and a new line at each breath: `A-*maz-ing *grace`. Each is fitted as you type.
 3. **Sing along** with the bouncing ball. With a syllable chosen, it starts from that phrase.
 4. **Pin corrections** by dragging a syllable to a note, or between two notes to divide the first.
@@ -51,31 +45,42 @@ The browser keeps one song, and *Songs* saves it to a file or opens a sample. *H
 
 **Files,** in [opening.stet](site/src/songs/opening.stet). A song that opens has a verse, no two verses with one id, a pickup shorter than a bar, and only pins on syllables and notes that exist, one to a syllable. Any file that decodes as a song with a verse opens. It keeps its title, its credit, its tune but for a pickup that's too long, and a pin on each syllable that had a usable one. A verse's words are untouched unless they hold a carriage return, and what becomes of those is only tested.
 
+**Older songs,** in [verse.stet](site/src/songs/verse.stet). When the pins of a verse from before "&" was sung are counted again, each keeps its note, and its place among the syllables that have letters. Only one that was on no syllable is lost. That this is done once, and just to those verses, is only tested.
+
+**Ties,** in [tones.stet](site/src/fitting/tones.stet). A tone has its note's pitch, and a rest has no tone. The notes that are found to be tied to a note are all its neighbors with the same syllable and pitch, and no others. Turning those into a start and a length, and playing that, is only tested.
+
 ### Where the proofs stop
 
-- They start from the syllables that the reading finds, and end at the sounds. Reading and drawing are only tested.
+- They start from the syllables that the reading finds, and end at the sounds. Reading, drawing and playing are only tested.
 - They're about the edits themselves. That each control calls the right one is only tested.
 - They're about calls that return, and don't rule out a panic. That an edit is given a verse or a note that exists is checked at run time.
 
 ### Only tested
 
-- **Reading the typed text** into syllables, ends of words and lines, and stresses, on generated verses with each kind of separator, and on Unicode's lists of spaces, dashes and invisible characters.
+- **Reading the typed text** into syllables, ends of words and lines, dashes and stresses, on generated verses with each kind of separator, and on Unicode's lists of spaces, dashes, signs and invisible characters.
 - **Where a pin goes within the changed part of a verse,** and the notices. Generated pastes, and words that are typed and rubbed out a key at a time, are compared with where the edit says each pin belongs. That includes pastes over a refrain whose syllables are all alike.
 - **That each syllable is drawn once and in order,** on generated tunes with pickups, rests, slurs and notes that are divided across a barline. The layout is checked for each syllable's moment and bar, for hyphens and breaths, and for where the ball lands. Tunes of up to 12 notes are also read back off the screen and the sheet.
+- **That the preview sounds each note at its pitch, at its time and for its length,** to within a frame, for every pitch and length and on generated tunes. [A script](test/sound.mjs) also records the built page and measures the tones in the samples. It needs Node.
+- **That marks don't touch,** by measuring in Chromium, at every pitch and in short generated songs, on the screen and both sizes of sheet. The letters of nine scripts are measured too, in whatever fonts the machine has.
 - **That the fit is the least awkward one** by the scores in [costs.stet](site/src/fitting/costs.stet). It's compared with trying every alignment of short tunes, and with how the three samples are usually sung.
 - Which stresses are called misplaced, and the reason that's given when a verse doesn't fit.
 - That a nudge goes to the nearest place that a drag could, on generated tunes.
 - That Undo can reach all that a box has held, for each pair of kinds of edit, and that no shortcut changes the notes from inside a field or a menu.
-- That a generated file can be opened and edited without a panic.
+- That a generated file can be opened and edited without a panic, and that text that can't be read is downloaded unchanged.
+- The piano's keys, on generated runs of keys and clicks.
 - The rest of the score and the sheet, the ball's timing, dragging, Undo and saving.
 
-No test listens to the sound.
+## Decisions
+
+- **A song's size has no limit.** In two sets of measurements, a keystroke took 35 to 50 ms with 120 notes and six verses, and 85 to 150 ms with 300 notes, or up to a second in a verse there that 60 pins block. A file of 8,000 notes freezes the page for 12 to 20 seconds, and again on each reload and keystroke.
+- **A paste that's in doubt is settled by a guess.** Pins stay on the syllables that are still there in the same order, and between like ones, that in the same line and place is preferred. So if a paste adds or removes a line beside a like one, or a syllable beside a like one, a pin may go to the wrong one of them, with no notice.
+- **A file that was written by hand is mended as it opens, with no notice.** It loses any pin on a syllable or a note that isn't there, and any second pin on a syllable.
 
 ## Where the brief was silent
 
 - A stress is misplaced if a starred syllable is on a weak beat, or its neighbor in the same word is on a strong one. The neighbor may have a strong beat later in a bar if the star has a first beat. A word with no star suits any beat.
 - A rest counts as a breath. A syllable isn't stretched across either.
-- Where the verse that's playing carries one syllable over neighboring notes of one pitch, by a slur or a stretch, they sound as one tone, which only fades within its last note. A new syllable or a new pitch is struck, and so is each note after the verse's end.
+- Where the verse that's playing carries one syllable over neighboring notes of one pitch, by a slur or a stretch, they sound as one tone, which only fades within its last note. A new syllable or a new pitch is struck, and so is each note after the verse's end. The ball waits while the tab is hidden, but a tone that has begun plays out.
 - A note divides in two, evenly or, if it's dotted, long then short. Any note but a sixteenth or one that's slurred onto may be divided until you say otherwise. That permission belongs to the tune, so changing it refits every verse.
 - A verse that can't keep the rules isn't set at all, and is left off the sheet with a warning. Its card says why. A verse that's much too short ends early, and its card counts the notes that are left.
 - Deleting a syllable or a note deletes its pins, with a notice. Undo brings them back.
@@ -85,8 +90,7 @@ No test listens to the sound.
 - A saved verse has `"stet_version":2`. One without that is from before "&" was sung, so its pins are counted again as it opens, and stay on their syllables and notes. The "&" needs a note too, so such a verse may no longer fit. The older page can't read what this one saves.
 - Any kind of space ends a word. Invisible characters aren't sung, and don't end one.
 - A pin stays on its syllable while that's respelled, joined or split a key at a time. Capitals, stars and the punctuation round a syllable don't make it a different one.
-- When a verse is pasted over, pins stay on the syllables that are still there in the same order. Between like ones, that in the same line and place is preferred. If one syllable is typed or pasted over with one other, that takes its pin, with a notice. A pin that can't be placed is deleted, with a notice.
-- A file that was written by hand is mended as it opens, with no notice. It loses any pin on a syllable or a note that isn't there, and any second pin on a syllable.
+- If one syllable is typed or pasted over with one other, that takes its pin, with a notice. A pin that can't be placed is deleted, with a notice.
 - Words keep clear of low notes, and small notes keep clear of the music, their own words and the verse above. A row moves down only on a line where something is in its way. That allows for one accent over a capital, so a stack of marks can still reach a small note.
 - A syllable's width is estimated, and not measured. Any letter that isn't Latin, Greek or Cyrillic is given 1.7 em, which covers Inuktitut's widest, and an unusual capital is given as much as a W. The limit is that a syllable may still touch the next if the font draws it over half an em wider than its estimate, as it might a row of very wide small letters such as "щщщщ" in bold. The price is that a narrow script, such as Hebrew, is spaced loosely and takes more lines.
 - The piano is one stop for Tab, at first on C4 and then on the key that last had the focus. There, Left and Right move by a semitone, and Enter adds the note. After a click on the piano, the arrows move the choice in the score, until the next Tab.
@@ -95,7 +99,7 @@ No test listens to the sound.
 
 ## The code
 
-In site/src, `music/` has tunes, `fitting/` fits a verse, `songs/` opens songs and has the edits that move pins, and `engraving/` lays out a score. None of those has a var or a view. `state/` and `views/` are the page.
+In site/src, `music/` has tunes, `fitting/` fits a verse, `songs/` opens songs and has the edits that move pins, and `engraving/` lays out a score. None of those has a var or a view. `state/` and `views/` are the page. A saved pin counts syllables, so a change to what counts as one needs a new version of `Verse`.
 
 The page uses Stet's look, icons, dialog, menus, toasts, tooltips, shortcuts, uploads, undo and sortable, whose dragging also carries the syllables. Three parts that might have fitted were left:
 
