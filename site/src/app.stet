@@ -20,7 +20,9 @@ view Page() {
       if editor.is_unreadable {
         <p class="alert warning" role="alert">
           "The song that was saved in this browser couldn’t be read. An edit will replace it, so download it first if you want to keep it. The song below is a sample. "
-          <button class="small" on.click={library.download_saved_text()}>"Download the saved text"</button>
+          <button class="small" on.click={library.download_saved_text()}>
+            "Download the saved text"
+          </button>
         </p>
       }
       <div class="paper">

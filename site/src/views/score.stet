@@ -38,26 +38,26 @@ pub view Score() {
 }
 
 view Ball(line: Line) {
-  if player.ball is some(ball) and ball.line == line.index and line.rows.get(selection.verse) is some(row) {
+  if player.ball is some(ball)
+      and ball.line == line.index
+      and line.rows.get(selection.verse) is some(row) {
     <circle class="ball" cx={ball.x} cy={row.baseline - 20.0 - ball.lift} r="7"/>
   }
 }
 
 view VerseRow(line: Line, row: Row, verse: Int) {
   <g class="verse-row verse-{verse % 6}" class.active={verse == selection.verse}>
-    <rect
-      class="band"
-      y={row.baseline - 17.0}
-      width={line.system.right()}
-      height="24"
-      rx="6"
-    />
+    <rect class="band" y={row.baseline - 17.0} width={line.system.right()} height="24" rx="6"/>
     <RowMarks row={row} number={verse + 1}/>
     if row.is_unfitted {
       <text class="unfitted" x="34" y={row.baseline}>"This verse doesn’t fit yet."</text>
     }
-    for label in row.labels { <SyllableButton label={label} verse={verse} y={row.baseline}/> }
-    if carrying.is_lifted and verse == selection.verse { <Landings line={line} verse={verse} y={row.baseline}/> }
+    for label in row.labels {
+      <SyllableButton label={label} verse={verse} y={row.baseline}/>
+    }
+    if carrying.is_lifted and verse == selection.verse {
+      <Landings line={line} verse={verse} y={row.baseline}/>
+    }
   </g>
 }
 
