@@ -21,6 +21,18 @@ The browser keeps one song, and *Songs* saves it to a file or opens a sample. *H
 
 ## The rules
 
+### The refrain
+
+- A song has one refrain, in any number of passages. Each note belongs to it or to the verses, and a rest to neither. *Refrain* moves a whole phrase from one part to the other, and changes no words and no pins.
+- Where the two parts meet there's always a breath, with or without a mark.
+- A new note joins the part of the last pitched note before it, or else the verses. One that's inserted before a note joins that note's.
+- Each verse is fitted to the verses' notes alone, and the refrain to its own, by the same rules. So every verse sings the refrain alike, and neither part's words or pins can change the other's fit. Beats and bars are still the whole tune's.
+- A refrain that doesn't fit leaves its notes wordless, and is left off the sheet with a warning. The verses are still shown, played and printed.
+- A syllable can't be pinned to the other part's note, and a nudge passes over those. A pin whose note changes part is kept, and blocks its own words.
+- The refrain is written once, in italics, with "Refrain" over the start of each passage. It shares a row with a verse, or has the only row on a line that has no verse's notes. It's printed whichever verses are ticked.
+- Singing along plays the chosen verse and the refrain in the tune's order.
+- An older song opens with no refrain.
+
 ### Proved
 
 **Fitting.** These hold for every tune, list of syllables and set of pins. They're stated in [promises.stet](site/src/fitting/promises.stet), and claimed of each verse that the views read in [song.stet](site/src/songs/song.stet).
