@@ -101,7 +101,7 @@ test "on any tune, a word has a hyphen between its syllables, and no breath or r
     }
   }
 
-  expect gaps.size >= song.tune.notes.count(note => note.ends_phrase())
+  expect gaps.size >= song.tune.notes.count(note => note.has_breath or note.is_rest())
   for row, verse in lyrics {
     spots = labels_of(lines, row).map(((index, label)) => (index, label.x))
     hyphens = lines.flat_map(line => line.rows[row].hyphens.map(x => (line.index, x)))

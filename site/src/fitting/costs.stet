@@ -64,7 +64,7 @@ pub fn Costs.of_note(self, note: Int, from: Int, to: Int) -> Int {
     @of_syllable(from, start, length, @tune.starts_phrase(note))
   }
 
-  breaks_word = @tune.notes[note].ends_phrase() and to > 0 and not @syllables[to - 1].ends_word
+  breaks_word = @tune.ends_phrase(note) and to > 0 and not @syllables[to - 1].ends_word
   if breaks_word { singing + broken_word_cost } else { singing }
 }
 

@@ -12,7 +12,7 @@ pub spec fn sings_each_once(problem: Problem, sounds: [Sound]) -> Bool {
 // No breath or rest comes between two syllables of one word.
 pub spec fn keeps_words_whole(problem: Problem, sounds: [Sound]) -> Bool {
   every gap, note in problem.tune.notes {
-    if note.has_breath or note.pitch is none {
+    if note.has_breath or note.pitch is none or changes_part_after(problem.tune, gap) {
       every at, syllable in problem.syllables {
         syllable.ends_word
           or not (any sound in sounds { sound.voice == :begins(at) and sound.place.note <= gap })
@@ -20,6 +20,13 @@ pub spec fn keeps_words_whole(problem: Problem, sounds: [Sound]) -> Bool {
       }
     }
   }
+}
+
+// The singer breathes wherever the verses and the refrain meet.
+pub spec fn changes_part_after(tune: Tune, note: Int) -> Bool {
+  tune.notes.get(note + 1) is some(next)
+    and next.pitch is not none
+    and next.is_refrain != tune.notes[note].is_refrain
 }
 
 pub spec fn keeps_pins(problem: Problem, sounds: [Sound]) -> Bool {
@@ -121,6 +128,7 @@ pub spec fn is_in_one_breath(tune: Tune, note: Int) -> Bool {
     and tune.notes[note].pitch is not none
     and tune.notes[note - 1].pitch is not none
     and not tune.notes[note - 1].has_breath
+    and not changes_part_after(tune, note - 1)
 }
 
 // A note that isn't a rest is only left without words once the verse is over.

@@ -100,7 +100,7 @@ test "the reason that's given for a verse that doesn't fit is true" (
       expect extra > 0 and can_carry_words(tune, most) and not can_carry_words(tune, most + 1)
     }
     :broken_word(syllable, note) =>
-      expect tune.notes[note].ends_phrase() and not problem.syllables[syllable].ends_word
+      expect tune.ends_phrase(note) and not problem.syllables[syllable].ends_word
     :pins => expect not problem.pins.is_empty()
   }
 }

@@ -2,11 +2,20 @@
 //
 // "F#4:6" is an F sharp of six ticks, and "r:4" is a quarter rest. Any of these may follow:
 // "," for a breath, "!" for never divided, "^" for never stretched onto, and "~" for slurred onto.
+// Square brackets go round the refrain's notes.
 import ./pitch { Pitch, Spelling, letters }
 import ./tune { Length, Note }
 
 pub fn notes(text: Str) -> List<Note> {
-  text.words().list().map(word => note(word) else panic("a note is misspelled"))
+  var found = List<Note>(), is_refrain = false
+  for word in text.words() {
+    if word.starts_with("[") { is_refrain = true }
+    read = note(word.strip_prefix("[") else word) else panic("a note is misspelled")
+    found.push(Note { ..read, is_refrain })
+    if word.has(']') { is_refrain = false }
+  }
+
+  found
 }
 
 fn note(word: Str) -> Note? {
@@ -32,3 +41,5 @@ expect notes("F#4:6,! r:4") == [
   Note { pitch: 66, length: :dotted_quarter, has_breath: true, may_divide: false },
   Note { pitch: none, length: :quarter },
 ]
+
+expect notes("C4:4 [D4:4 E4:4], F4:4").map(it => it.is_refrain) == [false, true, true, false]

@@ -1,4 +1,4 @@
-// The melody, which all the verses share.
+// The melody, which the verses and the refrain share.
 import json { Json }
 import ./meter { Accent, Meter }
 import ./pitch { KeySignature, Pitch }
@@ -46,6 +46,14 @@ claim every length: Length { (divide(length) is none) == (length.ticks == 1) }
 // Whether the syllable before a note may be stretched onto it. A slur or a tie requires that.
 pub type Stretch = allowed | forbidden | required
 
+// Whose words a note carries.
+pub type Part = verses | refrain
+
+pub fn Part.other(self) -> Part {
+  if self == :verses { :refrain } else { :verses }
+}
+
+// `has_breath` is only her mark. `Tune.has_breath` says whether the singer breathes.
 pub data Note {
   // A rest has no pitch.
   pitch: Pitch?,
@@ -53,12 +61,15 @@ pub data Note {
   has_breath: Bool = false,
   may_divide: Bool = true,
   stretch: Stretch = :allowed,
+  is_refrain: Bool = false,
 }
 
 pub fn Note.is_rest(self) -> Bool { @pitch is none }
 
-// A rest would break a word just as a breath mark does, so both end a phrase.
-pub fn Note.ends_phrase(self) -> Bool { @has_breath or @is_rest() }
+// A rest belongs to neither part.
+pub fn Note.part(self) -> Part? {
+  if @is_rest() { none } else if @is_refrain { :refrain } else { :verses }
+}
 
 pub fn Note.can_divide(self) -> Bool {
   @may_divide and not @is_rest() and divide(@length) is not none
@@ -80,7 +91,59 @@ pub data Tune {
 
 pub Tune is Json
 
-pub fn Tune.starts_phrase(self, note: Int) -> Bool { note == 0 or @notes[note - 1].ends_phrase() }
+// Whether there's a breath after a note. There always is where the two parts meet.
+pub fn Tune.has_breath(self, note: Int) -> Bool {
+  @notes[note].has_breath
+    or (note + 1 < @notes.size
+      and @notes[note].is_refrain != @notes[note + 1].is_refrain
+      and not @notes[note].is_rest()
+      and not @notes[note + 1].is_rest())
+}
+
+// A rest would break a word just as a breath does, so both end a phrase.
+pub fn Tune.ends_phrase(self, note: Int) -> Bool { @has_breath(note) or @notes[note].is_rest() }
+
+pub fn Tune.starts_phrase(self, note: Int) -> Bool { note == 0 or @ends_phrase(note - 1) }
+
+// The first and the last note of the phrase that a note is in.
+pub fn Tune.phrase_of(self, note: Size) -> (Int, Int) {
+  require note < @notes.size and not @notes[note].is_rest()
+
+  var first: Int = note, last: Int = note
+  while not @starts_phrase(first) { first -= 1 }
+  while last + 1 < @notes.size and not @has_breath(last) and not @notes[last + 1].is_rest() {
+    last += 1
+  }
+
+  (first, last)
+}
+
+// Gives a note's whole phrase to the refrain, or back to the verses.
+pub fn Tune.toggle_refrain(edit self, note: Size) {
+  require note < @notes.size and not @notes[note].is_rest()
+
+  (first, last) = @phrase_of(note)
+  for at in first..=last { @notes[at].is_refrain = not @notes[at].is_refrain }
+}
+
+pub fn Tune.has_refrain(self) -> Bool { @notes.any(note => note.part() == :refrain) }
+
+// The part of the last pitched note before this position, or else the verses.
+pub fn Tune.part_before(self, at: Int) -> Part {
+  @notes[..at].last_where(note => not note.is_rest())?.part() else :verses
+}
+
+// The tune as one part sings it, resting through the other's notes. Every note keeps its position
+// and its time, so pins, beats and bars are the whole tune's.
+pub fn Tune.for_part(self, part: Part) -> Tune {
+  var own = copy self
+  for at, note in @notes {
+    own.notes[at].has_breath = @has_breath(at)
+    if note.part() != part { own.notes[at].pitch = none }
+  }
+
+  own
+}
 
 // Whether a note always carries on the syllable before it. A breath or a rest cuts a slur.
 pub fn Tune.is_slurred(self, note: Int) -> Bool {

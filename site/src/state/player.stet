@@ -32,10 +32,7 @@ pub fn toggle() {
 fn first_note() -> Int {
   at = selection.syllable else return 0
   sound = editor.settings[selection.verse].sound_of(at) else return 0
-  editor.tune.notes[..sound.place.note]
-      .find_last_where(note => note.ends_phrase())
-      .map(it => it + 1)
-    else 0
+  editor.tune.phrase_of(sound.place.note).0
 }
 
 task advance {
