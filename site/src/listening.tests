@@ -128,7 +128,7 @@ test "a tie is one tone, and a new pitch or a new syllable is struck" {
 
 test "a stretch over one pitch is one tone, in its own verse alone" {
   var song = saved_song(open_song("A4:4! A4:4! C5:8!", ["one two", "one two three"]))
-  song.pin(0, 1, Place { note: 2 })
+  song.pin(:verse(0), 1, Place { note: 2 })
   tab = open_saved(song)
   expect_preview(tab, [written(a4, 0.0, [1.0, 1.0]), written(c5, 2.0, [2.0])])
   tab.type("Verse to sing", "verse 2")

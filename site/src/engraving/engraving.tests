@@ -36,7 +36,7 @@ test "a divided note gets cue notes in its own verse, and the staff keeps one he
 
 test "at any width, every syllable is drawn once, in order, clear of its neighbors" {
   (song, width) = (samples.all()[each(0..3)], each(300.0, 640.0, 1100.0))
-  verses = song.verses.map(verse => Setting(problem_for(song.tune, verse)))
+  verses = song.verses.map(verse => Setting(problem_for(song.tune, :verses, verse)))
   lines = engrave(song.tune, verses, width)
   for at, verse in verses {
     expect lines.flat_map(line => line.rows[at].labels.map(it => it.text))

@@ -1,19 +1,20 @@
 // Moves a syllable earlier or later without a pointer.
 import ../fitting/fitter { Obstacle }
 import ../fitting/rules { Place, open_places }
-import ./song { Song }
+import ./song { Song, Stanza }
 
 // A refusal has what's in the way at the very next place.
 pub type Nudge = pinned(Song) | refused(Obstacle) | at_end
 
-// Pins a syllable at the nearest place to `from` that works, earlier for -1 or later for 1.
-pub fn nudge(song: Song, verse: Int, syllable: Size, from: Place, way: Int) -> Nudge {
-  places = open_places(song.tune)
+// Pins a syllable at the nearest place to `from` that works, earlier for -1 or later for 1. It
+// passes over the other part's notes.
+pub fn nudge(song: Song, stanza: Stanza, syllable: Size, from: Place, way: Int) -> Nudge {
+  places = open_places(song.tune.for_part(stanza.part()))
   here = places.find(from) else panic("a syllable is on an open place")
   var next = copy song, outcome = Nudge.at_end
   for distance in 1..places.size {
     place = places.get(here + way * distance) else break
-    next.pin(verse, syllable, place) catch obstacle {
+    next.pin(stanza, syllable, place) catch obstacle {
       if outcome is :at_end { outcome = :refused(obstacle) }
 
       // A broken word may be whole again further on. But if the notes on one side have too many

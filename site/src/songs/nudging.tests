@@ -2,7 +2,7 @@ import ../music/tune { Note, Tune }
 import ./verse { Verse }
 
 // The song after a drop at the nearest place that takes one, however far away that is.
-fn dropped(song: Song, syllable: Size, from: Place, way: Int) -> Song? {
+fn dropped(song: Song, stanza: Stanza, syllable: Size, from: Place, way: Int) -> Song? {
   var places = List<Place>()
   for note in 0..song.tune.notes.size {
     for is_second in [false, true] { places.push(Place { note, is_second }) }
@@ -11,7 +11,7 @@ fn dropped(song: Song, syllable: Size, from: Place, way: Int) -> Song? {
   if way < 0 { places.reverse() }
   for place in places[(places.find(from) else panic("it's in the tune")) + 1..] {
     var next = copy song
-    next.pin(0, syllable, place) catch _ { continue }
+    next.pin(stanza, syllable, place) catch _ { continue }
     return next
   }
 
@@ -26,30 +26,34 @@ test "a nudge goes to the nearest place that a drag could" (
   may_divide: Bool,
   words: (u8, u8),
   drops: Few<(u8, u8, Bool)>,
+  is_refrain: Bool,
 ) {
   set_time_limit(120s)
   var melody = List<Note>()
   for size in [phrases.0, phrases.1] {
-    melody.grow_by(12 - size % 12, Note { pitch: 60, length: :quarter, may_divide })
+    melody.grow_by(12 - size % 12, Note { pitch: 60, length: :quarter, may_divide, is_refrain })
     melody[melody.size - 1].has_breath = true
   }
 
   for (at, note) in odd_notes { melody[at % melody.size] = note }
   text = "{"la-".repeat(words.0 % 3)}la {"la-".repeat(9 - words.1 % 10)}la"
-  var song = Song { tune: Tune { notes: melody }, verses: [Verse { id: 1, text }] }
+  typed = Verse { id: 1, text }
+  var song = Song { tune: Tune { notes: melody }, verses: [typed], refrain: typed }
+  stanza: Stanza = if is_refrain { :refrain } else { :verse(0) }
   count = song.settings()[0].syllables.size
   for (syllable, note, is_second) in drops {
-    song.pin(0, syllable % count, Place { note: note % melody.size, is_second }) catch _ {
+    song.pin(stanza, syllable % count, Place { note: note % melody.size, is_second }) catch _ {
       continue
     }
   }
 
-  for sound in song.settings()[0].sounds() {
+  set = if is_refrain { song.refrain_setting() } else { song.settings()[0] }
+  for sound in set.sounds() {
     syllable = sound.begun() else continue
     for way in [-1, 1] {
-      outcome = nudge(song, 0, syllable, sound.place, way)
+      outcome = nudge(song, stanza, syllable, sound.place, way)
       reached = if outcome is :pinned(next) { some(next) } else { none }
-      expect reached?.verses == dropped(song, syllable, sound.place, way)?.verses
+      expect reached == dropped(song, stanza, syllable, sound.place, way)
     }
   }
 }

@@ -22,6 +22,7 @@ pub spec fn is_well_formed(song: Song) -> Bool {
   not song.verses.is_empty()
     and song.tune.pickup < song.tune.meter.bar_ticks
     and have_own_ids(song.verses)
+    and has_real_pins(song.refrain, song.tune.notes.size)
     and every verse in song.verses { has_real_pins(verse, song.tune.notes.size) }
 }
 
@@ -43,6 +44,7 @@ spec fn loses_nothing(saved: Song, opened: Song) -> Bool {
     and opened.credit == saved.credit
     and opened.tune == (Tune { ..saved.tune, pickup: opened.tune.pickup })
     and (saved.tune.pickup >= saved.tune.meter.bar_ticks or opened.tune.pickup == saved.tune.pickup)
+    and keeps_verse(saved.refrain, opened.refrain, saved.tune.notes.size)
     and opened.verses.size == saved.verses.size
     and every at, verse in saved.verses {
       keeps_verse(verse, opened.verses[at], saved.tune.notes.size)
@@ -62,7 +64,9 @@ spec fn keeps_verse(saved: Verse, opened: Verse, notes: Int) -> Bool {
 fn mended(saved: Song) -> Song {
   require not saved.verses.is_empty()
   claim is_well_formed(result)
-  claim if is_well_formed(saved) and every verse in saved.verses { not verse.text.has('\r') } {
+  claim if is_well_formed(saved)
+      and not saved.refrain.text.has('\r')
+      and every verse in saved.verses { not verse.text.has('\r') } {
     result == saved
   }
 
@@ -71,17 +75,23 @@ fn mended(saved: Song) -> Song {
     result.verses[at].text == with_plain_line_ends(verse.text)
   }
 
+  claim result.refrain.text == with_plain_line_ends(saved.refrain.text)
+
   keeps_ids = have_own_ids(saved.verses)
   var fixed = copy saved
   for at, verse in saved.verses {
+    fixed.verses[at] = mended_words(verse, saved.tune.notes.size)
     if not keeps_ids { fixed.verses[at].id = at + 1 }
-    text = with_plain_line_ends(verse.text)
-    fixed.verses[at].pins = real_pins(verse.pins, syllables(text).size, saved.tune.notes.size)
-    fixed.verses[at].text = text
   }
 
+  fixed.refrain = mended_words(saved.refrain, saved.tune.notes.size)
   fixed.tune.set_meter(saved.tune.meter)
   fixed
+}
+
+fn mended_words(saved: Verse, note_count: Int) -> Verse {
+  text = with_plain_line_ends(saved.text)
+  Verse { ..saved, text, pins: real_pins(saved.pins, syllables(text).size, note_count) }
 }
 
 // A text box changes any other kind, which would make the first keystroke look like a paste.

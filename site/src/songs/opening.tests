@@ -24,11 +24,15 @@ test "whatever a file holds, every edit can be made to it" (saved: Song, note: N
   song.add_verse()
   song.insert_note(0, note)
   for at, verse in song.settings() {
-    _ = workable_pins(song.tune, song.verses[at])
+    _ = workable_pins(song.tune, :verses, song.verses[at])
     if not verse.syllables.is_empty() { song.verses[at].toggle_stress(0) }
     _ = song.verses[at].retype("{in_text_box}{song.verses[at].text}", caret: in_text_box.size)
   }
 
+  _ = workable_pins(song.tune, :refrain, song.refrain)
+  if not song.refrain_setting().syllables.is_empty() { song.refrain.toggle_stress(0) }
+  _ = song.refrain.retype("{in_text_box}{song.refrain.text}", caret: in_text_box.size)
+  if not note.is_rest() { song.tune.toggle_refrain(0) }
   song.remove_note(song.tune.notes.size - 1)
 
   // The page's own edits leave nothing to mend.
@@ -49,8 +53,10 @@ test "a file's lines come through whichever way they end" (lines: List<(Text, Li
     expected.add("{line}\n")
   }
 
-  opened = read_song(json.encode(Song { verses: [Verse { id: 1, text: saved }] }))
+  words = Verse { id: 1, text: saved }
+  opened = read_song(json.encode(Song { verses: [words], refrain: words }))
   expect opened?.verses.map(verse => verse.text) == some([expected])
+  expect opened?.refrain.text == expected
 }
 
 // What can come before a syllable. The page didn't use to sing any of it.

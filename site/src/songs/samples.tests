@@ -3,7 +3,7 @@ import ../fitting/setting { Setting }
 import ./song { problem_for }
 
 fn sung(song: Song, verse: Int) -> Text {
-  set = Setting(problem_for(song.tune, song.verses[verse]))
+  set = Setting(problem_for(song.tune, :verses, song.verses[verse]))
   pieces = set.sounds().map(sound => {
     text = sound.begun().map(at => set.syllables[at].bare()) else "_"
     if sound.place.is_second { "+{text}" } else { " {text}" }

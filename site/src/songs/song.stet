@@ -1,5 +1,5 @@
-// A tune and its verses. Fits aren't stored. Each is worked out from the tune and one verse, so
-// there's no way for a note that's divided in one verse to reach another.
+// A tune, its verses and its refrain. Fits aren't stored. Each is worked out from the tune and one
+// stanza, so a note that's divided in one verse has no way to reach another, or the refrain.
 import json { Json }
 import ../fitting/fitter
 import ../fitting/lyrics { syllables }
@@ -7,58 +7,88 @@ import ../fitting/promises { are_kept, cannot_be_kept }
 import ../fitting/rules { Pin, Place, Problem }
 import ../fitting/setting { Setting }
 import ../fitting/sounds { Sound }
-import ../music/tune { Note, Tune }
+import ../music/tune { Note, Part, Tune }
 import ./verse { Verse }
 
-pub data Song { title: Text = "", credit: Text = "", tune: Tune = Tune {}, verses: List<Verse> }
+// The refrain is typed and pinned just as a verse is. Its id isn't used.
+pub data Song {
+  title: Text = "",
+  credit: Text = "",
+  tune: Tune = Tune {},
+  verses: List<Verse>,
+  refrain: Verse = Verse { id: 0 },
+}
 
 pub Song is Json { is_saved = true }
 
 pub fn Song.new() -> Song { Song { verses: [Verse { id: 1 }] } }
 
-pub fn problem_for(tune: Tune, verse: Verse) -> Problem {
-  claim result.tune == tune and result.pins == verse.pins
-  claim result.syllables == syllables(verse.text)
+// Names one set of words: the verse at a position, or the refrain.
+pub type Stanza = verse(Int) | refrain
 
-  Problem { tune, syllables: syllables(verse.text), pins: verse.pins }
+pub fn Stanza.part(self) -> Part {
+  if self is :refrain { :refrain } else { :verses }
+}
+
+pub fn Song.words(self, stanza: Stanza) -> edit Verse {
+  match stanza {
+    :verse(at) => @verses[at]
+    :refrain => @refrain
+  }
+}
+
+pub fn problem_for(tune: Tune, part: Part, words: Verse) -> Problem {
+  claim result.tune == tune.for_part(part) and result.pins == words.pins
+  claim result.syllables == syllables(words.text)
+
+  Problem { tune: tune.for_part(part), syllables: syllables(words.text), pins: words.pins }
 }
 
 // Everything that the page draws, plays or prints of the verses comes from these.
 pub fn Song.settings(self) -> List<Setting> {
   claim result.size == @verses.size
-  claim every at, verse in @verses { result[at] == Setting(problem_for(@tune, verse)) }
-  claim every at, verse in @verses { result[at].shows(problem_for(@tune, verse)) }
+  claim every at, verse in @verses { result[at] == Setting(problem_for(@tune, :verses, verse)) }
+  claim every at, verse in @verses { result[at].shows(problem_for(@tune, :verses, verse)) }
 
-  @verses.map(verse => Setting(problem_for(@tune, verse)))
+  @verses.map(verse => Setting(problem_for(@tune, :verses, verse)))
 }
 
-// Fails with the obstacle, and changes nothing, if the verse couldn't be sung with this pin.
-pub fn Song.pin(edit self, verse: Int, syllable: Size, place: Place) {
-  require 0 <= verse < @verses.size
+// There's just this one, for all the verses.
+pub fn Song.refrain_setting(self) -> Setting {
+  claim result == Setting(problem_for(@tune, :refrain, @refrain))
+  claim result.shows(problem_for(@tune, :refrain, @refrain))
+
+  Setting(problem_for(@tune, :refrain, @refrain))
+}
+
+// Fails with the obstacle, and changes nothing, if the words couldn't be sung with this pin.
+pub fn Song.pin(edit self, stanza: Stanza, syllable: Size, place: Place) {
+  require stanza is not :verse(at) or 0 <= at < @verses.size
   spec wanted = Pin { syllable, place }
-  claim fails
-    == not any sung: List<Sound> { sings_with(old @tune, old @verses[verse], wanted, sung) }
-  claim if fails { identical(self, old self) }
-  claim if succeeds { @verses[verse].pins.has(Pin { syllable, place }) }
-  claim every pin in old @verses[verse].pins {
-    pin.syllable == syllable or @verses[verse].pins.has(pin)
+  spec before = old @words(stanza)
+  claim fails == not any sung: List<Sound> {
+    sings_with(old @tune.for_part(stanza.part()), before, wanted, sung)
   }
 
+  claim if fails { identical(self, old self) }
+  claim if succeeds { @words(stanza).pins.has(Pin { syllable, place }) }
+  claim every pin in before.pins { pin.syllable == syllable or @words(stanza).pins.has(pin) }
   claim if succeeds {
-    every pin in @verses[verse].pins {
-      pin == wanted or (pin.syllable != syllable and old @verses[verse].pins.has(pin))
+    every pin in @words(stanza).pins {
+      pin == wanted or (pin.syllable != syllable and before.pins.has(pin))
     }
   }
 
-  claim @verses[verse].text == old @verses[verse].text
+  claim @words(stanza).text == before.text
   claim identical(@tune, old @tune) and @verses.size == old @verses.size
-  claim every at, other in old @verses { at == verse or identical(@verses[at], other) }
+  claim every at, other in old @verses { stanza == :verse(at) or identical(@verses[at], other) }
+  claim stanza == :refrain or identical(@refrain, old @refrain)
 
-  var pinned = copy @verses[verse]
+  var pinned = copy @words(stanza)
   pinned.pins.retain(pin => pin.syllable != syllable)
   pinned.pins.push(Pin { syllable, place })
-  if fitter.fit(problem_for(@tune, pinned)) is :blocked(obstacle) { fail obstacle }
-  @verses[verse] = pinned
+  if fitter.fit(problem_for(@tune, stanza.part(), pinned)) is :blocked(obstacle) { fail obstacle }
+  @words(stanza) = pinned
 }
 
 // Whether these sounds keep every promise and the new pin, along with the pins on other syllables.
@@ -70,10 +100,10 @@ pub spec fn sings_with(tune: Tune, verse: Verse, new: Pin, sung: [Sound]) -> Boo
     }
 }
 
-// The pins that can stay if the verse is to fit, oldest first. It's none if the pins aren't to
+// The pins that can stay if the words are to fit, oldest first. It's none if the pins aren't to
 // blame.
-pub fn workable_pins(tune: Tune, verse: Verse) -> List<Pin>? {
-  spec unpinned = Problem { tune, syllables: syllables(verse.text) }
+pub fn workable_pins(tune: Tune, part: Part, verse: Verse) -> List<Pin>? {
+  spec unpinned = Problem { tune: tune.for_part(part), syllables: syllables(verse.text) }
   claim (result is none) == cannot_be_kept(unpinned)
   claim if result is some(kept) {
     not cannot_be_kept(Problem { ..unpinned, pins: kept })
@@ -83,7 +113,7 @@ pub fn workable_pins(tune: Tune, verse: Verse) -> List<Pin>? {
       }
   }
 
-  var trial = Problem { tune, syllables: syllables(verse.text) }
+  var trial = Problem { tune: tune.for_part(part), syllables: syllables(verse.text) }
   if fitter.fit(trial) is :blocked(_) { return none }
   for at, pin in verse.pins {
     invariant every tried in verse.pins[..at] {
@@ -122,8 +152,13 @@ pub fn Song.insert_note(edit self, at: Int, note: Note) {
     are_on_like_notes(old @tune, verse.pins, @tune, @verses[row].pins)
   }
 
+  claim @refrain.text == old @refrain.text
+  claim are_shifted(old @refrain.pins, @refrain.pins, at, 1)
+  claim are_on_like_notes(old @tune, old @refrain.pins, @tune, @refrain.pins)
+
   @tune.notes.insert(at, note)
   for edit verse in @verses { shift(edit verse.pins, at, 1) }
+  shift(edit @refrain.pins, at, 1)
 }
 
 // The pins on the note go with it.
@@ -137,11 +172,19 @@ pub fn Song.remove_note(edit self, at: Size) {
       and are_on_like_notes(old @tune, others, @tune, @verses[row].pins)
   }
 
+  spec kept = old @refrain.pins.filter(pin => pin.place.note != at)
+  claim @refrain.text == old @refrain.text
+  claim are_shifted(kept, @refrain.pins, at + 1, -1)
+  claim are_on_like_notes(old @tune, kept, @tune, @refrain.pins)
+
   _ = @tune.notes.remove(at)
-  for edit verse in @verses {
-    verse.pins.retain(pin => pin.place.note != at)
-    shift(edit verse.pins, at + 1, -1)
-  }
+  for edit verse in @verses { close_up(edit verse.pins, at) }
+  close_up(edit @refrain.pins, at)
+}
+
+fn close_up(edit pins: List<Pin>, removed: Size) {
+  pins.retain(pin => pin.place.note != removed)
+  shift(edit pins, removed + 1, -1)
 }
 
 fn shift(edit pins: List<Pin>, from: Int, steps: Int) {
@@ -175,4 +218,4 @@ pub spec fn are_on_like_notes(old_tune: Tune, before: [Pin], tune: Tune, after: 
   }
 }
 
-pub fn Song.pin_count(self) -> Int { @verses.sum(verse => verse.pins.size) }
+pub fn Song.pin_count(self) -> Int { @verses.sum(verse => verse.pins.size) + @refrain.pins.size }

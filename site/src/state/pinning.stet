@@ -10,14 +10,14 @@ import ./selection
 pub fn pin_to(place: Place) {
   var next = copy editor.current
   at = selection.syllable else return
-  next.pin(selection.verse, at, place) catch obstacle { return refuse(obstacle) }
+  next.pin(:verse(selection.verse), at, place) catch obstacle { return refuse(obstacle) }
   editor.save(next)
 }
 
 // Moves the chosen syllable, earlier for -1 or later for 1.
 pub fn nudge(way: Int) {
   (some(at), some(from)) = (selection.syllable, chosen_place()) else return
-  match nudging.nudge(editor.current, selection.verse, at, from, way) {
+  match nudging.nudge(editor.current, :verse(selection.verse), at, from, way) {
     :pinned(next) => editor.save(next)
     :refused(obstacle) => refuse(obstacle)
     :at_end => toasts.show("The tune goes no further.")

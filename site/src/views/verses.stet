@@ -153,7 +153,7 @@ view Remarks(set: Setting, at: Int) {
 }
 
 view Unblock(typed: Verse, at: Int) {
-  kept = workable_pins(editor.tune, typed) else return
+  kept = workable_pins(editor.tune, :verses, typed) else return
 
   <button class="small" on.click={editor.change(song => song.verses[at].pins = kept)}>
     "Remove the {(typed.pins.size - kept.size).with_noun("pin", "pins")} in the way"
