@@ -5,9 +5,31 @@ import ./music/tune { Tune }
 import ./songs/song { Song }
 import ./songs/verse { Verse }
 
-pub fn open_song(melody: Str, texts: [Str]) -> BrowserTab {
+pub fn open_song(melody: Str, texts: [Str], refrain: Str = "") -> BrowserTab {
   verses = List.filled_by(texts.size, at => Verse { id: at + 1, text: texts[at] })
-  open_saved(Song { tune: Tune { notes: notes(melody) }, verses })
+  open_saved(Song {
+    tune: Tune { notes: notes(melody) },
+    verses,
+    refrain: Verse { id: 0, text: refrain },
+  })
+}
+
+// Quarter notes that may not be divided or stretched onto, as in "C4 D4, [E4]".
+pub fn strict(pitches: Str) -> Text { quarters(pitches, limits: "!^") }
+
+pub fn quarters(pitches: Str, limits: Str = "") -> Text {
+  marked = pitches.words().list().map(word => {
+    end = word.bytes.find_where(byte => byte.is_digit()).map(at => at + 1)
+      else panic("it has an octave")
+    "{word[..end]}:4{limits}{word[end..]}"
+  })
+
+  marked.join(" ")
+}
+
+pub fn mark_refrain(tab: BrowserTab, note: Int) {
+  tab.click(css("#note-{note}"))
+  tab.click("Refrain for this phrase")
 }
 
 pub fn open_saved(song: Song) -> BrowserTab {

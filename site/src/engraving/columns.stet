@@ -66,7 +66,7 @@ fn columns_of(tune: Tune, at: Size) -> List<Column> {
     found[position].place = Place { note: at, is_second: true }
   }
 
-  found[found.size - 1].has_breath = note.has_breath
+  found[found.size - 1].has_breath = tune.has_breath(at)
   found
 }
 

@@ -11,7 +11,8 @@ pub fn bar_name(tune: Tune, tick: Int) -> Text {
 
 pub fn describe_note(tune: Tune, at: Int) -> Text {
   name = tune.notes[at].pitch.map(it => spell(tune.key, it).name()) else "Rest"
-  "{name}, {tune.notes[at].length.label}, in {bar_name(tune, tune.start_of(at))}"
+  part = if tune.notes[at].part() == :refrain { ", in the refrain" } else { "" }
+  "{name}, {tune.notes[at].length.label}, in {bar_name(tune, tune.start_of(at))}{part}"
 }
 
 pub fn explain(obstacle: Obstacle, tune: Tune, verse: [Syllable]) -> Text {

@@ -24,6 +24,7 @@ pub type Action =
   | semitone(Int)
   | breath
   | slur
+  | refrain
   | remove_note
   | nudge(Int)
   | pin
@@ -56,6 +57,7 @@ fn list_commands() -> List<Command<Action>> {
     command(:semitone(-1), "shift+down", "Down a semitone"),
     command(:breath, ",", "Breath after"),
     command(:slur, "s", "Slur from the note before"),
+    command(:refrain, "shift+r", "Refrain for this phrase"),
     command(:remove_note, "backspace", "Delete the note"),
     command(:remove_note, "delete", "Delete the note"),
     command(:add_rest, "r", "Add a rest"),
@@ -100,7 +102,7 @@ pub fn is_possible(action: Action) -> Bool {
     :deselect => selection.note is not none or selection.syllable is not none
     :add_letter(_) | :add_rest | :length(_) => selection.syllable is none
     :dot => selection.syllable is none and melody.length.with_dot_toggled() is not none
-    :step(_) | :semitone(_) | :breath => melody.chosen?.pitch is not none
+    :step(_) | :semitone(_) | :breath | :refrain => melody.chosen?.pitch is not none
     :slur => selection.note is some(at)
       and melody.chosen?.pitch is not none
       and not editor.tune.starts_phrase(at)
@@ -127,6 +129,7 @@ pub fn run(action: Action) {
     :slur => melody.change(
       note => note.stretch = if note.stretch == :required { :allowed } else { :required }
     )
+    :refrain => melody.toggle_refrain()
     :remove_note => melody.remove()
     :nudge(way) => pinning.nudge(way)
     :pin => pinning.toggle_pin()

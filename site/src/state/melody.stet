@@ -18,7 +18,9 @@ pub live length = @chosen?.length else @pen
 live next_position = selection.note.map(at => at + 1) else editor.tune.notes.size
 
 pub fn add(pitch: Pitch?) {
-  (at, note) = (@next_position, Note { pitch, length: @length })
+  at = @next_position
+  is_refrain = pitch is not none and editor.tune.part_before(at) == :refrain
+  note = Note { pitch, length: @length, is_refrain }
   editor.change(song => song.insert_note(at, note))
   pick(at)
 }
@@ -32,7 +34,8 @@ pub fn add_letter(letter: Int) {
 // This is the way to put a note in front of the first.
 pub fn add_before() {
   (some(at), some(note)) = (selection.note, @chosen) else return
-  editor.change(song => song.insert_note(at, Note { pitch: note.pitch, length: note.length }))
+  added = Note { pitch: note.pitch, length: note.length, is_refrain: note.is_refrain }
+  editor.change(song => song.insert_note(at, added))
   pick(at)
 }
 
@@ -51,6 +54,11 @@ pub fn remove() {
 pub fn change(make_change: fn(edit Note)) {
   at = selection.note else return
   editor.change(song => make_change(edit song.tune.notes[at]))
+}
+
+pub fn toggle_refrain() {
+  at = selection.note else return
+  editor.change(song => song.tune.toggle_refrain(at))
 }
 
 pub fn set_length(wanted: Length) {
