@@ -30,13 +30,14 @@ body { background: var(--desk) }
 .cue { color: var(--verse, currentColor); fill: currentColor }
 .cue .pen { stroke-width: 2.2 }
 
-/* Each verse has a color, in the score and on its card. */
+/* Each verse has a color, and so has the refrain, in the score and on its card. */
 .verse-0 { --verse: light-dark(#1b6b78, #72c9d6) }
 .verse-1 { --verse: light-dark(#7a46a8, #c9a3ee) }
 .verse-2 { --verse: light-dark(#4a7322, #a4d178) }
 .verse-3 { --verse: light-dark(#96600a, #e8bb6a) }
 .verse-4 { --verse: light-dark(#a53872, #f09cc6) }
 .verse-5 { --verse: light-dark(#3757b3, #9db4f5) }
+.refrain { --verse: light-dark(#5c5347, #cfc5b4) }
 
 /* The tools under the score. */
 .guide { margin: 0; color: var(--muted-foreground); font-size: 0.85rem; text-align: center }

@@ -45,20 +45,51 @@ pub fn saved_song(tab: BrowserTab) -> Song {
 
 // Reads a verse off the drawing. Each syllable is followed by the number of the head that it's
 // under, or by "+" if it's between two.
-pub fn underlaid(tab: BrowserTab, row: Int) -> Text {
-  heads = List.filled_by(tab.count(css(".score .head")), at => {
-    transform = tab.attribute(css(".score .staff > :nth-child({at + 1} of .head) > g"), "transform")
-    (transform else "").replace("translate(", "").cut(' ').0.to_float()
-      else panic("a head has an x")
-  })
+pub fn underlaid(tab: BrowserTab, row: Int) -> Text { read_off(tab, ".verse-{row}", "{row}") }
 
-  var found = List<Text>()
-  for at, text in tab.texts(css(".score .verse-{row} .lyric")) {
-    x = tab.attribute(css("#syllable-{row}-{at} text"), "x")?.to_float()
-      else panic("a lyric has an x")
-    head = heads.find_where(it => (it - x).abs() < 0.1)
-    found.push(if head is some(index) { "{text}{index + 1}" } else { "{text}+" })
+fn read_off(tab: BrowserTab, group: Str, id: Str) -> Text {
+  var found = List<Text>(), earlier_heads = 0
+  for line in 0..tab.count(css(".score .system")) {
+    system = "#system-{line}"
+    heads = List.filled_by(tab.count(css("{system} .head")), at => {
+      transform =
+        tab.attribute(css("{system} .staff > :nth-child({at + 1} of .head) > g"), "transform")
+      (transform else "").replace("translate(", "").cut(' ').0.to_float()
+        else panic("a head has an x")
+    })
+
+    for text in tab.texts(css("{system} {group} .lyric")) {
+      x = tab.attribute(css("#syllable-{id}-{found.size} text"), "x")?.to_float()
+        else panic("a lyric has an x")
+      head = heads.find_where(it => (it - x).abs() < 0.1)
+      found.push(if head is some(index) { "{text}{earlier_heads + index + 1}" } else { "{text}+" })
+    }
+
+    earlier_heads += heads.size
   }
 
   found.join(" ")
+}
+
+// Bars 2 and 4 are the refrain's.
+pub const four_bars = "C4 D4 E4 F4, [G4 G4 E4 C4], D4 E4 F4 G4, [G4 F4 D4 C4]"
+
+pub const two_verses: List<Text> = [
+  "one two three four\nfive six sev-en",
+  "red green blue white\nblack brown yel-low",
+]
+
+pub const hey_ho = "hey ho hey ho\nsing it a-gain"
+
+// Makes the song as she would, from the tune with no refrain.
+pub fn open_hey_ho() -> BrowserTab {
+  tab = open_song(strict(four_bars.replace("[", "").replace("]", "")), two_verses)
+  for note in [5, 15] { mark_refrain(tab, note) }
+  tab.type("Refrain", hey_ho)
+  tab
+}
+
+// The verdict and the remarks on a card, which is ".refrain" or such as ".verse-0".
+pub fn said(tab: BrowserTab, card: Str) -> List<Text> {
+  tab.texts(css(".verse-card{card} :is(.badge, .remark)"))
 }

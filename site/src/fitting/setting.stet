@@ -1,5 +1,5 @@
-// A verse set to the tune, with all that the page has to say about it.
-import ../music/tune { Tune }
+// A verse or the refrain, set to the tune, with all that the page has to say about it.
+import ../music/tune { Part, Tune }
 import ./costs { is_misplaced }
 import ./fitter { Fit, Obstacle }
 import ./lyrics { Syllable }
@@ -81,6 +81,6 @@ pub fn Setting.stretched_syllables(self) -> Int {
   Set.of(@sounds().filter(sound => sound.voice is :holds(_)).map(sound => sound.voice)).size
 }
 
-pub fn Setting.wordless_notes(self, tune: Tune) -> Int {
-  @sounds().count(sound => sound.voice == :wordless and not tune.notes[sound.place.note].is_rest())
+pub fn Setting.wordless_notes(self, tune: Tune, part: Part) -> Int {
+  @sounds().count(sound => sound.voice == :wordless and tune.notes[sound.place.note].part() == part)
 }

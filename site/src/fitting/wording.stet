@@ -1,8 +1,8 @@
 // The sentences that tell the translator how a verse sits.
 import ../music/pitch { spell }
-import ../music/tune { Tune }
+import ../music/tune { Part, Tune }
 import ./fitter { Obstacle }
-import ./lyrics { Syllable, word_at }
+import ./lyrics { word_at }
 import ./setting { Setting }
 
 pub fn bar_name(tune: Tune, tick: Int) -> Text {
@@ -15,13 +15,15 @@ pub fn describe_note(tune: Tune, at: Int) -> Text {
   "{name}, {tune.notes[at].length.label}, in {bar_name(tune, tune.start_of(at))}{part}"
 }
 
-pub fn explain(obstacle: Obstacle, tune: Tune, verse: [Syllable]) -> Text {
+pub fn explain(obstacle: Obstacle, tune: Tune, part: Part, verse: Setting) -> Text {
   match obstacle {
+    :too_many_syllables(extra) if part == :refrain =>
+      "It has {extra.with_noun("syllable", "syllables")} too many for its notes."
     :too_many_syllables(extra) =>
       "It has {extra.with_noun("syllable", "syllables")} more than the tune can carry."
     :broken_word(syllable, note) => {
       gap = if tune.notes[note].is_rest() { "rest" } else { "breath" }
-      "The {gap} in {bar_name(tune, tune.start_of(note + 1) - 1)} would break “{word_at(verse, syllable)}”."
+      "The {gap} in {bar_name(tune, tune.start_of(note + 1) - 1)} would break “{word_at(verse.syllables, syllable)}”."
     }
     :pins => "The pins would leave some notes with too many syllables, or too few."
   }

@@ -9,7 +9,7 @@ fn remarks(melody: Str, text: Str, pins: [(Size, Size)] = []) -> List<Text> {
   tune = Tune { notes: notes(melody) }
   pinned = pins.map(((syllable, note)) => Pin { syllable, place: Place { note } })
   verse = Setting(Problem { tune, syllables: syllables(text), pins: pinned })
-  if verse.obstacle() is some(obstacle) { return [explain(obstacle, tune, verse.syllables)] }
+  if verse.obstacle() is some(obstacle) { return [explain(obstacle, tune, :verses, verse)] }
   var said: List<Text> = [summarize(verse)]
   for at in verse.misplaced_stresses(tune) { said.push(describe_stress(verse, tune, at)) }
   said
@@ -75,7 +75,7 @@ test "a pin is never given up to make a fit" {
 test "any problem gets a fit or a reason" (problem: Problem) {
   verse = Setting(problem)
   if verse.obstacle() is some(obstacle) {
-    expect not explain(obstacle, problem.tune, verse.syllables).is_empty()
+    expect not explain(obstacle, problem.tune, :verses, verse).is_empty()
   } else {
     expect verse.sounds().count(it => it.begun() is not none) == problem.syllables.size
   }

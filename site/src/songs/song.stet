@@ -30,6 +30,11 @@ pub fn Stanza.part(self) -> Part {
   if self is :refrain { :refrain } else { :verses }
 }
 
+// What tells its box and its syllables from the others' on the page.
+pub fn Stanza.id(self) -> Text {
+  if self is :verse(at) { "{at}" } else { "refrain" }
+}
+
 pub fn Song.words(self, stanza: Stanza) -> edit Verse {
   match stanza {
     :verse(at) => @verses[at]

@@ -8,7 +8,7 @@ import ./pinning
 import ./selection
 
 live drag = dragging.drag<(Int, Int)>(
-  on.lift: selection.choose_syllable(value.0, value.1),
+  on.lift: selection.choose_syllable(:verse(value.0), value.1),
   on.follow: aim(),
   on.drop: put_down(),
   on.cancel: @target = none,

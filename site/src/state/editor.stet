@@ -2,12 +2,13 @@
 import storage
 import extra/undo { History }
 import widgets/toasts
+import ../fitting/setting { Setting }
 import ../songs/change { find_change }
 import ../songs/opening { read_song }
 import ../songs/samples
-import ../songs/song { Song }
+import ../songs/song { Song, Stanza }
 
-pub type Field = title | credit | words(verse_id: Int)
+pub type Field = title | credit | words(verse_id: Int) | refrain
 
 // A run of changes of one of these kinds is undone as a single step.
 pub type Burst = tempo | adding(Field) | deleting(Field)
@@ -28,9 +29,15 @@ var last_burst: Burst? = none
 pub live current = @saved.value
 pub live tune = @current.tune
 pub live settings = @current.settings()
+pub live refrain = @current.refrain_setting()
 pub live is_unreadable = @saved.is_unreadable
 pub live can_undo = @history.can_undo()
 pub live can_redo = @history.can_redo()
+
+// A view can outlast its verse for a moment, and then gets none.
+pub fn setting_of(stanza: Stanza) -> Setting? {
+  if stanza is :verse(at) { @settings.get(at) } else { @refrain }
+}
 
 // What the browser holds, even if it can't be read as a song.
 pub fn saved_text() -> Text? { Storage.get(:unsent, storage_key) }

@@ -10,14 +10,14 @@ import ./selection
 pub fn pin_to(place: Place) {
   var next = copy editor.current
   at = selection.syllable else return
-  next.pin(:verse(selection.verse), at, place) catch obstacle { return refuse(obstacle) }
+  next.pin(selection.stanza, at, place) catch obstacle { return refuse(obstacle) }
   editor.save(next)
 }
 
 // Moves the chosen syllable, earlier for -1 or later for 1.
 pub fn nudge(way: Int) {
-  (some(at), some(from)) = (selection.syllable, chosen_place()) else return
-  match nudging.nudge(editor.current, :verse(selection.verse), at, from, way) {
+  (some(at), some(from)) = (selection.syllable, selection.sound?.place) else return
+  match nudging.nudge(editor.current, selection.stanza, at, from, way) {
     :pinned(next) => editor.save(next)
     :refused(obstacle) => refuse(obstacle)
     :at_end => toasts.show("The tune goes no further.")
@@ -25,24 +25,21 @@ pub fn nudge(way: Int) {
 }
 
 pub fn toggle_pin() {
-  (row, some(at)) = (selection.verse, selection.syllable) else return
-  if editor.settings[row].is_pinned(at) {
-    editor.change(song => song.verses[row].pins.retain(pin => pin.syllable != at))
+  (stanza, some(at)) = (selection.stanza, selection.syllable) else return
+  if editor.setting_of(stanza)?.is_pinned(at) == true {
+    editor.change(song => song.words(stanza).pins.retain(pin => pin.syllable != at))
   } else {
-    pin_to(chosen_place() else return)
+    pin_to(selection.sound?.place else return)
   }
 }
 
 pub fn toggle_stress() {
   at = selection.syllable else return
-  editor.change(song => song.verses[selection.verse].toggle_stress(at))
-}
-
-fn chosen_place() -> Place? {
-  editor.settings[selection.verse].sound_of(try selection.syllable)?.place
+  editor.change(song => song.words(selection.stanza).toggle_stress(at))
 }
 
 fn refuse(obstacle: Obstacle) {
-  reason = explain(obstacle, editor.tune, editor.settings[selection.verse].syllables)
+  set = editor.setting_of(selection.stanza) else return
+  reason = explain(obstacle, editor.tune, selection.stanza.part(), set)
   toasts.show("It can’t go there. {reason}", kind: :warning)
 }

@@ -30,8 +30,7 @@ pub fn toggle() {
 
 // With a syllable chosen, it starts from the breath before that, so a correction is quick to try.
 fn first_note() -> Int {
-  at = selection.syllable else return 0
-  sound = editor.settings[selection.verse].sound_of(at) else return 0
+  sound = selection.sound else return 0
   editor.tune.phrase_of(sound.place.note).0
 }
 

@@ -1,22 +1,36 @@
 // What's being worked on. Undo or another tab can take that away at any time, so the public values
 // are checked against the song as it is now.
+import ../fitting/sounds { Sound }
+import ../music/tune { Part }
+import ../songs/song { Stanza }
 import ./editor
 
-type Choice = nothing | note(Size) | syllable(Size)
+type Choice = nothing | note(Size) | syllable(Part, Size)
 
 var choice = Choice.nothing
 var verse_id: Int? = none
 
 live chosen_verse = editor.current.verses.find_where(it => it.id == @verse_id)
 
-// The position of the verse that's previewed, and that any chosen syllable is in.
+// The position of the verse that's previewed. Choosing in the refrain leaves it as it was.
 pub live verse = @chosen_verse else 0
+
+// The words that any chosen syllable is in.
+pub live stanza: Stanza = if @choice is :syllable(:refrain, _) { :refrain } else { :verse(@verse) }
 
 pub live note: Size? = if @choice is :note(at) and at < editor.tune.notes.size { at } else { none }
 
-pub live syllable: Size? = match (@choice, @chosen_verse) {
-  (:syllable(at), some(row)) if editor.settings[row].sound_of(at) is not none => at
+// The sound that the chosen syllable begins on.
+pub live sound: Sound? = match (@choice, @chosen_verse) {
+  (:syllable(:refrain, at), _) => editor.refrain.sound_of(at)
+  (:syllable(:verses, at), some(row)) => editor.settings[row].sound_of(at)
   else => none
+}
+
+pub live syllable: Size? = if @choice is :syllable(_, at) and @sound is not none {
+  at
+} else {
+  none
 }
 
 pub fn choose_note(at: Size) {
@@ -25,22 +39,22 @@ pub fn choose_note(at: Size) {
 }
 
 pub fn choose_verse(row: Int) {
-  if row != @chosen_verse and @choice is :syllable(_) { clear() }
+  if row != @chosen_verse and @choice is :syllable(:verses, _) { clear() }
   @verse_id = editor.current.verses[row].id
 }
 
-pub fn choose_syllable(row: Int, at: Size) {
-  choose_verse(row)
-  @choice = :syllable(at)
-  Window.scroll_into_view("syllable-{row}-{at}")
+pub fn choose_syllable(within: Stanza, at: Size) {
+  if within is :verse(row) { choose_verse(row) }
+  @choice = :syllable(within.part(), at)
+  Window.scroll_into_view("syllable-{within.id()}-{at}")
 }
 
 pub fn clear() { @choice = :nothing }
 
 // Goes to the next or the previous of whatever is chosen.
 pub fn move(way: Int) {
-  if @syllable is some(at) {
-    choose_syllable(@verse, (at + way).clamp(0, editor.settings[@verse].syllables.size - 1))
+  if @syllable is some(at) and editor.setting_of(@stanza) is some(set) {
+    choose_syllable(@stanza, (at + way).clamp(0, set.syllables.size - 1))
   } else if not editor.tune.notes.is_empty() {
     last = editor.tune.notes.size - 1
     choose_note(

@@ -6,8 +6,8 @@ import ./note_tools { NoteTools }
 import ./syllable_tools { SyllableTools }
 
 pub view Dock() {
-  if selection.syllable is some(at) {
-    <SyllableTools set={editor.settings[selection.verse]} at={at}/>
+  if selection.syllable is some(at) and editor.setting_of(selection.stanza) is some(set) {
+    <SyllableTools set={set} part={selection.stanza.part()} at={at}/>
   } else {
     <NoteGuide/>
     <NoteTools/>

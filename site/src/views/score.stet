@@ -94,8 +94,8 @@ view SyllableButton(label: Label, verse: Int, y: F64) {
     aria-pressed={@is_chosen}
     tabindex={if label.syllable == 0 { 0 } else { -1 }}
     on.pointerdown={carrying.press(verse, label.syllable, event)}
-    on.click={selection.choose_syllable(verse, label.syllable)}
-    on.keydown.enter={selection.choose_syllable(verse, label.syllable)}
+    on.click={selection.choose_syllable(:verse(verse), label.syllable)}
+    on.keydown.enter={selection.choose_syllable(:verse(verse), label.syllable)}
   >
     <rect x={label.left() - 4.0} y={y - 16.0} width={label.width + 8.0} height="22" rx="5"/>
     <Lettering label={label} baseline={y}/>

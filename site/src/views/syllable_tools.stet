@@ -2,11 +2,13 @@
 import icons { Icon }
 import ../fitting/setting { Setting }
 import ../fitting/wording { describe_syllable }
+import ../music/tune { Part }
 import ../state/editor
 import ./tool { Tool }
 
-pub view SyllableTools(set: Setting, at: Int) {
+pub view SyllableTools(set: Setting, part: Part, at: Int) {
   syllable = set.syllables.get(at) else return
+  words = if part == :refrain { "the refrain" } else { "this verse" }
 
   <p class="guide" role="status"><strong>{describe_syllable(set, editor.tune, at)}</strong></p>
   <div class="tools">
@@ -23,6 +25,6 @@ pub view SyllableTools(set: Setting, at: Int) {
     <div class="tool-group"><Tool does={:deselect}>"Deselect"</Tool></div>
   </div>
   <p class="guide">
-    "Drag it to any note, or between two notes to divide the first. It’s pinned where it lands, and the rest of this verse is fitted around it."
+    "Drag it to any note, or between two notes to divide the first. It’s pinned where it lands, and the rest of {words} is fitted around it."
   </p>
 }

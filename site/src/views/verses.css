@@ -11,6 +11,8 @@ aside > button { border: 1px dashed var(--muted-foreground); background: none }
 .verse-card { display: grid; gap: 0.4rem; padding: 0.4rem 0.6rem 0.6rem; border: 1px solid var(--border); border-radius: 10px; background: var(--paper) }
 .verse-card.active { border-color: var(--verse) }
 .top { display: flex; align-items: center; gap: 0.5rem; padding-left: 1.7rem }
+.refrain .top { min-height: 1.75rem; padding-left: 0.2rem }
+.refrain textarea { font-style: italic }
 .top label { color: var(--verse); font: 700 1rem var(--font-lyrics); white-space: nowrap }
 .top button { margin-left: auto }
 .bottom { display: flex; justify-content: space-between; align-items: baseline; gap: 0.5rem; font-size: 0.8rem }

@@ -1,11 +1,12 @@
-// The verses as they're typed, each with what the fitter has to say about it.
+// The verses and the refrain as they're typed, each with what the fitter has to say about it.
 import icons { Icon }
 import extra/sortable { Sortable }
 import widgets/toasts
 import ../fitting/setting { Setting }
 import ../fitting/wording { describe_stress, explain, summarize }
+import ../music/tune { Part }
 import ../songs/change { find_change }
-import ../songs/song { workable_pins }
+import ../songs/song { Stanza, workable_pins }
 import ../songs/verse { Verse }
 import ../state/commands
 import ../state/editor
@@ -30,6 +31,7 @@ pub view Verses() {
       <code>"a-*maz-ing"</code>
       ". Start a new line at each breath."
     </p>
+    <RefrainCard/>
     <Sortable
       class="cards"
       items={editor.current.verses}
@@ -40,19 +42,65 @@ pub view Verses() {
       on.move={editor.change(song => value.apply(edit song.verses, it => it.id))}
     >
       view row(item) {
-        if position_of(item.id) is some(at) { <Card typed={item} at={at}/> }
+        if position_of(item.id) is some(at) { <VerseCard typed={item} at={at}/> }
       }
     </Sortable>
     <button on.click={add_verse()}><Icon name={icons.plus}/>"Add a verse"</button>
   </aside>
 }
 
-view Card(typed: Verse, at: Int) {
+view VerseCard(typed: Verse, at: Int) {
+  set = editor.settings.get(at) else return
+
+  <div class="verse-card verse-{at % 6}" class.active={at == selection.verse}>
+    <div class="top">
+      <label for="words-{at}">"Verse {at + 1}"</label>
+      <Verdict set={set} part={:verses}/>
+      <button
+        class="ghost icon small"
+        aria-label="Delete verse {at + 1}"
+        disabled={editor.current.verses.size == 1}
+        on.click={editor.change(song => song.verses.retain(it => it.id != typed.id))}
+      >
+        <Icon name={icons.trash_2}/>
+      </button>
+    </div>
+    <WordsBox typed={typed} stanza={:verse(at)} placeholder="*Twin-kle, *twin-kle, *lit-tle *star"/>
+    <Report typed={typed} set={set} stanza={:verse(at)}/>
+  </div>
+}
+
+view RefrainCard() {
+  // If the box went as she emptied it, the next letters that she typed would add notes.
+  var is_typing = false
+
+  typed = editor.current.refrain
+
+  if not editor.tune.has_refrain() and typed.text.is_empty() and not @is_typing { return }
+
+  <div class="verse-card refrain" class.active={selection.stanza == :refrain}>
+    <div class="top">
+      <label for="words-refrain">"Refrain"</label>
+      <Verdict set={editor.refrain} part={:refrain}/>
+    </div>
+    <WordsBox
+      typed={typed}
+      stanza={:refrain}
+      placeholder="Fa la la la la, la la la la"
+      on.focusin={@is_typing = true}
+      on.focusout={@is_typing = false}
+    />
+    <Report typed={typed} set={editor.refrain} stanza={:refrain}/>
+  </div>
+}
+
+view WordsBox(typed: Verse, stanza: Stanza, ...textarea) {
   fn retype(text: Str, caret: Int) {
     var passed = 0
+    field: editor.Field = if stanza == :refrain { :refrain } else { :words(typed.id) }
     editor.change_and_count_pins(
-      song => passed = song.verses[at].retype(text, caret: caret),
-      burst: editor.typing(:words(typed.id), editor.current.verses[at].text, text),
+      song => passed = song.words(stanza).retype(text, caret: caret),
+      burst: editor.typing(field, editor.current.words(stanza).text, text),
     )
     if passed > 0 {
       toasts.show(
@@ -65,85 +113,88 @@ view Card(typed: Verse, at: Int) {
   fn undo_by_key(key: KeyEvent) {
     action = commands.undo_or_redo(key) else return
     key.prevent_default()
-    before = copy editor.current.verses[at].text
+    before = copy editor.current.words(stanza).text
     commands.run(action)
-    row = position_of(typed.id) else return
-    after = editor.current.verses[row].text
+    now: Stanza = if stanza == :refrain {
+      :refrain
+    } else {
+      :verse(position_of(typed.id) else return)
+    }
+
+    after = editor.current.words(now).text
     if after == before { return }
     changed = find_change(before.bytes, after.bytes, after.size)
-    Window.place_caret("words-{row}", after.first_bytes(changed.new_end))
+    Window.place_caret("words-{now.id()}", after.first_bytes(changed.new_end))
   }
 
-  set = editor.settings.get(at) else return
-
-  <div class="verse-card verse-{at % 6}" class.active={at == selection.verse}>
-    <div class="top">
-      <label for="words-{at}">"Verse {at + 1}"</label>
-      <Verdict set={set}/>
-      <button
-        class="ghost icon small"
-        aria-label="Delete verse {at + 1}"
-        disabled={editor.current.verses.size == 1}
-        on.click={editor.change(song => song.verses.retain(it => it.id != typed.id))}
-      >
-        <Icon name={icons.trash_2}/>
-      </button>
-    </div>
-    <textarea
-      id="words-{at}"
-      spellcheck="false"
-      autocapitalize="off"
-      placeholder="*Twin-kle, *twin-kle, *lit-tle *star"
-      value={typed.text}
-      on.input={retype(value, event.selection?.1 else 0)}
-      on.keydown={undo_by_key(event)}
-      on.focus={
-        selection.clear()
-        selection.choose_verse(at)
-      }
-      on.blur={editor.end_burst()}
-    ></textarea>
-    if not set.syllables.is_empty() and not editor.tune.notes.is_empty() {
-      <Remarks set={set} at={at}/>
+  <textarea
+    id="words-{stanza.id()}"
+    spellcheck="false"
+    autocapitalize="off"
+    value={typed.text}
+    on.input={retype(value, event.selection?.1 else 0)}
+    on.keydown={undo_by_key(event)}
+    on.focus={
+      selection.clear()
+      if stanza is :verse(at) { selection.choose_verse(at) }
     }
-    if set.obstacle() is not none and not typed.pins.is_empty() { <Unblock typed={typed} at={at}/> }
-    <div class="bottom">
-      <p class="tally">{summarize(set)}</p>
-      if not typed.pins.is_empty() {
-        <button class="link" on.click={editor.change(song => song.verses[at].pins.clear())}>
-          "Remove pins"
-        </button>
-      }
-    </div>
-  </div>
+    on.blur={editor.end_burst()}
+    ...
+  ></textarea>
 }
 
-view Verdict(set: Setting) {
+fn lacks_notes(part: Part) -> Bool { part == :refrain and not editor.tune.has_refrain() }
+
+view Verdict(set: Setting, part: Part) {
   if set.syllables.is_empty() { return }
 
   clashes = set.misplaced_stresses(editor.tune).size
 
-  if editor.tune.notes.is_empty() {
+  if lacks_notes(part) {
+    <span class="badge">"Has no notes"</span>
+  } else if editor.tune.notes.is_empty() {
     <span class="badge">"Needs a tune"</span>
   } else if set.obstacle() is not none {
     <span class="badge danger">"Doesn’t fit"</span>
   } else if clashes > 0 {
     <span class="badge warning">{clashes.with_noun("misplaced stress", "misplaced stresses")}</span>
-  } else if set.wordless_notes(editor.tune) > 0 {
+  } else if set.wordless_notes(editor.tune, part) > 0 {
     <span class="badge">"Ends early"</span>
   } else {
     <span class="badge success">"Fits"</span>
   }
 }
 
-view Remarks(set: Setting, at: Int) {
-  wordless = set.wordless_notes(editor.tune)
+// All that's under a box.
+view Report(typed: Verse, set: Setting, stanza: Stanza) {
+  if lacks_notes(stanza.part()) {
+    <p class="remark">
+      "The refrain has no notes. To give it a phrase, choose a note and press Refrain."
+    </p>
+  } else if not set.syllables.is_empty() and not editor.tune.notes.is_empty() {
+    <Remarks set={set} stanza={stanza}/>
+  }
+  if set.obstacle() is not none and not typed.pins.is_empty() {
+    <Unblock typed={typed} stanza={stanza}/>
+  }
+  <div class="bottom">
+    <p class="tally">{summarize(set)}</p>
+    if not typed.pins.is_empty() {
+      <button class="link" on.click={editor.change(song => song.words(stanza).pins.clear())}>
+        "Remove pins"
+      </button>
+    }
+  </div>
+}
+
+view Remarks(set: Setting, stanza: Stanza) {
+  wordless = set.wordless_notes(editor.tune, stanza.part())
 
   if set.obstacle() is some(obstacle) {
-    <p class="remark clash">{explain(obstacle, editor.tune, set.syllables)}</p>
+    <p class="remark clash">{explain(obstacle, editor.tune, stanza.part(), set)}</p>
   }
   for syllable in set.misplaced_stresses(editor.tune) {
-    <button class="plain remark clash" on.click={selection.choose_syllable(at, syllable)}>
+    <button class="plain remark clash" on.click={selection.choose_syllable(stanza, syllable)}>
       {describe_stress(set, editor.tune, syllable)}
     </button>
   }
@@ -152,10 +203,10 @@ view Remarks(set: Setting, at: Int) {
   }
 }
 
-view Unblock(typed: Verse, at: Int) {
-  kept = workable_pins(editor.tune, :verses, typed) else return
+view Unblock(typed: Verse, stanza: Stanza) {
+  kept = workable_pins(editor.tune, stanza.part(), typed) else return
 
-  <button class="small" on.click={editor.change(song => song.verses[at].pins = kept)}>
+  <button class="small" on.click={editor.change(song => song.words(stanza).pins = kept)}>
     "Remove the {(typed.pins.size - kept.size).with_noun("pin", "pins")} in the way"
   </button>
 }
