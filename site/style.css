@@ -25,6 +25,8 @@ body { background: var(--desk) }
 .breath { fill: var(--breath) }
 .slur.dashed { stroke-dasharray: 2.5 3.5; stroke-width: 1.1 }
 .lyric { font-size: 15px; text-anchor: middle }
+.refrain-row .lyric { font-style: italic }
+.passage { font-size: 12px; font-weight: 700 }
 .verse-number { font-size: 14px; font-weight: 700; fill: var(--verse, currentColor) }
 .hyphen, .extender { stroke: var(--verse, currentColor); stroke-width: 1.1 }
 .cue { color: var(--verse, currentColor); fill: currentColor }

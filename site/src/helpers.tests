@@ -47,6 +47,8 @@ pub fn saved_song(tab: BrowserTab) -> Song {
 // under, or by "+" if it's between two.
 pub fn underlaid(tab: BrowserTab, row: Int) -> Text { read_off(tab, ".verse-{row}", "{row}") }
 
+pub fn refrain_underlaid(tab: BrowserTab) -> Text { read_off(tab, ".refrain-row", "refrain") }
+
 fn read_off(tab: BrowserTab, group: Str, id: Str) -> Text {
   var found = List<Text>(), earlier_heads = 0
   for line in 0..tab.count(css(".score .system")) {

@@ -3,13 +3,16 @@
 import ../fitting/rules { Place }
 import ../fitting/setting { Setting }
 import ../music/pitch { key_shift, spell }
-import ../music/tune { Length, Tune, divide }
+import ../music/tune { Length, Part, Tune, divide }
 import ./lettering { text_width }
 
 const word_gap = 4.0
 const hyphen_gap = 11.0
 const breath_width = 9.0
 const accidental_width = 20.0
+
+// How far the word "Refrain" reaches to the right of the note that it's over.
+const heading_reach = 46.0
 
 // A written note, or a rest if it has no step. One note becomes several tied heads at a barline.
 pub data Head { length: Length, step: Int?, accidental: Int? = none }
@@ -18,9 +21,11 @@ pub data Head { length: Length, step: Int?, accidental: Int? = none }
 pub data Column {
   note: Size,
   start: Int,
+  part: Part?,
   place: Place? = none,
   head: Head? = none,
   has_breath: Bool = false,
+  has_heading: Bool = false,
   left: F64 = 2.0,
   right: F64 = 7.0,
   x: F64 = 0.0,
@@ -39,7 +44,11 @@ pub fn bars(tune: Tune, verses: [Setting]) -> List<Bar> {
     }
   }
 
-  for edit bar in found { bar.add_accidentals(tune) }
+  for edit bar in found {
+    bar.add_accidentals(tune)
+    bar.make_room_for_heading()
+  }
+
   found
 }
 
@@ -49,18 +58,20 @@ fn columns_of(tune: Tune, at: Size) -> List<Column> {
   var found = tied_lengths(tune, start, note.length).map(((tick, length)) => Column {
     note: at,
     start: tick,
+    part: note.part(),
     head: Head { length, step },
     left: 9.0,
     right: 8.0 + 4.0 * F64(length.ticks).sqrt(),
   })
 
   found[0].place = Place { note: at }
+  found[0].has_heading = tune.starts_passage(at)
 
   if not note.is_rest() and divide(note.length) is some((first, _)) {
     middle = start + first.ticks
     position = found.partition_point(column => column.start < middle)
     if found.get(position)?.start != middle {
-      found.insert(position, Column { note: at, start: middle })
+      found.insert(position, Column { note: at, start: middle, part: note.part() })
     }
 
     found[position].place = Place { note: at, is_second: true }
@@ -123,4 +134,11 @@ fn Bar.add_accidentals(edit self, tune: Tune) {
       shifts[written.step] = written.shift
     }
   }
+}
+
+// Any bar may end a line, so a heading has to end within its own.
+fn Bar.make_room_for_heading(edit self) {
+  at = @columns.find_last_where(column => column.has_heading) else return
+  room = @columns[at].right + @columns[at + 1..].sum(it => it.left + it.right)
+  @columns[@columns.size - 1].right += max(heading_reach - room, 0.0)
 }

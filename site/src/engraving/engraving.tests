@@ -7,9 +7,16 @@ import ../songs/song { problem_for }
 import ./bounce { ball_at }
 import ./underlay { Label }
 
+const no_refrain = Setting { syllables: [], pins: [], fit: :fitted([]) }
+
 fn one_line(melody: Str, verses: [Str]) -> Line {
   tune = Tune { notes: notes(melody) }
-  engrave(tune, verses.map(text => Setting(Problem { tune, syllables: syllables(text) })), 900.0)[0]
+  engrave(
+    tune,
+    verses.map(text => Setting(Problem { tune, syllables: syllables(text) })),
+    no_refrain,
+    900.0,
+  )[0]
 }
 
 test "a stretch has hyphens inside a word, and a line at its end" {
@@ -37,7 +44,7 @@ test "a divided note gets cue notes in its own verse, and the staff keeps one he
 test "at any width, every syllable is drawn once, in order, clear of its neighbors" {
   (song, width) = (samples.all()[each(0..3)], each(300.0, 640.0, 1100.0))
   verses = song.verses.map(verse => Setting(problem_for(song.tune, :verses, verse)))
-  lines = engrave(song.tune, verses, width)
+  lines = engrave(song.tune, verses, song.refrain_setting(), width)
   for at, verse in verses {
     expect lines.flat_map(line => line.rows[at].labels.map(it => it.text))
       == verse.syllables.map(it => it.text)
@@ -67,7 +74,7 @@ test "on any tune, each syllable is drawn once, in order, at its own moment" (
 ) {
   (song, lyrics) = sketch.song()
   verses = song.settings()
-  lines = engrave(song.tune, verses, F64(width))
+  lines = engrave(song.tune, verses, song.refrain_setting(), F64(width))
   for row, verse in verses {
     labels = labels_of(lines, row)
     expect labels.map(it => it.1.text) == lyrics[row].map(it => it.text)
@@ -92,7 +99,7 @@ test "on any tune, a word has a hyphen between its syllables, and no breath or r
   width: Width,
 ) {
   (song, lyrics) = sketch.song()
-  lines = engrave(song.tune, song.settings(), F64(width))
+  lines = engrave(song.tune, song.settings(), song.refrain_setting(), F64(width))
   var gaps = List<(Int, F64)>()
   for line in lines {
     for column in line.system.columns {
@@ -116,7 +123,7 @@ test "on any tune, a word has a hyphen between its syllables, and no breath or r
 test "on any tune, the ball lands on each syllable as it begins" (sketch: Sketch, width: Width) {
   song = sketch.song().0
   verses = song.settings()
-  lines = engrave(song.tune, verses, F64(width))
+  lines = engrave(song.tune, verses, song.refrain_setting(), F64(width))
   for row, verse in verses {
     sung = verse.sounds().filter(sound => sound.voice is :begins(_))
     expect sung.map(
@@ -146,5 +153,5 @@ test "a row only moves down if something is in its way" {
 test "only the line that needs more height gets it" {
   tune = Tune { notes: notes("G3:16 G4:16!") }
   verse = Setting(Problem { tune, syllables: syllables("la la la") })
-  expect engrave(tune, [verse], 100.0).map(line => line.height()) == [153.5, 136.0]
+  expect engrave(tune, [verse], no_refrain, 100.0).map(line => line.height()) == [153.5, 136.0]
 }

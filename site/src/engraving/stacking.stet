@@ -4,7 +4,7 @@ import ./columns { Column }
 import ./heights { cue_lift, first_baseline, middle_line, row_height, step_y }
 import ./slurs { Slur }
 import ./systems { System }
-import ./underlay { Row }
+import ./underlay { Row, notice_width }
 
 const clearance = 3.0
 
@@ -18,12 +18,19 @@ const cue_rise = cue_lift + 15.0
 // One edge of a mark that's drawn by views/. The sizes below are taken from those drawings.
 data Edge { left: F64, right: F64, y: F64 }
 
-pub fn stacked(system: System, slurs: [Slur], take rows: List<Row>) -> List<Row> {
+// The refrain's words, if the line has any, count as a part of the first row.
+pub fn stacked(
+  system: System,
+  slurs: [Slur],
+  take rows: List<Row>,
+  refrain: Row = Row {},
+) -> List<Row> {
   var above = system.columns.flat_map(note_bottoms) + slurs.filter_map(slur_bottom)
   var usual = first_baseline
-  for edit row in rows {
+  for at, edit row in rows {
+    beside = if at == 0 { refrain } else { Row {} }
     row.baseline = usual
-    for top in tops(row) {
+    for top in tops(row) + tops(beside) {
       for bottom in above {
         if top.left < bottom.right + clearance and bottom.left < top.right + clearance {
           row.baseline = max(row.baseline, bottom.y + clearance - top.y)
@@ -31,7 +38,7 @@ pub fn stacked(system: System, slurs: [Slur], take rows: List<Row>) -> List<Row>
       }
     }
 
-    above = bottoms(row)
+    above = (bottoms(row) + bottoms(beside)).map(edge => Edge { ..edge, y: row.baseline + edge.y })
     usual = row.baseline + row_height
   }
 
@@ -70,12 +77,15 @@ fn tops(row: Row) -> List<Edge> {
 
 fn bottoms(row: Row) -> List<Edge> {
   lines = row.extenders.map(((left, right)) => Edge { left, right, y: 1.0 })
-  (words(row) + lines).map(edge => Edge { ..edge, y: row.baseline + edge.y })
+  words(row) + lines
 }
 
 // The bottom of each word, from the baseline. A verse that doesn't fit has a notice in their place.
 fn words(row: Row) -> List<Edge> {
-  if row.is_unfitted { return [Edge { left: 34.0, right: 200.0, y: word_drop }] }
+  if row.notice is some(x) {
+    return [Edge { left: x, right: x + notice_width, y: word_drop }]
+  }
+
   row.labels.map(label => Edge {
     left: min(label.left(), label.x - 9.0),
     right: max(label.right(), label.x + 9.0),

@@ -1,7 +1,7 @@
 // Breaks the bars into systems, which are the lines of a score, and spreads each to the full width.
 import ../fitting/rules { Place }
 import ../fitting/setting { Setting }
-import ../music/tune { Tune }
+import ../music/tune { Part, Tune }
 import ./columns { Bar, Column }
 
 pub const clef_width = 38.0
@@ -27,6 +27,8 @@ pub fn System.right(self) -> F64 { @barlines.last() else @width }
 pub fn System.has_note(self, note: Int) -> Bool {
   not @columns.is_empty() and @columns[0].note <= note <= @columns[@columns.size - 1].note
 }
+
+pub fn System.has_part(self, part: Part) -> Bool { @columns.any(column => column.part == part) }
 
 pub fn System.x_of(self, place: Place) -> F64? {
   if not @has_note(place.note) { return none }

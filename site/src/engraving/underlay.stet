@@ -1,10 +1,13 @@
-// Places one verse's syllables under one system, with the hyphens and lines that join them.
+// Places one stanza's syllables under one system, with the hyphens and lines that join them.
 import ../fitting/lyrics { Syllable }
 import ../fitting/setting { Setting }
 import ../fitting/sounds { Sound }
 import ../music/tune { Length, Tune }
 import ./lettering { text_width }
 import ./systems { System }
+
+const notice_margin = 34.0
+pub const notice_width = 166.0
 
 // `cue` is the small note that's drawn over each syllable of a divided note.
 pub data Label {
@@ -22,17 +25,21 @@ pub fn Label.left(self) -> F64 { @x - @width / 2.0 }
 pub fn Label.right(self) -> F64 { @x + @width / 2.0 }
 
 // An extender is the line that follows the last syllable of a word for as long as it's held.
-// `baseline` is set once the rows are stacked.
+// `notice` is where it's said that the words don't fit. `baseline` is set once the rows are
+// stacked.
 pub data Row {
-  is_unfitted: Bool,
+  notice: F64? = none,
   labels: List<Label> = [],
   hyphens: List<F64> = [],
   extenders: List<(F64, F64)> = [],
   baseline: F64 = 0.0,
 }
 
+pub fn Row.has_cues(self) -> Bool { @labels.any(label => label.cue is not none) }
+
 pub fn row_under(tune: Tune, system: System, verse: Setting) -> Row {
-  var row = Row { is_unfitted: verse.obstacle() is not none }
+  var row = Row {}
+  if verse.obstacle() is not none { row.notice = notice_margin }
 
   // This is where the last syllable ended, while its word still needs a hyphen.
   var open_end: F64? = none
@@ -83,4 +90,16 @@ fn Row.extend(edit self, system: System, to: F64) {
   } else {
     @extenders.push((from, to))
   }
+}
+
+// For the row that the refrain shares. The notice is left out if no gap is wide enough.
+pub fn Row.move_notice_off_refrain(edit self, system: System) {
+  var x = @notice else return
+  for column in system.columns {
+    if column.part == :refrain and column.x - column.left < x + notice_width {
+      x = column.x + column.right
+    }
+  }
+
+  @notice = if x + notice_width <= system.width { x } else { none }
 }

@@ -133,6 +133,11 @@ pub fn Tune.part_before(self, at: Int) -> Part {
   @notes[..at].last_where(note => not note.is_rest())?.part() else :verses
 }
 
+// Whether a passage of the refrain begins on a note. Rests alone don't end one.
+pub fn Tune.starts_passage(self, note: Int) -> Bool {
+  @notes[note].part() == :refrain and @part_before(note) == :verses
+}
+
 // The tune as one part sings it, resting through the other's notes. Every note keeps its position
 // and its time, so pins, beats and bars are the whole tune's.
 pub fn Tune.for_part(self, part: Part) -> Tune {

@@ -34,3 +34,17 @@ test "Ar Hyd y Nos has a syllable to each note" {
   text = sung(ar_hyd_y_nos(), each(0, 1))
   expect text.words().list().size == 52 and not text.has('_') and not text.has('+')
 }
+
+test "Deck the Halls has a syllable to each note, and its fa-la-las are typed once" {
+  song = deck_the_halls()
+  expect song.verses.size == 3 and song.tune.ticks() == 16 * 16
+  for set in song.settings() {
+    expect set.syllables.size == 32 and set.wordless_notes(song.tune, :verses) == 0
+    expect set.obstacle() is none and set.misplaced_stresses(song.tune) == []
+    expect (set.divided_notes(), set.stretched_syllables()) == (0, 0)
+  }
+
+  begun = song.refrain_setting().sounds().filter(it => it.begun() is not none)
+  expect begun.map(it => song.tune.notes[it.place.note].is_refrain) == List.filled(36, true)
+  expect song.tune.notes.size == 32 + 36 and song.refrain_setting().divided_notes() == 0
+}

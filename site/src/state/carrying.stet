@@ -2,13 +2,14 @@
 import page
 import extra/sortable/dragging
 import ../fitting/rules { Place, open_places }
+import ../songs/song { Stanza }
 import ./editor
 import ./layout
 import ./pinning
 import ./selection
 
-live drag = dragging.drag<(Int, Int)>(
-  on.lift: selection.choose_syllable(:verse(value.0), value.1),
+live drag = dragging.drag<(Stanza, Int)>(
+  on.lift: selection.choose_syllable(value.0, value.1),
   on.follow: aim(),
   on.drop: put_down(),
   on.cancel: @target = none,
@@ -18,8 +19,8 @@ pub var target: Place? = none
 pub live is_lifted = @drag.is_lifted
 pub live places = open_places(editor.tune)
 
-pub fn press(verse: Int, syllable: Int, event: PointerEvent) {
-  @drag.begin((verse, syllable), event.handle)
+pub fn press(stanza: Stanza, syllable: Int, event: PointerEvent) {
+  @drag.begin((stanza, syllable), event.handle)
 }
 
 fn aim() { @target = place_under(@drag.pointer) }

@@ -8,7 +8,7 @@ var window_width = Window.size().0
 // have to be close.
 live room = if @window_width >= 960 { @window_width - 470 } else { @window_width - 30 }
 
-pub live lines = engrave(editor.tune, editor.settings, F64(@room.clamp(480, 920)))
+pub live lines = engrave(editor.tune, editor.settings, editor.refrain, F64(@room.clamp(480, 920)))
 
 task follow_window {
   loop {

@@ -39,8 +39,10 @@ pub view NoteTools() {
     <div class="tool-group">
       <Tool does={:breath} is_on={melody.chosen?.has_breath == true}>"Breath"</Tool>
       <Tool does={:slur} is_on={melody.chosen?.stretch == :required}>"Slur"</Tool>
-      <Tool does={:refrain} is_on={melody.chosen?.part() == :refrain}>"Refrain"</Tool>
       <Permissions/>
+    </div>
+    <div class="tool-group part">
+      <Tool does={:refrain} is_on={melody.chosen?.part() == :refrain}>"Refrain"</Tool>
     </div>
   </div>
   <Piano/>

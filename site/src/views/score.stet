@@ -1,7 +1,9 @@
 // The score that's edited on the screen.
 import ../engraving/engraving { Line }
+import ../engraving/heights { high_heading }
 import ../engraving/lettering { text_width }
 import ../engraving/underlay { Label, Row }
+import ../songs/song { Stanza }
 import ../state/carrying
 import ../state/editor
 import ../state/layout
@@ -24,13 +26,14 @@ pub view Score() {
       <svg
         class="system"
         id="system-{line.index}"
-        viewBox="0 0 {line.system.width} {line.height()}"
+        viewBox="0 {line.top()} {line.system.width} {line.height()}"
         role="group"
         aria-label="Line {line.index + 1}"
       >
         <NoteButtons system={line.system}/>
-        <Staff tune={editor.tune} line={line}/>
+        <Staff tune={editor.tune} line={line} heading_y={high_heading}/>
         for at, row in line.rows key at { <VerseRow line={line} row={row} verse={at}/> }
+        if line.refrain is some(row) { <RefrainRow line={line} row={row}/> }
         <Ball line={line}/>
       </svg>
     }
@@ -49,21 +52,33 @@ view VerseRow(line: Line, row: Row, verse: Int) {
   <g class="verse-row verse-{verse % 6}" class.active={verse == selection.verse}>
     <rect class="band" y={row.baseline - 17.0} width={line.system.right()} height="24" rx="6"/>
     <RowMarks row={row} number={verse + 1}/>
-    if row.is_unfitted {
-      <text class="unfitted" x="34" y={row.baseline}>"This verse doesn’t fit yet."</text>
-    }
-    for label in row.labels {
-      <SyllableButton label={label} verse={verse} y={row.baseline}/>
-    }
-    if carrying.is_lifted and verse == selection.verse {
-      <Landings line={line} verse={verse} y={row.baseline}/>
-    }
+    <Words line={line} row={row} stanza={:verse(verse)} notice="This verse doesn’t fit yet."/>
   </g>
 }
 
+view RefrainRow(line: Line, row: Row) {
+  <g class="refrain-row refrain">
+    <RowMarks row={row}/>
+    <Words line={line} row={row} stanza={:refrain} notice="The refrain doesn’t fit yet."/>
+  </g>
+}
+
+view Words(line: Line, row: Row, stanza: Stanza, notice: Str) {
+  if row.notice is some(x) {
+    <text class="unfitted" x={x} y={row.baseline}>{notice}</text>
+  }
+  for label in row.labels {
+    <SyllableButton label={label} stanza={stanza} y={row.baseline}/>
+  }
+  if carrying.is_lifted and stanza == selection.stanza {
+    <Landings line={line} stanza={stanza} y={row.baseline}/>
+  }
+}
+
 // The places where the dragged syllable could be dropped, and a copy of it at the nearest.
-view Landings(line: Line, verse: Int, y: F64) {
-  text = editor.settings[verse].syllables[selection.syllable else return].text
+view Landings(line: Line, stanza: Stanza, y: F64) {
+  set = editor.setting_of(stanza) else return
+  text = set.syllables[selection.syllable else return].text
   half = text_width(text) / 2.0 + 6.0
 
   for at, place in carrying.places key at {
@@ -79,23 +94,25 @@ view Landings(line: Line, verse: Int, y: F64) {
   }
 }
 
-view SyllableButton(label: Label, verse: Int, y: F64) {
-  live is_chosen = selection.verse == verse and selection.syllable == label.syllable
-  live is_sung = selection.verse == verse and player.syllable == label.syllable
+view SyllableButton(label: Label, stanza: Stanza, y: F64) {
+  live is_chosen = selection.stanza == stanza and selection.syllable == label.syllable
+  live is_sung = stanza == :verse(selection.verse) and player.syllable == label.syllable
+
+  name = if stanza is :verse(at) { "verse {at + 1}" } else { "refrain" }
 
   <g
-    id="syllable-{verse}-{label.syllable}"
+    id="syllable-{stanza.id()}-{label.syllable}"
     class="syllable"
     class.singing={@is_sung}
     class.stressed={label.is_stressed}
     class.misplaced={label.is_misplaced}
     role="button"
-    aria-label="{label.text}, verse {verse + 1}"
+    aria-label="{label.text}, {name}"
     aria-pressed={@is_chosen}
     tabindex={if label.syllable == 0 { 0 } else { -1 }}
-    on.pointerdown={carrying.press(verse, label.syllable, event)}
-    on.click={selection.choose_syllable(:verse(verse), label.syllable)}
-    on.keydown.enter={selection.choose_syllable(:verse(verse), label.syllable)}
+    on.pointerdown={carrying.press(stanza, label.syllable, event)}
+    on.click={selection.choose_syllable(stanza, label.syllable)}
+    on.keydown.enter={selection.choose_syllable(stanza, label.syllable)}
   >
     <rect x={label.left() - 4.0} y={y - 16.0} width={label.width + 8.0} height="22" rx="5"/>
     <Lettering label={label} baseline={y}/>

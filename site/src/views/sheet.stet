@@ -25,6 +25,7 @@ pub view SheetDialog(on.close) {
   live lines = engrave(
     editor.tune,
     @printed.map(at => editor.settings[at]),
+    editor.refrain,
     if @is_large { large_print_width } else { normal_width },
   )
 
@@ -65,20 +66,30 @@ view Warnings() {
       </p>
     }
   }
+  if editor.refrain.obstacle() is not none {
+    trouble = if editor.tune.has_refrain() { "doesn’t fit its notes" } else { "has no notes" }
+    <p class="alert warning">"The refrain {trouble} yet, so it’s left off the sheet."</p>
+  }
 }
 
 // A verse keeps its own number, even if one before it is left out.
 view PrintedLine(line: Line, verses: [Int]) {
   <svg
     class="system"
-    viewBox="0 0 {line.system.width} {line.height()}"
+    viewBox="0 {line.top()} {line.system.width} {line.height()}"
     role="group"
     aria-label="Line {line.index + 1}"
   >
-    <Staff tune={editor.tune} line={line}/>
+    <Staff tune={editor.tune} line={line} heading_y={line.low_heading()}/>
     for at, row in line.rows key at {
       <RowMarks row={row} number={verses[at] + 1}/>
       for label in row.labels { <Lettering label={label} baseline={row.baseline}/> }
+    }
+    if line.refrain is some(row) {
+      <g class="refrain-row">
+        <RowMarks row={row}/>
+        for label in row.labels { <Lettering label={label} baseline={row.baseline}/> }
+      </g>
     }
   </svg>
 }
@@ -88,7 +99,9 @@ view Footnote(lines: [Line]) {
     if lines.any(line => line.slurs.any(slur => slur.stroke == :dashed)) {
       "A dashed slur is for some verses only. "
     }
-    if lines.any(line => line.rows.any(row => row.labels.any(it => it.cue is not none))) {
+    if lines.any(line => line.refrain?.has_cues() == true) {
+      "Small notes show how the words below them divide a note."
+    } else if lines.any(line => line.rows.any(row => row.has_cues())) {
       "Small notes show how the verse below them divides a note."
     }
   </p>

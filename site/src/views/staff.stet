@@ -9,7 +9,7 @@ import ./glyphs { Accidental, At, Clef, NoteSign, RestSign }
 const sharp_steps = [10, 7, 11, 8, 5, 9]
 const flat_steps = [6, 9, 5, 8, 4, 7]
 
-pub view Staff(tune: Tune, line: Line) {
+pub view Staff(tune: Tune, line: Line, heading_y: F64) {
   system = line.system
   (top, bottom) = (step_y(top_line), step_y(bottom_line))
 
@@ -34,6 +34,9 @@ pub view Staff(tune: Tune, line: Line) {
     for at, column in system.columns key at {
       if column.head is some(head) { <Written x={column.x} head={head}/> }
       if column.has_breath { <Breath column={column}/> }
+      if column.has_heading {
+        <text class="passage" x={column.x - 8.0} y={heading_y}>"Refrain"</text>
+      }
     }
     for at, slur in line.slurs key at {
       <path class="pen slur {slur.stroke.name}" d={slur.path()}/>

@@ -1,14 +1,14 @@
-// The parts of a verse's row that the editor and the printed sheet share.
+// The parts of a row of words that the editor and the printed sheet share.
 import ../engraving/heights { cue_lift }
 import ../engraving/underlay { Label, Row }
 import ./glyphs { At, NoteSign }
 
-// A row's number, hyphens and extenders.
-pub view RowMarks(row: Row, number: Int) {
+// A row's number, hyphens and extenders. The refrain has no number.
+pub view RowMarks(row: Row, number: Int? = none) {
   y = row.baseline
 
   <g aria-hidden="true">
-    <text class="verse-number" x="8" y={y}>"{number}."</text>
+    if number is some(shown) { <text class="verse-number" x="8" y={y}>"{shown}."</text> }
     for at, x in row.hyphens key at { <path class="hyphen" d="M{x - 2.5} {y - 4.0}h5"/> }
     for at, line in row.extenders key at { <path class="extender" d="M{line.0} {y}H{line.1}"/> }
   </g>
