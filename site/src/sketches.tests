@@ -12,15 +12,31 @@ pub data Wish { syllables: Count, ends_word: Bool, is_long: Bool, is_pinned: Boo
 
 pub type Kind = rest | low | high | before_breath
 
-pub data Step { kind: Kind, length: Length, stretch: Stretch, wishes: (Wish, Wish) }
+pub data Step {
+  kind: Kind,
+  length: Length,
+  stretch: Stretch,
+  wishes: (Wish, Wish),
+  is_refrain: Bool = false,
+}
 
 pub data Sketch { steps: List<Step>, meter: Meter, pickup: u8 }
 
 // A syllable as it should be drawn. If it's pinned, `tick` is when it begins.
 pub data Lyric { text: Text, ends_word: Bool, tick: Int? }
 
-// The song, and the syllables of each of its verses.
+// The song, and the syllables of each of its verses. It has no refrain.
 pub fn Sketch.song(self) -> (Song, List<List<Lyric>>) {
+  (song, lyrics, _) = Sketch {
+    ..self,
+    steps: @steps.map(step => Step { ..step, is_refrain: false }),
+  }.song_with_refrain()
+
+  (song, lyrics)
+}
+
+// The refrain's syllables come last.
+pub fn Sketch.song_with_refrain(self) -> (Song, List<List<Lyric>>, List<Lyric>) {
   notes = @steps.map(step => Note {
     pitch: match step.kind {
       :rest => none
@@ -30,12 +46,19 @@ pub fn Sketch.song(self) -> (Song, List<List<Lyric>>) {
     length: step.length,
     has_breath: step.kind == :before_breath,
     stretch: step.stretch,
+    is_refrain: step.is_refrain,
   })
 
   tune = Tune { notes, meter: @meter, pickup: @pickup % @meter.bar_ticks }
-  (first, first_lyrics) = write_verse(1, notes, @steps.map(step => step.wishes.0))
-  (second, second_lyrics) = write_verse(2, notes, @steps.map(step => step.wishes.1))
-  (Song { tune, verses: [first, second] }, [first_lyrics, second_lyrics])
+  (for_verses, for_refrain) = (sung_by(notes, false), sung_by(notes, true))
+  (first, first_lyrics) = write_verse(1, for_verses, @steps.map(step => step.wishes.0))
+  (second, second_lyrics) = write_verse(2, for_verses, @steps.map(step => step.wishes.1))
+  (refrain, refrain_lyrics) = write_verse(0, for_refrain, @steps.map(step => step.wishes.0))
+  (Song { tune, verses: [first, second], refrain }, [first_lyrics, second_lyrics], refrain_lyrics)
+}
+
+fn sung_by(notes: [Note], is_refrain: Bool) -> List<Note> {
+  notes.map(note => if note.is_refrain == is_refrain { note } else { Note { ..note, pitch: none } })
 }
 
 fn write_verse(id: Int, notes: [Note], wishes: [Wish]) -> (Verse, List<Lyric>) {

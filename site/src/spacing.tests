@@ -14,6 +14,40 @@ fn boxes(tab: BrowserTab, part: Str, marks: Str) -> List<BoundingBox> {
   if tab.count(target) == 0 { [] } else { tab.bounding_boxes(target) }
 }
 
+// A slur's own box takes in the empty space under its arch, so it's measured in short pieces.
+fn slur_pieces(tab: BrowserTab, part: Str) -> List<BoundingBox> {
+  var pieces = List<BoundingBox>()
+  for line in 1..=tab.count(css("{part} .system")) {
+    system = "{part} .system[aria-label='Line {line}']"
+    for at, whole in boxes(tab, system, ".slur") {
+      path = tab.attribute(css("{system} .staff > :nth-child({at + 1} of .slur)"), "d") else ""
+      numbers =
+        path.replace("M", "").replace("C", " ").words().list().filter_map(it => it.to_float())
+      (xs, ys) = (along_curve(numbers, 0), along_curve(numbers, 1))
+      (scale, top) = (whole.width / (numbers[6] - numbers[0]), ys.min() else 0.0)
+      for next in 1..xs.size {
+        pieces.push(BoundingBox {
+          x: whole.x + scale * (xs[next - 1] - xs[0]),
+          y: whole.y + scale * (min(ys[next - 1], ys[next]) - top),
+          width: scale * (xs[next] - xs[next - 1]),
+          height: scale * (ys[next] - ys[next - 1]).abs(),
+        })
+      }
+    }
+  }
+
+  pieces
+}
+
+// The x, for 0, or the y, for 1, of points along a cubic curve.
+fn along_curve(numbers: [F64], axis: Int) -> List<F64> {
+  List.filled_by(33, step => {
+    (t, u) = (F64(step) / 32.0, 1.0 - F64(step) / 32.0)
+    u * u * (u * numbers[axis] + 3.0 * t * numbers[2 + axis])
+      + t * t * (3.0 * u * numbers[4 + axis] + t * numbers[6 + axis])
+  })
+}
+
 // Whether there's less than half a pixel between them.
 fn touch(a: BoundingBox, b: BoundingBox) -> Bool {
   a.x - 0.5 < b.x + b.width
@@ -26,9 +60,27 @@ fn expect_apart(marks: [BoundingBox], others: [BoundingBox]) {
   for mark in marks { expect others.filter(other => touch(mark, other)) == [] }
 }
 
+fn expect_headings_clear(tab: BrowserTab, part: Str, marks: [BoundingBox]) {
+  headings = boxes(tab, part, ".passage")
+  expect_apart(
+    headings,
+    marks + boxes(tab, part, ".breath, .bar-number, .meter, .strong-beat, .limit"),
+  )
+  systems = boxes(tab, part, ".system")
+  for at, heading in headings {
+    expect_apart([heading], headings[at + 1..])
+    expect systems.any(
+      it => it.x <= heading.x
+        and heading.x + heading.width <= it.x + it.width
+        and it.y <= heading.y
+        and heading.y + heading.height <= it.y + it.height
+    )
+  }
+}
+
 fn expect_clear(tab: BrowserTab, part: Str) {
   // A ledger line is drawn as a barline.
-  music = boxes(tab, part, ".head, .barline, .sharp, .flat, .natural, .slur")
+  music = boxes(tab, part, ".head, .barline, .sharp, .flat, .natural") + slur_pieces(tab, part)
   words = boxes(tab, part, ".lyric, .unfitted")
   expect_apart(words, music)
   expect_apart(
@@ -36,6 +88,7 @@ fn expect_clear(tab: BrowserTab, part: Str) {
     music + words + boxes(tab, part, ".extender, .hyphen, .squiggle"),
   )
   for at, word in words { expect_apart([word], words[at + 1..]) }
+  if tab.count(css("{part} .passage")) > 0 { expect_headings_clear(tab, part, music + words) }
 }
 
 fn expect_clear_on_screen_and_sheet(tab: BrowserTab) {
@@ -69,6 +122,12 @@ test "the marks are clear of each other at every pitch" {
   expect_clear(tab, ".printout")
 }
 
+test "small notes are clear of a slur that comes down past them" {
+  tab = open_song("C5:12^ G3:12!~ A3:12!^", ["Ŵy-*gy Ål"])
+  expect boxes(tab, ".score", ".cue").size == 2 and slur_pieces(tab, ".score").size == 2 * 32
+  expect_clear_on_screen_and_sheet(tab)
+}
+
 // Between them, these are stretched, divided, misplaced and refused.
 table Words | text: Str {
   blank     | ""
@@ -83,10 +142,50 @@ data Drawn { notes: List<Note>, key: KeySignature, verses: (Words, Words, Words)
 
 test "the marks are clear of each other in any song" (drawn: Drawn) {
   set_time_limit(180s)
+  notes = drawn.notes.map(note => Note { ..note, is_refrain: false })
   texts = [drawn.verses.0.text, drawn.verses.1.text, drawn.verses.2.text]
   verses = List.filled_by(3, at => Verse { id: at + 1, text: texts[at] })
-  tab = open_saved(Song { tune: Tune { notes: drawn.notes, key: drawn.key }, verses })
+  tab = open_saved(Song { tune: Tune { notes, key: drawn.key }, verses })
   expect_clear_on_screen_and_sheet(tab)
+}
+
+test "the marks are clear of each other in any song with a refrain" (drawn: Drawn) {
+  set_time_limit(180s)
+  tab = open_saved(Song {
+    tune: Tune { notes: drawn.notes, key: drawn.key },
+    verses: [
+      Verse { id: 1, text: drawn.verses.0.text },
+      Verse { id: 2, text: drawn.verses.1.text },
+    ],
+    refrain: Verse { id: 0, text: drawn.verses.2.text },
+  })
+
+  expect_clear_on_screen_and_sheet(tab)
+}
+
+test "the refrain's small notes are clear of low notes, and its words of the next verse's" {
+  tab = open_song("[G#3:4 A3:4] A3:4 [G3:4]", ["gy", "Ŵy Ŵy"], refrain: "Ŵy gy ".repeat(3))
+  expect boxes(tab, ".score", ".cue").size == 8
+  expect_clear_on_screen_and_sheet(tab)
+}
+
+test "“Refrain” is clear of high notes, of the next passage's, and of the line's end" {
+  set_time_limit(120s)
+  pitch = each("Bb5", "C6", "A4")
+  passage = "G4:1!^ [{pitch}:1!^] "
+  tab = open_song(
+    "[{pitch}:1!^ {pitch}:1~] {passage.repeat(23)}",
+    ["i ".repeat(23)],
+    refrain: "i ".repeat(24),
+  )
+  expect boxes(tab, ".score", ".passage").size == 24
+  expect_clear_on_screen_and_sheet(tab)
+}
+
+test "a verse's notice is clear of the refrain that shares its row" {
+  tab = open_song("[C4:4! D4:4!] E4:4!", ["la la"], refrain: "hey ho")
+  expect boxes(tab, ".score", ".lyric, .unfitted").size == 3
+  expect_clear(tab, ".score")
 }
 
 test "wide letters don't run into the next syllable" {
@@ -120,6 +219,13 @@ test "every letter of a script has room, even in bold and three at a time" {
   script: unicode.Script =
     each(:canadian_aboriginal, :armenian, :georgian, :arabic, :ogham, :tifinagh)
   expect_within_their_boxes(letters_in(script).map(letter => letter.repeat(3)))
+}
+
+test "the refrain's italics have room too" {
+  words: List<Text> = ["fluff", "jiffy", "strength", "WWW", "ЖМЫШЬ", "тттт", "ψωμ", "ᙱᙱᖅ"]
+  tab = open_song("[{"G4:1 ".repeat(16)}", [""], refrain: words.map(it => "*{it} *{it}").join(" "))
+  expect boxes(tab, ".score", ".lyric").size == 16
+  expect_clear_on_screen_and_sheet(tab)
 }
 
 test "Latin, Greek and Cyrillic have room for any letter, and for wide words" {

@@ -3,7 +3,8 @@ import ../fitting/rules { Problem }
 import ../music/shorthand { notes }
 import ../sketches { Sketch, barlines_before }
 import ../songs/samples
-import ../songs/song { problem_for }
+import ../songs/song { Song, problem_for }
+import ../songs/verse { Verse }
 import ./bounce { ball_at }
 import ./underlay { Label }
 
@@ -42,14 +43,13 @@ test "a divided note gets cue notes in its own verse, and the staff keeps one he
 }
 
 test "at any width, every syllable is drawn once, in order, clear of its neighbors" {
-  (song, width) = (samples.all()[each(0..3)], each(300.0, 640.0, 1100.0))
+  (song, width) = (samples.all()[each(0..4)], each(300.0, 640.0, 1100.0))
   verses = song.verses.map(verse => Setting(problem_for(song.tune, :verses, verse)))
   lines = engrave(song.tune, verses, song.refrain_setting(), width)
   for at, verse in verses {
-    expect lines.flat_map(line => line.rows[at].labels.map(it => it.text))
-      == verse.syllables.map(it => it.text)
+    expect labels_of(lines, at).map(it => it.1.text) == verse.syllables.map(it => it.text)
     for line in lines {
-      labels = line.rows[at].labels
+      labels = line.rows.get(at)?.labels else []
       for next in 1..labels.size { expect labels[next - 1].right() < labels[next].left() }
     }
   }
@@ -60,7 +60,7 @@ type Width = Int where 100 <= it <= 920
 
 // Each label of a verse, with the line that it's on.
 fn labels_of(lines: [Line], verse: Int) -> List<(Int, Label)> {
-  lines.flat_map(line => line.rows[verse].labels.map(label => (line.index, label)))
+  lines.flat_map(line => (line.rows.get(verse)?.labels else []).map(label => (line.index, label)))
 }
 
 fn drawn_barlines_before(lines: [Line], index: Int, x: F64) -> Int {
@@ -154,4 +154,107 @@ test "only the line that needs more height gets it" {
   tune = Tune { notes: notes("G3:16 G4:16!") }
   verse = Setting(Problem { tune, syllables: syllables("la la la") })
   expect engrave(tune, [verse], no_refrain, 100.0).map(line => line.height()) == [153.5, 136.0]
+}
+
+fn is_refrain_at(tune: Tune, note: Int) -> Bool? {
+  if tune.notes[note].pitch is none { none } else { tune.notes[note].is_refrain }
+}
+
+test "on any tune, each part's syllables are drawn once, in order, under its own notes" (
+  sketch: Sketch,
+  width: Width,
+) {
+  (song, lyrics, refrain_lyrics) = sketch.song_with_refrain()
+  lines = engrave(song.tune, song.settings(), song.refrain_setting(), F64(width))
+  in_refrain = lines.flat_map(line => (line.refrain?.labels else []).map(it => (line.index, it)))
+  for (labels, expected, is_refrain) in [
+    (labels_of(lines, 0), lyrics[0], false),
+    (labels_of(lines, 1), lyrics[1], false),
+    (in_refrain, refrain_lyrics, true),
+  ] {
+    expect labels.map(it => it.1.text) == expected.map(it => it.text)
+    for at, (index, label) in labels {
+      column =
+        lines[index].system.columns.first_where(it => it.x == label.x) else panic("it's in one")
+      expect is_refrain_at(song.tune, column.note) == is_refrain
+      expect column.start == (expected[at].tick else column.start)
+    }
+  }
+}
+
+// From where to where each of a row's syllables, hyphens and lines is drawn.
+fn spans(row: Row) -> List<(F64, F64)> {
+  row.labels.map(it => (it.left(), it.right()))
+    + row.hyphens.map(x => (x - 2.5, x + 2.5))
+    + row.extenders
+}
+
+test "on any tune, nothing of one part's runs under the other's notes" (
+  sketch: Sketch,
+  width: Width,
+) {
+  song = sketch.song_with_refrain().0
+  for line in engrave(song.tune, song.settings(), song.refrain_setting(), F64(width)) {
+    for column in line.system.columns {
+      is_refrain = is_refrain_at(song.tune, column.note) else continue
+      others = if is_refrain { line.rows.flat_map(spans) } else { spans(line.refrain else Row {}) }
+      for (from, to) in others {
+        expect to <= column.x - column.left or column.x + column.right <= from
+      }
+    }
+  }
+}
+
+test "on any tune, the refrain only has a row to itself where no verse has one" (
+  sketch: Sketch,
+  width: Width,
+  shown: u8,
+) {
+  song = sketch.song_with_refrain().0
+  verses = song.settings()[..shown % 3]
+  for line in engrave(song.tune, verses, song.refrain_setting(), F64(width)) {
+    parts = line.system.columns.filter_map(it => is_refrain_at(song.tune, it.note))
+    expect line.rows.size == if parts.has(true) and not parts.has(false) { 0 } else { verses.size }
+    expect (line.refrain is not none) == parts.has(true)
+    if line.refrain is some(row) {
+      expect row.baseline == (line.rows.first()?.baseline else row.baseline)
+      expect 119.0 <= row.baseline < line.top() + line.height()
+    }
+  }
+}
+
+test "on any tune, each passage has a heading, and a breath or a rest at each end" (
+  sketch: Sketch,
+  width: Width,
+) {
+  song = sketch.song_with_refrain().0
+  lines = engrave(song.tune, song.settings(), song.refrain_setting(), F64(width))
+  var was_refrain = false, has_breathed = true
+  for line in lines {
+    for column in line.system.columns {
+      if is_refrain_at(song.tune, column.note) is some(is_refrain) {
+        expect column.has_heading == (is_refrain and not was_refrain)
+        expect is_refrain == was_refrain or has_breathed
+        was_refrain = is_refrain
+        has_breathed = column.has_breath
+      } else {
+        expect not column.has_heading
+        has_breathed = true
+      }
+    }
+  }
+}
+
+test "a verse's notice stands clear of the refrain in its row, or is left out" {
+  (width, is_shown) = each((480.0, true), (240.0, false))
+  song = Song {
+    tune: Tune { notes: notes("[C4:4] D4:4!") },
+    verses: [Verse { id: 1, text: "la la" }, Verse { id: 2, text: "la la" }],
+    refrain: Verse { id: 0, text: "hey" },
+  }
+
+  line = engrave(song.tune, song.settings(), song.refrain_setting(), width)[0]
+  word = line.refrain?.labels[0] else panic("the refrain fits")
+  expect (line.rows[0].notice is some(x) and x > word.right()) == is_shown
+  expect (line.rows[0].notice is not none) == is_shown and line.rows[1].notice == 34.0
 }
