@@ -95,3 +95,12 @@ pub fn open_hey_ho() -> BrowserTab {
 pub fn said(tab: BrowserTab, card: Str) -> List<Text> {
   tab.texts(css(".verse-card{card} :is(.badge, .remark)"))
 }
+
+pub fn pinned(tab: BrowserTab) -> List<Text> { tab.texts(css(".syllable:has(.pin)")) }
+
+pub fn carry(tab: BrowserTab, syllable: Str, to: Str) {
+  tab.point_at(css(syllable), 10, 10)
+  tab.pointer_down()
+  tab.point_at(css(to), 10, 20)
+  tab.point_at(css(to), 13, 25)
+}

@@ -1,21 +1,12 @@
 import test_tabs { BrowserTab, css, wait }
-import ./helpers { open_song, underlaid }
+import ./helpers { carry, open_song, pinned, underlaid }
 
 with test_tabs
 
 const four_notes = "C4:4 D4:4 E4:4 F4:4"
 
-fn pinned(tab: BrowserTab) -> List<Text> { tab.texts(css(".syllable:has(.pin)")) }
-
 fn type_and_in_front(tab: BrowserTab) {
   for key in ["home", "a", "n", "d", "space"] { tab.press_in("Verse 1", key) }
-}
-
-fn carry(tab: BrowserTab, syllable: Str, to: Str) {
-  tab.point_at(css(syllable), 10, 10)
-  tab.pointer_down()
-  tab.point_at(css(to), 10, 20)
-  tab.point_at(css(to), 13, 25)
 }
 
 test "a nudge pins a syllable, and only its own verse moves" {

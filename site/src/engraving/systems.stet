@@ -35,9 +35,14 @@ pub fn System.x_of(self, place: Place) -> F64? {
   @columns.first_where(column => column.place == place)?.x
 }
 
-pub fn System.nearest(self, places: [Place], x: F64) -> Place? {
-  open = @columns.filter(column => column.place is some(place) and places.has(place))
-  open.min_by(column => (column.x - x).abs())?.place
+// The other part's notes count as well as a part's own places, so that a drop on one of those is
+// refused, and doesn't land somewhere else.
+pub fn System.nearest(self, places: [Place], part: Part, x: F64) -> Place? {
+  targets = @columns.filter(
+    it => it.part == part.other() or (it.place is some(place) and places.has(place))
+  )
+  column = try targets.min_by(it => (it.x - x).abs())
+  column.place else Place { note: column.note }
 }
 
 // There's always a system, so that an empty tune has a staff to start on.

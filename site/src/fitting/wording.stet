@@ -3,6 +3,7 @@ import ../music/pitch { spell }
 import ../music/tune { Part, Tune }
 import ./fitter { Obstacle }
 import ./lyrics { word_at }
+import ./rules { Place }
 import ./setting { Setting }
 
 pub fn bar_name(tune: Tune, tick: Int) -> Text {
@@ -25,9 +26,32 @@ pub fn explain(obstacle: Obstacle, tune: Tune, part: Part, verse: Setting) -> Te
       gap = if tune.notes[note].is_rest() { "rest" } else { "breath" }
       "The {gap} in {bar_name(tune, tune.start_of(note + 1) - 1)} would break “{word_at(verse.syllables, syllable)}”."
     }
-    :pins => "The pins would leave some notes with too many syllables, or too few."
+    :pins => if verse.pins.first_where(it => is_others(tune, part, it.place)) is some(pin)
+        and verse.syllables.get(pin.syllable) is some(stray) {
+      "“{stray.bare()}” is pinned to a note that belongs to {part_name(part.other())}."
+    } else {
+      "The pins would leave some notes with too many syllables, or too few."
+    }
   }
 }
+
+// Why a new pin at this place was refused.
+pub fn explain_refusal(
+  obstacle: Obstacle,
+  tune: Tune,
+  part: Part,
+  verse: Setting,
+  place: Place,
+) -> Text {
+  if is_others(tune, part, place) { return "That note belongs to {part_name(part.other())}." }
+  explain(obstacle, tune, part, verse)
+}
+
+fn is_others(tune: Tune, part: Part, place: Place) -> Bool {
+  tune.notes.get(place.note)?.part() == part.other()
+}
+
+pub fn part_name(part: Part) -> Text { "the {part.name}" }
 
 pub fn describe_stress(verse: Setting, tune: Tune, at: Int) -> Text {
   sound = verse.sound_of(at) else panic("only a sung syllable can be misplaced")

@@ -3,12 +3,13 @@ import ../music/shorthand { notes }
 import ../music/tune { Length, Note }
 import ../sketches { Sketch }
 import ./lyrics { syllables }
-import ./rules { Pin, Place, Problem }
+import ./rules { Pin, Problem }
 
 fn remarks(melody: Str, text: Str, pins: [(Size, Size)] = []) -> List<Text> {
   tune = Tune { notes: notes(melody) }
   pinned = pins.map(((syllable, note)) => Pin { syllable, place: Place { note } })
-  verse = Setting(Problem { tune, syllables: syllables(text), pins: pinned })
+  verse =
+    Setting(Problem { tune: tune.for_part(:verses), syllables: syllables(text), pins: pinned })
   if verse.obstacle() is some(obstacle) { return [explain(obstacle, tune, :verses, verse)] }
   var said: List<Text> = [summarize(verse)]
   for at in verse.misplaced_stresses(tune) { said.push(describe_stress(verse, tune, at)) }
@@ -69,6 +70,13 @@ test "a pin is never given up to make a fit" {
   expect remarks("C4:4 C4:4, C4:4", "go a-way", pins: [(2, 2)])
     == ["The breath in bar 1 would break “a-way”."]
   expect remarks("C4:4 C4:4 C4:4", "a b c", pins: [(1, 2), (2, 1)])
+    == ["The pins would leave some notes with too many syllables, or too few."]
+}
+
+test "a pin on the other part's note is named, if it has a syllable" {
+  expect remarks("C4:4 [C4:4]", "ah,", pins: [(0, 1)])
+    == ["“ah” is pinned to a note that belongs to the refrain."]
+  expect remarks("C4:4, [C4:4]", "", pins: [(0, 1)])
     == ["The pins would leave some notes with too many syllables, or too few."]
 }
 

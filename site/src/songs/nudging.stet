@@ -3,8 +3,8 @@ import ../fitting/fitter { Obstacle }
 import ../fitting/rules { Place, open_places }
 import ./song { Song, Stanza }
 
-// A refusal has what's in the way at the very next place.
-pub type Nudge = pinned(Song) | refused(Obstacle) | at_end
+// A refusal has what's in the way at the very next place, and that place.
+pub type Nudge = pinned(Song) | refused(Obstacle, Place) | at_end
 
 // Pins a syllable at the nearest place to `from` that works, earlier for -1 or later for 1. It
 // passes over the other part's notes.
@@ -15,7 +15,7 @@ pub fn nudge(song: Song, stanza: Stanza, syllable: Size, from: Place, way: Int) 
   for distance in 1..places.size {
     place = places.get(here + way * distance) else break
     next.pin(stanza, syllable, place) catch obstacle {
-      if outcome is :at_end { outcome = :refused(obstacle) }
+      if outcome is :at_end { outcome = :refused(obstacle, place) }
 
       // A broken word may be whole again further on. But if the notes on one side have too many
       // syllables or too few, going further only makes that worse.

@@ -17,7 +17,7 @@ live drag = dragging.drag<(Stanza, Int)>(
 
 pub var target: Place? = none
 pub live is_lifted = @drag.is_lifted
-pub live places = open_places(editor.tune)
+pub live places = open_places(editor.tune.for_part(selection.stanza.part()))
 
 pub fn press(stanza: Stanza, syllable: Int, event: PointerEvent) {
   @drag.begin((stanza, syllable), event.handle)
@@ -33,7 +33,8 @@ fn place_under(pointer: dragging.Point) -> Place? {
   for line in layout.lines {
     box = page.rect("#system-{line.index}") else continue
     if box.x <= pointer.x <= box.x + box.width and box.y <= pointer.y <= box.y + box.height {
-      return line.system.nearest(@places, (pointer.x - box.x) * line.system.width / box.width)
+      x = (pointer.x - box.x) * line.system.width / box.width
+      return line.system.nearest(@places, selection.stanza.part(), x)
     }
   }
 

@@ -2,7 +2,7 @@
 import widgets/toasts
 import ../fitting/fitter { Obstacle }
 import ../fitting/rules { Place }
-import ../fitting/wording { explain }
+import ../fitting/wording { explain_refusal, part_name }
 import ../songs/nudging
 import ./editor
 import ./selection
@@ -10,7 +10,7 @@ import ./selection
 pub fn pin_to(place: Place) {
   var next = copy editor.current
   at = selection.syllable else return
-  next.pin(selection.stanza, at, place) catch obstacle { return refuse(obstacle) }
+  next.pin(selection.stanza, at, place) catch obstacle { return refuse(obstacle, place) }
   editor.save(next)
 }
 
@@ -19,7 +19,9 @@ pub fn nudge(way: Int) {
   (some(at), some(from)) = (selection.syllable, selection.sound?.place) else return
   match nudging.nudge(editor.current, selection.stanza, at, from, way) {
     :pinned(next) => editor.save(next)
-    :refused(obstacle) => refuse(obstacle)
+    :refused(obstacle, place) => refuse(obstacle, place)
+    :at_end if editor.tune.has_refrain() =>
+      toasts.show("There are no more notes for {part_name(selection.stanza.part())} that way.")
     :at_end => toasts.show("The tune goes no further.")
   }
 }
@@ -38,8 +40,8 @@ pub fn toggle_stress() {
   editor.change(song => song.words(selection.stanza).toggle_stress(at))
 }
 
-fn refuse(obstacle: Obstacle) {
+fn refuse(obstacle: Obstacle, place: Place) {
   set = editor.setting_of(selection.stanza) else return
-  reason = explain(obstacle, editor.tune, selection.stanza.part(), set)
+  reason = explain_refusal(obstacle, editor.tune, selection.stanza.part(), set, place)
   toasts.show("It can’t go there. {reason}", kind: :warning)
 }
