@@ -1,5 +1,5 @@
 import json
-import test_tabs { BrowserTab, css, open_tab }
+import test_tabs { BrowserTab, css, open_tab, wait }
 import ./music/shorthand { notes }
 import ./music/tune { Tune }
 import ./songs/song { Song }
@@ -103,4 +103,20 @@ pub fn carry(tab: BrowserTab, syllable: Str, to: Str) {
   tab.pointer_down()
   tab.point_at(css(to), 10, 20)
   tab.point_at(css(to), 13, 25)
+}
+
+// Sings along at one quarter a second, and reads what's lit halfway through each.
+pub fn lit_in_turn(tab: BrowserTab, quarter_count: Int) -> Text {
+  tab.type("Tempo", "60")
+  tab.set_frame_rate(10)
+  tab.click("Sing along")
+  var lit = List<Text>()
+  for at in 0..quarter_count {
+    wait(if at == 0 { 500ms } else { 1s })
+    lit.push(tab.texts(css(".singing")).join("+"))
+  }
+
+  wait(1s)
+  expect tab.is_visible("Sing along")
+  lit.join(" ")
 }

@@ -1,7 +1,7 @@
 // Listens to the preview, and compares what's heard with what's written.
 import test_tabs { BrowserTab, wait }
 import ./fitting/rules { Place }
-import ./helpers { open_saved, open_song, saved_song }
+import ./helpers { four_bars, open_saved, open_song, saved_song, strict, two_verses }
 import ./music/tune { Length, Note, Tune }
 import ./sketches { Sketch }
 import ./songs/song { Song }
@@ -152,6 +152,30 @@ test "a tone keeps to its notes when the tempo is changed under it" {
   tab.type("Tempo", "{tempo}")
   wait(7s)
   expect_heard(start, [written(a4, 0.0, [1.0 + beat, beat])])
+}
+
+test "the refrain is heard alike with each verse, and isn't tied to it" {
+  tab = open_song("A4:4, [A4:8]", ["one", "one two"], refrain: "hey ho")
+  refrain = [written(a4, 1.0, [1.0]), written(a4, 2.0, [1.0])]
+  expect_preview(tab, [written(a4, 0.0, [1.0])] + refrain)
+  tab.type("Verse to sing", "verse 2")
+  expect_preview(tab, [written(a4, 0.0, [0.5]), written(a4, 0.5, [0.5])] + refrain)
+}
+
+test "a stretch over one pitch in the refrain is one tone" {
+  tab = open_song("[A4:4 A4:4~] A4:4", ["one"], refrain: "hey")
+  expect_preview(tab, [written(a4, 0.0, [1.0, 1.0]), written(a4, 2.0, [1.0])])
+}
+
+test "every note is played though the refrain doesn't fit" {
+  tab = open_song(strict(four_bars), two_verses, refrain: "la ".repeat(9))
+  (c, d, e, f, g) = (261.63, 293.66, 329.63, 349.23, 392.0)
+  hertz = [c, d, e, f, g, g, e, c, d, e, f, g, g, f, d, c]
+  expect_preview(
+    tab,
+    List.filled_by(16, at => written(hertz[at], 0.4 * F64(at), [0.4])),
+    tempo: 150,
+  )
 }
 
 // Every frame has to be drawn, so these are short.

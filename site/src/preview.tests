@@ -1,5 +1,5 @@
 import test_tabs { BrowserTab, css, wait }
-import ./helpers { open_song }
+import ./helpers { lit_in_turn, open_hey_ho, open_song }
 
 with test_tabs
 
@@ -52,4 +52,38 @@ test "the space bar still presses a button that has the focus" {
   tab = open_song("C4:16", ["one"])
   tab.press_in("Add a verse", "space")
   expect tab.count(css("textarea")) == 2 and tab.is_visible("Sing along")
+}
+
+test "the light passes between the chosen verse and the refrain, in the tune's order" {
+  tab = open_hey_ho()
+  tab.type("Verse to sing", "verse 2")
+  expect lit_in_turn(tab, 16)
+    == "red green blue white hey ho hey ho black brown yel low sing it a gain"
+}
+
+test "from a syllable of the refrain, it starts at that phrase and goes on in the last verse" {
+  tab = open_hey_ho()
+  tab.click("green, verse 2")
+  tab.focus("Refrain")
+  tab.click(css("#syllable-refrain-{each(0, 3)}"))
+  expect lit_in_turn(tab, 12) == "hey ho hey ho black brown yel low sing it a gain"
+}
+
+test "it starts where the parts meet, though no breath is marked there" {
+  tab = open_song("C4:4! [D4:4! E4:4!] F4:4!", ["one two"], refrain: "hey ho")
+  tab.click("ho, refrain")
+  expect lit_in_turn(tab, 3) == "hey ho two"
+}
+
+test "the ball goes up to the refrain's row, and back to the verse's" {
+  tab = open_song("C4:4! [D4:4!] E4:4!", ["one two", "red blue"], refrain: "hey")
+  tab.type("Verse to sing", "verse 2")
+  start_singing(tab)
+  wait(50ms)
+  for syllable in ["1-0", "refrain-0", "1-1"] {
+    word = "#syllable-{syllable} text"
+    expect (number(tab, word, "x") - number(tab, ".ball", "cx")).abs() < 10.0
+    expect 15.0 < number(tab, word, "y") - number(tab, ".ball", "cy") < 30.0
+    wait(1s)
+  }
 }

@@ -1,4 +1,5 @@
 import ../fitting/lyrics { syllables }
+import ../fitting/performance { with_refrain }
 import ../fitting/rules { Problem }
 import ../music/shorthand { notes }
 import ../sketches { Sketch, barlines_before }
@@ -127,7 +128,8 @@ test "on any tune, the ball lands on each syllable as it begins" (sketch: Sketch
   for row, verse in verses {
     sung = verse.sounds().filter(sound => sound.voice is :begins(_))
     expect sung.map(
-      sound => ball_at(lines, verse.sounds(), F64(sound.start)).map(it => (it.line, it.x, it.lift))
+      sound => ball_at(lines, row, verse.sounds(), F64(sound.start))
+        .map(it => (it.line, it.x, it.lift))
     ) == labels_of(lines, row).map(((index, label)) => some((index, label.x, 0.0)))
   }
 }
@@ -257,4 +259,29 @@ test "a verse's notice stands clear of the refrain in its row, or is left out" {
   word = line.refrain?.labels[0] else panic("the refrain fits")
   expect (line.rows[0].notice is some(x) and x > word.right()) == is_shown
   expect (line.rows[0].notice is not none) == is_shown and line.rows[1].notice == 34.0
+}
+
+test "on any tune, the ball lands on each syllable of the verse and the refrain, in turn" (
+  sketch: Sketch,
+  width: Width,
+) {
+  song = sketch.song_with_refrain().0
+  lines = engrave(song.tune, song.settings(), song.refrain_setting(), F64(width))
+  for at, verse in song.settings() {
+    var written = List<(Int, F64, F64)>()
+    for line in lines {
+      for row in [line.rows.get(at) else Row {}, line.refrain else Row {}] {
+        written.extend(row.labels.map(label => (line.index, label.x, row.baseline)))
+      }
+    }
+
+    sung = with_refrain(song.tune, verse.sounds(), song.refrain_setting().sounds())
+    var landed = List<(Int, F64, F64)>()
+    for sound in sung {
+      ball = ball_at(lines, at, sung, F64(sound.start)) else panic("it's always somewhere")
+      if sound.voice is :begins(_) { landed.push((ball.line, ball.x, ball.baseline)) }
+    }
+
+    expect landed == written.sorted_by(it => (it.0, it.1))
+  }
 }

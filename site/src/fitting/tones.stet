@@ -38,16 +38,18 @@ fn tied_sounds(tune: Tune, sung: [Sound], at: Size) -> (Int, Int) {
   (first, last)
 }
 
-// Whether both are sung to the same syllable, at the same pitch.
+// Whether both are sung to the same syllable, at the same pitch. Each part counts its own.
 spec fn are_alike(tune: Tune, a: Sound, b: Sound) -> Bool {
   a.voice != :wordless
     and a.syllable() == b.syllable()
+    and tune.notes[a.place.note].is_refrain == tune.notes[b.place.note].is_refrain
     and tune.notes[a.place.note].pitch == tune.notes[b.place.note].pitch
 }
 
 fn is_tied(tune: Tune, before: Sound, sound: Sound) -> Bool {
   sound.syllable() is some(syllable)
     and before.syllable() == syllable
+    and tune.notes[before.place.note].is_refrain == tune.notes[sound.place.note].is_refrain
     and pitch_of(tune, before) == pitch_of(tune, sound)
 }
 

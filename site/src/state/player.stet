@@ -1,8 +1,10 @@
-// The preview, which plays one verse.
+// The preview, which plays one verse and the refrain.
 import ../engraving/bounce { ball_at, sound_at }
+import ../fitting/performance { with_refrain }
 import ../fitting/sounds { Sound }
 import ../fitting/tones { Tone, tone_at }
 import ../music/meter { ticks_per_quarter }
+import ../songs/song { Stanza }
 import ./editor
 import ./layout
 import ./selection
@@ -11,7 +13,12 @@ import ./speaker
 // How far the preview has got, or none while it's stopped.
 var tick: F64? = none
 
-live sung: List<Sound> = editor.settings.get(selection.verse)?.sounds() else []
+live sung: List<Sound> = with_refrain(
+  editor.tune,
+  editor.settings.get(selection.verse)?.sounds() else [],
+  editor.refrain.sounds(),
+)
+
 live ticks_per_second = F64(editor.tune.tempo * ticks_per_quarter) / 60.0
 
 live position: Int? = if @tick is some(now) { sound_at(@sung, now) } else { none }
@@ -20,8 +27,22 @@ live tone: Tone? = if @position is some(at) { tone_at(editor.tune, @sung, at) } 
 
 pub live is_playing = @tick is not none
 pub live can_play = not @sung.is_empty()
-pub live ball = if @tick is some(now) { ball_at(layout.lines, @sung, now) } else { none }
+
+pub live ball = if @tick is some(now) {
+  ball_at(layout.lines, selection.verse, @sung, now)
+} else {
+  none
+}
+
 pub live syllable = @sounding?.syllable()
+
+// The words that `syllable` is in.
+pub live stanza: Stanza = if @sounding is some(sound)
+    and editor.tune.notes[sound.place.note].is_refrain {
+  :refrain
+} else {
+  :verse(selection.verse)
+}
 
 pub fn toggle() {
   @tick = if @is_playing { none } else { F64(editor.tune.start_of(first_note())) }

@@ -41,10 +41,8 @@ pub view Score() {
 }
 
 view Ball(line: Line) {
-  if player.ball is some(ball)
-      and ball.line == line.index
-      and line.rows.get(selection.verse) is some(row) {
-    <circle class="ball" cx={ball.x} cy={row.baseline - 20.0 - ball.lift} r="7"/>
+  if player.ball is some(ball) and ball.line == line.index {
+    <circle class="ball" cx={ball.x} cy={ball.baseline - 20.0 - ball.lift} r="7"/>
   }
 }
 
@@ -96,7 +94,7 @@ view Landings(line: Line, stanza: Stanza, y: F64) {
 
 view SyllableButton(label: Label, stanza: Stanza, y: F64) {
   live is_chosen = selection.stanza == stanza and selection.syllable == label.syllable
-  live is_sung = stanza == :verse(selection.verse) and player.syllable == label.syllable
+  live is_sung = player.syllable == label.syllable and player.stanza == stanza
 
   name = if stanza is :verse(at) { "verse {at + 1}" } else { "refrain" }
 
