@@ -1,5 +1,7 @@
 import test_tabs { BrowserTab, css, open_tab }
-import ./helpers { open_song, underlaid }
+import ./helpers {
+  lit_in_turn, open_hey_ho, open_song, pinned, refrain_underlaid, saved_song, underlaid,
+}
 
 with test_tabs
 
@@ -106,6 +108,37 @@ test "a pin that was saved before “&” was sung stays on its syllable, throug
   expect_pin_on_wine(other)
   other.reload()
   expect_pin_on_wine(other)
+}
+
+test "a refrain and its pin are still there after a reload, and in a file" {
+  set_time_limit(120s)
+  first = open_hey_ho()
+  first.click("sing, refrain")
+  for button in ["Pin or unpin", "Songs", "Save to a file"] { first.click(button) }
+  is_from_file = each(false, true)
+  tab = if is_from_file { open_file("friend", first.downloads()[0].body) } else { open_tab("/") }
+  tab.reload()
+  expect saved_song(tab) == saved_song(first) and pinned(tab) == ["sing"]
+  expect tab.texts(css(".badge, .passage")) == ["Refrain", "Refrain", "Fits", "Fits", "Fits"]
+  expect refrain_underlaid(tab) == "hey5 ho6 hey7 ho8 sing13 it14 a15 gain16"
+  tab.type("Verse to sing", "verse 2")
+  expect lit_in_turn(tab, 16)
+    == "red green blue white hey ho hey ho black brown yel low sing it a gain"
+}
+
+// This is what the page saved before it had refrains. It showed "one1 two3 three4".
+const before_refrains = `{"title":"","credit":"","tune":{"notes":[{"pitch":60,"length":"quarter","has_breath":false,"may_divide":true,"stretch":"allowed"},{"pitch":62,"length":"quarter","has_breath":true,"may_divide":true,"stretch":"allowed"},{"pitch":64,"length":"quarter","has_breath":false,"may_divide":true,"stretch":"allowed"},{"pitch":65,"length":"quarter","has_breath":false,"may_divide":true,"stretch":"allowed"}],"meter":"four_four","pickup":0,"key":0,"tempo":96},"verses":[{"stet_version":2,"id":1,"text":"one two three","pins":[{"syllable":1,"place":{"note":2,"is_second":false},"letter":0}]}]}`
+
+test "a song from before refrains opens with the same fit and pin, and no refrain" {
+  is_from_file = each(false, true)
+  tab = if is_from_file { open_file("hers", before_refrains.bytes) } else { open_tab("/") }
+  if not is_from_file {
+    tab.store(:unsent, "song", before_refrains)
+    tab.reload()
+  }
+
+  expect underlaid(tab, 0) == "one1 two3 three4" and pinned(tab) == ["two"]
+  expect tab.count(css(".verse-card")) == 1 and tab.count(css(".passage, .refrain-row")) == 0
 }
 
 fn open_damaged(text: Str) -> BrowserTab {
