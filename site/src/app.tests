@@ -1,4 +1,5 @@
 import test_tabs { css, open_tab }
+import ./helpers { open_song }
 
 with test_tabs
 
@@ -14,6 +15,7 @@ test "the help lists the keys, which do nothing while it's open" {
   tab.click("Help")
   expect tab.has_text(css("dialog"), "Add the nearest G")
   expect tab.has_text(css("dialog"), "Hyphens that stand alone, first or last on a line")
+  expect tab.has_text(css("dialog"), "to give its phrase to the refrain, or back to the verses")
   for key in ["g", "escape"] { tab.press(key) }
   expect tab.count(css("dialog")) == 0 and tab.is_disabled("Undo")
 }
@@ -27,6 +29,20 @@ test "the page fits a phone and a small laptop" {
 test "nothing that's pressed or typed makes the page panic" {
   set_time_limit(180s)
   open_tab("/").run_random_steps(150)
+}
+
+test "nor does it in a song with a refrain" {
+  set_time_limit(180s)
+  open_song("C4:4 D4:4, [E4:4 r:4 F4:8] G4:4", ["a-way now", "go"], refrain: "hey ho")
+    .run_random_steps(150)
+}
+
+test "Deck the Halls is a sample, with three verses and a refrain in four passages" {
+  tab = open_tab("/")
+  for button in ["Songs", "Deck the Halls"] { tab.click(button) }
+  expect tab.texts(css(".badge")) == List.filled(4, "Fits") and tab.count(css(".passage")) == 4
+  expect tab.count(css(".refrain-row .lyric")) == 36
+    and tab.count(css(".verse-row .lyric")) == 3 * 32
 }
 
 test "the score shows the key, the stresses and the stretches" {

@@ -23,7 +23,7 @@ test "Backspace in an open menu doesn't delete the chosen note" {
 }
 
 const fields: List<Text> = [
-  "Verse to sing", "Tempo", "Title", "Credit", "Time", "Pickup", "Key", "Verse 1",
+  "Verse to sing", "Tempo", "Title", "Credit", "Time", "Pickup", "Key", "Verse 1", "Refrain",
 ]
 
 const menus: List<Text> = ["Songs", "Allow…"]
@@ -31,7 +31,7 @@ const menus: List<Text> = ["Songs", "Allow…"]
 test "no shortcut changes the notes from inside a field or a menu" {
   set_time_limit(120s)
   control = each(fields + menus)
-  tab = open_song(four_notes, ["one"])
+  tab = open_song(four_notes, ["one"], refrain: "hey")
 
   // A control that's added to the page has to be added to the lists above.
   expect tab.count(css("input:not([type=file]), select, textarea")) == fields.size

@@ -15,6 +15,7 @@ pub view HelpDialog(on.close) {
       <div><TypingHelp/></div>
       <div><ScoreHelp/></div>
     </div>
+    <RefrainHelp/>
     <h3>"Keys"</h3>
     <p>"Tab stops on the piano. There, Left and Right pick a key, and Enter adds its note."</p>
     <shortcuts.Sheet class="keys" commands={commands.all}/>
@@ -50,5 +51,22 @@ view ScoreHelp() {
     </li>
     <li>"Small notes show a note that’s divided for that verse alone."</li>
     <li>"A dashed slur is a stretch that only some verses make."</li>
+  </ul>
+}
+
+view RefrainHelp() {
+  <h3>"A refrain"</h3>
+  <ul>
+    <li>
+      "Choose a note and press " <strong>"Refrain"</strong>
+      " to give its phrase to the refrain, or back to the verses. A phrase runs between breaths or rests, and there’s always a breath where the two parts meet."
+    </li>
+    <li>
+      "Type all of the refrain’s passages in its own box, in order, and leave them out of the verses. It’s written once, in "
+      <em>"italics"</em> ", and sung with every verse."
+    </li>
+    <li>
+      "A syllable can only be pinned to its own part’s notes. If a pinned note changes part, remove the pin or change the note back."
+    </li>
   </ul>
 }
