@@ -1,6 +1,7 @@
 // What the page promises about a fitted verse, said from the singer's side. None of this runs, and
 // none of it uses the rules that the search follows, so a slip in those can't hide here.
-import ../music/tune { Tune, divide }
+import ../music/tune { Part, Tune, divide }
+import ./lyrics { Syllable }
 import ./rules { Pin, Problem }
 import ./sounds { Sound }
 
@@ -155,4 +156,20 @@ pub spec fn are_kept(problem: Problem, sounds: [Sound]) -> Bool {
 // No way of singing the verse keeps all the promises.
 pub spec fn cannot_be_kept(problem: Problem) -> Bool {
   every sounds: List<Sound> { not are_kept(problem, sounds) }
+}
+
+// A part is fitted to a tune in which the other's notes are rests. This is what that has to come
+// to in the tune as it's written.
+pub spec fn keeps_to_part(
+  tune: Tune,
+  part: Part,
+  syllables: List<Syllable>,
+  sounds: [Sound],
+) -> Bool {
+  keeps_time(tune, sounds)
+    and keeps_words_whole(Problem { tune, syllables }, sounds)
+    and every sound in sounds {
+      note = tune.notes[sound.place.note]
+      sound.voice == :wordless or (note.pitch is not none and note.is_refrain == (part == :refrain))
+    }
 }

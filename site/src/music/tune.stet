@@ -108,6 +108,7 @@ pub fn Tune.starts_phrase(self, note: Int) -> Bool { note == 0 or @ends_phrase(n
 // The first and the last note of the phrase that a note is in.
 pub fn Tune.phrase_of(self, note: Size) -> (Int, Int) {
   require note < @notes.size and not @notes[note].is_rest()
+  claim is_phrase(self, result.0, result.1) and result.0 <= note <= result.1
 
   var first: Int = note, last: Int = note
   while not @starts_phrase(first) { first -= 1 }
@@ -118,9 +119,35 @@ pub fn Tune.phrase_of(self, note: Size) -> (Int, Int) {
   (first, last)
 }
 
+// Whether these notes are sung in one breath, and the notes beside them aren't sung in the same
+// one.
+pub spec fn is_phrase(tune: Tune, first: Int, last: Int) -> Bool {
+  0 <= first <= last < tune.notes.size
+    and (every at in first..last { runs_on(tune.notes[at], tune.notes[at + 1]) })
+    and (first == 0 or not runs_on(tune.notes[first - 1], tune.notes[first]))
+    and (last == tune.notes.size - 1 or not runs_on(tune.notes[last], tune.notes[last + 1]))
+}
+
+pub spec fn runs_on(note: Note, next: Note) -> Bool {
+  note.pitch is not none
+    and next.pitch is not none
+    and not note.has_breath
+    and note.is_refrain == next.is_refrain
+}
+
 // Gives a note's whole phrase to the refrain, or back to the verses.
 pub fn Tune.toggle_refrain(edit self, note: Size) {
   require note < @notes.size and not @notes[note].is_rest()
+
+  spec phrase = old @phrase_of(note)
+  claim self == (Tune { ..old self, notes: @notes }) and @notes.size == old @notes.size
+  claim every at, was in old @notes {
+    is_given = phrase.0 <= at <= phrase.1
+    @notes[at] == Note {
+      ..was,
+      is_refrain: if is_given { not old @notes[note].is_refrain } else { was.is_refrain },
+    }
+  }
 
   (first, last) = @phrase_of(note)
   for at in first..=last { @notes[at].is_refrain = not @notes[at].is_refrain }
@@ -141,6 +168,18 @@ pub fn Tune.starts_passage(self, note: Int) -> Bool {
 // The tune as one part sings it, resting through the other's notes. Every note keeps its position
 // and its time, so pins, beats and bars are the whole tune's.
 pub fn Tune.for_part(self, part: Part) -> Tune {
+  claim result == (Tune { ..self, notes: result.notes }) and result.notes.size == @notes.size
+  claim every at, note in @notes {
+    if note.pitch is not none and note.is_refrain == (part == :refrain) {
+      meets_other = @notes.get(at + 1) is some(next)
+        and next.pitch is not none
+        and next.is_refrain != note.is_refrain
+      result.notes[at] == Note { ..note, has_breath: note.has_breath or meets_other }
+    } else {
+      result.notes[at].pitch is none and result.notes[at].length == note.length
+    }
+  }
+
   var own = copy self
   for at, note in @notes {
     own.notes[at].has_breath = @has_breath(at)

@@ -3,7 +3,7 @@
 import json { Json }
 import ../fitting/fitter
 import ../fitting/lyrics { syllables }
-import ../fitting/promises { are_kept, cannot_be_kept }
+import ../fitting/promises { are_kept, cannot_be_kept, keeps_to_part }
 import ../fitting/rules { Pin, Place, Problem }
 import ../fitting/setting { Setting }
 import ../fitting/sounds { Sound }
@@ -45,6 +45,9 @@ pub fn Song.words(self, stanza: Stanza) -> edit Verse {
 pub fn problem_for(tune: Tune, part: Part, words: Verse) -> Problem {
   claim result.tune == tune.for_part(part) and result.pins == words.pins
   claim result.syllables == syllables(words.text)
+  claim every sung: List<Sound> {
+    if are_kept(result, sung) { keeps_to_part(tune, part, result.syllables, sung) }
+  }
 
   Problem { tune: tune.for_part(part), syllables: syllables(words.text), pins: words.pins }
 }
@@ -54,16 +57,26 @@ pub fn Song.settings(self) -> List<Setting> {
   claim result.size == @verses.size
   claim every at, verse in @verses { result[at] == Setting(problem_for(@tune, :verses, verse)) }
   claim every at, verse in @verses { result[at].shows(problem_for(@tune, :verses, verse)) }
+  claim every set in result {
+    set.obstacle() is not none or keeps_to_part(@tune, :verses, set.syllables, set.sounds())
+  }
 
   @verses.map(verse => Setting(problem_for(@tune, :verses, verse)))
 }
 
 // There's just this one, for all the verses.
 pub fn Song.refrain_setting(self) -> Setting {
-  claim result == Setting(problem_for(@tune, :refrain, @refrain))
   claim result.shows(problem_for(@tune, :refrain, @refrain))
+  claim result.obstacle() is not none
+    or keeps_to_part(@tune, :refrain, result.syllables, result.sounds())
 
   Setting(problem_for(@tune, :refrain, @refrain))
+}
+
+// No verse's words or pins can change the refrain's fit, and the refrain's can't change a verse's.
+pub proof fn parts_are_fitted_apart(song: Song, verses: List<Verse>, refrain: Verse) {
+  claim (Song { ..song, verses }).refrain_setting() == song.refrain_setting()
+  claim (Song { ..song, refrain }).settings() == song.settings()
 }
 
 // Fails with the obstacle, and changes nothing, if the words couldn't be sung with this pin.
