@@ -38,14 +38,25 @@ table held_accent_cost(accent: Accent) -> Int {
   :strong   => 12
 }
 
-// `sung_end` is the position after the last note that isn't a rest.
-pub type Costs { tune: Tune, syllables: List<Syllable>, starts: List<Int>, sung_end: Int }
+// `sung_end` is the position after the last note that isn't a rest. `starts_phrase` has an item for
+// the end of the tune too. The search asks these of each note once for every syllable.
+pub type Costs {
+  tune: Tune,
+  syllables: List<Syllable>,
+  starts: List<Int>,
+  starts_phrase: List<Bool>,
+  sung_end: Int,
+}
 
 pub fn Costs.new(tune: Tune, syllables: [Syllable]) -> Costs {
+  var starts: List<Int> = [0]
+  for at, note in tune.notes { starts.push(starts[at] + note.length.ticks) }
+
   Costs {
     tune,
     syllables,
-    starts: List.filled_by(tune.notes.size, note => tune.start_of(note)),
+    starts,
+    starts_phrase: List.filled_by(tune.notes.size + 1, note => tune.starts_phrase(note)),
     sung_end: tune.notes.find_last_where(note => not note.is_rest()).map(last => last + 1) else 0,
   }
 }
@@ -58,20 +69,20 @@ pub fn Costs.of_note(self, note: Int, from: Int, to: Int) -> Int {
   } else if to == from + 2 and divide(length) is some((first, second)) {
     division_cost
       + (if second == :sixteenth { hurry_cost } else { 0 })
-      + @of_syllable(from, start, first, @tune.starts_phrase(note))
+      + @of_syllable(from, start, first, @starts_phrase[note])
       + @of_syllable(from + 1, start + first.ticks, second, false)
   } else {
-    @of_syllable(from, start, length, @tune.starts_phrase(note))
+    @of_syllable(from, start, length, @starts_phrase[note])
   }
 
-  breaks_word = @tune.ends_phrase(note) and to > 0 and not @syllables[to - 1].ends_word
+  breaks_word = @starts_phrase[note + 1] and to > 0 and not @syllables[to - 1].ends_word
   if breaks_word { singing + broken_word_cost } else { singing }
 }
 
 // The cost of ending the verse before this note.
 pub fn Costs.of_ending(self, note: Int) -> Int {
   if note >= @sung_end { return 0 }
-  if @tune.starts_phrase(note) { early_end_cost } else { early_end_cost + line_off_breath_cost }
+  if @starts_phrase[note] { early_end_cost } else { early_end_cost + line_off_breath_cost }
 }
 
 fn Costs.of_syllable(self, at: Int, start: Int, length: Length, follows_breath: Bool) -> Int {

@@ -47,7 +47,7 @@ pub fn open_places(tune: Tune) -> List<Place> {
 
 // Whether the singer would breathe inside a word, with `begun` syllables begun by this note's end.
 pub fn Problem.breaks_word(self, note: Int, begun: Int) -> Bool {
-  @tune.ends_phrase(note) and 0 < begun < @syllables.size and not @syllables[begun - 1].ends_word
+  0 < begun < @syllables.size and not @syllables[begun - 1].ends_word and @tune.ends_phrase(note)
 }
 
 fn Pin.is_kept(self, from: Int, to: Int) -> Bool {
