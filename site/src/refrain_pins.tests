@@ -117,6 +117,7 @@ test "the refrain's syllables are chosen, stressed and unpinned with the keys" {
   tab = open_song(quarters("[C4], D4 [E4 F4]", limits: "!"), ["one"], refrain: "hey ho")
   tab.click("hey, refrain")
   expect tab.texts(css(".syllable[aria-pressed=true]")) == ["hey"]
+  expect tab.has_text(css(".dock"), "Drag it to any note of the refrain,")
   for key in ["right", "p", "*"] { tab.press(key) }
   expect tab.value("Refrain") == "hey *ho" and pinned(tab) == ["ho"]
   tab.press("p")

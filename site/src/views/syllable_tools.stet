@@ -1,13 +1,14 @@
 // The tools for the chosen syllable.
 import icons { Icon }
 import ../fitting/setting { Setting }
-import ../fitting/wording { describe_syllable }
+import ../fitting/wording { describe_syllable, part_name }
 import ../music/tune { Part }
 import ../state/editor
 import ./tool { Tool }
 
 pub view SyllableTools(set: Setting, part: Part, at: Int) {
   syllable = set.syllables.get(at) else return
+  target = if editor.tune.has_refrain() { "any note of {part_name(part)}" } else { "any note" }
   words = if part == :refrain { "the refrain" } else { "this verse" }
 
   <p class="guide" role="status"><strong>{describe_syllable(set, editor.tune, at)}</strong></p>
@@ -25,6 +26,6 @@ pub view SyllableTools(set: Setting, part: Part, at: Int) {
     <div class="tool-group"><Tool does={:deselect}>"Deselect"</Tool></div>
   </div>
   <p class="guide">
-    "Drag it to any note, or between two notes to divide the first. It’s pinned where it lands, and the rest of {words} is fitted around it."
+    "Drag it to {target}, or between two notes to divide the first. It’s pinned where it lands, and the rest of {words} is fitted around it."
   </p>
 }
