@@ -13,6 +13,7 @@ It's written in Stet, whose pages are experimental. It has only been tried in Ch
 
 1. **Enter the tune** with the piano, which Tab also reaches, or the letters A to G, and set each note's length after you add it. Mark the breaths. *Slur* makes a note carry on the syllable before it, and *Allow…* can stop a note from being divided or stretched onto.
 2. **Type the verses** with `-` between syllables, `*` before a stress, and a new line at each breath: `A-*maz-ing *grace`. Each is fitted as you type.
+   If the song has a refrain, choose a note in each of its phrases and press *Refrain*, and type its words once, on its own card.
 3. **Sing along** with the bouncing ball. With a syllable chosen, it starts from that phrase.
 4. **Pin corrections** by dragging a syllable to a note, or between two notes to divide the first.
 5. **Print the sheet,** with any of the verses, in normal or large print.
@@ -35,7 +36,7 @@ The browser keeps one song, and *Songs* saves it to a file or opens a sample. *H
 
 ### Proved
 
-**Fitting.** These hold for every tune, list of syllables and set of pins. They're stated in [promises.stet](site/src/fitting/promises.stet), and claimed of each verse that the views read in [song.stet](site/src/songs/song.stet).
+**Fitting.** These hold for every tune, list of syllables and set of pins. They're stated in [promises.stet](site/src/fitting/promises.stet), and claimed of each verse that the views read in [song.stet](site/src/songs/song.stet). They're claimed of the refrain too. For each part, the other's notes count as rests.
 
 - In a fitted verse, every syllable is sung once, in order, and every pin is kept.
 - A fit never puts a breath or a rest between two syllables of a word.
@@ -47,19 +48,27 @@ The browser keeps one song, and *Songs* saves it to a file or opens a sample. *H
 - Dividing a note never changes how another verse is sung. A verse's fit depends only on the tune and that verse.
 - A verse is only said not to fit if no way of singing it keeps all of these promises.
 
-**Pins and edits,** in [song.stet](site/src/songs/song.stet) and [verse.stet](site/src/songs/verse.stet).
+**The refrain,** in [song.stet](site/src/songs/song.stet), [tune.stet](site/src/music/tune.stet) and [performance.stet](site/src/fitting/performance.stet).
 
-- A pin is refused exactly when the verse can't be sung with it and the pins on its other syllables. A refused pin changes nothing. One that's taken leaves the tune, the words and the other syllables' pins as they were, in every verse.
+- A verse or a refrain that fits only has words on its own part's notes. No word is broken where the parts meet, marked or not, and its sounds fill the whole tune's time exactly.
+- The tune that a part is fitted to has that part's own notes as they're written, but for a breath where the parts meet, and every note keeps its length.
+- No verse's words or pins can change the refrain's fit, and the refrain's can't change a verse's.
+- When a verse and a refrain that both fit are sung together, the refrain's notes get just the refrain's sounds and the others just the verse's, in the order of time. So every verse sings the refrain alike. That together they leave no gap is only tested.
+- Marking gives one whole phrase to the other part, and changes nothing else in the tune.
+
+**Pins and edits,** in [song.stet](site/src/songs/song.stet) and [verse.stet](site/src/songs/verse.stet). These hold for the refrain as for a verse.
+
+- A pin is refused exactly when the verse can't be sung with it and the pins on its other syllables. A refused pin changes nothing. One that's taken leaves the tune, the words and the other syllables' pins as they were, in every verse and the refrain.
 - Removing "the pins in the way" leaves a verse that fits, and none of those pins could have stayed with the rest.
 - Adding or deleting a note leaves every pin on its syllable and its note, except that a deleted note's pins go with it.
 - Retyping a verse never moves a pin to another note, or leaves two on one syllable. Pins before the first changed syllable and after the last stay on their syllables.
 - A pin only passes to a syllable that's spelled differently if the edit did away with one of the old spelling and brought in one of the new. That's checked on every call, and a pin that fails the check is deleted. Unless the edit only added or only deleted text at the caret, such a pin is counted for a notice.
 
-**Files,** in [opening.stet](site/src/songs/opening.stet). A song that opens has a verse, no two verses with one id, a pickup shorter than a bar, and only pins on syllables and notes that exist, one to a syllable. Any file that decodes as a song with a verse opens. It keeps its title, its credit, its tune but for a pickup that's too long, and a pin on each syllable that had a usable one. A verse's words are untouched unless they hold a carriage return, and what becomes of those is only tested.
+**Files,** in [opening.stet](site/src/songs/opening.stet). A song that opens has a verse, no two verses with one id, a pickup shorter than a bar, and only pins on syllables and notes that exist, one to a syllable. Any file that decodes as a song with a verse opens. It keeps its title, its credit, its tune but for a pickup that's too long, and a pin on each syllable that had a usable one. A verse's words are untouched unless they hold a carriage return, and what becomes of those is only tested. The refrain's words and pins are kept in the same way.
 
 **Older songs,** in [verse.stet](site/src/songs/verse.stet). When the pins of a verse from before "&" was sung are counted again, each keeps its note, and its place among the syllables that have letters. Only one that was on no syllable is lost. That this is done once, and just to those verses, is only tested.
 
-**Ties,** in [tones.stet](site/src/fitting/tones.stet). A tone has its note's pitch, and a rest has no tone. The notes that are found to be tied to a note are all its neighbors with the same syllable and pitch, and no others. Turning those into a start and a length, and playing that, is only tested.
+**Ties,** in [tones.stet](site/src/fitting/tones.stet). A tone has its note's pitch, and a rest has no tone. The notes that are found to be tied to a note are all its neighbors with the same syllable and pitch, in the same part, and no others. Turning those into a start and a length, and playing that, is only tested.
 
 ### Where the proofs stop
 
@@ -70,11 +79,12 @@ The browser keeps one song, and *Songs* saves it to a file or opens a sample. *H
 ### Only tested
 
 - **Reading the typed text** into syllables, ends of words and lines, dashes and stresses, on generated verses with each kind of separator, and on Unicode's lists of spaces, dashes, signs and invisible characters.
-- **Where a pin goes within the changed part of a verse,** and the notices. Generated pastes, and words that are typed and rubbed out a key at a time, are compared with where the edit says each pin belongs. That includes pastes over a refrain whose syllables are all alike.
+- **Where a pin goes within the changed part of a verse,** and the notices. Generated pastes, and words that are typed and rubbed out a key at a time, are compared with where the edit says each pin belongs. That includes pastes over lines whose syllables are all alike.
 - **That each syllable is drawn once and in order,** on generated tunes with pickups, rests, slurs and notes that are divided across a barline. The layout is checked for each syllable's moment and bar, for hyphens and breaths, and for where the ball lands. Tunes of up to 12 notes are also read back off the screen and the sheet.
+- **How the refrain is drawn and followed,** on generated tunes: its syllables, its row, its headings, the breaths at its ends, that no hyphen or line runs under the other part's notes, and where the ball lands. Which part a new note joins, the cards, and singing from a chosen syllable are tested on examples.
 - **That the preview sounds each note at its pitch, at its time and for its length,** to within a frame, for every pitch and length and on generated tunes. [A script](test/sound.mjs) also records the built page and measures the tones in the samples. It needs Node.
-- **That marks don't touch,** by measuring in Chromium, at every pitch and in short generated songs, on the screen and both sizes of sheet. The letters of nine scripts are measured too, in whatever fonts the machine has.
-- **That the fit is the least awkward one** by the scores in [costs.stet](site/src/fitting/costs.stet). It's compared with trying every alignment of short tunes, and with how the three samples are usually sung.
+- **That marks don't touch,** by measuring in Chromium, at every pitch and in short generated songs with and without a refrain, on the screen and both sizes of sheet. The letters of nine scripts are measured too, in whatever fonts the machine has.
+- **That the fit is the least awkward one** by the scores in [costs.stet](site/src/fitting/costs.stet). It's compared with trying every alignment of short tunes, and with how the samples are usually sung.
 - Which stresses are called misplaced, and the reason that's given when a verse doesn't fit.
 - That a nudge goes to the nearest place that a drag could, on generated tunes.
 - That Undo can reach all that a box has held, for each pair of kinds of edit, and that no shortcut changes the notes from inside a field or a menu.
@@ -109,9 +119,19 @@ The browser keeps one song, and *Songs* saves it to a file or opens a sample. *H
 - If the song in the browser can't be read, the page shows a sample and a warning, whose button downloads the saved text exactly as it is. That text stays in the browser until an edit replaces it.
 - A tune has one key and one time signature, on the treble staff from G3 to C6. There are no triplets or repeat signs.
 
+## Where the refrain's ticket was silent
+
+- If a rest lies between the two parts, it's the breath, and no comma is added. *Breath* shows and changes only her own mark. A breath that has no mark goes once the parts no longer meet there, and the two phrases become one.
+- *Refrain* is also Shift+R. It does nothing on a rest.
+- The refrain's card is above the verses'. If it has no notes and she empties it, it stays until she leaves its box, so that her next letters don't add notes.
+- The refrain shares the first row, whichever verse is sung, and the ball goes there for it. If that row's verse doesn't fit, its notice moves clear of the refrain, or is left off a line that has no room for it.
+- A refrain that doesn't fit still has "Refrain" over its notes, on the sheet too. One with words and no notes is also warned of there.
+- A verse that doesn't fit can't be sung along with, even from a syllable of the refrain.
+- The page from before refrains opens what this one saves, but as if every note were the verses', and drops the refrain at its next edit.
+
 ## The code
 
-In site/src, `music/` has tunes, `fitting/` fits a verse, `songs/` opens songs and has the edits that move pins, and `engraving/` lays out a score. None of those has a var or a view. `state/` and `views/` are the page. A saved pin counts syllables, so a change to what counts as one needs a new version of `Verse`.
+In site/src, `music/` has tunes, `fitting/` fits a verse or the refrain, `songs/` opens songs and has the edits that move pins, and `engraving/` lays out a score. None of those has a var or a view. `state/` and `views/` are the page. A part is fitted to `Tune.for_part`, in which the other's notes are rests. A saved pin counts syllables, so a change to what counts as one needs a new version of `Verse`.
 
 The page uses Stet's look, icons, dialog, menus, toasts, tooltips, shortcuts, uploads, undo and sortable, whose dragging also carries the syllables. Three parts that might have fitted were left:
 
