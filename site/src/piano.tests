@@ -96,7 +96,7 @@ test "the arrows are the piano's after a Tab and the score's after a click" (ste
       :tab_from_score => {
         (chosen, is_clicked) = (0, false)
         tab.click(css("#note-0"))
-        tab.focus("Allow…")
+        tab.focus("Refrain for this phrase")
         tab.press("tab")
       }
     }
