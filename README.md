@@ -34,6 +34,15 @@ The browser keeps one song, and *Songs* saves it to a file or opens a sample. *H
 - Singing along plays the chosen verse and the refrain in the tune's order.
 - An older song opens with no refrain.
 
+### Notes that are left out
+
+- *Leave out* makes the verse in "Verse to sing" silent on the chosen note, or gives the note back. It works on any of the verses' notes, and not on a rest or the refrain's. Only she chooses them, and each press is one step of Undo.
+- A verse never sings a note that it leaves out. Leaving one out changes no other verse's fit, and no note's place in time.
+- The verse is fitted again as if that note were a rest. Its card counts the notes that are left out, and doesn't say that they have no words.
+- The note stays on the staff. A verse that fits has a small rest of the same length under it, in its own row, and a sheet that shows one explains it in the footnote.
+- In singing along with that verse, nothing sounds and nothing is lit for the length of the note.
+- The choice stays with its verse and its note through every edit, goes when either is deleted, and is saved with the song. An older song leaves nothing out.
+
 ### Proved
 
 **Fitting.** These hold for every tune, list of syllables and set of pins. They're stated in [promises.stet](site/src/fitting/promises.stet), and claimed of each verse that the views read in [song.stet](site/src/songs/song.stet). They're claimed of the refrain too. For each part, the other's notes count as rests.
@@ -128,6 +137,16 @@ The browser keeps one song, and *Songs* saves it to a file or opens a sample. *H
 - A refrain that doesn't fit still has "Refrain" over its notes, on the sheet too. One with words and no notes is also warned of there.
 - A verse that doesn't fit can't be sung along with, even from a syllable of the refrain.
 - The page from before refrains opens what this one saves, but as if every note were the verses', and drops the refrain at its next edit.
+
+## Where the ticket on leaving notes out was silent
+
+- A note that's left out is a rest for that verse in every way. No word is broken by it and no syllable is stretched across it, so a verse that would need that doesn't fit, and its card names the word. It cuts a slur for that verse, so the slur's next note takes a new syllable, and the slur is dashed.
+- A pin on a note that she then leaves out is kept, and blocks its verse until she removes it or gives the note back. A new pin there is refused, and a nudge passes over the note.
+- If the note is given to the refrain, every verse sings it, since all sing the refrain alike. The choice isn't shown or counted then, but it's kept, and holds again once the note is the verses'.
+- *Leave out* is also L.
+- A note that's tied over a barline gets one small rest, under its first head.
+- The ball moves on through the note, as it does through a rest. Singing from a chosen syllable still starts where the tune's own phrase does.
+- The page from before this opens what this one saves, but with nothing left out, and drops the choices at its next edit.
 
 ## The code
 
