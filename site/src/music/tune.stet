@@ -189,6 +189,16 @@ pub fn Tune.for_part(self, part: Part) -> Tune {
   own
 }
 
+// The tune with a rest for each note that a verse leaves out. Every verse sings the refrain alike,
+// so a note stays for as long as it's the refrain's.
+pub fn Tune.without(take self, left_out: Set<Size>) -> Tune {
+  for at, edit note in @notes {
+    if left_out.has(at) and not note.is_refrain { note.pitch = none }
+  }
+
+  self
+}
+
 // Whether a note always carries on the syllable before it. A breath or a rest cuts a slur.
 pub fn Tune.is_slurred(self, note: Int) -> Bool {
   @notes[note].stretch == :required and not @notes[note].is_rest() and not @starts_phrase(note)

@@ -1,5 +1,5 @@
 // Reads a song from a file, or from the browser's storage. The text may have been written by hand,
-// so its ids, its pins, its line ends and its pickup aren't trusted.
+// so its ids, its pins, its line ends, its pickup and the notes that it leaves out aren't trusted.
 import json
 import ../fitting/lyrics { syllables }
 import ../fitting/rules { Pin }
@@ -85,13 +85,19 @@ fn mended(saved: Song) -> Song {
   }
 
   fixed.refrain = mended_words(saved.refrain, saved.tune.notes.size)
+  fixed.refrain.left_out.clear()
   fixed.tune.set_meter(saved.tune.meter)
   fixed
 }
 
 fn mended_words(saved: Verse, note_count: Int) -> Verse {
   text = with_plain_line_ends(saved.text)
-  Verse { ..saved, text, pins: real_pins(saved.pins, syllables(text).size, note_count) }
+  Verse {
+    ..saved,
+    text,
+    pins: real_pins(saved.pins, syllables(text).size, note_count),
+    left_out: saved.left_out.filter(note => note < note_count),
+  }
 }
 
 // A text box changes any other kind, which would make the first keystroke look like a paste.

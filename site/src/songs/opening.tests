@@ -32,12 +32,24 @@ test "whatever a file holds, every edit can be made to it" (saved: Song, note: N
   _ = workable_pins(song.tune, :refrain, song.refrain)
   if not song.refrain_setting().syllables.is_empty() { song.refrain.toggle_stress(0) }
   _ = song.refrain.retype("{in_text_box}{song.refrain.text}", caret: in_text_box.size)
+  song.verses[0].toggle_note(0)
   if not note.is_rest() { song.tune.toggle_refrain(0) }
   song.remove_note(song.tune.notes.size - 1)
 
   // The page's own edits leave nothing to mend.
   expect read_song(json.encode(song)) == song
 }
+
+test "a file's verse only leaves out notes that are there, and its refrain leaves out none" {
+  saved = `{"tune":{"notes":[NOTE,NOTE]},"verses":[WORDS],"refrain":WORDS}`
+    .replace("NOTE", `{"pitch":60,"length":"quarter"}`)
+    .replace("WORDS", `{"stet_version":2,"id":1,"left_out":[2,1,72057594037927936]}`)
+  song = read_song(saved) else panic("it's a song")
+  expect song.verses[0].left_out.keys() == [1] and song.refrain.left_out.is_empty()
+}
+
+// The page never writes a note twice, so that's refused as any other malformed value is.
+expect read_song(`{"verses":[{"stet_version":2,"id":1,"left_out":[1,1]}]}`) is none
 
 table LineEnd | text: Str {
   unix        | "\n"

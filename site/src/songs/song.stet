@@ -10,7 +10,7 @@ import ../fitting/sounds { Sound }
 import ../music/tune { Note, Part, Tune }
 import ./verse { Verse }
 
-// The refrain is typed and pinned just as a verse is. Its id isn't used.
+// The refrain is typed and pinned just as a verse is. Its id isn't used, and it leaves no note out.
 pub data Song {
   title: Text = "",
   credit: Text = "",
@@ -43,13 +43,13 @@ pub fn Song.words(self, stanza: Stanza) -> edit Verse {
 }
 
 pub fn problem_for(tune: Tune, part: Part, words: Verse) -> Problem {
-  claim result.tune == tune.for_part(part) and result.pins == words.pins
+  claim result.tune == words.own_tune(tune, part) and result.pins == words.pins
   claim result.syllables == syllables(words.text)
   claim every sung: List<Sound> {
     if are_kept(result, sung) { keeps_to_part(tune, part, result.syllables, sung) }
   }
 
-  Problem { tune: tune.for_part(part), syllables: syllables(words.text), pins: words.pins }
+  Problem { tune: words.own_tune(tune, part), syllables: syllables(words.text), pins: words.pins }
 }
 
 // Everything that the page draws, plays or prints of the verses comes from these.
@@ -85,7 +85,7 @@ pub fn Song.pin(edit self, stanza: Stanza, syllable: Size, place: Place) {
   spec wanted = Pin { syllable, place }
   spec before = old @words(stanza)
   claim fails == not any sung: List<Sound> {
-    sings_with(old @tune.for_part(stanza.part()), before, wanted, sung)
+    sings_with(before.own_tune(old @tune, stanza.part()), before, wanted, sung)
   }
 
   claim if fails { identical(self, old self) }
@@ -121,7 +121,7 @@ pub spec fn sings_with(tune: Tune, verse: Verse, new: Pin, sung: [Sound]) -> Boo
 // The pins that can stay if the words are to fit, oldest first. It's none if the pins aren't to
 // blame.
 pub fn workable_pins(tune: Tune, part: Part, verse: Verse) -> List<Pin>? {
-  spec unpinned = Problem { tune: tune.for_part(part), syllables: syllables(verse.text) }
+  spec unpinned = Problem { tune: verse.own_tune(tune, part), syllables: syllables(verse.text) }
   claim (result is none) == cannot_be_kept(unpinned)
   claim if result is some(kept) {
     not cannot_be_kept(Problem { ..unpinned, pins: kept })
@@ -131,7 +131,7 @@ pub fn workable_pins(tune: Tune, part: Part, verse: Verse) -> List<Pin>? {
       }
   }
 
-  var trial = Problem { tune: tune.for_part(part), syllables: syllables(verse.text) }
+  var trial = Problem { tune: verse.own_tune(tune, part), syllables: syllables(verse.text) }
   if fitter.fit(trial) is :blocked(_) { return none }
   for at, pin in verse.pins {
     invariant every tried in verse.pins[..at] {
@@ -175,11 +175,15 @@ pub fn Song.insert_note(edit self, at: Int, note: Note) {
   claim are_on_like_notes(old @tune, old @refrain.pins, @tune, @refrain.pins)
 
   @tune.notes.insert(at, note)
-  for edit verse in @verses { shift(edit verse.pins, at, 1) }
+  for edit verse in @verses {
+    shift(edit verse.pins, at, 1)
+    verse.left_out = shifted(verse.left_out, at, 1)
+  }
+
   shift(edit @refrain.pins, at, 1)
 }
 
-// The pins on the note go with it.
+// The pins on the note go with it, and so does any choice to leave it out.
 pub fn Song.remove_note(edit self, at: Size) {
   require at < @tune.notes.size
   claim @tune.notes == old @tune.notes[..at] + old @tune.notes[at + 1..]
@@ -196,7 +200,11 @@ pub fn Song.remove_note(edit self, at: Size) {
   claim are_on_like_notes(old @tune, kept, @tune, @refrain.pins)
 
   _ = @tune.notes.remove(at)
-  for edit verse in @verses { close_up(edit verse.pins, at) }
+  for edit verse in @verses {
+    close_up(edit verse.pins, at)
+    verse.left_out = shifted(verse.left_out.filter(note => note != at), at + 1, -1)
+  }
+
   close_up(edit @refrain.pins, at)
 }
 
@@ -211,6 +219,10 @@ fn shift(edit pins: List<Pin>, from: Int, steps: Int) {
   for edit pin in pins {
     if pin.place.note >= from { pin.place.note += steps }
   }
+}
+
+fn shifted(notes: Set<Size>, from: Int, steps: Int) -> Set<Size> {
+  Set.of(notes.map(note => if note >= from { Size(note + steps) } else { note }))
 }
 
 pub spec fn has_same_words(before: [Verse], after: [Verse]) -> Bool {

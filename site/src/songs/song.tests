@@ -98,3 +98,75 @@ test "words fit just if they'd fit their own part's notes as a tune of its own" 
   expect (set.obstacle() is none) == (alone.obstacle() is none)
   if alone.obstacle() is some(:too_many_syllables(_)) { expect set.obstacle() == alone.obstacle() }
 }
+
+fn leaving_out(melody: Str, text: Str, left_out: [Size]) -> Song {
+  Song {
+    tune: Tune { notes: notes(melody) },
+    verses: [Verse { id: 1, text, left_out: Set.of(left_out) }, Verse { id: 2, text }],
+  }
+}
+
+test "a verse passes over a note that it leaves out, wherever that is, and no other verse does" {
+  (note, expected) = each((0, [1, 2, 3]), (1, [0, 2, 3]), (3, [0, 1, 2]))
+  song = leaving_out("C4:4!^ ".repeat(4), "a b c", [note])
+  expect song.settings().map(notes_of) == [expected, [0, 1, 2]]
+}
+
+test "no word reaches across a note that's left out" {
+  expect leaving_out("C4:4! D4:4! E4:4!", "a-way", [1]).settings()[0].obstacle()
+    == :broken_word(0, 1)
+}
+
+test "a note that's left out cuts a slur" {
+  song = leaving_out("C4:4! D4:4!~ E4:4!~ F4:4!", "a b", [0])
+  expect song.settings().map(notes_of) == [[1, 3], [0, 3]]
+}
+
+// The model writes rests into the tune itself.
+test "a verse is sung as it would be if the notes that it leaves out were rests" (
+  melody: Few<(Note, Bool)>,
+  breaks: Few<Bool>,
+) {
+  typed = Verse { id: 1, text: breaks.map(it => if it { "*la " } else { "la-" }).join("") }
+  whole = Song {
+    tune: Tune { notes: melody.map(it => it.0) },
+    verses: [typed, typed],
+    refrain: typed,
+  }
+
+  var song = copy whole, model = copy whole
+  for at, (note, is_left_out) in melody {
+    if not is_left_out { continue }
+    song.verses[0].toggle_note(at)
+    if not note.is_refrain { model.tune.notes[at].pitch = none }
+  }
+
+  expect song.settings()[0].sounds() == model.settings()[0].sounds()
+  expect song.settings()[1] == whole.settings()[1]
+  expect song.refrain_setting() == whole.refrain_setting()
+}
+
+type NoteEdit = insert | remove | toggle
+
+// The model keeps each choice beside its note.
+test "the notes that are left out stay the same ones as others come and go" (
+  edits: List<(NoteEdit, u8)>,
+) {
+  var song = leaving_out("C4:4 D4:4 E4:4", "", [1]), model: List<Bool> = [false, true, false]
+  for (kind, number) in edits {
+    if kind == :insert or model.is_empty() {
+      at = number % (model.size + 1)
+      song.insert_note(at, Note { pitch: 60, length: :quarter })
+      model.insert(at, false)
+    } else if kind == :remove {
+      song.remove_note(number % model.size)
+      _ = model.remove(number % model.size)
+    } else {
+      song.verses[0].toggle_note(number % model.size)
+      model[number % model.size] = not model[number % model.size]
+    }
+
+    expect List.filled_by(model.size, at => song.verses[0].left_out.has(at)) == model
+    expect song.verses.map(it => it.left_out.size) == [model.count(it => it), 0]
+  }
+}

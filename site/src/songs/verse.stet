@@ -2,10 +2,12 @@
 import json { Json }
 import ../fitting/lyrics { Syllable, syllables }
 import ../fitting/rules { Pin }
+import ../music/tune { Part, Tune }
 import ./change { is_typed_at }
 import ./revision { Revision }
 
-pub data Verse { key id: Int, text: Text = "", pins: List<Pin> = [] }
+// `left_out` has the positions of the notes that it's silent on.
+pub data Verse { key id: Int, text: Text = "", pins: List<Pin> = [], left_out: Set<Size> = Set() }
 
 pub Verse is Json {
   version = 2
@@ -48,6 +50,16 @@ spec fn is_same_pin(was: Pin, pin: Pin, sung: [Syllable]) -> Bool {
 
 spec fn is_nth_with_letters(sung: [Syllable], nth: Int, at: Size) -> Bool {
   at < sung.size and not sung[at].is_sign() and sung[..at].count(it => not it.is_sign()) == nth
+}
+
+// The tune that these words are fitted to.
+pub fn Verse.own_tune(self, tune: Tune, part: Part) -> Tune {
+  tune.for_part(part).without(@left_out)
+}
+
+// Leaves a note out, or gives it back.
+pub fn Verse.toggle_note(edit self, note: Size) {
+  if not @left_out.swap_remove(note) { @left_out.add(note) }
 }
 
 // `caret` is where the typing stopped. It tells which of several equal syllables is the new one.
