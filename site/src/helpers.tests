@@ -32,6 +32,26 @@ pub fn mark_refrain(tab: BrowserTab, note: Int) {
   tab.click("Refrain for this phrase")
 }
 
+pub const leave_out_button = "Leave out of the verse to sing"
+
+// Verses are counted from 1, as they are on the page.
+pub fn leave_out(tab: BrowserTab, verse: Int, note: Int) {
+  tab.type("Verse to sing", "verse {verse}")
+  tab.click(css("#note-{note}"))
+  tab.click(leave_out_button)
+}
+
+// Only the first verse sings the pickup.
+pub fn open_o_come() -> BrowserTab {
+  open_saved(Song {
+    tune: Tune { notes: notes("G4:4 G4:8 D4:4 G4:4 A4:8 D4:8"), pickup: 4 },
+    verses: [
+      Verse { id: 1, text: "O *come, all ye *faith-ful" },
+      Verse { id: 2, text: "*Sing, choirs of *an-gels" },
+    ],
+  })
+}
+
 pub fn open_saved(song: Song) -> BrowserTab {
   tab = open_tab("/")
   tab.store(:unsent, "song", json.encode(song))

@@ -7,13 +7,14 @@ import ./promises
 import ./rules { Pin, Place, Problem }
 import ./sounds { Sound }
 
-pub data Setting { syllables: List<Syllable>, pins: List<Pin>, fit: Fit }
+// `left_out` has the notes that are rests for this verse alone.
+pub data Setting { syllables: List<Syllable>, pins: List<Pin>, left_out: Set<Size> = Set(), fit: Fit }
 
-pub fn Setting.new(problem: Problem) -> Setting {
+pub fn Setting.new(problem: Problem, left_out: Set<Size> = Set()) -> Setting {
   claim result.syllables == problem.syllables and fitter.is_fair(problem, result.fit)
   claim result.shows(problem)
 
-  Setting { syllables: problem.syllables, pins: problem.pins, fit: fitter.fit(problem) }
+  Setting { syllables: problem.syllables, pins: problem.pins, left_out, fit: fitter.fit(problem) }
 }
 
 // What the views read from a setting: sounds that keep every promise, or none and a reason.
@@ -41,6 +42,8 @@ pub fn Setting.sound_of(self, syllable: Int) -> Sound? {
 }
 
 pub fn Setting.is_pinned(self, syllable: Int) -> Bool { @pins.any(pin => pin.syllable == syllable) }
+
+pub fn Setting.leaves_out(self, place: Place) -> Bool { @left_out.has(place.note) }
 
 pub fn Setting.is_misplaced(self, tune: Tune, sound: Sound) -> Bool {
   at = sound.begun() else return false
@@ -82,5 +85,9 @@ pub fn Setting.stretched_syllables(self) -> Int {
 }
 
 pub fn Setting.wordless_notes(self, tune: Tune, part: Part) -> Int {
-  @sounds().count(sound => sound.voice == :wordless and tune.notes[sound.place.note].part() == part)
+  @sounds().count(
+    sound => sound.voice == :wordless
+      and tune.notes[sound.place.note].part() == part
+      and not @leaves_out(sound.place)
+  )
 }

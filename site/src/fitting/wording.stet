@@ -23,7 +23,14 @@ pub fn explain(obstacle: Obstacle, tune: Tune, part: Part, verse: Setting) -> Te
     :too_many_syllables(extra) =>
       "It has {extra.with_noun("syllable", "syllables")} more than the tune can carry."
     :broken_word(syllable, note) => {
-      gap = if tune.notes[note].is_rest() { "rest" } else { "breath" }
+      gap = if verse.leaves_out(Place { note: Size(note) }) {
+        "note that’s left out"
+      } else if tune.notes[note].is_rest() {
+        "rest"
+      } else {
+        "breath"
+      }
+
       "The {gap} in {bar_name(tune, tune.start_of(note + 1) - 1)} would break “{word_at(verse.syllables, syllable)}”."
     }
     :pins => if verse.pins.first_where(it => is_others(tune, part, it.place)) is some(pin)
@@ -78,6 +85,10 @@ pub fn summarize(verse: Setting) -> Text {
   if verse.stretched_syllables() > 0 { parts.push("{verse.stretched_syllables()} stretched") }
   if verse.divided_notes() > 0 {
     parts.push("{verse.divided_notes().with_noun("note", "notes")} divided")
+  }
+
+  if verse.left_out.size > 0 {
+    parts.push("{verse.left_out.size.with_noun("note", "notes")} left out")
   }
 
   if verse.pins.size > 0 { parts.push(verse.pins.size.with_noun("pin", "pins")) }

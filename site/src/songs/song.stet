@@ -52,16 +52,21 @@ pub fn problem_for(tune: Tune, part: Part, words: Verse) -> Problem {
   Problem { tune: words.own_tune(tune, part), syllables: syllables(words.text), pins: words.pins }
 }
 
+fn verse_setting(tune: Tune, verse: Verse) -> Setting {
+  left_out = verse.left_out.filter(note => tune.notes.get(note)?.part() == :verses)
+  Setting(problem_for(tune, :verses, verse), left_out: left_out)
+}
+
 // Everything that the page draws, plays or prints of the verses comes from these.
 pub fn Song.settings(self) -> List<Setting> {
   claim result.size == @verses.size
-  claim every at, verse in @verses { result[at] == Setting(problem_for(@tune, :verses, verse)) }
+  claim every at, verse in @verses { result[at] == verse_setting(@tune, verse) }
   claim every at, verse in @verses { result[at].shows(problem_for(@tune, :verses, verse)) }
   claim every set in result {
     set.obstacle() is not none or keeps_to_part(@tune, :verses, set.syllables, set.sounds())
   }
 
-  @verses.map(verse => Setting(problem_for(@tune, :verses, verse)))
+  @verses.map(verse => verse_setting(@tune, verse))
 }
 
 // There's just this one, for all the verses.

@@ -24,6 +24,7 @@ pub type Action =
   | semitone(Int)
   | breath
   | slur
+  | leave_out
   | refrain
   | remove_note
   | nudge(Int)
@@ -57,6 +58,7 @@ fn list_commands() -> List<Command<Action>> {
     command(:semitone(-1), "shift+down", "Down a semitone"),
     command(:breath, ",", "Breath after"),
     command(:slur, "s", "Slur from the note before"),
+    command(:leave_out, "l", "Leave out of the verse to sing"),
     command(:refrain, "shift+r", "Refrain for this phrase"),
     command(:remove_note, "backspace", "Delete the note"),
     command(:remove_note, "delete", "Delete the note"),
@@ -106,6 +108,7 @@ pub fn is_possible(action: Action) -> Bool {
     :slur => selection.note is some(at)
       and melody.chosen?.pitch is not none
       and not editor.tune.starts_phrase(at)
+    :leave_out => melody.chosen?.part() == :verses
     :add_before | :remove_note => selection.note is not none
     :nudge(_) | :pin | :stress => selection.syllable is not none
   }
@@ -129,6 +132,7 @@ pub fn run(action: Action) {
     :slur => melody.change(
       note => note.stretch = if note.stretch == :required { :allowed } else { :required }
     )
+    :leave_out => melody.toggle_left_out()
     :refrain => melody.toggle_refrain()
     :remove_note => melody.remove()
     :nudge(way) => pinning.nudge(way)

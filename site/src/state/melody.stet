@@ -12,6 +12,9 @@ var pen = Length.quarter
 
 pub live chosen: Note? = selection.note.map(at => editor.tune.notes[at])
 
+// Whether the verse to sing is silent on the chosen note.
+pub live is_left_out = selection.note is some(at) and editor.settings[selection.verse].left_out.has(at)
+
 // A new note is as long as the one that it's added after.
 pub live length = @chosen?.length else @pen
 
@@ -59,6 +62,11 @@ pub fn change(make_change: fn(edit Note)) {
 pub fn toggle_refrain() {
   at = selection.note else return
   editor.change(song => song.tune.toggle_refrain(at))
+}
+
+pub fn toggle_left_out() {
+  at = selection.note else return
+  editor.change(song => song.verses[selection.verse].toggle_note(at))
 }
 
 pub fn set_length(wanted: Length) {

@@ -42,6 +42,7 @@ pub view NoteTools() {
       <Permissions/>
     </div>
     <div class="tool-group part">
+      <Tool does={:leave_out} is_on={melody.is_left_out}>"Leave out"</Tool>
       <Tool does={:refrain} is_on={melody.chosen?.part() == :refrain}>"Refrain"</Tool>
     </div>
   </div>

@@ -1,0 +1,135 @@
+// Leaving a note out of one verse, and what the cards say of it.
+import test_tabs { BrowserTab, css }
+import ./helpers {
+  leave_out, leave_out_button, mark_refrain, open_o_come, open_song, quarters, refrain_underlaid,
+  said, saved_song, strict, underlaid,
+}
+
+with test_tabs
+
+fn tallies(tab: BrowserTab) -> List<Text> { tab.texts(css(".tally")) }
+
+fn is_on(tab: BrowserTab) -> Bool { tab.attribute(leave_out_button, "aria-pressed") == "true" }
+
+// All that's shown of a verse's fit.
+fn fit_of(tab: BrowserTab, row: Int) -> List<Text> {
+  [underlaid(tab, row), tallies(tab)[row]] + said(tab, ".verse-{row}")
+}
+
+test "leaving the pickup out cures a misplaced stress, in that verse alone" {
+  tab = open_o_come()
+  (first, second) = (fit_of(tab, 0), fit_of(tab, 1))
+  expect said(tab, ".verse-1")[0] == "1 misplaced stress" and tab.is_disabled(leave_out_button)
+  leave_out(tab, 2, 0)
+  expect fit_of(tab, 1) == ["Sing,2 choirs3 of4 an5 gels6", "5 syllables · 1 note left out", "Fits"]
+  expect fit_of(tab, 0) == first and is_on(tab)
+  tab.type("Verse to sing", "verse 1")
+  expect not is_on(tab)
+  tab.type("Verse to sing", "verse 2")
+  tab.click(each(leave_out_button, "Undo"))
+  expect fit_of(tab, 1) == second and not is_on(tab)
+}
+
+test "L does the same, and each press is one step of Undo" {
+  tab = open_song(strict("C4 D4 E4"), ["one"])
+  tab.click(css("#note-0"))
+  for key in ["l", "right", "l", "l"] { tab.press(key) }
+  for expected in ["one2", "one3", "one2"] {
+    expect underlaid(tab, 0) == expected
+    tab.click("Undo")
+  }
+
+  expect underlaid(tab, 0) == "one1" and tab.is_disabled("Undo")
+}
+
+test "neither a rest nor a note of the refrain can be left out" {
+  tab = open_song("C4:4 r:4 [D4:4]", ["one"], refrain: "hey")
+  tab.click(css("#note-{each(1, 2)}"))
+  tab.press("l")
+  expect tab.is_disabled(leave_out_button) and tab.is_disabled("Undo")
+}
+
+fn open_four_notes() -> BrowserTab {
+  open_song(strict("C4 D4 E4 F4"), ["one two three", "red green blue white"])
+}
+
+test "a note that's left out isn't short of words, and can't carry any" {
+  tab = open_four_notes()
+  expect said(tab, ".verse-0") == ["Ends early", "1 note has no words yet."]
+  leave_out(tab, 1, 1)
+  fitted: List<Text> = ["one1 two3 three4", "3 syllables · 1 note left out", "Fits"]
+  expect fit_of(tab, 0) == fitted
+  leave_out(tab, 2, 1)
+  expect said(tab, ".verse-1") == ["Doesn’t fit", "It has 1 syllable more than the tune can carry."]
+  expect fit_of(tab, 0) == fitted and tallies(tab)[1] == "4 syllables · 1 note left out"
+}
+
+test "a verse divides the notes that it has left, and may leave out every one" {
+  tab = open_song(quarters("C4 D4"), ["one two"])
+  leave_out(tab, 1, 0)
+  expect fit_of(tab, 0) == ["one2 two+", "2 syllables · 1 note divided · 1 note left out", "Fits"]
+  leave_out(tab, 1, 1)
+  expect said(tab, ".verse-0")
+    == ["Doesn’t fit", "It has 2 syllables more than the tune can carry."]
+  expect tallies(tab) == ["2 syllables · 2 notes left out"]
+}
+
+test "the word that it would break is named" {
+  tab = open_song(strict("C4 D4 E4"), ["a-way"])
+  leave_out(tab, 1, 1)
+  expect said(tab, ".verse-0")
+    == ["Doesn’t fit", "The note that’s left out in bar 1 would break “a-way”."]
+}
+
+// The pitches that each verse leaves out.
+fn left_out(tab: BrowserTab) -> List<List<Int?>> {
+  song = saved_song(tab)
+  song.verses.map(verse => verse.left_out.map(at => song.tune.notes[at].pitch.map(it => Int(it))))
+}
+
+fn open_without_d4() -> BrowserTab {
+  tab = open_four_notes()
+  leave_out(tab, 1, 1)
+  tab
+}
+
+test "the choice stays on its note when another is inserted before it" {
+  tab = open_without_d4()
+  tab.click(css("#note-0"))
+  tab.click("Insert a note before")
+  expect left_out(tab) == [[62], []] and tallies(tab)[0].ends_with("1 note left out")
+}
+
+test "the choice stays with its verse when that's retyped" {
+  tab = open_without_d4()
+  tab.type("Verse 1", "four five six")
+  expect left_out(tab) == [[62], []] and underlaid(tab, 0) == "four1 five3 six4"
+}
+
+test "the choice stays with its verse when that's moved" {
+  tab = open_without_d4()
+  tab.focus("Move one two three")
+  for key in ["space", "down", "space"] { tab.press(key) }
+  expect left_out(tab) == [[], [62]] and underlaid(tab, 1) == "one1 two3 three4"
+}
+
+test "the choice goes with its note or its verse, and Undo brings both back" {
+  tab = open_without_d4()
+  for button in each(["Delete the note", "Add a verse"], ["Delete verse 1", "Add a verse"]) {
+    tab.click(button)
+  }
+
+  expect left_out(tab).all(it => it.is_empty()) and not tab.has_text(css(".verses"), "left out")
+  for _ in 0..2 { tab.click("Undo") }
+  expect left_out(tab) == [[62], []] and underlaid(tab, 0) == "one1 two3 three4"
+}
+
+test "the choice is set aside for as long as its note is the refrain's" {
+  tab = open_song(strict("C4, D4 E4"), ["one"], refrain: "hey ho")
+  leave_out(tab, 1, 1)
+  mark_refrain(tab, 1)
+  expect refrain_underlaid(tab) == "hey2 ho3" and tallies(tab) == ["2 syllables", "1 syllable"]
+  expect not is_on(tab)
+  mark_refrain(tab, 1)
+  expect is_on(tab) and tallies(tab)[1] == "1 syllable · 1 note left out"
+}
