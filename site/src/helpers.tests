@@ -125,6 +125,11 @@ pub fn carry(tab: BrowserTab, syllable: Str, to: Str) {
   tab.point_at(css(to), 13, 25)
 }
 
+pub fn drop_on(tab: BrowserTab, syllable: Str, note: Int) {
+  carry(tab, "#syllable-{syllable}", "#note-{note}")
+  tab.pointer_up()
+}
+
 // Sings along at one quarter a second, and reads what's lit halfway through each.
 pub fn lit_in_turn(tab: BrowserTab, quarter_count: Int) -> Text {
   tab.type("Tempo", "60")

@@ -1,8 +1,8 @@
 // Leaving a note out of one verse, and what the cards say of it.
 import test_tabs { BrowserTab, css }
 import ./helpers {
-  leave_out, leave_out_button, mark_refrain, open_o_come, open_song, quarters, refrain_underlaid,
-  said, saved_song, strict, underlaid,
+  drop_on, leave_out, leave_out_button, pinned, mark_refrain, open_o_come, open_song, quarters,
+  refrain_underlaid, said, saved_song, strict, underlaid,
 }
 
 with test_tabs
@@ -132,4 +132,40 @@ test "the choice is set aside for as long as its note is the refrain's" {
   expect not is_on(tab)
   mark_refrain(tab, 1)
   expect is_on(tab) and tallies(tab)[1] == "1 syllable · 1 note left out"
+}
+
+test "a drag to a note that's left out is refused, in that verse alone" {
+  tab = open_song(quarters("C4 D4 E4 F4"), ["one two", "red blue"])
+  leave_out(tab, 1, 2)
+  before = saved_song(tab)
+  drop_on(tab, "0-1", 2)
+  expect tab.has_text(css(".toast"), "It can’t go there. That note is left out of this verse.")
+  expect saved_song(tab) == before
+  drop_on(tab, "1-1", 2)
+  expect pinned(tab) == ["blue"] and underlaid(tab, 1) == "red1 blue3"
+}
+
+test "a nudge passes over a note that's left out, and stops before one at the end" {
+  tab = open_song(quarters("C4 D4 E4 F4 G4", limits: "!"), ["one two"])
+  for note in [2, 4] { leave_out(tab, 1, note) }
+  drop_on(tab, "0-1", 1)
+  for _ in 0..2 { tab.click("Pin it later") }
+  expect underlaid(tab, 0) == "one1 two4" and pinned(tab) == ["two"]
+  expect tab.has_text(css(".toast"), "There are no more notes for this verse that way.")
+}
+
+test "a pin on a note that's then left out blocks its verse, until one of them goes" {
+  tab = open_song(strict("C4 D4 E4"), ["one two"])
+  drop_on(tab, "0-1", 1)
+  leave_out(tab, 1, 1)
+  expect said(tab, ".verse-0")
+    == ["Doesn’t fit", "“two” is pinned to a note that is left out of this verse."]
+  expect tallies(tab) == ["2 syllables · 1 note left out · 1 pin"]
+  if each(true, false) {
+    tab.click(leave_out_button)
+    expect underlaid(tab, 0) == "one1 two2" and pinned(tab) == ["two"]
+  } else {
+    tab.click("Remove the 1 pin in the way")
+    expect underlaid(tab, 0) == "one1 two3" and pinned(tab) == []
+  }
 }

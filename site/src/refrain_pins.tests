@@ -1,15 +1,11 @@
 // Pins in a song that has a refrain.
 import test_tabs { BrowserTab, css }
 import ./helpers {
-  carry, mark_refrain, open_song, pinned, quarters, refrain_underlaid, said, saved_song, underlaid,
+  drop_on, mark_refrain, open_song, pinned, quarters, refrain_underlaid, said, saved_song,
+  underlaid,
 }
 
 with test_tabs
-
-fn drop_on(tab: BrowserTab, syllable: Str, note: Int) {
-  carry(tab, "#syllable-{syllable}", "#note-{note}")
-  tab.pointer_up()
-}
 
 // "two" is pinned to E4.
 fn open_around_hey() -> BrowserTab {

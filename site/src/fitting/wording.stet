@@ -33,10 +33,13 @@ pub fn explain(obstacle: Obstacle, tune: Tune, part: Part, verse: Setting) -> Te
 
       "The {gap} in {bar_name(tune, tune.start_of(note + 1) - 1)} would break “{word_at(verse.syllables, syllable)}”."
     }
-    :pins => if verse.pins.first_where(it => is_others(tune, part, it.place)) is some(pin)
-        and verse.syllables.get(pin.syllable) is some(stray) {
-      "“{stray.bare()}” is pinned to a note that belongs to {part_name(part.other())}."
-    } else {
+    :pins => {
+      for pin in verse.pins {
+        stray = verse.syllables.get(pin.syllable) else continue
+        reason = why_closed(tune, part, verse, pin.place) else continue
+        return "“{stray.bare()}” is pinned to a note that {reason}."
+      }
+
       "The pins would leave some notes with too many syllables, or too few."
     }
   }
@@ -50,12 +53,15 @@ pub fn explain_refusal(
   verse: Setting,
   place: Place,
 ) -> Text {
-  if is_others(tune, part, place) { return "That note belongs to {part_name(part.other())}." }
+  if why_closed(tune, part, verse, place) is some(reason) { return "That note {reason}." }
   explain(obstacle, tune, part, verse)
 }
 
-fn is_others(tune: Tune, part: Part, place: Place) -> Bool {
-  tune.notes.get(place.note)?.part() == part.other()
+// Why these words can't have the note at this place, if other words can.
+fn why_closed(tune: Tune, part: Part, verse: Setting, place: Place) -> Text? {
+  if verse.leaves_out(place) { return "is left out of this verse" }
+  if tune.notes.get(place.note)?.part() != part.other() { return none }
+  "belongs to {part_name(part.other())}"
 }
 
 pub fn part_name(part: Part) -> Text { "the {part.name}" }

@@ -7,9 +7,9 @@ import ./song { Song, Stanza }
 pub type Nudge = pinned(Song) | refused(Obstacle, Place) | at_end
 
 // Pins a syllable at the nearest place to `from` that works, earlier for -1 or later for 1. It
-// passes over the other part's notes.
+// passes over the other part's notes, and those that are left out.
 pub fn nudge(song: Song, stanza: Stanza, syllable: Size, from: Place, way: Int) -> Nudge {
-  places = open_places(song.tune.for_part(stanza.part()))
+  places = open_places(song.words(stanza).own_tune(song.tune, stanza.part()))
   here = places.find(from) else panic("a syllable is on an open place")
   var next = copy song, outcome = Nudge.at_end
   for distance in 1..places.size {

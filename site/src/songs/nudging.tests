@@ -27,6 +27,7 @@ test "a nudge goes to the nearest place that a drag could" (
   words: (u8, u8),
   drops: Few<(u8, u8, Bool)>,
   is_refrain: Bool,
+  left_out: Few<u8>,
 ) {
   set_time_limit(120s)
   var melody = List<Note>()
@@ -39,6 +40,7 @@ test "a nudge goes to the nearest place that a drag could" (
   text = "{"la-".repeat(words.0 % 3)}la {"la-".repeat(9 - words.1 % 10)}la"
   typed = Verse { id: 1, text }
   var song = Song { tune: Tune { notes: melody }, verses: [typed], refrain: typed }
+  for note in left_out { song.verses[0].toggle_note(note % melody.size) }
   stanza: Stanza = if is_refrain { :refrain } else { :verse(0) }
   count = song.settings()[0].syllables.size
   for (syllable, note, is_second) in drops {

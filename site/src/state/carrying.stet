@@ -15,9 +15,11 @@ live drag = dragging.drag<(Stanza, Int)>(
   on.cancel: @target = none,
 )
 
+live words = editor.current.words(selection.stanza)
+
 pub var target: Place? = none
 pub live is_lifted = @drag.is_lifted
-pub live places = open_places(editor.tune.for_part(selection.stanza.part()))
+pub live places = open_places(@words.own_tune(editor.tune, selection.stanza.part()))
 
 pub fn press(stanza: Stanza, syllable: Int, event: PointerEvent) {
   @drag.begin((stanza, syllable), event.handle)
@@ -34,7 +36,7 @@ fn place_under(pointer: dragging.Point) -> Place? {
     box = page.rect("#system-{line.index}") else continue
     if box.x <= pointer.x <= box.x + box.width and box.y <= pointer.y <= box.y + box.height {
       x = (pointer.x - box.x) * line.system.width / box.width
-      return line.system.nearest(@places, selection.stanza.part(), x)
+      return line.system.nearest(@places, selection.stanza.part(), @words.left_out, x)
     }
   }
 
