@@ -29,8 +29,8 @@ body { background: var(--desk) }
 .passage { font-size: 12px; font-weight: 700 }
 .verse-number { font-size: 14px; font-weight: 700; fill: var(--verse, currentColor) }
 .hyphen, .extender { stroke: var(--verse, currentColor); stroke-width: 1.1 }
-.cue { color: var(--verse, currentColor); fill: currentColor }
-.cue .pen { stroke-width: 2.2 }
+.cue, .small-rest { color: var(--verse, currentColor); fill: currentColor }
+.cue .pen, .small-rest .pen { stroke-width: 2.2 }
 
 /* Each verse has a color, and so has the refrain, in the score and on its card. */
 .verse-0 { --verse: light-dark(#1b6b78, #72c9d6) }

@@ -1,4 +1,4 @@
-// Leaving a note out of one verse, and what the cards say of it.
+// Leaving a note out of one verse, and what the cards and the score show of it.
 import test_tabs { BrowserTab, css }
 import ./helpers {
   drop_on, leave_out, leave_out_button, pinned, mark_refrain, open_o_come, open_song, quarters,
@@ -16,6 +16,13 @@ fn fit_of(tab: BrowserTab, row: Int) -> List<Text> {
   [underlaid(tab, row), tallies(tab)[row]] + said(tab, ".verse-{row}")
 }
 
+// The score's only small rest is this one, and it's under this head.
+fn expect_one_rest(tab: BrowserTab, selector: Str, head: Int) {
+  expect tab.count(css(".small-rest")) == 1
+  (rest, note) = (tab.bounding_box(css(selector)), tab.bounding_boxes(css(".head"))[head])
+  expect note.x < rest.x + rest.width / 2.0 < note.x + note.width and rest.y > note.y + note.height
+}
+
 test "leaving the pickup out cures a misplaced stress, in that verse alone" {
   tab = open_o_come()
   (first, second) = (fit_of(tab, 0), fit_of(tab, 1))
@@ -23,11 +30,12 @@ test "leaving the pickup out cures a misplaced stress, in that verse alone" {
   leave_out(tab, 2, 0)
   expect fit_of(tab, 1) == ["Sing,2 choirs3 of4 an5 gels6", "5 syllables · 1 note left out", "Fits"]
   expect fit_of(tab, 0) == first and is_on(tab)
+  expect_one_rest(tab, ".verse-1 .small-rest.quarter", 0)
   tab.type("Verse to sing", "verse 1")
   expect not is_on(tab)
   tab.type("Verse to sing", "verse 2")
   tab.click(each(leave_out_button, "Undo"))
-  expect fit_of(tab, 1) == second and not is_on(tab)
+  expect fit_of(tab, 1) == second and not is_on(tab) and tab.count(css(".small-rest")) == 0
 }
 
 test "L does the same, and each press is one step of Undo" {
@@ -62,6 +70,7 @@ test "a note that's left out isn't short of words, and can't carry any" {
   leave_out(tab, 2, 1)
   expect said(tab, ".verse-1") == ["Doesn’t fit", "It has 1 syllable more than the tune can carry."]
   expect fit_of(tab, 0) == fitted and tallies(tab)[1] == "4 syllables · 1 note left out"
+  expect_one_rest(tab, ".verse-0 .small-rest.quarter", 1)
 }
 
 test "a verse divides the notes that it has left, and may leave out every one" {
@@ -113,6 +122,12 @@ test "the choice stays with its verse when that's moved" {
   expect left_out(tab) == [[], [62]] and underlaid(tab, 1) == "one1 two3 three4"
 }
 
+test "the small rest follows its note's length" {
+  tab = open_without_d4()
+  tab.click("Length: half")
+  expect_one_rest(tab, ".verse-0 .small-rest.half", 1)
+}
+
 test "the choice goes with its note or its verse, and Undo brings both back" {
   tab = open_without_d4()
   for button in each(["Delete the note", "Add a verse"], ["Delete verse 1", "Add a verse"]) {
@@ -129,7 +144,7 @@ test "the choice is set aside for as long as its note is the refrain's" {
   leave_out(tab, 1, 1)
   mark_refrain(tab, 1)
   expect refrain_underlaid(tab) == "hey2 ho3" and tallies(tab) == ["2 syllables", "1 syllable"]
-  expect not is_on(tab)
+  expect not is_on(tab) and tab.count(css(".small-rest")) == 0
   mark_refrain(tab, 1)
   expect is_on(tab) and tallies(tab)[1] == "1 syllable · 1 note left out"
 }

@@ -1,5 +1,5 @@
 import test_tabs { css }
-import ./helpers { open_song }
+import ./helpers { leave_out, open_o_come, open_song }
 
 with test_tabs
 
@@ -33,4 +33,20 @@ test "large print takes more lines, and only the sheet reaches the paper" {
   tab.set_printing(true)
   expect tab.count(css(".printout .system")) == 2
   expect not tab.is_visible("Large print") and not tab.is_visible(css("#score"))
+}
+
+test "both sizes have a small rest and its footnote, unless its verse is unticked" {
+  tab = open_o_come()
+  leave_out(tab, 2, 0)
+  tab.click("Print sheet")
+  if each(false, true) { tab.click("Large print") }
+  expect tab.count(css(".printout .small-rest.quarter")) == 1
+    and tab.count(css(".printout .head")) == 6
+  expect tab.has_text(
+    css(".footnote"),
+    "A small rest shows that its verse leaves out the note above it.",
+  )
+  tab.click(css(".options label:nth-child(2) input"))
+  expect tab.count(css(".printout .small-rest")) == 0
+    and not tab.has_text(css(".printout"), "small rest")
 }

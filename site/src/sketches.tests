@@ -57,6 +57,13 @@ pub fn Sketch.song_with_refrain(self) -> (Song, List<List<Lyric>>, List<Lyric>) 
   (Song { tune, verses: [first, second], refrain }, [first_lyrics, second_lyrics], refrain_lyrics)
 }
 
+// A first verse that's written for the notes that it has left.
+pub fn Sketch.verse_without(self, left_out: Set<Size>) -> Verse {
+  var notes = sung_by(@song_with_refrain().0.tune.notes, false)
+  for at in left_out { notes[at].pitch = none }
+  Verse { ..write_verse(1, notes, @steps.map(step => step.wishes.0)).0, left_out }
+}
+
 fn sung_by(notes: [Note], is_refrain: Bool) -> List<Note> {
   notes.map(note => if note.is_refrain == is_refrain { note } else { Note { ..note, pitch: none } })
 }

@@ -3,7 +3,8 @@ import test_tabs { BoundingBox, BrowserTab, css }
 import unicode
 import ./helpers { open_saved, open_song }
 import ./music/pitch { KeySignature }
-import ./music/tune { Note, Tune }
+import ./music/shorthand
+import ./music/tune { Length, Note, Tune }
 import ./songs/song { Song }
 import ./songs/verse { Verse }
 
@@ -78,6 +79,15 @@ fn expect_headings_clear(tab: BrowserTab, part: Str, marks: [BoundingBox]) {
   }
 }
 
+fn expect_rests_clear(tab: BrowserTab, part: Str, marks: [BoundingBox]) {
+  rests = boxes(tab, part, ".small-rest")
+  expect_apart(
+    rests,
+    marks + boxes(tab, part, ".cue, .extender, .hyphen, .squiggle, .pin, .verse-number"),
+  )
+  for at, rest in rests { expect_apart([rest], rests[at + 1..]) }
+}
+
 fn expect_clear(tab: BrowserTab, part: Str) {
   // A ledger line is drawn as a barline.
   music = boxes(tab, part, ".head, .barline, .sharp, .flat, .natural") + slur_pieces(tab, part)
@@ -88,6 +98,7 @@ fn expect_clear(tab: BrowserTab, part: Str) {
     music + words + boxes(tab, part, ".extender, .hyphen, .squiggle"),
   )
   for at, word in words { expect_apart([word], words[at + 1..]) }
+  if tab.count(css("{part} .small-rest")) > 0 { expect_rests_clear(tab, part, music + words) }
   if tab.count(css("{part} .passage")) > 0 { expect_headings_clear(tab, part, music + words) }
 }
 
@@ -156,6 +167,40 @@ test "the marks are clear of each other in any song with a refrain" (drawn: Draw
     verses: [
       Verse { id: 1, text: drawn.verses.0.text },
       Verse { id: 2, text: drawn.verses.1.text },
+    ],
+    refrain: Verse { id: 0, text: drawn.verses.2.text },
+  })
+
+  expect_clear_on_screen_and_sheet(tab)
+}
+
+test "a small rest of any length is clear of a low note, of words and of the small notes below" {
+  set_time_limit(180s)
+  length = each(Length.all)
+  tab = open_saved(Song {
+    tune: Tune { notes: shorthand.notes("G3:1 G#3:{length.ticks} G3:1") },
+    verses: [
+      Verse { id: 1, text: "Ŵy gy", left_out: Set.of([Size(1)]) },
+      Verse { id: 2, text: "Ŵy ".repeat(if length == :sixteenth { 3 } else { 4 }) },
+      Verse { id: 3, text: "jy", left_out: Set.of([Size(0), Size(1)]) },
+    ],
+  })
+
+  expect boxes(tab, ".score", ".small-rest").size == 3
+  expect_clear_on_screen_and_sheet(tab)
+}
+
+test "the marks are clear of each other in any song that leaves notes out" (
+  drawn: Drawn,
+  chosen: (u8, u8),
+) {
+  set_time_limit(180s)
+  (first, second) = (Size(chosen.0 % drawn.notes.size), Size(chosen.1 % drawn.notes.size))
+  tab = open_saved(Song {
+    tune: Tune { notes: drawn.notes, key: drawn.key },
+    verses: [
+      Verse { id: 1, text: drawn.verses.0.text, left_out: Set.of([first]) },
+      Verse { id: 2, text: drawn.verses.1.text, left_out: Set.of([second]) },
     ],
     refrain: Verse { id: 0, text: drawn.verses.2.text },
   })

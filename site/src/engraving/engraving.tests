@@ -2,6 +2,7 @@ import ../fitting/lyrics { syllables }
 import ../fitting/performance { with_refrain }
 import ../fitting/rules { Problem }
 import ../music/shorthand { notes }
+import ../music/tune { Length }
 import ../sketches { Sketch, barlines_before }
 import ../songs/samples
 import ../songs/song { Song, problem_for }
@@ -283,5 +284,58 @@ test "on any tune, the ball lands on each syllable of the verse and the refrain,
     }
 
     expect landed == written.sorted_by(it => (it.0, it.1))
+  }
+}
+
+test "a slur is dashed if a verse leaves out a note under it" {
+  song = Song {
+    tune: Tune { notes: notes("C4:4 D4:4{each("", "~")}") },
+    verses: [
+      Verse { id: 1, text: "ah" },
+      Verse { id: 2, text: "oh", left_out: Set.of([each(Size(0), Size(1))]) },
+    ],
+  }
+
+  expect engrave(song.tune, song.settings(), no_refrain, 900.0)[0].slurs.map(it => it.stroke)
+    == [:dashed]
+}
+
+test "on any tune, a verse that fits has a small rest for each note that it leaves out" (
+  sketch: Sketch,
+  width: Width,
+  chosen: List<u8>,
+) {
+  var song = sketch.song_with_refrain().0
+  if song.tune.notes.is_empty() { return }
+
+  // The first verse is written to fit what's left. The second takes its chance.
+  left_out = Set.of(chosen.map(it => Size(it % song.tune.notes.size)))
+  song.verses[0] = sketch.verse_without(left_out)
+  song.verses[1].left_out = left_out
+  verses = song.settings()
+  expect verses[0].obstacle() is none
+  lines = engrave(song.tune, verses, song.refrain_setting(), F64(width))
+  for at, verse in verses {
+    var drawn = List<(Int, Length)>(), expected = List<(Int, Length)>()
+    for line in lines {
+      row = line.rows.get(at) else continue
+      for (x, length) in row.rests {
+        column = line.system.columns.first_where(it => it.x == x) else panic("it's in one")
+        drawn.push((column.start, length))
+        for (from, to) in spans(row) + spans(line.refrain else Row {}) {
+          expect to < x - 8.0 or x + 8.0 < from
+        }
+      }
+    }
+
+    for index, note in song.tune.notes {
+      if left_out.has(index)
+          and is_refrain_at(song.tune, index) == false
+          and verse.obstacle() is none {
+        expected.push((song.tune.start_of(index), note.length))
+      }
+    }
+
+    expect drawn == expected
   }
 }

@@ -11,12 +11,13 @@ pub data Slur { stroke: Stroke, heads: List<(F64, Int)> }
 
 // For each note, the slur that joins it to the note before, if there's one.
 pub fn joins(tune: Tune, verses: [Setting]) -> List<Stroke?> {
-  var held = Set<Int>(), begun = Set<Int>()
+  var held = Set<Int>(), cut = Set<Int>()
   for verse in verses {
     for sound in verse.sounds() {
       match sound.voice {
         :holds(_) => held.add(sound.place.note)
-        :begins(_) => begun.add(sound.place.note)
+        :begins(_) => cut.add(sound.place.note)
+        :wordless if verse.leaves_out(sound.place) => cut.add(sound.place.note)
         :wordless => {}
       }
     }
@@ -24,7 +25,7 @@ pub fn joins(tune: Tune, verses: [Setting]) -> List<Stroke?> {
 
   List.filled_by(tune.notes.size, note => {
     if not held.has(note) and not tune.is_slurred(note) { return none }
-    if begun.has(note) { Stroke.dashed } else { Stroke.solid }
+    if cut.has(note) { Stroke.dashed } else { Stroke.solid }
   })
 }
 

@@ -80,13 +80,15 @@ fn bottoms(row: Row) -> List<Edge> {
   words(row) + lines
 }
 
-// The bottom of each word, from the baseline. A verse that doesn't fit has a notice in their place.
+// The bottom of each word, from the baseline. A small rest takes the room of a short one. A verse
+// that doesn't fit has a notice in their place.
 fn words(row: Row) -> List<Edge> {
   if row.notice is some(x) {
     return [Edge { left: x, right: x + notice_width, y: word_drop }]
   }
 
-  row.labels.map(label => Edge {
+  rests = row.rests.map(((x, _)) => Edge { left: x - 9.0, right: x + 9.0, y: word_drop })
+  rests + row.labels.map(label => Edge {
     left: min(label.left(), label.x - 9.0),
     right: max(label.right(), label.x + 9.0),
     y: if label.is_misplaced { squiggle_drop } else { word_drop },

@@ -39,7 +39,9 @@ pub fn System.x_of(self, place: Place) -> F64? {
 // drop on one of those is refused, and doesn't land somewhere else.
 pub fn System.nearest(self, places: [Place], part: Part, left_out: Set<Size>, x: F64) -> Place? {
   targets = @columns.filter(
-    it => it.part == part.other() or left_out.has(it.note) or (it.place is some(place) and places.has(place))
+    it => it.part == part.other()
+      or left_out.has(it.note)
+      or (it.place is some(place) and places.has(place))
   )
   column = try targets.min_by(it => (it.x - x).abs())
   column.place else Place { note: column.note }

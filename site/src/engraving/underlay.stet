@@ -25,13 +25,14 @@ pub fn Label.left(self) -> F64 { @x - @width / 2.0 }
 pub fn Label.right(self) -> F64 { @x + @width / 2.0 }
 
 // An extender is the line that follows the last syllable of a word for as long as it's held.
-// `notice` is where it's said that the words don't fit. `baseline` is set once the rows are
-// stacked.
+// `rests` has the x and the length of each note that's left out. `notice` is where it's said that
+// the words don't fit. `baseline` is set once the rows are stacked.
 pub data Row {
   notice: F64? = none,
   labels: List<Label> = [],
   hyphens: List<F64> = [],
   extenders: List<(F64, F64)> = [],
+  rests: List<(F64, Length)> = [],
   baseline: F64 = 0.0,
 }
 
@@ -57,6 +58,7 @@ pub fn row_under(tune: Tune, system: System, verse: Setting) -> Row {
         row.hyphens.push(x)
         open_end = none
       }
+      :wordless if verse.leaves_out(sound.place) => row.rests.push((x, sound.length))
       :wordless => {}
     }
   }

@@ -8,7 +8,12 @@ import ./rules { Pin, Place, Problem }
 import ./sounds { Sound }
 
 // `left_out` has the notes that are rests for this verse alone.
-pub data Setting { syllables: List<Syllable>, pins: List<Pin>, left_out: Set<Size> = Set(), fit: Fit }
+pub data Setting {
+  syllables: List<Syllable>,
+  pins: List<Pin>,
+  left_out: Set<Size> = Set(),
+  fit: Fit,
+}
 
 pub fn Setting.new(problem: Problem, left_out: Set<Size> = Set()) -> Setting {
   claim result.syllables == problem.syllables and fitter.is_fair(problem, result.fit)

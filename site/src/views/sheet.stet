@@ -16,12 +16,12 @@ fn is_printable(verse: Setting) -> Bool {
 }
 
 pub view SheetDialog(on.close) {
-  var left_out = Set<Int>()
+  var unticked = Set<Int>()
   var is_large = false
 
   live printed = List
     .filled_by(editor.settings.size, at => Int(at))
-    .filter(at => is_printable(editor.settings[at]) and not @left_out.has(at))
+    .filter(at => is_printable(editor.settings[at]) and not @unticked.has(at))
   live lines = engrave(
     editor.tune,
     @printed.map(at => editor.settings[at]),
@@ -37,7 +37,7 @@ pub view SheetDialog(on.close) {
             type="checkbox"
             checked={@printed.has(at)}
             disabled={not is_printable(verse)}
-            on.change={if checked { _ = @left_out.swap_remove(at) } else { _ = @left_out.add(at) }}
+            on.change={if checked { _ = @unticked.swap_remove(at) } else { _ = @unticked.add(at) }}
           />
           "Verse {at + 1}"
         </label>
@@ -98,6 +98,9 @@ view Footnote(lines: [Line]) {
   <p class="footnote">
     if lines.any(line => line.slurs.any(slur => slur.stroke == :dashed)) {
       "A dashed slur is for some verses only. "
+    }
+    if lines.any(line => line.rows.any(row => not row.rests.is_empty())) {
+      "A small rest shows that its verse leaves out the note above it. "
     }
     if lines.any(line => line.refrain?.has_cues() == true) {
       "Small notes show how the words below them divide a note."
