@@ -56,5 +56,6 @@ body { background: var(--desk) }
 
 @media (max-width: 560px) {
   .guide { font-size: 0.72rem }
+  .tools { column-gap: 0.25rem }
   .tool-group .tool { min-width: 1.8rem; padding-inline: 0.3rem; font-size: 0.8rem }
 }

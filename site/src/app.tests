@@ -26,6 +26,12 @@ test "the page fits a phone and a small laptop" {
   expect not tab.overflows_horizontally(css("html"))
 }
 
+test "the tools take two rows on a phone" {
+  tab = open_tab("/")
+  tab.resize(360, 800)
+  expect Set.of(tab.bounding_boxes(css(".tool-group")).map(it => it.y.to_int())).size == 2
+}
+
 test "nothing that's pressed or typed makes the page panic" {
   set_time_limit(180s)
   open_tab("/").run_random_steps(150)

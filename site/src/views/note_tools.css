@@ -10,7 +10,7 @@ svg { width: 1.15rem; height: 1.5rem; fill: currentColor }
 .piano button:focus-visible { outline: 3px solid #1f5f6b; outline-offset: -3px }
 .piano .black:focus-visible { outline-color: #72c9d6 }
 
-/* On a phone, Refrain goes beside the lengths, so that the tools take only two rows. */
+/* On a phone, Leave out and Refrain go beside the lengths, so that the tools take only two rows. */
 @media (max-width: 560px) {
   .tool-group:first-child, .part { order: -1 }
 }
