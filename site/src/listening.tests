@@ -1,7 +1,10 @@
 // Listens to the preview, and compares what's heard with what's written.
 import test_tabs { BrowserTab, wait }
 import ./fitting/rules { Place }
-import ./helpers { four_bars, open_saved, open_song, saved_song, strict, two_verses }
+import ./helpers {
+  four_bars, leave_out, mark_refrain, open_o_come, open_saved, open_song, saved_song, strict,
+  two_verses,
+}
 import ./music/tune { Length, Note, Tune }
 import ./sketches { Sketch }
 import ./songs/song { Song }
@@ -58,8 +61,9 @@ fn expect_heard(start: F64, expected: [Written]) {
   }
 }
 
-// Returns when it began.
+// Returns when it began. It first waits out the sample of any note that has just been chosen.
 fn start_singing(tab: BrowserTab, tempo: Int) -> F64 {
+  wait(1s)
   tab.type("Tempo", "{tempo}")
   start = now()
   tab.click("Sing along")
@@ -176,6 +180,35 @@ test "every note is played though the refrain doesn't fit" {
     List.filled_by(16, at => written(hertz[at], 0.4 * F64(at), [0.4])),
     tempo: 150,
   )
+}
+
+test "a verse is silent for the length of a note that it leaves out, and the others sing it" {
+  tab = open_o_come()
+  leave_out(tab, 2, 0)
+  (d4, g4) = (293.66, 392.0)
+  both = [
+    written(g4, 1.0, [2.0]),
+    written(d4, 3.0, [1.0]),
+    written(g4, 4.0, [1.0]),
+    written(a4, 5.0, [2.0]),
+    written(d4, 7.0, [2.0]),
+  ]
+  expect_preview(tab, both)
+  tab.type("Verse to sing", "verse 1")
+  expect_preview(tab, [written(g4, 0.0, [1.0])] + both)
+}
+
+test "a note that's left out is silent in a tie, and after the verse's end" {
+  tab = open_song("A4:4 A4:4~, C5:4 C5:4", ["ah"])
+  for note in [1, 3] { leave_out(tab, 1, note) }
+  expect_preview(tab, [written(a4, 0.0, [1.0]), written(c5, 2.0, [1.0])])
+}
+
+test "a note that was left out is heard once it's the refrain's, whether or not that fits" {
+  tab = open_song("A4:4, C5:4!", ["one"], refrain: each("hey", "hey ho"))
+  leave_out(tab, 1, 1)
+  mark_refrain(tab, 1)
+  expect_preview(tab, [written(a4, 0.0, [1.0]), written(c5, 1.0, [1.0])])
 }
 
 // Every frame has to be drawn, so these are short.

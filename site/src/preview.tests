@@ -1,5 +1,5 @@
 import test_tabs { BrowserTab, css, wait }
-import ./helpers { lit_in_turn, open_hey_ho, open_song }
+import ./helpers { leave_out, lit_in_turn, open_hey_ho, open_o_come, open_song, strict, underlaid }
 
 with test_tabs
 
@@ -86,4 +86,22 @@ test "the ball goes up to the refrain's row, and back to the verse's" {
     expect 15.0 < number(tab, word, "y") - number(tab, ".ball", "cy") < 30.0
     wait(1s)
   }
+}
+
+test "nothing is lit for a note that's left out, and the verse ends when the others do" {
+  (verse, lit) = each(
+    (1, "O come, come, all ye faith faith ful ful"),
+    (2, " Sing, Sing, choirs of an an gels gels"),
+  )
+  tab = open_o_come()
+  leave_out(tab, 2, 0)
+  tab.type("Verse to sing", "verse {verse}")
+  expect lit_in_turn(tab, 9) == lit
+}
+
+test "a verse can leave out the note just after the refrain" {
+  tab = open_song(strict("C4 D4, [E4 F4], G4 A4"), ["one two three"], refrain: "hey ho")
+  leave_out(tab, 1, 4)
+  expect underlaid(tab, 0) == "one1 two2 three6"
+  expect lit_in_turn(tab, 6) == "one two hey ho  three"
 }

@@ -19,11 +19,14 @@ live sung: List<Sound> = with_refrain(
   editor.refrain.sounds(),
 )
 
+// A note that's left out isn't struck, as one that merely has no words is.
+live heard_tune = editor.tune.without(editor.current.verses[selection.verse].left_out)
+
 live ticks_per_second = F64(editor.tune.tempo * ticks_per_quarter) / 60.0
 
 live position: Int? = if @tick is some(now) { sound_at(@sung, now) } else { none }
 live sounding: Sound? = @position.map(at => @sung[at])
-live tone: Tone? = if @position is some(at) { tone_at(editor.tune, @sung, at) } else { none }
+live tone: Tone? = if @position is some(at) { tone_at(@heard_tune, @sung, at) } else { none }
 
 pub live is_playing = @tick is not none
 pub live can_play = not @sung.is_empty()
