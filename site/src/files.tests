@@ -1,6 +1,7 @@
 import test_tabs { BrowserTab, css, open_tab }
 import ./helpers {
-  lit_in_turn, open_hey_ho, open_song, pinned, refrain_underlaid, saved_song, underlaid,
+  leave_out, lit_in_turn, open_hey_ho, open_o_come, open_song, pinned, refrain_underlaid,
+  saved_song, underlaid,
 }
 
 with test_tabs
@@ -139,6 +140,33 @@ test "a song from before refrains opens with the same fit and pin, and no refrai
 
   expect underlaid(tab, 0) == "one1 two3 three4" and pinned(tab) == ["two"]
   expect tab.count(css(".verse-card")) == 1 and tab.count(css(".passage, .refrain-row")) == 0
+}
+
+test "a note is still left out of its own verse after a reload, and in a file" {
+  first = open_o_come()
+  leave_out(first, 2, 0)
+  for button in ["Songs", "Save to a file"] { first.click(button) }
+  tab = if each(false, true) { open_file("friend", first.downloads()[0].body) } else { first }
+  tab.reload()
+  expect tab.texts(css(".tally")) == ["6 syllables", "5 syllables · 1 note left out"]
+  expect underlaid(tab, 0) == "O1 come,2 all3 ye4 faith5 ful6"
+  expect underlaid(tab, 1) == "Sing,2 choirs3 of4 an5 gels6"
+}
+
+// This is what the page saved before notes could be left out. It showed "one1 two3" and "hey4 ho6".
+const before_leaving_out = `{"title":"","credit":"","tune":{"notes":[{"pitch":60,"length":"quarter","has_breath":false,"may_divide":false,"stretch":"allowed","is_refrain":false},{"pitch":62,"length":"quarter","has_breath":false,"may_divide":false,"stretch":"allowed","is_refrain":false},{"pitch":64,"length":"quarter","has_breath":true,"may_divide":false,"stretch":"allowed","is_refrain":false},{"pitch":65,"length":"quarter","has_breath":false,"may_divide":false,"stretch":"allowed","is_refrain":true},{"pitch":67,"length":"quarter","has_breath":false,"may_divide":false,"stretch":"allowed","is_refrain":true},{"pitch":69,"length":"quarter","has_breath":false,"may_divide":false,"stretch":"allowed","is_refrain":true}],"meter":"four_four","pickup":0,"key":0,"tempo":96},"verses":[{"stet_version":2,"id":1,"text":"one two","pins":[{"syllable":1,"place":{"note":2,"is_second":false},"letter":0}]}],"refrain":{"stet_version":2,"id":0,"text":"hey ho","pins":[{"syllable":1,"place":{"note":5,"is_second":false},"letter":0}]}}`
+
+test "an older song with pins and a refrain opens with the same fits, and nothing left out" {
+  is_from_file = each(false, true)
+  tab = if is_from_file { open_file("hers", before_leaving_out.bytes) } else { open_tab("/") }
+  if not is_from_file {
+    tab.store(:unsent, "song", before_leaving_out)
+    tab.reload()
+  }
+
+  expect underlaid(tab, 0) == "one1 two3" and refrain_underlaid(tab) == "hey4 ho6"
+  expect tab.texts(css(".tally")) == List.filled(2, "2 syllables · 1 stretched · 1 pin")
+  expect pinned(tab) == ["two", "ho"] and tab.count(css(".small-rest")) == 0
 }
 
 fn open_damaged(text: Str) -> BrowserTab {
