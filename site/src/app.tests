@@ -1,5 +1,5 @@
 import test_tabs { css, open_tab }
-import ./helpers { open_song }
+import ./helpers { leave_out, open_song }
 
 with test_tabs
 
@@ -16,6 +16,7 @@ test "the help lists the keys, which do nothing while it's open" {
   expect tab.has_text(css("dialog"), "Add the nearest G")
   expect tab.has_text(css("dialog"), "Hyphens that stand alone, first or last on a line")
   expect tab.has_text(css("dialog"), "to give its phrase to the refrain, or back to the verses")
+  expect tab.has_text(css("dialog"), "Press it again to give the note back.")
   for key in ["g", "escape"] { tab.press(key) }
   expect tab.count(css("dialog")) == 0 and tab.is_disabled("Undo")
 }
@@ -41,6 +42,13 @@ test "nor does it in a song with a refrain" {
   set_time_limit(180s)
   open_song("C4:4 D4:4, [E4:4 r:4 F4:8] G4:4", ["a-way now", "go"], refrain: "hey ho")
     .run_random_steps(150)
+}
+
+test "nor does it in a song that leaves notes out" {
+  set_time_limit(180s)
+  tab = open_song("C4:4 D4:4 E4:4~, [F4:8] G4:4", ["a-way now", "go"], refrain: "hey")
+  for (verse, note) in [(1, 4), (2, 1)] { leave_out(tab, verse, note) }
+  tab.run_random_steps(150)
 }
 
 test "Deck the Halls is a sample, with three verses and a refrain in four passages" {

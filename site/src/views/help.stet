@@ -16,6 +16,7 @@ pub view HelpDialog(on.close) {
       <div><ScoreHelp/></div>
     </div>
     <RefrainHelp/>
+    <LeavingOutHelp/>
     <h3>"Keys"</h3>
     <p>"Tab stops on the piano. There, Left and Right pick a key, and Enter adds its note."</p>
     <shortcuts.Sheet class="keys" commands={commands.all}/>
@@ -50,6 +51,7 @@ view ScoreHelp() {
       " ones are stressed on a weak beat, or light on a strong one."
     </li>
     <li>"Small notes show a note that’s divided for that verse alone."</li>
+    <li>"A small rest shows a note that its verse leaves out."</li>
     <li>"A dashed slur is a stretch that only some verses make."</li>
   </ul>
 }
@@ -67,6 +69,22 @@ view RefrainHelp() {
     </li>
     <li>
       "A syllable can only be pinned to its own part’s notes. If a pinned note changes part, remove the pin or change the note back."
+    </li>
+  </ul>
+}
+
+view LeavingOutHelp() {
+  <h3>"A note that one verse doesn’t sing"</h3>
+  <ul>
+    <li>
+      "Pick the verse beside "
+      <strong>"Sing along"</strong>
+      ", choose the note and press "
+      <strong>"Leave out"</strong>
+      ". That verse is silent there, and is fitted to the notes that it has left. Press it again to give the note back."
+    </li>
+    <li>
+      "It’s a rest for that verse, so no word or stretch reaches across it, and no syllable can be pinned to it. The refrain’s notes can’t be left out."
     </li>
   </ul>
 }
