@@ -173,3 +173,10 @@ pub spec fn keeps_to_part(
       sound.voice == :wordless or (note.pitch is not none and note.is_refrain == (part == :refrain))
     }
 }
+
+// No syllable begins on a note that's left out, or is stretched onto one.
+pub spec fn keeps_off(left_out: Set<Size>, sounds: [Sound]) -> Bool {
+  every sound in sounds {
+    sound.voice == :wordless or not left_out.has(sound.place.note)
+  }
+}

@@ -20,6 +20,18 @@ pub fn tone_at(tune: Tune, sung: [Sound], at: Size) -> Tone? {
   }
 }
 
+// A note that's left out has no tone, and no other note's tone is held through it.
+pub proof fn left_out_is_silent(tune: Tune, left_out: Set<Size>, sung: [Sound], at: Size) {
+  require at < sung.size and every sound in sung { sound.place.note < tune.notes.size }
+
+  spec own = tune.without(left_out)
+  spec tied = tied_sounds(own, sung, at)
+  claim every other in tied.0..=tied.1 {
+    note = sung[other].place.note
+    if left_out.has(note) and not tune.notes[note].is_refrain { tone_at(own, sung, at) is none }
+  }
+}
+
 // The first and the last of the sounds that make one tone with this one.
 fn tied_sounds(tune: Tune, sung: [Sound], at: Size) -> (Int, Int) {
   require at < sung.size

@@ -192,6 +192,13 @@ pub fn Tune.for_part(self, part: Part) -> Tune {
 // The tune with a rest for each note that a verse leaves out. Every verse sings the refrain alike,
 // so a note stays for as long as it's the refrain's.
 pub fn Tune.without(take self, left_out: Set<Size>) -> Tune {
+  claim result == (Tune { ..old self, notes: result.notes })
+    and result.notes.size == old @notes.size
+  claim every at, note in old @notes {
+    is_silent = left_out.has(at) and not note.is_refrain
+    result.notes[at] == Note { ..note, pitch: if is_silent { none } else { note.pitch } }
+  }
+
   for at, edit note in @notes {
     if left_out.has(at) and not note.is_refrain { note.pitch = none }
   }

@@ -23,7 +23,11 @@ pub spec fn is_well_formed(song: Song) -> Bool {
     and song.tune.pickup < song.tune.meter.bar_ticks
     and have_own_ids(song.verses)
     and has_real_pins(song.refrain, song.tune.notes.size)
-    and every verse in song.verses { has_real_pins(verse, song.tune.notes.size) }
+    and song.refrain.left_out.is_empty()
+    and every verse in song.verses {
+      has_real_pins(verse, song.tune.notes.size)
+        and every note in verse.left_out { note < song.tune.notes.size }
+    }
 }
 
 pub fn have_own_ids(verses: [Verse]) -> Bool {
@@ -38,7 +42,8 @@ pub spec fn has_real_pins(verse: Verse, notes: Int) -> Bool {
   }
 }
 
-// Only the ids, the pickup, the line ends and the pins that can't be used may differ.
+// Only the ids, the pickup, the line ends, and the pins and left-out notes that can't be used may
+// differ.
 spec fn loses_nothing(saved: Song, opened: Song) -> Bool {
   opened.title == saved.title
     and opened.credit == saved.credit
@@ -48,6 +53,9 @@ spec fn loses_nothing(saved: Song, opened: Song) -> Bool {
     and opened.verses.size == saved.verses.size
     and every at, verse in saved.verses {
       keeps_verse(verse, opened.verses[at], saved.tune.notes.size)
+        and every note in 0..saved.tune.notes.size {
+          opened.verses[at].left_out.has(note) == verse.left_out.has(note)
+        }
     }
 }
 
@@ -80,17 +88,26 @@ fn mended(saved: Song) -> Song {
   keeps_ids = have_own_ids(saved.verses)
   var fixed = copy saved
   for at, verse in saved.verses {
+    invariant identical(fixed, Song { ..saved, verses: fixed.verses })
+    invariant fixed.verses.size == saved.verses.size
+    invariant every done in 0..at {
+      (was, now) = (saved.verses[done], fixed.verses[done])
+      now.id == (if keeps_ids { was.id } else { done + 1 })
+        and is_mended(was, now, saved.tune.notes.size)
+    }
+
     fixed.verses[at] = mended_words(verse, saved.tune.notes.size)
     if not keeps_ids { fixed.verses[at].id = at + 1 }
   }
 
-  fixed.refrain = mended_words(saved.refrain, saved.tune.notes.size)
-  fixed.refrain.left_out.clear()
+  fixed.refrain = mended_words(Verse { ..saved.refrain, left_out: Set() }, saved.tune.notes.size)
   fixed.tune.set_meter(saved.tune.meter)
   fixed
 }
 
 fn mended_words(saved: Verse, note_count: Int) -> Verse {
+  claim result.id == saved.id and is_mended(saved, result, note_count)
+
   text = with_plain_line_ends(saved.text)
   Verse {
     ..saved,
@@ -98,6 +115,16 @@ fn mended_words(saved: Verse, note_count: Int) -> Verse {
     pins: real_pins(saved.pins, syllables(text).size, note_count),
     left_out: saved.left_out.filter(note => note < note_count),
   }
+}
+
+spec fn is_mended(saved: Verse, now: Verse, note_count: Int) -> Bool {
+  now.text == with_plain_line_ends(saved.text)
+    and has_real_pins(now, note_count)
+    and keeps_verse(saved, now, note_count)
+    and (every note: Size {
+      now.left_out.has(note) == (saved.left_out.has(note) and note < note_count)
+    })
+    and (not has_real_pins(saved, note_count) or saved.text.has('\r') or now.pins == saved.pins)
 }
 
 // A text box changes any other kind, which would make the first keystroke look like a paste.

@@ -3,7 +3,7 @@
 import json { Json }
 import ../fitting/fitter
 import ../fitting/lyrics { syllables }
-import ../fitting/promises { are_kept, cannot_be_kept, keeps_to_part }
+import ../fitting/promises { are_kept, cannot_be_kept, keeps_off, keeps_to_part }
 import ../fitting/rules { Pin, Place, Problem }
 import ../fitting/setting { Setting }
 import ../fitting/sounds { Sound }
@@ -66,6 +66,17 @@ pub fn Song.settings(self) -> List<Setting> {
     set.obstacle() is not none or keeps_to_part(@tune, :verses, set.syllables, set.sounds())
   }
 
+  claim every at, verse in @verses { keeps_off(verse.left_out, result[at].sounds()) }
+  claim every row, verse in @verses {
+    every at: Size {
+      result[row].left_out.has(at)
+        == (verse.left_out.has(at)
+          and @tune.notes.get(at) is some(note)
+          and note.pitch is not none
+          and not note.is_refrain)
+    }
+  }
+
   @verses.map(verse => verse_setting(@tune, verse))
 }
 
@@ -82,6 +93,20 @@ pub fn Song.refrain_setting(self) -> Setting {
 pub proof fn parts_are_fitted_apart(song: Song, verses: List<Verse>, refrain: Verse) {
   claim (Song { ..song, verses }).refrain_setting() == song.refrain_setting()
   claim (Song { ..song, refrain }).settings() == song.settings()
+}
+
+// Nothing that's done to the other verses, such as leaving a note out, can change a verse's fit.
+pub proof fn verses_are_fitted_apart(song: Song, verses: List<Verse>, at: Size) {
+  require at < song.verses.size and at < verses.size and identical(verses[at], song.verses[at])
+  claim if song.settings() returns before {
+    if (Song { ..song, verses }).settings() returns after { after[at].fit == before[at].fit }
+  }
+}
+
+// A verse that leaves nothing out, as in an older song, is fitted to all of its part's notes.
+pub proof fn nothing_else_is_left_out(tune: Tune, part: Part, words: Verse) {
+  require words.left_out.is_empty() or part == :refrain
+  claim words.own_tune(tune, part) == tune.for_part(part)
 }
 
 // Fails with the obstacle, and changes nothing, if the words couldn't be sung with this pin.
@@ -102,7 +127,7 @@ pub fn Song.pin(edit self, stanza: Stanza, syllable: Size, place: Place) {
     }
   }
 
-  claim @words(stanza).text == before.text
+  claim @words(stanza).text == before.text and @words(stanza).left_out == before.left_out
   claim identical(@tune, old @tune) and @verses.size == old @verses.size
   claim every at, other in old @verses { stanza == :verse(at) or identical(@verses[at], other) }
   claim stanza == :refrain or identical(@refrain, old @refrain)
@@ -175,6 +200,13 @@ pub fn Song.insert_note(edit self, at: Int, note: Note) {
     are_on_like_notes(old @tune, verse.pins, @tune, @verses[row].pins)
   }
 
+  claim every row, verse in old @verses {
+    now = @verses[row].left_out
+    not now.has(Size(at)) and every was in 0..old @tune.notes.size {
+      now.has(if was < at { was } else { was + 1 }) == verse.left_out.has(was)
+    }
+  }
+
   claim @refrain.text == old @refrain.text
   claim are_shifted(old @refrain.pins, @refrain.pins, at, 1)
   claim are_on_like_notes(old @tune, old @refrain.pins, @tune, @refrain.pins)
@@ -182,7 +214,7 @@ pub fn Song.insert_note(edit self, at: Int, note: Note) {
   @tune.notes.insert(at, note)
   for edit verse in @verses {
     shift(edit verse.pins, at, 1)
-    verse.left_out = shifted(verse.left_out, at, 1)
+    verse.left_out = after_inserting(verse.left_out, at)
   }
 
   shift(edit @refrain.pins, at, 1)
@@ -199,6 +231,12 @@ pub fn Song.remove_note(edit self, at: Size) {
       and are_on_like_notes(old @tune, others, @tune, @verses[row].pins)
   }
 
+  claim every row, verse in old @verses {
+    every now in 0..old @tune.notes.size {
+      @verses[row].left_out.has(now) == verse.left_out.has(if now < at { now } else { now + 1 })
+    }
+  }
+
   spec kept = old @refrain.pins.filter(pin => pin.place.note != at)
   claim @refrain.text == old @refrain.text
   claim are_shifted(kept, @refrain.pins, at + 1, -1)
@@ -207,7 +245,7 @@ pub fn Song.remove_note(edit self, at: Size) {
   _ = @tune.notes.remove(at)
   for edit verse in @verses {
     close_up(edit verse.pins, at)
-    verse.left_out = shifted(verse.left_out.filter(note => note != at), at + 1, -1)
+    verse.left_out = after_removing(verse.left_out, at)
   }
 
   close_up(edit @refrain.pins, at)
@@ -226,8 +264,26 @@ fn shift(edit pins: List<Pin>, from: Int, steps: Int) {
   }
 }
 
-fn shifted(notes: Set<Size>, from: Int, steps: Int) -> Set<Size> {
-  Set.of(notes.map(note => if note >= from { Size(note + steps) } else { note }))
+fn after_inserting(notes: Set<Size>, inserted: Int) -> Set<Size> {
+  Set.of(notes.map(note => if note < inserted { note } else { Size(note + 1) }))
+}
+
+fn after_removing(notes: Set<Size>, removed: Size) -> Set<Size> {
+  claim every now in 0..Size.largest() {
+    result.has(now) == notes.has(if now < removed { now } else { now + 1 })
+  }
+
+  var kept = Set<Size>()
+  for note in notes {
+    invariant every now in 0..Size.largest() {
+      was = if now < removed { now } else { now + 1 }
+      kept.has(now) == (notes.has(was) and not _rest.has(was))
+    }
+
+    if note < removed { kept.add(note) } else if note > removed { kept.add(note - 1) }
+  }
+
+  kept
 }
 
 pub spec fn has_same_words(before: [Verse], after: [Verse]) -> Bool {

@@ -59,6 +59,11 @@ pub fn Verse.own_tune(self, tune: Tune, part: Part) -> Tune {
 
 // Leaves a note out, or gives it back.
 pub fn Verse.toggle_note(edit self, note: Size) {
+  claim @id == old @id and @text == old @text and @pins == old @pins
+  claim every other: Size {
+    (@left_out.has(other) != old @left_out.has(other)) == (other == note)
+  }
+
   if not @left_out.swap_remove(note) { @left_out.add(note) }
 }
 
@@ -67,6 +72,7 @@ pub fn Verse.toggle_note(edit self, note: Size) {
 pub fn Verse.retype(edit self, text: Str, caret: Int = 0) -> Int {
   spec revised = Revision(old @text, text, caret)
   claim @id == old @id and @text == text and @pins.size <= old @pins.size
+  claim @left_out == old @left_out
   claim are_apart(@pins)
   claim every pin in @pins {
     any was in old @pins { carries_on(revised, was, pin) }
