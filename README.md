@@ -14,6 +14,7 @@ It's written in Stet, whose pages are experimental. It has only been tried in Ch
 1. **Enter the tune** with the piano, which Tab also reaches, or the letters A to G, and set each note's length after you add it. Mark the breaths. *Slur* makes a note carry on the syllable before it, and *Allow…* can stop a note from being divided or stretched onto.
 2. **Type the verses** with `-` between syllables, `*` before a stress, and a new line at each breath: `A-*maz-ing *grace`. Each is fitted as you type.
    If the song has a refrain, choose a note in each of its phrases and press *Refrain*, and type its words once, on its own card.
+   If a verse skips a note, pick that verse beside *Sing along*, choose the note and press *Leave out*.
 3. **Sing along** with the bouncing ball. With a syllable chosen, it starts from that phrase.
 4. **Pin corrections** by dragging a syllable to a note, or between two notes to divide the first.
 5. **Print the sheet,** with any of the verses, in normal or large print.
@@ -45,7 +46,7 @@ The browser keeps one song, and *Songs* saves it to a file or opens a sample. *H
 
 ### Proved
 
-**Fitting.** These hold for every tune, list of syllables and set of pins. They're stated in [promises.stet](site/src/fitting/promises.stet), and claimed of each verse that the views read in [song.stet](site/src/songs/song.stet). They're claimed of the refrain too. For each part, the other's notes count as rests.
+**Fitting.** These hold for every tune, list of syllables and set of pins. They're stated in [promises.stet](site/src/fitting/promises.stet), and claimed of each verse that the views read in [song.stet](site/src/songs/song.stet). They're claimed of the refrain too. For each part, the other's notes count as rests, and so do any that a verse leaves out. A breath or a rest cuts a slur.
 
 - In a fitted verse, every syllable is sung once, in order, and every pin is kept.
 - A fit never puts a breath or a rest between two syllables of a word.
@@ -60,10 +61,19 @@ The browser keeps one song, and *Songs* saves it to a file or opens a sample. *H
 **The refrain,** in [song.stet](site/src/songs/song.stet), [tune.stet](site/src/music/tune.stet) and [performance.stet](site/src/fitting/performance.stet).
 
 - A verse or a refrain that fits only has words on its own part's notes. No word is broken where the parts meet, marked or not, and its sounds fill the whole tune's time exactly.
-- The tune that a part is fitted to has that part's own notes as they're written, but for a breath where the parts meet, and every note keeps its length.
+- The tune that a part is fitted to has that part's own notes as they're written, but for a breath where the parts meet and a rest for each note that's left out, and every note keeps its length.
 - No verse's words or pins can change the refrain's fit, and the refrain's can't change a verse's.
 - When a verse and a refrain that both fit are sung together, the refrain's notes get just the refrain's sounds and the others just the verse's, in the order of time. So every verse sings the refrain alike. That together they leave no gap is only tested.
 - Marking gives one whole phrase to the other part, and changes nothing else in the tune.
+
+**Notes that are left out,** in [song.stet](site/src/songs/song.stet), [verse.stet](site/src/songs/verse.stet), [tune.stet](site/src/music/tune.stet) and [tones.stet](site/src/fitting/tones.stet).
+
+- No syllable of a verse begins on a note that it leaves out, or is stretched onto one. Its sounds still fill the whole tune's time, each within its own note.
+- In the tune without those notes, each of them has no tone, and no other tone is held through it. That the preview plays that tune is only tested.
+- Leaving a note out changes no other verse's fit, nor the refrain's. It adds or takes away just that choice, and changes no words and no pins.
+- A verse that leaves nothing out is fitted to all of the verses' notes, and the refrain always to all of its own.
+- The notes that the card and the score are given as left out are just the chosen ones that are now the verses'.
+- Retyping and pinning leave the choices alone. Adding or deleting a note leaves each on its note, except that a deleted note's goes with it, and a new note isn't left out. Moving or deleting a verse, and the other edits of the tune, are only tested.
 
 **Pins and edits,** in [song.stet](site/src/songs/song.stet) and [verse.stet](site/src/songs/verse.stet). These hold for the refrain as for a verse.
 
@@ -73,7 +83,7 @@ The browser keeps one song, and *Songs* saves it to a file or opens a sample. *H
 - Retyping a verse never moves a pin to another note, or leaves two on one syllable. Pins before the first changed syllable and after the last stay on their syllables.
 - A pin only passes to a syllable that's spelled differently if the edit did away with one of the old spelling and brought in one of the new. That's checked on every call, and a pin that fails the check is deleted. Unless the edit only added or only deleted text at the caret, such a pin is counted for a notice.
 
-**Files,** in [opening.stet](site/src/songs/opening.stet). A song that opens has a verse, no two verses with one id, a pickup shorter than a bar, and only pins on syllables and notes that exist, one to a syllable. Any file that decodes as a song with a verse opens. It keeps its title, its credit, its tune but for a pickup that's too long, and a pin on each syllable that had a usable one. A verse's words are untouched unless they hold a carriage return, and what becomes of those is only tested. The refrain's words and pins are kept in the same way.
+**Files,** in [opening.stet](site/src/songs/opening.stet). A song that opens has a verse, no two verses with one id, a pickup shorter than a bar, and only pins on syllables and notes that exist, one to a syllable. Any file that decodes as a song with a verse opens. It keeps its title, its credit, its tune but for a pickup that's too long, and a pin on each syllable that had a usable one. A verse's words are untouched unless they hold a carriage return, and what becomes of those is only tested. The refrain's words and pins are kept in the same way. Each verse leaves out just the notes that it did, of those that exist, and the refrain leaves out none.
 
 **Older songs,** in [verse.stet](site/src/songs/verse.stet). When the pins of a verse from before "&" was sung are counted again, each keeps its note, and its place among the syllables that have letters. Only one that was on no syllable is lost. That this is done once, and just to those verses, is only tested.
 
@@ -91,8 +101,9 @@ The browser keeps one song, and *Songs* saves it to a file or opens a sample. *H
 - **Where a pin goes within the changed part of a verse,** and the notices. Generated pastes, and words that are typed and rubbed out a key at a time, are compared with where the edit says each pin belongs. That includes pastes over lines whose syllables are all alike.
 - **That each syllable is drawn once and in order,** on generated tunes with pickups, rests, slurs and notes that are divided across a barline. The layout is checked for each syllable's moment and bar, for hyphens and breaths, and for where the ball lands. Tunes of up to 12 notes are also read back off the screen and the sheet.
 - **How the refrain is drawn and followed,** on generated tunes: its syllables, its row, its headings, the breaths at its ends, that no hyphen or line runs under the other part's notes, and where the ball lands. Which part a new note joins, the cards, and singing from a chosen syllable are tested on examples.
+- **The small rests,** on generated tunes: that a verse that fits has one for each note that it leaves out, at that note's moment and with its length. The button, the tally, the footnote, and that such a note is silent and unlit are tested on examples.
 - **That the preview sounds each note at its pitch, at its time and for its length,** to within a frame, for every pitch and length and on generated tunes. [A script](test/sound.mjs) also records the built page and measures the tones in the samples. It needs Node.
-- **That marks don't touch,** by measuring in Chromium, at every pitch and in short generated songs with and without a refrain, on the screen and both sizes of sheet. The letters of nine scripts are measured too, in whatever fonts the machine has.
+- **That marks don't touch,** by measuring in Chromium, at every pitch and in short generated songs with and without a refrain or notes that are left out, on the screen and both sizes of sheet. The letters of nine scripts are measured too, in whatever fonts the machine has.
 - **That the fit is the least awkward one** by the scores in [costs.stet](site/src/fitting/costs.stet). It's compared with trying every alignment of short tunes, and with how the samples are usually sung.
 - Which stresses are called misplaced, and the reason that's given when a verse doesn't fit.
 - That a nudge goes to the nearest place that a drag could, on generated tunes.
@@ -105,7 +116,7 @@ The browser keeps one song, and *Songs* saves it to a file or opens a sample. *H
 
 - **A song's size has no limit.** In two sets of measurements, a keystroke took 35 to 50 ms with 120 notes and six verses, and 85 to 150 ms with 300 notes, or up to a second in a verse there that 60 pins block. A file of 8,000 notes freezes the page for 12 to 20 seconds, and again on each reload and keystroke.
 - **A paste that's in doubt is settled by a guess.** Pins stay on the syllables that are still there in the same order, and between like ones, that in the same line and place is preferred. So if a paste adds or removes a line beside a like one, or a syllable beside a like one, a pin may go to the wrong one of them, with no notice.
-- **A file that was written by hand is mended as it opens, with no notice.** It loses any pin on a syllable or a note that isn't there, and any second pin on a syllable.
+- **A file that was written by hand is mended as it opens, with no notice.** It loses any pin on a syllable or a note that isn't there, any second pin on a syllable, and any choice to leave out a note that isn't there. One in which a verse leaves out the same note twice isn't read as a song.
 
 ## Where the brief was silent
 
@@ -150,7 +161,7 @@ The browser keeps one song, and *Songs* saves it to a file or opens a sample. *H
 
 ## The code
 
-In site/src, `music/` has tunes, `fitting/` fits a verse or the refrain, `songs/` opens songs and has the edits that move pins, and `engraving/` lays out a score. None of those has a var or a view. `state/` and `views/` are the page. A part is fitted to `Tune.for_part`, in which the other's notes are rests. A saved pin counts syllables, so a change to what counts as one needs a new version of `Verse`.
+In site/src, `music/` has tunes, `fitting/` fits a verse or the refrain, `songs/` opens songs and has the edits that move pins, and `engraving/` lays out a score. None of those has a var or a view. `state/` and `views/` are the page. A verse or the refrain is fitted to `Verse.own_tune`, in which the other part's notes are rests, and so are any that it leaves out. A saved pin counts syllables, so a change to what counts as one needs a new version of `Verse`.
 
 The page uses Stet's look, icons, dialog, menus, toasts, tooltips, shortcuts, uploads, undo and sortable, whose dragging also carries the syllables. Three parts that might have fitted were left:
 
