@@ -46,7 +46,9 @@ The browser keeps one song, and *Songs* saves it to a file or opens a sample. *H
 
 ### Proved
 
-**Fitting.** These hold for every tune, list of syllables and set of pins. They're stated in [promises.stet](site/src/fitting/promises.stet), and claimed of each verse that the views read in [song.stet](site/src/songs/song.stet). They're claimed of the refrain too. For each part, the other's notes count as rests, and so do any that a verse leaves out. A breath or a rest cuts a slur.
+Here a *part* is the verses or the refrain, and a *fit* says what one verse, or the refrain, sings on each note.
+
+**Fitting,** in [promises.stet](site/src/fitting/promises.stet) and [song.stet](site/src/songs/song.stet). These hold for every verse and for the refrain, whatever the tune, the syllables and the pins. The other part's notes count as rests, and so do any that a verse leaves out. A breath or a rest cuts a slur.
 
 - In a fitted verse, every syllable is sung once, in order, and every pin is kept.
 - A fit never puts a breath or a rest between two syllables of a word.
@@ -54,25 +56,25 @@ The browser keeps one song, and *Songs* saves it to a file or opens a sample. *H
 - No syllable begins on a slurred note, and a verse doesn't end partway through a slur.
 - A note that isn't a rest is only left without words after the verse's end.
 - Nothing is sung on a rest. A note is only divided or stretched onto if it allows that, and only divided to carry two syllables. Every length but a sixteenth has a way to divide.
-- Dividing a note never changes the length of its bar. A verse's sounds fill the tune exactly, and each stays within the time of its own note.
+- Dividing a note never changes the length of its bar. In every fit, each note begins and ends when it does in the tune.
 - Dividing a note never changes how another verse is sung. A verse's fit depends only on the tune and that verse.
 - A verse is only said not to fit if no way of singing it keeps all of these promises.
 
 **The refrain,** in [song.stet](site/src/songs/song.stet), [tune.stet](site/src/music/tune.stet) and [performance.stet](site/src/fitting/performance.stet).
 
-- A verse or a refrain that fits only has words on its own part's notes. No word is broken where the parts meet, marked or not, and its sounds fill the whole tune's time exactly.
-- The tune that a part is fitted to has that part's own notes as they're written, but for a breath where the parts meet and a rest for each note that's left out, and every note keeps its length.
+- A verse or a refrain that fits only has words on its own part's notes. No word is broken where the parts meet, even if no breath is marked there.
+- Each part is fitted to its own notes as they're written, apart from that breath and any notes that are left out.
 - No verse's words or pins can change the refrain's fit, and the refrain's can't change a verse's.
-- When a verse and a refrain that both fit are sung together, the refrain's notes get just the refrain's sounds and the others just the verse's, in the order of time. So every verse sings the refrain alike. That together they leave no gap is only tested.
-- Marking gives one whole phrase to the other part, and changes nothing else in the tune.
+- When a verse and a refrain that both fit are sung together, each is sung on its own notes, in the tune's order. So every verse sings the refrain alike. That together they leave no gap is only tested.
+- *Refrain* gives one whole phrase to the other part, and changes nothing else in the tune.
 
 **Notes that are left out,** in [song.stet](site/src/songs/song.stet), [verse.stet](site/src/songs/verse.stet), [tune.stet](site/src/music/tune.stet) and [tones.stet](site/src/fitting/tones.stet).
 
-- No syllable of a verse begins on a note that it leaves out, or is stretched onto one. Its sounds still fill the whole tune's time, each within its own note.
-- In the tune without those notes, each of them has no tone, and no other tone is held through it. That the preview plays that tune is only tested.
+- No syllable of a verse begins on a note that it leaves out, or is stretched onto one. No note moves in time.
+- Such a note is given no tone, and no other tone is held through it. That the preview is silent there is only tested.
 - Leaving a note out changes no other verse's fit, nor the refrain's. It adds or takes away just that choice, and changes no words and no pins.
 - A verse that leaves nothing out is fitted to all of the verses' notes, and the refrain always to all of its own.
-- The notes that the card and the score are given as left out are just the chosen ones that are now the verses'.
+- A note counts as left out exactly when she has chosen it for that verse and it's now one of the verses' notes.
 - Retyping and pinning leave the choices alone. Adding or deleting a note leaves each on its note, except that a deleted note's goes with it, and a new note isn't left out. Moving or deleting a verse, and the other edits of the tune, are only tested.
 
 **Pins and edits,** in [song.stet](site/src/songs/song.stet) and [verse.stet](site/src/songs/verse.stet). These hold for the refrain as for a verse.
@@ -80,20 +82,28 @@ The browser keeps one song, and *Songs* saves it to a file or opens a sample. *H
 - A pin is refused exactly when the verse can't be sung with it and the pins on its other syllables. A refused pin changes nothing. One that's taken leaves the tune, the words and the other syllables' pins as they were, in every verse and the refrain.
 - Removing "the pins in the way" leaves a verse that fits, and none of those pins could have stayed with the rest.
 - Adding or deleting a note leaves every pin on its syllable and its note, except that a deleted note's pins go with it.
-- Retyping a verse never moves a pin to another note, or leaves two on one syllable. Pins before the first changed syllable and after the last stay on their syllables.
-- A pin only passes to a syllable that's spelled differently if the edit did away with one of the old spelling and brought in one of the new. That's checked on every call, and a pin that fails the check is deleted. Unless the edit only added or only deleted text at the caret, such a pin is counted for a notice.
+- Retyping a verse never moves a pin to another note, or leaves two on one syllable. Pins before the first changed syllable and after the last stay on their syllables. Where syllables repeat, as in "la la la", telling which one was added or deleted is only tested.
+- A pin only passes to a syllable that's spelled differently if the edit did away with one of the old spelling and brought in one of the new. That's checked on every call, and a pin that fails the check is deleted.
+- When a pin passes to another spelling, the edit reports it for a notice, unless it only added or only deleted text at the caret.
 
-**Files,** in [opening.stet](site/src/songs/opening.stet). A song that opens has a verse, no two verses with one id, a pickup shorter than a bar, and only pins on syllables and notes that exist, one to a syllable. Any file that decodes as a song with a verse opens. It keeps its title, its credit, its tune but for a pickup that's too long, and a pin on each syllable that had a usable one. A verse's words are untouched unless they hold a carriage return, and what becomes of those is only tested. The refrain's words and pins are kept in the same way. Each verse leaves out just the notes that it did, of those that exist, and the refrain leaves out none.
+**Files,** in [opening.stet](site/src/songs/opening.stet). These begin once a file's JSON has been read as a song. Writing and reading the JSON are only tested, so it isn't proved that a saved song comes back the same.
 
-**Older songs,** in [verse.stet](site/src/songs/verse.stet). When the pins of a verse from before "&" was sung are counted again, each keeps its note, and its place among the syllables that have letters. Only one that was on no syllable is lost. That this is done once, and just to those verses, is only tested.
+- Any song with a verse opens. It keeps its title, its credit and its tune, except that a pickup of a bar or more is shortened.
+- Each verse and the refrain keep their words. Windows line ends, and any other carriage returns, are changed, and how is only tested.
+- Every syllable that had a pin on a note that exists keeps one such pin. No other pin is kept.
+- Each verse leaves out just the notes that it did, of those that exist, and the refrain leaves out none.
+- No two verses have the same id.
 
-**Ties,** in [tones.stet](site/src/fitting/tones.stet). A tone has its note's pitch, and a rest has no tone. The notes that are found to be tied to a note are all its neighbors with the same syllable and pitch, in the same part, and no others. Turning those into a start and a length, and playing that, is only tested.
+**Older songs,** in [verse.stet](site/src/songs/verse.stet). In a song that was saved before "&" counted as a syllable, each pin stays on its syllable and its note. Only one that was on no syllable is lost. That this is done once, and just to those songs, is only tested.
+
+**Ties,** in [tones.stet](site/src/fitting/tones.stet). A tone has its note's pitch, and a rest has no tone. Notes are tied exactly when they're neighbors in one part with the same syllable and pitch. When the tone starts and how long it lasts are only tested.
 
 ### Where the proofs stop
 
-- They start from the syllables that the reading finds, and end at the sounds. Reading, drawing and playing are only tested.
-- They're about the edits themselves. That each control calls the right one is only tested.
-- They're about calls that return, and don't rule out a panic. That an edit is given a verse or a note that exists is checked at run time.
+- They start from the syllables that are found in the typed text, and end at the fit. Finding the syllables and words, comparing their spellings, drawing and playing are only tested.
+- They allow any fit that keeps the promises, however awkward. Choosing the best one and finding misplaced stresses are only tested.
+- They're about the edits themselves. That a click, a drag or a key makes the right edit, on the note that she meant, is only tested.
+- They don't rule out the page stopping with an error. That an edit is given a verse or a note that exists is checked as it runs.
 
 ### Only tested
 
