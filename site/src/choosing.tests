@@ -1,6 +1,11 @@
 // Chooses notes with a pointer, where Chromium draws them.
-import test_tabs { BoundingBox, BrowserTab, css, open_blank_tab, open_tab }
-import ./helpers { open_song, saved_song }
+import test_tabs { BrowserTab, css, open_blank_tab, open_tab }
+import ./engraving/columns
+import ./helpers { open_saved, open_song, saved_song }
+import ./music/shorthand { notes }
+import ./music/tune { Length, Note, Pickup, Tune }
+import ./songs/song { Song }
+import ./songs/verse { Verse }
 
 with test_tabs
 
@@ -67,4 +72,49 @@ test "either head of a tied note chooses it, and a rest's sign chooses the rest"
     click_at(tab, point)
     expect chosen(tab) == "note-{note}"
   }
+}
+
+// Clicks the middle and two far corners of every head, with its stem, flags and dot, and of every
+// rest and accidental. The tune is in C major, so a clef is the only other sign.
+fn expect_own_marks_choose(tune: Tune, words: Str) {
+  var owners = List<Size>()
+  for column in columns.bars(tune, []).flat_map(bar => bar.columns) {
+    head = column.head else continue
+    owners.extend(List.filled(if head.accidental is none { 1 } else { 2 }, column.note))
+  }
+
+  tab = open_saved(Song { tune, verses: [Verse { id: 1, text: words }] })
+  corner = tab.bounding_box(css("#score"))
+  marks = tab.bounding_boxes(css(".score .staff > :nth-child(n + 2 of g)"))
+  expect marks.size == owners.size
+  for at, mark in marks {
+    (left, top) = (mark.x - corner.x + 1.0, mark.y - corner.y + 1.0)
+    for part in [0.0, 0.5, 1.0] {
+      tab.press("escape")
+      click_at(tab, (left + part * (mark.width - 2.0), top + part * (mark.height - 2.0)))
+      expect chosen(tab) == "note-{owners[at]}"
+    }
+  }
+}
+
+test "a note of any length is chosen by its own marks, however high, low or crowded" {
+  set_time_limit(180s)
+  ticks = each(Length.all).ticks
+  melody = "G#3:{ticks} A4:{ticks} G4:{ticks} Bb5:{ticks} r:{ticks} F4:1"
+  expect_own_marks_choose(Tune { notes: notes(melody) }, "")
+}
+
+// Each of these is clicked in Chromium, so they're small.
+type FewNotes = List<Note> where 1 <= it.size <= 2
+
+test "in any tune, a click on a note's own marks chooses it" (
+  drawn: FewNotes,
+  pickup: Pickup,
+  has_words: Bool,
+) {
+  set_time_limit(180s)
+  expect_own_marks_choose(
+    Tune { notes: drawn, pickup: pickup % 16 },
+    if has_words { "strength i" } else { "" },
+  )
 }
