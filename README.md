@@ -23,6 +23,10 @@ The browser keeps one song, and *Songs* saves it to a file or opens a sample. *H
 
 ## The rules
 
+### The pointer and the keys
+
+- A click or a tap chooses a note or a rest, whether it lands on its own marks, on a staff line or on the blank space round it. Any head of a tied note chooses it.
+
 ### The refrain
 
 - A song has one refrain, in any number of passages. Each note belongs to it or to the verses, and a rest to neither. *Refrain* moves a whole phrase from one part to the other, and changes no words and no pins.
@@ -119,6 +123,7 @@ Here a *part* is the verses or the refrain, and a *fit* says what one verse, or 
 - That a nudge goes to the nearest place that a drag could, on generated tunes.
 - That Undo can reach all that a box has held, for each pair of kinds of edit, and that no shortcut changes the notes from inside a field or a menu.
 - That a generated file can be opened and edited without a panic, and that text that can't be read is downloaded unchanged.
+- **That a click chooses the note under it,** in Chromium, on each head of Silent Night, and on the marks of every length of note, and in short generated tunes.
 - The piano's keys, on generated runs of keys and clicks.
 - The rest of the score and the sheet, the ball's timing, dragging, Undo and saving.
 

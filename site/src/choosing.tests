@@ -1,5 +1,5 @@
 // Chooses notes with a pointer, where Chromium draws them.
-import test_tabs { BrowserTab, css, open_blank_tab, open_tab }
+import test_tabs { BoundingBox, BrowserTab, css, open_blank_tab, open_tab }
 import ./engraving/columns
 import ./helpers { open_saved, open_song, saved_song }
 import ./music/shorthand { notes }
@@ -45,6 +45,8 @@ test "a click or a tap on each head of Silent Night chooses that note" {
   expect heads.size == 46
   for at, head in heads {
     if is_phone {
+      // The tools are over the foot of the window.
+      if tab.bounding_box(css("#score")).y + head.1 > 400.0 { tab.scroll_by(css("#score"), 0, 200) }
       tab.finger_down(css("#score"), head.0, head.1)
       tab.finger_up()
     } else {
@@ -74,47 +76,63 @@ test "either head of a tied note chooses it, and a rest's sign chooses the rest"
   }
 }
 
-// Clicks the middle and two far corners of every head, with its stem, flags and dot, and of every
-// rest and accidental. The tune is in C major, so a clef is the only other sign.
-fn expect_own_marks_choose(tune: Tune, words: Str) {
+// Each head with its stem, flags and dot, each rest and each accidental, with the note that it's a
+// mark of. The tune is in C major, so a clef is the only other sign.
+fn own_marks(tab: BrowserTab, tune: Tune) -> List<(BoundingBox, Size)> {
   var owners = List<Size>()
   for column in columns.bars(tune, []).flat_map(bar => bar.columns) {
     head = column.head else continue
     owners.extend(List.filled(if head.accidental is none { 1 } else { 2 }, column.note))
   }
 
-  tab = open_saved(Song { tune, verses: [Verse { id: 1, text: words }] })
   corner = tab.bounding_box(css("#score"))
   marks = tab.bounding_boxes(css(".score .staff > :nth-child(n + 2 of g)"))
+    .map(box => BoundingBox { ..box, x: box.x - corner.x, y: box.y - corner.y })
   expect marks.size == owners.size
-  for at, mark in marks {
-    (left, top) = (mark.x - corner.x + 1.0, mark.y - corner.y + 1.0)
-    for part in [0.0, 0.5, 1.0] {
-      tab.press("escape")
-      click_at(tab, (left + part * (mark.width - 2.0), top + part * (mark.height - 2.0)))
-      expect chosen(tab) == "note-{owners[at]}"
-    }
-  }
+  List.filled_by(marks.size, at => (marks[at], owners[at]))
+}
+
+// How far to go from a mark's top left corner to its bottom right one.
+table Spot | part: F64 {
+  first    | 0.0
+  middle   | 0.5
+  last     | 1.0
+}
+
+fn click_on(tab: BrowserTab, mark: BoundingBox, spot: Spot) {
+  across = 1.0 + spot.part * (mark.width - 2.0)
+  click_at(tab, (mark.x + across, mark.y + 1.0 + spot.part * (mark.height - 2.0)))
 }
 
 test "a note of any length is chosen by its own marks, however high, low or crowded" {
   set_time_limit(180s)
-  ticks = each(Length.all).ticks
-  melody = "G#3:{ticks} A4:{ticks} G4:{ticks} Bb5:{ticks} r:{ticks} F4:1"
-  expect_own_marks_choose(Tune { notes: notes(melody) }, "")
+  melody = "G3:N G#3:N A4:N Bb5:N r:N F4:1".replace("N", "{each(Length.all).ticks}")
+  tab = open_song(melody, [""])
+  for (mark, note) in own_marks(tab, Tune { notes: notes(melody) }) {
+    for spot in Spot.all {
+      tab.press("escape")
+      click_on(tab, mark, spot)
+      expect chosen(tab) == "note-{note}"
+    }
+  }
 }
 
-// Each of these is clicked in Chromium, so they're small.
-type FewNotes = List<Note> where 1 <= it.size <= 2
+// Each of these is opened in Chromium, so they're small.
+type FewNotes = List<Note> where 1 <= it.size <= 4
 
 test "in any tune, a click on a note's own marks chooses it" (
   drawn: FewNotes,
   pickup: Pickup,
   has_words: Bool,
+  which: u8,
+  spot: Spot,
 ) {
   set_time_limit(180s)
-  expect_own_marks_choose(
-    Tune { notes: drawn, pickup: pickup % 16 },
-    if has_words { "strength i" } else { "" },
-  )
+  tune = Tune { notes: drawn, pickup: pickup % 16 }
+  text = if has_words { "strength i" } else { "" }
+  tab = open_saved(Song { tune, verses: [Verse { id: 1, text }] })
+  marks = own_marks(tab, tune)
+  (mark, note) = marks[which % marks.size]
+  click_on(tab, mark, spot)
+  expect chosen(tab) == "note-{note}"
 }

@@ -1,39 +1,56 @@
-// What the editor adds to the staff: a target for each note, and marks for its accent and limits.
-import ../engraving/columns { Column }
+// What the editor adds to the staff: a target for each head, and marks for its accent and limits.
 import ../engraving/systems { System }
+import ../engraving/targets { Target, targets }
 import ../fitting/wording { describe_note }
 import ../state/editor
 import ../state/melody
 import ../state/selection
 
 pub view NoteButtons(system: System) {
-  for column in system.columns.filter(it => it.place?.is_second == false) key column.note {
-    <NoteButton column={column}/>
-  }
+  all = targets(system)
+
+  for target in all.filter(it => not it.is_tied) key target.note { <NoteButton target={target}/> }
+  for at, target in all.filter(it => it.is_tied) key at { <TiedHead target={target}/> }
 }
 
-view NoteButton(column: Column) {
-  note = editor.tune.notes.get(column.note) else return
+// The keys and a screen reader have the note's first head, so this is only for a pointer.
+view TiedHead(target: Target) {
+  <g
+    class="tied-head"
+    class.chosen={selection.note == target.note}
+    role="presentation"
+    on.click={melody.pick(target.note)}
+  >
+    <Backing target={target}/>
+  </g>
+}
+
+view Backing(target: Target) {
+  <rect x={target.left} y="0" width={target.right - target.left} height={target.bottom} rx="7"/>
+}
+
+view NoteButton(target: Target) {
+  note = editor.tune.notes.get(target.note) else return
 
   <g
-    id="note-{column.note}"
+    id="note-{target.note}"
     class="note"
     role="button"
-    aria-label={describe_note(editor.tune, column.note)}
-    aria-pressed={selection.note == column.note}
-    tabindex={if column.note == 0 { 0 } else { -1 }}
-    on.click={melody.pick(column.note)}
-    on.keydown.enter={melody.pick(column.note)}
+    aria-label={describe_note(editor.tune, target.note)}
+    aria-pressed={selection.note == target.note}
+    tabindex={if target.note == 0 { 0 } else { -1 }}
+    on.click={melody.pick(target.note)}
+    on.keydown.enter={melody.pick(target.note)}
   >
-    <rect x={column.x - 13.0} y="0" width="28" height="98" rx="7"/>
-    if not note.is_rest() and editor.tune.accent(column.start, note.length) == :strong {
-      <circle class="strong-beat" cx={column.x} cy="7" r="2.2"/>
+    <Backing target={target}/>
+    if not note.is_rest() and editor.tune.accent(target.start, note.length) == :strong {
+      <circle class="strong-beat" cx={target.x} cy="7" r="2.2"/>
     }
     if not note.may_divide {
-      <Limit x={column.x + 8.0} sign="÷" meaning="Never divided"/>
+      <Limit x={target.x + 8.0} sign="÷" meaning="Never divided"/>
     }
     if note.stretch == :forbidden {
-      <Limit x={column.x - 8.0} sign="~" meaning="Never stretched onto"/>
+      <Limit x={target.x - 8.0} sign="~" meaning="Never stretched onto"/>
     }
   </g>
 }

@@ -1,8 +1,11 @@
 .score { user-select: none; outline: none }
 .system { break-inside: avoid }
+
+/* Only the notes' targets and the syllables take a click, whatever is drawn over them. */
+.system > :global(:not(.note, .tied-head)) { pointer-events: none }
 .band { fill: var(--verse); opacity: 0 }
 .unfitted { font-size: 13px; font-style: italic; fill: var(--clash) }
-.syllable { cursor: grab; scroll-margin: 5rem }
+.syllable { pointer-events: auto; cursor: grab; scroll-margin: 5rem }
 .syllable rect { fill: transparent; stroke-width: 1.5 }
 
 /* The arrow keys move the selection and not the focus, so only a stop for Tab shows a focus ring. */
