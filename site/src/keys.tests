@@ -1,6 +1,10 @@
 import test_tabs { BrowserTab, css, open_tab }
-import ./helpers { open_song, saved_song }
+import ./fitting/rules { Pin, Place }
+import ./helpers { open_saved, open_song, saved_song }
 import ./music/shorthand { notes }
+import ./music/tune { Tune }
+import ./songs/song { Song }
+import ./songs/verse { Verse }
 import ./state/commands
 
 with test_tabs
@@ -49,14 +53,16 @@ test "no shortcut changes the notes from inside a field or a menu" {
 
 fn expect_space_only_sings(tab: BrowserTab) {
   before = tab.stored(:unsent, "song")
-  for label in ["Stop", "Sing along"] {
+  for _ in 0..2 {
+    was_singing = tab.is_visible("Stop")
     tab.press("space")
-    expect tab.texts(css(".transport button")) == [label] and tab.stored(:unsent, "song") == before
+    expect tab.is_visible("Stop") != was_singing and tab.stored(:unsent, "song") == before
+    expect tab.count(css("dialog, [aria-expanded=true]")) == 0
   }
 }
 
 test "after a click on a button, Space starts and stops the singing, and doesn't press it again" {
-  (buttons, note_count): (List<Text>, Int) = each(
+  (clicked, note_count): (List<Text>, Int) = each(
     (["Delete the note"], 45),
     (["Add C4"], 47),
     (["Transpose up"], 46),
@@ -65,7 +71,7 @@ test "after a click on a button, Space starts and stops the singing, and doesn't
 
   tab = open_tab("/")
   tab.click(css("#note-3"))
-  for button in buttons { tab.click(button) }
+  for button in clicked { tab.click(button) }
   expect_space_only_sings(tab)
   expect tab.count(css(".note")) == note_count
 }
@@ -90,4 +96,62 @@ test "Space presses a button that Tab has reached, and types in a verse's box" {
   tab.click("Add a verse")
   tab.press("space")
   expect tab.value("Verse 2") == " " and tab.count(css(".ball")) == 0
+}
+
+// Every button can be pressed here, and the first verse still fits afterward.
+fn open_with_every_button() -> BrowserTab {
+  pins: List<Pin> = [Pin { syllable: 1, place: Place { note: 0 } }]
+  tab = open_saved(Song {
+    tune: Tune { notes: notes("C4:4! D4:4! E4:4 F4:4") },
+    verses: [Verse { id: 1, text: "a-*way" }, Verse { id: 2, text: "go now", pins }],
+  })
+
+  for button in ["Transpose up", "Transpose up", "Undo"] { tab.click(button) }
+  tab.click(css("#note-3"))
+  tab
+}
+
+const syllable_tools: List<Text> = [
+  "Pin it earlier", "Pin or unpin", "Pin it later", "Stressed", "Deselect",
+]
+
+// All but "Add a verse", which leaves her in a field, and the piano's keys, for which one stands.
+const buttons: List<Text> = [
+  "Sing along", "Undo", "Redo", "Songs", "Open a file", "Help", "Print sheet", "Transpose down",
+  "Transpose up", "Length: sixteenth", "Length: eighth", "Length: quarter", "Length: half",
+  "Length: whole", "Dotted", "Add a rest", "Up a step", "Down a step", "Up a semitone",
+  "Down a semitone", "Insert a note before", "Delete the note", "Breath after",
+  "Slur from the note before", "Allow…", "Leave out of the verse to sing",
+  "Refrain for this phrase", "Add C4", "Move a-*way", "Move go now", "Delete verse 2",
+  "“way” falls on a weak beat in bar 1.", "Remove the 1 pin in the way", "Remove pins",
+]
+
+test "whichever button she has clicked, Space sings and leaves the song alone" {
+  set_time_limit(120s)
+  button = each(buttons + syllable_tools)
+  tab = open_with_every_button()
+
+  // A button that's added to the page has to be added to the lists above. The other 31 are the rest
+  // of the piano, "Add a verse" and "Delete verse 1".
+  expect tab.count(css("button")) == buttons.size + 31
+  if syllable_tools.has(button) {
+    tab.click("way, verse 1")
+    expect tab.count(css(".dock button")) == syllable_tools.size
+  }
+
+  tab.click(button)
+  if tab.count(css("dialog, [aria-expanded=true]")) > 0 { tab.press("escape") }
+  expect_space_only_sings(tab)
+}
+
+test "in an open menu or a dialog, Space presses what has the focus, even after a click" {
+  tab = open_song(four_notes, ["one"])
+  tab.click(css("#note-1"))
+  tab.click("Allow…")
+  tab.press_in("Dividing this note", "space")
+  expect saved_song(tab).tune.notes == notes("C4:4 D4:4! E4:4 F4:4")
+  tab.press("escape")
+  tab.click("Help")
+  tab.press_in("Close", "space")
+  expect tab.count(css("dialog")) == 0 and tab.is_visible("Sing along")
 }
