@@ -3,6 +3,7 @@ import widgets/toasts
 import widgets/tooltips
 import ./state/commands
 import ./state/editor
+import ./state/focus
 import ./state/library
 import ./state/synthesizer { Synthesizer, WebAudio }
 import ./views/dock { Dock }
@@ -14,7 +15,7 @@ import ./views/verses { Verses }
 with Synthesizer = WebAudio {}
 
 view Page() {
-  <div class="app" on.keydown={commands.press(event)}>
+  <div class="app" on.keydown={commands.press(event)} on.pointerdown={focus.note_press(event)}>
     <div class="top-bar"><TopBar/></div>
     <main id="song" tabindex="-1">
       if editor.is_unreadable {

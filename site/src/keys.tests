@@ -80,9 +80,9 @@ test "if the verse doesn't fit, Space after a click does nothing" {
   tab = open_song(four_notes, ["la ".repeat(9)])
   tab.click(css("#note-1"))
   tab.click("Delete the note")
-  before = tab.screen()
+  before = saved_song(tab)
   tab.press("space")
-  expect tab.screen() == before and tab.count(css(".note")) == 3 and tab.is_disabled("Sing along")
+  expect saved_song(tab) == before and before.tune.notes.size == 3 and tab.is_disabled("Sing along")
 }
 
 test "Space presses a button that Tab has reached, and types in a verse's box" {
@@ -102,7 +102,7 @@ test "Space presses a button that Tab has reached, and types in a verse's box" {
 fn open_with_every_button() -> BrowserTab {
   pins: List<Pin> = [Pin { syllable: 1, place: Place { note: 0 } }]
   tab = open_saved(Song {
-    tune: Tune { notes: notes("C4:4! D4:4! E4:4 F4:4") },
+    tune: Tune { notes: notes("C4:4! D4:4!, E4:4 F4:4") },
     verses: [Verse { id: 1, text: "a-*way" }, Verse { id: 2, text: "go now", pins }],
   })
 
@@ -117,13 +117,40 @@ const syllable_tools: List<Text> = [
 
 // All but "Add a verse", which leaves her in a field, and the piano's keys, for which one stands.
 const buttons: List<Text> = [
-  "Sing along", "Undo", "Redo", "Songs", "Open a file", "Help", "Print sheet", "Transpose down",
-  "Transpose up", "Length: sixteenth", "Length: eighth", "Length: quarter", "Length: half",
-  "Length: whole", "Dotted", "Add a rest", "Up a step", "Down a step", "Up a semitone",
-  "Down a semitone", "Insert a note before", "Delete the note", "Breath after",
-  "Slur from the note before", "Allow…", "Leave out of the verse to sing",
-  "Refrain for this phrase", "Add C4", "Move a-*way", "Move go now", "Delete verse 2",
-  "“way” falls on a weak beat in bar 1.", "Remove the 1 pin in the way", "Remove pins",
+  "Sing along",
+  "Undo",
+  "Redo",
+  "Songs",
+  "Open a file",
+  "Help",
+  "Print sheet",
+  "Transpose down",
+  "Transpose up",
+  "Length: sixteenth",
+  "Length: eighth",
+  "Length: quarter",
+  "Length: half",
+  "Length: whole",
+  "Dotted",
+  "Add a rest",
+  "Up a step",
+  "Down a step",
+  "Up a semitone",
+  "Down a semitone",
+  "Insert a note before",
+  "Delete the note",
+  "Breath after",
+  "Slur from the note before",
+  "Allow…",
+  "Leave out of the verse to sing",
+  "Refrain for this phrase",
+  "Add C4",
+  "Move a-*way",
+  "Move go now",
+  "Delete verse 2",
+  "“way” in “a-way” is stressed, but falls on a weak beat in bar 1.",
+  "Remove the 1 pin in the way",
+  "Remove pins",
 ]
 
 test "whichever button she has clicked, Space sings and leaves the song alone" {

@@ -3,6 +3,7 @@ import widgets/shortcuts { Command, Listener }
 import ../music/pitch { letters }
 import ../music/tune { Length, plain_lengths }
 import ./editor
+import ./focus
 import ./melody
 import ./piano
 import ./pinning
@@ -78,10 +79,18 @@ fn list_commands() -> List<Command<Action>> {
 }
 
 pub fn press(key: KeyEvent) {
+  focus.note_key(key)
   if piano.press(key) { return }
 
-  // The space bar belongs to a button that has the focus.
-  if key.key == " " and is_on_page("button:focus") { return }
+  // Space belongs to a button that she has gone to by the keys. It doesn't press one that she has
+  // clicked, even when there's nothing to sing.
+  if key.key == " " and not key.in_text_field {
+    if focus.is_from_click and not is_on_page("[aria-expanded=true]") {
+      key.prevent_default()
+    } else if is_on_page("button:focus") {
+      return
+    }
+  }
 
   // A slider and a menu use keys too, so those that work on the score keep out of them.
   is_in_control = is_on_page("input[type=range]:focus, [role=menu]:focus-within")

@@ -70,7 +70,7 @@ view Permissions() {
 }
 
 view Piano() {
-  <div class="piano" role="group" aria-label="Piano" on.pointerdown={piano.note_click()}>
+  <div class="piano" role="group" aria-label="Piano">
     for number in lowest_pitch..=highest_pitch { <PianoKey sounds={number}/> }
   </div>
 }
