@@ -1,3 +1,4 @@
+import json
 import test_tabs { BrowserTab, css, open_tab }
 import ./helpers {
   leave_out, lit_in_turn, open_hey_ho, open_o_come, open_song, pinned, refrain_underlaid,
@@ -169,7 +170,41 @@ test "an older song with pins and a refrain opens with the same fits, and nothin
   expect pinned(tab) == ["two", "ho"] and tab.count(css(".small-rest")) == 0
 }
 
-fn open_damaged(text: Str) -> BrowserTab {
+// This is what the page saved when "grace—how" was one syllable, pinned to C4, with "it" on G4.
+const grace_how = `{"stet_version":2,"id":1,"text":"grace—how sweet it","pins":[{"syllable":0,"place":{"note":0,"is_second":false},"letter":0},{"syllable":2,"place":{"note":4,"is_second":false},"letter":0}],"left_out":[5]}`
+
+fn six_notes(is_refrain: Bool) -> Text {
+  notes = [60, 62, 64, 65, 67, 69].map(
+    pitch => json.fill(`{"pitch":?,"length":"quarter","is_refrain":?}`, pitch, is_refrain)
+  )
+  `{"notes":[NOTES]}`.replace("NOTES", notes.join(","))
+}
+
+test "a song from before a dash ended a word keeps its pins and choices, through any saves" {
+  saved =
+    `{"tune":TUNE,"verses":[WORDS]}`.replace("TUNE", six_notes(false)).replace("WORDS", grace_how)
+  first = if each(false, true) { open_file("hers", saved.bytes) } else { open_stored(saved) }
+  for button in ["Songs", "Save to a file"] { first.click(button) }
+  second = open_file("friend", first.downloads()[0].body)
+  second.reload()
+  for tab in [first, second] {
+    expect tab.value("Verse 1") == "grace—how sweet it" and pinned(tab) == ["grace—", "it"]
+    expect underlaid(tab, 0) == "grace—1 how2 sweet3 it5"
+    expect tab.texts(css(".tally")) == ["4 syllables · 1 stretched · 1 note left out · 2 pins"]
+  }
+}
+
+test "so does its refrain, and a song from before “&” was sung" {
+  saved = `{"tune":TUNE,"verses":[{"id":1}],"refrain":WORDS}`
+    .replace("TUNE", six_notes(true))
+    .replace("WORDS", grace_how)
+  older = saved.replace(`"stet_version":2,`, "").replace("how sweet", "how & sweet")
+  tab = open_stored(each(saved, older))
+  expect pinned(tab) == ["grace—", "it"]
+  expect refrain_underlaid(tab).starts_with("grace—1") and refrain_underlaid(tab).ends_with("it5")
+}
+
+fn open_stored(text: Str) -> BrowserTab {
   tab = open_tab("/")
   tab.store(:unsent, "song", text)
   tab.reload()
@@ -186,7 +221,7 @@ fn expect_rescued(tab: BrowserTab, text: Str) {
 const cut_off = `{"title":"My work","verses":[{"id":1,"text":"precious"`
 
 test "a saved song that can't be read can be downloaded, until an edit replaces it" {
-  tab = open_damaged(cut_off)
+  tab = open_stored(cut_off)
   expect tab.value("Title") == "Silent Night"
   expect_rescued(tab, cut_off)
   tab.type("Title", "Mine")
@@ -196,7 +231,7 @@ test "a saved song that can't be read can be downloaded, until an edit replaces 
 test "whatever can't be read is downloaded byte for byte" (before: Text, cut: u8, after: Text) {
   set_time_limit(120s)
   text = "{before}{bread_and_wine.first_bytes(cut)}{after}"
-  expect_rescued(open_damaged(text), text)
+  expect_rescued(open_stored(text), text)
 }
 
 test "text that's odd, or that's JSON but not a song, is downloaded byte for byte" {
@@ -206,11 +241,11 @@ test "text that's odd, or that's JSON but not a song, is downloaded byte for byt
     `{ "verses": [] }`,
     `{"verses":[{"stet_version":3,"id":1}]}`,
   )
-  expect_rescued(open_damaged(text), text)
+  expect_rescued(open_stored(text), text)
 }
 
 test "looking and listening leave it there, and it's the newest text that's downloaded" {
-  tab = open_damaged("older")
+  tab = open_stored("older")
   tab.store(:unsent, "song", cut_off)
   tab.click(css("#note-1"))
   for button in ["Sing along", "Stop", "Print sheet", "Close"] { tab.click(button) }

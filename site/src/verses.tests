@@ -1,5 +1,5 @@
 import test_tabs { css, open_tab }
-import ./helpers { open_song, underlaid }
+import ./helpers { open_song, quarters, underlaid }
 
 with test_tabs
 
@@ -117,4 +117,17 @@ test "an “&” takes a star and a pin, and is named in what's said of it" {
   expect tab.value("Verse 1") == "bread *&, wine too"
   expect tab.texts(css(".syllable:has(.pin)")) == ["&,"]
   expect tab.texts(css(".remark")) == ["“&” is stressed, but falls on a weak beat in bar 1."]
+}
+
+test "a dash or an ellipsis between two words ends the first" {
+  mark = each("—", "–", "…", "...")
+  tab = open_song(quarters("C4 D4 E4 F4"), [""])
+  tab.type("Verse 1", "*grace{mark}how *sweet it")
+  expect underlaid(tab, 0) == "grace{mark}1 how2 sweet3 it4" and tab.count(css(".hyphen")) == 0
+  expect tab.texts(css(".badge, .tally")) == ["Fits", "4 syllables"]
+}
+
+test "a breath can fall after a dash" {
+  tab = open_song("C4:8 D4:8, E4:8 F4:8", ["*Come *home—*come *soon"])
+  expect underlaid(tab, 0) == "Come1 home—2 come3 soon4" and tab.texts(css(".badge")) == ["Fits"]
 }

@@ -6,6 +6,8 @@ expect texts("*Twin-kle,  *lit-tle\n*star") == ["Twin", "kle,", "lit", "tle", "s
 expect texts("am-*ran-tau'r *sêr") == ["am", "ran", "tau'r", "sêr"]
 expect texts("mi_a-mor") == ["mi‿a", "mor"]
 expect texts("a=nochd") == ["a-", "nochd"]
+expect texts("o’er col·la") == ["o’er", "col·la"]
+expect texts("a--way") == ["a", "way"] and word_ends("a--way") == [false, true]
 expect texts("oh « viens ! »\n— non") == ["oh", "« viens ! »", "— non"]
 
 expect stresses("*mer-ri-ly on") == "stressed unstressed free free"
