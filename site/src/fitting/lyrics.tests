@@ -250,3 +250,45 @@ test "all the punctuation that's typed is shown, in order" (strokes: List<Keystr
 fn without_breaks(text: Str) -> Text {
   unicode.split_where(text, it => it is ' ' | '\n' | '-' | '=' | '*').join("")
 }
+
+test "of the signs between two letters, just the two dashes and the ellipsis end a word" {
+  for code in 0x21..0x20000 {
+    sign = Char.of(u32(code)) else continue
+    if not unicode.is_punctuation_or_symbol(sign) { continue }
+    expect word_ends("a{sign}b").count(it => it) == if sign is '—' | '–' | '…' { 2 } else { 1 }
+  }
+}
+
+// What can end a word with no space after it.
+table Pause | typed: Str {
+  em_dash   | "—"
+  en_dash   | "–"
+  ellipsis  | "…"
+  dots      | "..."
+  four_dots | "...."
+  doubled   | "——"
+  quoted    | "!”—"
+  trailing  | "…—"
+}
+
+test "a dash or an ellipsis between two words is read as if a space followed it" (
+  drawn: List<(Piece, List<(Pause, Piece)>, Gap)>,
+) {
+  var tight = "", spaced = ""
+  for (first, rest, gap) in drawn {
+    tight.add("{first.typed}{rest.map(it => "{it.0.typed}{it.1.typed}").join("")}{gap.typed}")
+    spaced.add("{first.typed}{rest.map(it => "{it.0.typed} {it.1.typed}").join("")}{gap.typed}")
+  }
+
+  expect as_typed(tight) == as_typed(spaced)
+}
+
+// Each syllable, with what was typed for it in place of where that was.
+fn as_typed(verse: Str) -> List<(Syllable, Text)> {
+  syllables(verse).map(it => (Syllable { ..it, from: 0, to: 0 }, "{verse[it.from..it.to]}"))
+}
+
+test "one that lacks a word on either side stays where it was typed, and so do two dots" {
+  mark = each(Pause.all).typed
+  expect texts("{mark}a {mark}b c{mark}” d..e") == ["{mark}a", "{mark}b", "c{mark}”", "d..e"]
+}

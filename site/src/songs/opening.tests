@@ -84,19 +84,30 @@ table Lead | typed: Str         | sung: Int {
   touching | " &"               | 0
 }
 
-test "a song that was saved before “&” was sung keeps each pin on its syllable and its note" (
-  words: List<(Lead, Place?)>,
+// What used to be sung as a part of the syllable before it, and how many of its own it has now.
+table Tail | typed: Str   | sung: Int {
+  nothing  | ""           | 0
+  dash     | "—*how"      | 1
+  trailing | "…”"         | 0
+  and_sign | "–&"         | 1
+  several  | "...a…b——“c" | 3
+}
+
+test "a song that an older page saved keeps each pin on its syllable and its note" (
+  words: List<(Lead, Tail, Place?)>,
+  sang_signs: Bool,
 ) {
-  var text = "", saved_pins = List<Text>(), expected = List<Pin>(), count = 0
-  for at, (lead, pinned_to) in words {
-    text.add("{lead.typed}la")
+  var text = "", saved_pins = List<Text>(), expected = List<Pin>(), old_count = 0, count = 0
+  for (lead, tail, pinned_to) in words {
+    text.add("{lead.typed}la{tail.typed}")
     count += lead.sung
+    if sang_signs { old_count += lead.sung }
     if pinned_to is some(drawn) {
       place = Place { ..drawn, note: drawn.note % 3 }
       saved_pins.push(
         json.fill(
           `{"syllable":?,"place":{"note":?,"is_second":?},"letter":1,"last_letter":2}`,
-          at,
+          old_count,
           place.note,
           place.is_second,
         )
@@ -104,13 +115,18 @@ test "a song that was saved before “&” was sung keeps each pin on its syllab
       expected.push(Pin { syllable: count, place, letter: 1, last_letter: 2 })
     }
 
-    count += 1
+    old_count += 1
+    count += 1 + tail.sung
   }
 
-  // Only a hand can have written this one. It was on no syllable, and mustn't land on one.
-  saved_pins.push(json.fill(`{"syllable":?,"place":{"note":0}}`, words.size))
+  // The text ends with an "&".
+  if sang_signs { old_count += 1 }
 
-  var saved = `{"tune":{"notes":[NOTE,NOTE,NOTE]},"verses":[{"id":1,"text":TEXT,"pins":[PINS]}]}`
+  // Only a hand can have written this one. It was on no syllable, and mustn't land on one.
+  saved_pins.push(json.fill(`{"syllable":?,"place":{"note":0}}`, old_count))
+
+  var saved = `{"tune":{"notes":[NOTE,NOTE,NOTE]},"verses":[{ID,"text":TEXT,"pins":[PINS]}]}`
+    .replace("ID", if sang_signs { `"stet_version":2,"id":1` } else { `"id":1` })
     .replace("NOTE", `{"pitch":60,"length":"quarter"}`)
     .replace("PINS", saved_pins.join(","))
     .replace("TEXT", json.quote("{text} &"))

@@ -17,6 +17,7 @@ table Dress | before: Str | after: Str {
   joined    | ""          | "-"
   quoted    | "“*"        | ",” "
   line_end  | ""          | "!\n"
+  dashed    | ""          | "—"
 }
 
 data Slot { fate: Fate, is_pinned: Bool, was: Dress, now: Dress }
@@ -221,6 +222,9 @@ table Piece | text: Str {
   star      | "*"
   mark      | "ˈ"
   comma     | ","
+  dash      | "—"
+  dot       | "."
+  dots      | ".."
 }
 
 fn pinned_throughout(pieces: [Piece]) -> Verse {
