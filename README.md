@@ -28,6 +28,12 @@ The browser keeps one song, and *Songs* saves it to a file or opens a sample. *H
 - A click or a tap chooses a note or a rest, whether it lands on its own marks, on a staff line or on the blank space round it. Any head of a tied note chooses it.
 - From a click on a button until the next Tab, Space starts or stops the singing, or does nothing if the verse doesn't fit. It never presses that button. A button that she reaches by Tab takes Space, and so do fields, open menus and dialogs.
 
+### A dash between words
+
+- An em dash, an en dash or an ellipsis ("…" or three dots) between two words ends the first, exactly as if a space followed it. So `grace—how` is "grace—" and "how".
+- The limit is that no other sign does this, and nor do hyphens. `col·la` is one syllable, and `a--way` is one word of two.
+- A song that was saved before this keeps its words, its pins and the notes that it leaves out. A pin on "grace—how" goes to "grace—". The "how" needs a note too, so such a verse may no longer fit.
+
 ### The refrain
 
 - A song has one refrain, in any number of passages. Each note belongs to it or to the verses, and a rest to neither. *Refrain* moves a whole phrase from one part to the other, and changes no words and no pins.
@@ -99,7 +105,7 @@ Here a *part* is the verses or the refrain, and a *fit* says what one verse, or 
 - Each verse leaves out just the notes that it did, of those that exist, and the refrain leaves out none.
 - No two verses have the same id.
 
-**Older songs,** in [verse.stet](site/src/songs/verse.stet). In a song that was saved before "&" counted as a syllable, each pin stays on its syllable and its note. Only one that was on no syllable is lost. That this is done once, and just to those songs, is only tested.
+**Older songs,** in [verse.stet](site/src/songs/verse.stet). In a song that was saved before "&" counted as a syllable, each pin stays on its syllable and its note. In one from before a dash ended a word, each stays on its note, and on the syllable that begins where its own did. Only a pin that was on no syllable is lost. Finding where the syllables begin is only tested, and so is that this is done once, and just to those songs.
 
 **Ties,** in [tones.stet](site/src/fitting/tones.stet). A tone has its note's pitch, and a rest has no tone. Notes are tied exactly when they're neighbors in one part with the same syllable and pitch. When the tone starts and how long it lasts are only tested.
 
@@ -146,7 +152,8 @@ Here a *part* is the verses or the refrain, and a *fit* says what one verse, or 
 - Undo takes back a run of typing, or a run of deleting, as one step. Typing over a selection is a step of its own. In a verse's box, Ctrl+Z is the page's Undo.
 - One hyphen, or a run of them, that stands alone and is first or last on its line is a dash. It's shown as typed, and otherwise read as "—" is. Any other hyphen joins, as in `A - maz - ing`, and so does the first in `so - -`.
 - An "&" or "⁊" that has no letters with it is a syllable. Any other sign that stands alone is punctuation, and gets no note.
-- A saved verse has `"stet_version":2`. One without that is from before "&" was sung, so its pins are counted again as it opens, and stay on their syllables and notes. The "&" needs a note too, so such a verse may no longer fit. The older page can't read what this one saves.
+- A dash or an ellipsis that has a space, a hyphen or no word on either side stays with the word that it touches, as in `oh —how`. Of several between the same two words, the last ends the first word, so `grace——how` is "grace——" and "how".
+- A saved verse has `"stet_version":3`. One with 2 is from before a dash ended a word, and one with none from before "&" was sung, so its pins are counted again as it opens, and stay on their syllables and notes. The "&" needs a note too, so such a verse may no longer fit. No older page can read what this one saves.
 - Any kind of space ends a word. Invisible characters aren't sung, and don't end one.
 - A pin stays on its syllable while that's respelled, joined or split a key at a time. Capitals, stars and the punctuation round a syllable don't make it a different one.
 - If one syllable is typed or pasted over with one other, that takes its pin, with a notice. A pin that can't be placed is deleted, with a notice.
@@ -164,7 +171,6 @@ Here a *part* is the verses or the refrain, and a *fit* says what one verse, or 
 - The refrain shares the first row, whichever verse is sung, and the ball goes there for it. If that row's verse doesn't fit, its notice moves clear of the refrain, or is left off a line that has no room for it.
 - A refrain that doesn't fit still has "Refrain" over its notes, on the sheet too. One with words and no notes is also warned of there.
 - A verse that doesn't fit can't be sung along with, even from a syllable of the refrain.
-- The page from before refrains opens what this one saves, but as if every note were the verses', and drops the refrain at its next edit.
 
 ## Where the ticket on leaving notes out was silent
 
@@ -174,7 +180,6 @@ Here a *part* is the verses or the refrain, and a *fit* says what one verse, or 
 - *Leave out* is also L.
 - A note that's tied over a barline gets one small rest, under its first head.
 - The ball moves on through the note, as it does through a rest. Singing from a chosen syllable still starts where the tune's own phrase does.
-- The page from before this opens what this one saves, but with nothing left out, and drops the choices at its next edit.
 
 ## The code
 

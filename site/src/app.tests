@@ -15,6 +15,7 @@ test "the help lists the keys, which do nothing while it's open" {
   tab.click("Help")
   expect tab.has_text(css("dialog"), "Add the nearest G")
   expect tab.has_text(css("dialog"), "Hyphens that stand alone, first or last on a line")
+  expect tab.has_text(css("dialog"), "between two words ends the first, as if a space followed it")
   expect tab.has_text(css("dialog"), "to give its phrase to the refrain, or back to the verses")
   expect tab.has_text(css("dialog"), "Press it again to give the note back.")
   for key in ["g", "escape"] { tab.press(key) }

@@ -239,7 +239,7 @@ test "text that's odd, or that's JSON but not a song, is downloaded byte for byt
     "",
     "\u{feff} a\r\nb\r\u{0}星🎵\n",
     `{ "verses": [] }`,
-    `{"verses":[{"stet_version":3,"id":1}]}`,
+    `{"verses":[{"stet_version":4,"id":1}]}`,
   )
   expect_rescued(open_stored(text), text)
 }

@@ -7,7 +7,15 @@ import ./systems { System }
 const flag_reach = 13.5
 
 // It reaches from the top of the system down to `bottom`. `x` is the middle of its head.
-pub data Target { note: Size, start: Int, is_tied: Bool, x: F64, left: F64, right: F64, bottom: F64 }
+pub data Target {
+  note: Size,
+  start: Int,
+  is_tied: Bool,
+  x: F64,
+  left: F64,
+  right: F64,
+  bottom: F64,
+}
 
 pub fn targets(system: System) -> List<Target> {
   var found = List<Target>()

@@ -14,7 +14,48 @@ pub data Syllable {
   to: Int = 0,
 }
 
+// A dash or an ellipsis between two words is read as if a space followed it.
 pub fn syllables(verse: Str) -> List<Syllable> {
+  breaks = word_breaks(verse)
+  if breaks.is_empty() { return unparted_syllables(verse) }
+  var spaced = "", added = List<Size>()
+  for (at, char) in unicode.char_indices(verse) {
+    if breaks.get(added.size) == at {
+      added.push(spaced.size)
+      spaced.push(' ')
+    }
+
+    spaced.push_char(char)
+  }
+
+  unparted_syllables(spaced).map(found => {
+    shift = added.partition_point(at => at < found.from)
+    Syllable { ..found, from: found.from - shift, to: found.to - shift }
+  })
+}
+
+// Where each em dash, en dash or ellipsis ends that has something sung on both sides, with no
+// separator between them. Of several between the same two words, it's the last.
+pub fn word_breaks(verse: Str) -> List<Int> {
+  var breaks = List<Int>(), follows_word = false, dots = 0, pending: Int? = none
+  for (at, char) in unicode.char_indices(verse) {
+    if char is '*' | 'ˈ' { continue }
+    dots = if char == '.' { min(dots + 1, 3) } else { 0 }
+    if as_separator(char) is not none {
+      (follows_word, pending) = (false, none)
+    } else if not is_silent(char) {
+      if pending.take() is some(end) { breaks.push(end) }
+      follows_word = true
+    } else if follows_word and (char is '—' | '–' | '…' or dots == 3) {
+      pending = at + "{char}".size
+    }
+  }
+
+  breaks
+}
+
+// Here "grace—how" is one syllable, which is how the pins in an older song count it.
+pub fn unparted_syllables(verse: Str) -> List<Syllable> {
   var reader = Reader {}
   var from = 0, dash_end = 0
   for (at, char) in unicode.char_indices(verse) {

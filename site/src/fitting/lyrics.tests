@@ -292,3 +292,12 @@ test "one that lacks a word on either side stays where it was typed, and so do t
   mark = each(Pause.all).typed
   expect texts("{mark}a {mark}b c{mark}” d..e") == ["{mark}a", "{mark}b", "c{mark}”", "d..e"]
 }
+
+// An older song's pins are counted again by this.
+test "a syllable begins just where one used to, or at a break between two words" (
+  drawn: List<(Keystroke, Pause?, Piece?)>,
+) {
+  verse = drawn.map(it => "{typed(it.0)}{it.1?.typed else ""}{it.2?.typed else ""}").join("")
+  starts = unparted_syllables(verse).map(it => it.from) + word_breaks(verse)
+  expect syllables(verse).map(it => it.from) == starts.sorted()
+}

@@ -1,6 +1,6 @@
 // A verse as it's typed, with pins that stay on their syllables while the words change round them.
 import json { Json }
-import ../fitting/lyrics { Syllable, syllables }
+import ../fitting/lyrics { Syllable, syllables, unparted_syllables, word_breaks }
 import ../fitting/rules { Pin }
 import ../music/tune { Part, Tune }
 import ./change { is_typed_at }
@@ -10,9 +10,25 @@ import ./revision { Revision }
 pub data Verse { key id: Int, text: Text = "", pins: List<Pin> = [], left_out: Set<Size> = Set() }
 
 pub Verse is Json {
+  version = 3
+  fn upgrade(take old: VerseV2) -> Verse {
+    same = Verse { id: old.id, text: old.text, pins: old.pins, left_out: old.left_out }
+
+    // This lets Stet see that a song with no refrain still opens with an empty one.
+    if old.pins.is_empty() { return same }
+    starts = unparted_syllables(old.text).map(it => it.from)
+    Verse { ..same, pins: counting_parts(old.pins, starts, word_breaks(old.text)) }
+  }
+}
+
+// A verse from before a dash or an ellipsis ended a word. Its pins count "grace—how" as one.
+data VerseV2 { key id: Int, text: Text = "", pins: List<Pin> = [], left_out: Set<Size> = Set() }
+
+pub VerseV2 is Json {
   version = 2
-  fn upgrade(take old: VerseV1) -> Verse {
-    Verse { id: old.id, text: old.text, pins: counting_signs(old.pins, syllables(old.text)) }
+  fn upgrade(take old: VerseV1) -> VerseV2 {
+    pins = counting_signs(old.pins, unparted_syllables(old.text))
+    VerseV2 { id: old.id, text: old.text, pins }
   }
 }
 
@@ -20,6 +36,28 @@ pub Verse is Json {
 data VerseV1 { key id: Int, text: Text = "", pins: List<Pin> = [] }
 
 pub VerseV1 is Json
+
+// `before` has where each syllable began, and a new one begins at each of `breaks`. A pin goes to
+// the one that begins where its own did.
+fn counting_parts(pins: [Pin], before: [Int], breaks: [Int]) -> List<Pin> {
+  spec all = (before + breaks).sorted()
+  claim every pin in result {
+    any was in pins { begins_alike(was, before, pin, all) }
+  }
+
+  claim every was in pins {
+    was.syllable >= before.size or any pin in result { begins_alike(was, before, pin, all) }
+  }
+
+  now = (before + breaks).sorted()
+  pins.filter_map(pin => Pin { ..pin, syllable: try now.find(try before.get(pin.syllable)) })
+}
+
+spec fn begins_alike(was: Pin, before: [Int], pin: Pin, now: [Int]) -> Bool {
+  pin == (Pin { ..was, syllable: pin.syllable })
+    and before.get(was.syllable) is some(start)
+    and now.get(pin.syllable) == start
+}
 
 // A pin that was on no syllable is left out, so that it doesn't land on one.
 fn counting_signs(pins: [Pin], sung: [Syllable]) -> List<Pin> {

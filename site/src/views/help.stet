@@ -37,6 +37,11 @@ view TypingHelp() {
       " has a dash. Hyphens that stand alone, first or last on a line, are shown as typed and join nothing. Any other hyphen joins, even in "
       <code>"A - maz - ing"</code> "."
     </li>
+    <li>
+      <code>"grace—how"</code>
+      " is two words. An em dash, an en dash or an ellipsis (“…” or three dots) between two words ends the first, as if a space followed it. No other sign does, and nor do hyphens, so "
+      <code>"a--way"</code> " is one word."
+    </li>
     <li>"A new line prefers to start after a breath."</li>
   </ul>
 }
