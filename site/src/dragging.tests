@@ -79,3 +79,90 @@ test "a syllable that's let go over the tools isn't pinned to a note behind them
   tab.pointer_up()
   expect tab.is_disabled("Undo") and tab.count(css(".toast")) == 0
 }
+
+// The top and the bottom of the part of the window that shows the score.
+fn in_sight(tab: BrowserTab) -> (F64, F64) {
+  bar = tab.bounding_box(css(".top-bar"))
+  (bar.y + bar.height, tab.bounding_box(css(".dock")).y)
+}
+
+// The highest and the lowest of the syllables that are in full view.
+fn at_the_edges(tab: BrowserTab) -> List<BoundingBox> {
+  (top, bottom) = in_sight(tab)
+  shown = tab.bounding_boxes(css(".syllable rect"))
+    .filter(it => top <= it.y and it.y + it.height <= bottom)
+    .sorted_by(it => it.y.to_int() else panic("it's on the screen"))
+  [shown[0], shown[shown.size - 1]]
+}
+
+// The tools change their height as a syllable is lifted in all but the first.
+fn each_window() -> BrowserTab {
+  (width, height) = each((1366, 768), (1000, 650), (412, 780))
+  open_window(width, height)
+}
+
+test "in any window, however it's scrolled, the score holds still from the press to the drop" {
+  set_time_limit(120s)
+  tab = each_window()
+  tab.scroll_by(css("#system-0"), 0, each(0, 260, 700))
+  if each(false, true) {
+    // The ball reaches the second line during the drag.
+    tab.type("Tempo", "200")
+    tab.click("Sing along")
+    wait(2s)
+  }
+
+  drag_steadily(tab, at_the_edges(tab)[each(0, 1)], 20.0)
+}
+
+test "it holds still under a finger too" {
+  tab = open_window(412, 780)
+  (before, syllable) = (score(tab), at_the_edges(tab)[1])
+  (x, y) = (syllable.x + syllable.width / 2.0, syllable.y + syllable.height / 2.0)
+  tab.finger_down(css("html"), x, y)
+  wait(1s)
+  tab.finger_move(css("html"), x - 20.0, y)
+  expect score(tab) == before and tab.count(css(".landing")) == 1
+}
+
+// Whether the landing's syllable, or the head of the note that it's under, can be seen.
+fn is_landing_in_sight(tab: BrowserTab) -> Bool {
+  (top, bottom) = in_sight(tab)
+  (copy_box, guide) =
+    (tab.bounding_box(css(".landing rect")), tab.bounding_box(css(".landing path")))
+  head = tab.bounding_boxes(css(".system:has(.landing) .head [transform='rotate(-22)']"))
+      .last_where(it => it.x <= guide.x)
+    else panic("it's under a note")
+  [copy_box, head].any(it => top < it.y + it.height and it.y < bottom)
+}
+
+test "wherever a syllable is carried, it only aims at a place that she can see" {
+  set_time_limit(120s)
+  tab = each_window()
+  tab.scroll_by(css("#system-0"), 0, each(0, 110, 300))
+  (x, y) = press_on(tab, at_the_edges(tab)[0])
+  move_to(tab, x + 10.0, y)
+  (top, bottom) = in_sight(tab)
+  for covered in [top - 10.0, bottom + 10.0, bottom + 100.0] {
+    move_to(tab, x, covered)
+    expect tab.count(css(".landing")) == 0
+  }
+
+  for edge in [top + 3.0, bottom - 3.0] {
+    move_to(tab, x, edge)
+    expect tab.count(css(".landing")) == 0 or is_landing_in_sight(tab)
+  }
+
+  move_to(tab, x, y)
+  expect is_landing_in_sight(tab)
+}
+
+test "if she scrolls during a drag, it aims at what has come under the pointer" {
+  tab = open_window(1366, 768)
+  drag_steadily(tab, tab.bounding_box(css("#syllable-0-1")), -30.0)
+  before = score(tab)
+  tab.scroll_by(css("#song"), 0, 230)
+  wait(1s)
+  expect score(tab).y == before.y - 230.0
+  expect tab.count(css("#system-0 .landing")) == 0 and tab.count(css("#system-1 .landing")) == 1
+}
