@@ -27,6 +27,8 @@ The browser keeps one song, and *Songs* saves it to a file or opens a sample. *H
 
 - A click or a tap chooses a note or a rest, whether it lands on its own marks, on a staff line or on the blank space round it. Any head of a tied note chooses it.
 - From a click on a button until the next Tab, Space starts or stops the singing, or does nothing if the verse doesn't fit. It never presses that button. A button that she reaches by Tab takes Space, and so do fields, open menus and dialogs.
+- The score holds still from the press on a syllable to its drop, even in singing along, unless she scrolls it herself. Choosing with the arrow keys brings the choice into view.
+- A drop only pins to a note that she can see, or whose place in the syllable's row she can see. Over the tools, the top bar or a notice, it does nothing.
 
 ### A dash between words
 
@@ -131,6 +133,7 @@ Here a *part* is the verses or the refrain, and a *fit* says what one verse, or 
 - That Undo can reach all that a box has held, for each pair of kinds of edit, and that no shortcut changes the notes from inside a field or a menu.
 - That a generated file can be opened and edited without a panic, and that text that can't be read is downloaded unchanged.
 - **That a click chooses the note under it,** in Chromium, on each head of Silent Night, and on the marks of every length of note, and in short generated tunes.
+- **That the score holds still under a drag,** and that a drag only aims at what can be seen, in Chromium, at the top and the foot of three sizes of window.
 - That Space only sings after a click, for each of the page's buttons.
 - The piano's keys, on generated runs of keys and clicks.
 - The rest of the score and the sheet, the ball's timing, dragging, Undo and saving.

@@ -1,6 +1,7 @@
 import widgets/dialog
 import widgets/toasts
 import widgets/tooltips
+import ./state/carrying
 import ./state/commands
 import ./state/editor
 import ./state/focus
@@ -31,7 +32,14 @@ view Page() {
         <Score/>
       </div>
     </main>
-    <section class="dock" aria-label="Tools"><Dock/></section>
+    <section
+      id="dock"
+      class="dock"
+      aria-label="Tools"
+      style.min-height={if carrying.dock_height is some(height) { "{height}px" } else { none }}
+    >
+      <Dock/>
+    </section>
     <div class="verses"><Verses/></div>
     <dialog.ConfirmDialog/>
     <toasts.ToastList/>

@@ -115,6 +115,12 @@ test "in any window, however it's scrolled, the score holds still from the press
   drag_steadily(tab, at_the_edges(tab)[each(0, 1)], 20.0)
 }
 
+test "it holds still when it's scrolled to its end, and the tools get shorter" {
+  tab = open_window(1000, 650)
+  tab.scroll_by(css("#system-0"), 0, 5000)
+  drag_steadily(tab, at_the_edges(tab)[0], 20.0)
+}
+
 test "it holds still under a finger too" {
   tab = open_window(412, 780)
   (before, syllable) = (score(tab), at_the_edges(tab)[1])

@@ -1,7 +1,11 @@
 // Dragging the chosen syllable. The song doesn't change until it's dropped.
+import browser
 import page
 import extra/sortable/dragging
+import ../engraving/engraving { Line }
+import ../engraving/heights { middle_line, step_y }
 import ../fitting/rules { Place, open_places }
+import ../music/pitch { spell }
 import ../songs/song { Stanza }
 import ./editor
 import ./layout
@@ -9,7 +13,7 @@ import ./pinning
 import ./selection
 
 live drag = dragging.drag<(Stanza, Int)>(
-  on.lift: selection.choose_syllable(value.0, value.1),
+  on.lift: lift(value.0, value.1),
   on.follow: aim(),
   on.drop: put_down(),
   on.cancel: @target = none,
@@ -17,12 +21,38 @@ live drag = dragging.drag<(Stanza, Int)>(
 
 live words = editor.current.words(selection.stanza)
 
+var height_at_lift = 0.0
+
 pub var target: Place? = none
 pub live is_lifted = @drag.is_lifted
 pub live places = open_places(@words.own_tune(editor.tune, selection.stanza.part()))
 
+// Lifting a syllable changes the tools. If they shrank, a score that's scrolled to its end would
+// slide down.
+pub live dock_height: F64? = if @is_lifted { @height_at_lift } else { none }
+
+// The page never scrolls by itself while she has hold of a syllable.
+pub fn bring_into_view(id: Str) {
+  if not @drag.is_pressed { Window.scroll_into_view(id) }
+}
+
 pub fn press(stanza: Stanza, syllable: Int, event: PointerEvent) {
   @drag.begin((stanza, syllable), event.handle)
+}
+
+fn lift(stanza: Stanza, syllable: Int) {
+  @height_at_lift = page.rect("#dock")?.height else panic("the tools are always there")
+  selection.choose_syllable(stanza, syllable)
+}
+
+// She can also scroll the score under a pointer that's still.
+task follow_scrolling {
+  run while @is_lifted
+
+  loop {
+    _ = await Window.next_frame()
+    aim()
+  }
 }
 
 fn aim() { @target = place_under(@drag.pointer) }
@@ -31,14 +61,26 @@ fn put_down() {
   if @target.take() is some(place) { pinning.pin_to(place) }
 }
 
+// The top bar or the tools may hide some of a line. She has to see the note, or its place in the
+// row of words.
 fn place_under(pointer: dragging.Point) -> Place? {
-  for line in layout.lines {
-    box = page.rect("#system-{line.index}") else continue
-    if box.x <= pointer.x <= box.x + box.width and box.y <= pointer.y <= box.y + box.height {
-      x = (pointer.x - box.x) * line.system.width / box.width
-      return line.system.nearest(@places, selection.stanza.part(), @words.left_out, x)
-    }
-  }
+  line = try layout.lines.first_where(it => is_seen_at(it, pointer.x, pointer.y))
+  box = try page.rect("#system-{line.index}")
+  scale = box.width / line.system.width
+  x = (pointer.x - box.x) / scale
+  place = try line.system.nearest(@places, selection.stanza.part(), @words.left_out, x)
+  is_in_sight = heights_of(line, place)
+    .any(y => is_seen_at(line, pointer.x, box.y + (y - line.top()) * scale))
+  if is_in_sight { place } else { none }
+}
 
-  none
+fn is_seen_at(line: Line, x: F64, y: F64) -> Bool {
+  document.element_from_point(x, y)?.closest("#system-{line.index}") is not none
+}
+
+// How far down a line a note's head is, and the middle of the dragged syllable's row if it has one.
+fn heights_of(line: Line, place: Place) -> List<F64> {
+  step = editor.tune.notes[place.note].pitch.map(it => spell(editor.tune.key, it).step)
+  row = if selection.stanza is :verse(at) { line.rows.get(at) } else { line.refrain }
+  [some(step_y(step else middle_line)), row.map(it => it.baseline - 5.0)].filter_map(y => y)
 }

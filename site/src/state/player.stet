@@ -5,6 +5,7 @@ import ../fitting/sounds { Sound }
 import ../fitting/tones { Tone, tone_at }
 import ../music/meter { ticks_per_quarter }
 import ../songs/song { Stanza }
+import ./carrying
 import ./editor
 import ./layout
 import ./selection
@@ -77,7 +78,7 @@ task advance {
 task follow_ball {
   restart on @sounding
 
-  if @ball is some(drawn) { Window.scroll_into_view("system-{drawn.line}") }
+  if @ball is some(drawn) { carrying.bring_into_view("system-{drawn.line}") }
 }
 
 task strike_each_tone {

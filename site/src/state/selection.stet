@@ -3,6 +3,7 @@
 import ../fitting/sounds { Sound }
 import ../music/tune { Part }
 import ../songs/song { Stanza }
+import ./carrying
 import ./editor
 
 type Choice = nothing | note(Size) | syllable(Part, Size)
@@ -35,7 +36,7 @@ pub live syllable: Size? = if @choice is :syllable(_, at) and @sound is not none
 
 pub fn choose_note(at: Size) {
   @choice = :note(at)
-  Window.scroll_into_view("note-{at}")
+  carrying.bring_into_view("note-{at}")
 }
 
 pub fn choose_verse(row: Int) {
@@ -46,7 +47,7 @@ pub fn choose_verse(row: Int) {
 pub fn choose_syllable(within: Stanza, at: Size) {
   if within is :verse(row) { choose_verse(row) }
   @choice = :syllable(within.part(), at)
-  Window.scroll_into_view("syllable-{within.id()}-{at}")
+  carrying.bring_into_view("syllable-{within.id()}-{at}")
 }
 
 pub fn clear() { @choice = :nothing }
