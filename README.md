@@ -26,7 +26,7 @@ The browser keeps one song, and *Songs* saves it to a file or opens a sample. *H
 ### The pointer and the keys
 
 - A click or a tap chooses a note or a rest, whether it lands on its own marks, on a staff line or on the blank space round it. Any head of a tied note chooses it.
-- From a click on a button until the next Tab, Space starts or stops the singing, or does nothing if the verse doesn't fit. It never presses that button. A button that she reaches by Tab takes Space, and so do fields, open menus and dialogs.
+- After a click on a button, Space starts or stops the singing, or does nothing if the verse doesn't fit. It never presses that button. A button that she reaches by the keyboard takes Space, and so do fields, open menus and dialogs. So does a verse's handle, once the arrows have moved its verse.
 - The score holds still from the press on a syllable to its drop, even in singing along, unless she scrolls it herself. Choosing with the arrow keys brings the choice into view.
 - A drop only pins to a note that she can see, or whose place in the syllable's row she can see. Over the tools, the top bar or a notice, it does nothing.
 

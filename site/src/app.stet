@@ -16,7 +16,7 @@ import ./views/verses { Verses }
 with Synthesizer = WebAudio {}
 
 view Page() {
-  <div class="app" on.keydown={commands.press(event)} on.pointerdown={focus.note_press(event)}>
+  <div class="app" on.keydown={commands.press(event)} on.mount={focus.watch()}>
     <div class="top-bar"><TopBar/></div>
     <main id="song" tabindex="-1">
       if editor.is_unreadable {

@@ -98,6 +98,21 @@ test "Space presses a button that Tab has reached, and types in a verse's box" {
   expect tab.value("Verse 2") == " " and tab.count(css(".ball")) == 0
 }
 
+test "Space sings after a click in a dialog or a menu that she opened by a click" {
+  tab = open_song(four_notes, ["one"])
+  tab.click(css("#note-1"))
+  for button in each(["Help", "Close"], ["Songs", "Save to a file"]) { tab.click(button) }
+  expect_space_only_sings(tab)
+}
+
+test "Space drops a verse that she picked up by a click and has moved by the arrows" {
+  tab = open_song(four_notes, ["one", "two"])
+  tab.click("Move one")
+  for key in ["down", "space"] { tab.press(key) }
+  expect saved_song(tab).verses.map(it => it.text) == ["two", "one"]
+    and tab.is_visible("Sing along")
+}
+
 // Every button can be pressed here, and the first verse still fits afterward.
 fn open_with_every_button() -> BrowserTab {
   pins: List<Pin> = [Pin { syllable: 1, place: Place { note: 0 } }]

@@ -79,13 +79,12 @@ fn list_commands() -> List<Command<Action>> {
 }
 
 pub fn press(key: KeyEvent) {
-  focus.note_key(key)
   if piano.press(key) { return }
 
   // Space belongs to a button that she has gone to by the keys. It doesn't press one that she has
   // clicked, even when there's nothing to sing.
   if key.key == " " and not key.in_text_field {
-    if focus.is_from_click and not is_on_page("[aria-expanded=true]") {
+    if focus.is_from_click() and not is_on_page("[aria-expanded=true]") {
       key.prevent_default()
     } else if is_on_page("button:focus") {
       return

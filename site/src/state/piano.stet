@@ -16,7 +16,7 @@ pub fn press(key: KeyEvent) -> Bool {
     else => return false
   }
 
-  if focus.is_from_click or Window.find(".piano :focus", "").is_empty() { return false }
+  if focus.is_from_click() or Window.find(".piano :focus", "").is_empty() { return false }
   key.prevent_default()
   if Pitch.of(@stop + way) is some(next) { Window.focus("piano-{next}") }
   true
