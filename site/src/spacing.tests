@@ -139,6 +139,48 @@ test "small notes are clear of a slur that comes down past them" {
   expect_clear_on_screen_and_sheet(tab)
 }
 
+// In each, the second accidental is on a note that's slurred from its own line or space.
+table Turn   | key: KeySignature | melody: Str {
+  natural    | 0                 | "F#4:4 F4:4~"
+  sharp      | 1                 | "F4:4 F#4:4~"
+  flat       | -2                | "E4:4 Eb4:4~"
+  lowest     | 0                 | "G#3:4 G3:1~"
+  above      | 0                 | "Bb4:4 B4:4~"
+  high_sharp | 1                 | "F5:4 F#5:4~"
+  highest    | -1                | "B5:4 Bb5:4~"
+  top_flat   | -6                | "C6:4 B5:4~"
+  midway     | 0                 | "C4:2 F#5:2~ F5:8~ D4:8~"
+  after_tie  | 0                 | "F#4:6 F4:1~"
+}
+
+test "the sign that a slur leads to is clear of it, and the slur of the words and “Refrain”" {
+  set_time_limit(180s)
+  (turn, is_refrain) = (each(Turn.all), each(false, true))
+  notes = shorthand.notes(turn.melody).map(note => Note { ..note, is_refrain })
+  words = Verse { id: 1, text: "strengthstrength" }
+  tab = open_saved(Song {
+    tune: Tune { notes, key: turn.key, pickup: 4 },
+    verses: [if is_refrain { Verse { id: 1 } } else { words }],
+    refrain: if is_refrain { words } else { Verse { id: 0 } },
+  })
+
+  expect_turn_clear(tab, ".score")
+  expect_clear_on_screen_and_sheet(tab)
+  expect_turn_clear(tab, ".printout")
+}
+
+test "so is one at the start of a line" {
+  tab = open_song("F#4:16~ F4:16~ ".repeat(12), [""])
+  expect tab.count(css(".score .system")) > 1
+  expect_turn_clear(tab, ".score")
+}
+
+fn expect_turn_clear(tab: BrowserTab, part: Str) {
+  signs = boxes(tab, part, "g:has(> :is(.sharp, .flat, .natural)):has(+ .head)")
+  expect signs.size > 1
+  expect_apart(signs[1..], slur_pieces(tab, part) + boxes(tab, part, ".barline[d*=V], .lyric"))
+}
+
 // Between them, these are stretched, divided, misplaced and refused.
 table Words | text: Str {
   blank     | ""

@@ -1,8 +1,10 @@
 import ../fitting/lyrics { syllables }
 import ../fitting/performance { with_refrain }
 import ../fitting/rules { Problem }
+import ../music/meter { Meter }
+import ../music/pitch { KeySignature, Spelling, key_shift }
 import ../music/shorthand { notes }
-import ../music/tune { Length }
+import ../music/tune { Length, Note, Pickup, Stretch }
 import ../sketches { Sketch, barlines_before }
 import ../songs/samples
 import ../songs/song { Song, problem_for }
@@ -337,5 +339,71 @@ test "on any tune, a verse that fits has a small rest for each note that it leav
     }
 
     expect drawn == expected
+  }
+}
+
+// A tie carries a pitch over, if the head has no sign of its own. Between two heads on one line or
+// space, some singers take any curve for a tie, and others only one that stays there.
+fn pitches_as_read(lines: [Line], key: KeySignature, is_any_curve_a_tie: Bool) -> List<Int?> {
+  var pitches = List<Int?>(), signs = Map<(Int, Int), Int>(), before: Spelling? = none
+  for line in lines {
+    for column in line.system.columns {
+      head = column.head else continue
+      step = head.step else {
+        pitches.push(none)
+        continue
+      }
+
+      bar = drawn_barlines_before(lines, line.index, column.x)
+      curve = line.slurs.first_where(slur => slur.heads[1..].any(it => it.0 == column.x))
+      is_tied = curve is some(slur) and (is_any_curve_a_tie or slur.heads.all(it => it.1 == step))
+      if head.accidental is some(shift) { signs[(bar, step)] = shift }
+      now = if head.accidental is none and is_tied and before is some(held) and held.step == step {
+        held
+      } else {
+        Spelling { step, shift: signs.get((bar, step)) else key_shift(key, step) }
+      }
+
+      pitches.push(now.pitch())
+      before = now
+    }
+  }
+
+  pitches
+}
+
+// They're so close that neighbors often share a line or a space.
+type ClosePitch = Int where 64 <= it <= 68
+
+test "on any tune, a musician reads the pitches that are played" (
+  drawn: List<(ClosePitch?, Length, Stretch)>,
+  key: KeySignature,
+  meter: Meter,
+  pickup: Pickup,
+  word_counts: List<u8>,
+  width: Width,
+) {
+  tune = Tune {
+    notes: drawn.map(((pitch, length, stretch)) => Note {
+      pitch: pitch.map(it => it),
+      length,
+      stretch,
+    }),
+    key,
+    meter,
+    pickup: pickup % meter.bar_ticks,
+  }
+
+  verses = word_counts[..min(word_counts.size, 2)].map(count => Setting(Problem {
+    tune,
+    syllables: syllables("la ".repeat(count % (drawn.size + 1))),
+  }))
+
+  lines = engrave(tune, verses, no_refrain, F64(width))
+  played = lines
+    .flat_map(line => line.system.columns.filter(it => it.head is not none))
+    .map(column => tune.notes[column.note].pitch.map(it => Int(it)))
+  for is_any_curve_a_tie in [true, false] {
+    expect pitches_as_read(lines, key, is_any_curve_a_tie) == played
   }
 }
