@@ -36,6 +36,12 @@ The browser keeps one song, and *Songs* saves it to a file or opens a sample. *H
 - The limit is that no other sign does this, and nor do hyphens. `col·la` is one syllable, and `a--way` is one word of two.
 - A song that was saved before this keeps its words, its pins and the notes that it leaves out. A pin on "grace—how" goes to "grace—". The "how" needs a note too, so such a verse may no longer fit.
 
+### Slurs that look like ties
+
+- The score and the sheet, read as a musician reads them, give the pitches that the preview plays.
+- Where a solid or dashed slur joins two different pitches on one line or space, the second always shows its sharp, flat or natural, even after a barline. The slur goes round that sign.
+- A tied head has no sign. If its tie carries an accidental over a barline, the tie is a curve of its own, and any slur to or from that note meets it. Any other tie is drawn as a part of such a slur.
+
 ### The refrain
 
 - A song has one refrain, in any number of passages. Each note belongs to it or to the verses, and a rest to neither. *Refrain* moves a whole phrase from one part to the other, and changes no words and no pins.
@@ -126,6 +132,7 @@ Here a *part* is the verses or the refrain, and a *fit* says what one verse, or 
 - **How the refrain is drawn and followed,** on generated tunes: its syllables, its row, its headings, the breaths at its ends, that no hyphen or line runs under the other part's notes, and where the ball lands. Which part a new note joins, the cards, and singing from a chosen syllable are tested on examples.
 - **The small rests,** on generated tunes: that a verse that fits has one for each note that it leaves out, at that note's moment and with its length. The button, the tally, the footnote, and that such a note is silent and unlit are tested on examples.
 - **That the preview sounds each note at its pitch, at its time and for its length,** to within a frame, for every pitch and length and on generated tunes. [A script](test/sound.mjs) also records the built page and measures the tones in the samples. It needs Node.
+- **That the written pitches are the tune's,** by reading the layout of generated tunes as a musician would, in any key and meter. That a slur is clear of the sign that tells it from a tie is measured in Chromium, on examples. A slur can still touch any other accidental.
 - **That marks don't touch,** by measuring in Chromium, at every pitch and in short generated songs with and without a refrain or notes that are left out, on the screen and both sizes of sheet. The letters of nine scripts are measured too, in whatever fonts the machine has.
 - **That the fit is the least awkward one** by the scores in [costs.stet](site/src/fitting/costs.stet). It's compared with trying every alignment of short tunes, and with how the samples are usually sung.
 - Which stresses are called misplaced, and the reason that's given when a verse doesn't fit.

@@ -5,6 +5,7 @@ import ../fitting/setting { Setting }
 import ../music/pitch { key_shift, spell }
 import ../music/tune { Length, Part, Tune, divide }
 import ./lettering { text_width }
+import ./slurs { Stroke, joins }
 
 const word_gap = 4.0
 const hyphen_gap = 11.0
@@ -15,7 +16,15 @@ const accidental_width = 20.0
 const heading_reach = 46.0
 
 // A written note, or a rest if it has no step. One note becomes several tied heads at a barline.
-pub data Head { length: Length, step: Int?, accidental: Int? = none }
+// It `looks_tied` if it's slurred from another pitch on its own line or space, and it `needs_tie`
+// if only its tie says that it isn't the key's pitch.
+pub data Head {
+  length: Length,
+  step: Int?,
+  accidental: Int? = none,
+  looks_tied: Bool = false,
+  needs_tie: Bool = false,
+}
 
 // `left` and `right` are the room that it needs on each side of `x`, which is set with its system.
 pub data Column {
@@ -34,7 +43,7 @@ pub data Column {
 pub data Bar { number: Int, columns: List<Column> }
 
 pub fn bars(tune: Tune, verses: [Setting]) -> List<Bar> {
-  room = room_for_words(verses)
+  (room, strokes) = (room_for_words(verses), joins(tune, verses))
   var found = List<Bar>()
   for note in 0..tune.notes.size {
     for bare in take columns_of(tune, note) {
@@ -45,7 +54,7 @@ pub fn bars(tune: Tune, verses: [Setting]) -> List<Bar> {
   }
 
   for edit bar in found {
-    bar.add_accidentals(tune)
+    bar.add_accidentals(tune, strokes)
     bar.make_room_for_heading()
   }
 
@@ -121,14 +130,25 @@ fn widened(column: Column, room: Map<Place, (F64, F64)>) -> Column {
   wider
 }
 
-// An accidental lasts to the end of its bar, and isn't repeated on a tied head.
-fn Bar.add_accidentals(edit self, tune: Tune) {
+// An accidental lasts to the end of its bar, and isn't repeated on a tied head. So a head that only
+// looks tied has to have one.
+fn Bar.add_accidentals(edit self, tune: Tune, strokes: [Stroke?]) {
   var shifts = Map<Int, Int>()
   for edit column in @columns {
-    if column.place != (Place { note: column.note }) { continue }
+    edit head = column.head else continue
     written = spell(tune.key, tune.notes[column.note].pitch else continue)
     in_force = shifts.get(written.step) else key_shift(tune.key, written.step)
-    if written.shift != in_force and edit column.head is some(head) {
+    if column.place != (Place { note: column.note }) {
+      head.needs_tie = written.shift != key_shift(tune.key, written.step)
+      continue
+    }
+
+    if strokes[column.note] is not none and tune.notes[column.note - 1].pitch is some(pitch) {
+      before = spell(tune.key, pitch)
+      head.looks_tied = before.step == written.step and before.shift != written.shift
+    }
+
+    if written.shift != in_force or head.looks_tied {
       head.accidental = written.shift
       column.left = max(column.left, accidental_width)
       shifts[written.step] = written.shift

@@ -7,6 +7,8 @@ import ./systems { System, lay_out }
 import ./underlay { Row, row_under }
 import ./heights
 
+const heading_gap = 13.0
+
 // `rows` has one row for each verse, unless all the line's notes are the refrain's. `refrain` is
 // there if any are, and is level with the first of `rows`.
 pub data Line {
@@ -57,13 +59,24 @@ fn Line.add_words(edit self, tune: Tune, verses: [Setting], refrain: Setting) {
 }
 
 pub fn Line.top(self) -> F64 {
-  if @system.columns.any(column => column.has_heading) { heights.headed_top } else { 0.0 }
+  if @system.columns.any(column => column.has_heading) {
+    @high_heading() - heights.room_over_heading
+  } else {
+    @over_slurs(0.0, 6.0)
+  }
+}
+
+pub fn Line.high_heading(self) -> F64 { @over_slurs(heights.high_heading, heading_gap) }
+
+// A slur that goes round an accidental can be higher than is usually allowed for.
+fn Line.over_slurs(self, usual: F64, gap: F64) -> F64 {
+  min(usual, @slurs.map(slur => slur.base() - gap).min() else usual)
 }
 
 // Without the editor's marks, "Refrain" only has to clear the breaths and this line's notes.
 pub fn Line.low_heading(self) -> F64 {
   highest = @system.columns.filter_map(column => column.head?.step).max() else 0
-  heights.step_y(max(highest, heights.top_line)) - 20.0
+  @over_slurs(heights.step_y(max(highest, heights.top_line)) - 20.0, heading_gap)
 }
 
 pub fn Line.height(self) -> F64 {

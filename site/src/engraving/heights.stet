@@ -12,7 +12,7 @@ pub const row_height = 34.0
 
 // On this, "Refrain" clears any note and the editor's marks. A line that has it begins further up.
 pub const high_heading = -2.0
-pub const headed_top = -22.0
+pub const room_over_heading = 20.0
 
 // How far above the baseline a small note's head is.
 pub const cue_lift = 18.0

@@ -60,8 +60,7 @@ fn note_bottoms(column: Column) -> List<Edge> {
 
 fn slur_bottom(slur: Slur) -> Edge? {
   if slur.is_above() { return none }
-  lowest = try slur.heads.map(head => head.1).min()
-  Edge { left: slur.heads[0].0, right: slur.heads[slur.heads.size - 1].0, y: step_y(lowest) + 13.0 }
+  Edge { left: slur.heads[0].0, right: slur.heads[slur.heads.size - 1].0, y: slur.base() + 6.0 }
 }
 
 // These are measured from the row's baseline.

@@ -1,6 +1,5 @@
 // The score that's edited on the screen.
 import ../engraving/engraving { Line }
-import ../engraving/heights { high_heading }
 import ../engraving/lettering { text_width }
 import ../engraving/underlay { Label, Row }
 import ../songs/song { Stanza }
@@ -31,7 +30,7 @@ pub view Score() {
         aria-label="Line {line.index + 1}"
       >
         <NoteButtons system={line.system}/>
-        <Staff tune={editor.tune} line={line} heading_y={high_heading}/>
+        <Staff tune={editor.tune} line={line} heading_y={line.high_heading()}/>
         for at, row in line.rows key at { <VerseRow line={line} row={row} verse={at}/> }
         if line.refrain is some(row) { <RefrainRow line={line} row={row}/> }
         <Ball line={line}/>
