@@ -193,7 +193,7 @@ Here a *part* is the verses or the refrain, and a *fit* says what one verse, or 
 
 ## The code
 
-In site/src, `music/` has tunes, `fitting/` fits a verse or the refrain, `songs/` opens songs and has the edits that move pins, and `engraving/` lays out a score. None of those has a var or a view. `state/` and `views/` are the page. A verse or the refrain is fitted to `Verse.own_tune`, in which the other part's notes are rests, and so are any that it leaves out. A saved pin counts syllables, so a change to what counts as one needs a new version of `Verse`.
+In site/src, `music/` has tunes, `fitting/` fits a verse or the refrain, `songs/` opens songs and has the edits that move pins, and `engraving/` lays out a score. None of those has a var or a view. `state/` and `views/` are the page. A verse or the refrain is fitted to `Verse.own_tune`, in which the other part's notes are rests, and so are any that it leaves out. A saved pin counts syllables, so a change to what counts as one needs a new version of `Verse`, and has to leave alone the readers that its upgrades use. Whatever scrolls the score to show something goes through `carrying.bring_into_view`.
 
 The page uses Stet's look, icons, dialog, menus, toasts, tooltips, shortcuts, uploads, undo and sortable, whose dragging also carries the syllables. Three parts that might have fitted were left:
 

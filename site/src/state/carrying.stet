@@ -64,18 +64,20 @@ fn put_down() {
 // The top bar or the tools may hide some of a line. She has to see the note, or its place in the
 // row of words.
 fn place_under(pointer: dragging.Point) -> Place? {
-  line = try layout.lines.first_where(it => is_seen_at(it, pointer.x, pointer.y))
-  box = try page.rect("#system-{line.index}")
+  id = try line_seen_at(pointer.x, pointer.y)
+  line = try layout.lines.first_where(it => id == "system-{it.index}")
+  box = try page.rect("#{id}")
   scale = box.width / line.system.width
   x = (pointer.x - box.x) / scale
   place = try line.system.nearest(@places, selection.stanza.part(), @words.left_out, x)
   is_in_sight = heights_of(line, place)
-    .any(y => is_seen_at(line, pointer.x, box.y + (y - line.top()) * scale))
+    .any(y => line_seen_at(pointer.x, box.y + (y - line.top()) * scale) == id)
   if is_in_sight { place } else { none }
 }
 
-fn is_seen_at(line: Line, x: F64, y: F64) -> Bool {
-  document.element_from_point(x, y)?.closest("#system-{line.index}") is not none
+// The id of the score's line at a point of the window, if nothing covers it there.
+fn line_seen_at(x: F64, y: F64) -> Text? {
+  document.element_from_point(x, y)?.closest("#score > svg")?.id
 }
 
 // How far down a line a note's head is, and the middle of the dragged syllable's row if it has one.

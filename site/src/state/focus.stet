@@ -18,7 +18,8 @@ fn note_press(target: Element?) {
 
 // Once the arrows have moved a verse that a click picked up, Space has to drop it.
 fn note_key(key: Str) {
-  moves_verse = key.starts_with("Arrow") and @clicked?.matches(".verses [aria-pressed=true]") == true
+  moves_verse =
+    key.starts_with("Arrow") and @clicked?.matches(".verses [aria-pressed=true]") == true
   if key == "Tab" or moves_verse { @clicked = none }
 }
 
