@@ -1,7 +1,7 @@
 // Drags syllables by the pixel, in windows that are too short for the score.
 import test_tabs { BoundingBox, BrowserTab, css, open_tab, wait }
 import ./fitting/rules { Place }
-import ./helpers { pinned, saved_song }
+import ./helpers { pinned, saved_song, start_singing }
 
 with test_tabs
 
@@ -107,8 +107,7 @@ test "in any window, however it's scrolled, the score holds still from the press
   tab.scroll_by(css("#system-0"), 0, each(0, 260, 700))
   if each(false, true) {
     // The ball reaches the second line during the drag.
-    tab.type("Tempo", "200")
-    tab.click("Sing along")
+    start_singing(tab, tempo: 200)
     wait(2s)
   }
 

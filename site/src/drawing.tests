@@ -1,6 +1,6 @@
 // Reads drawn songs back off the screen and the sheet.
 import test_tabs { BrowserTab, css }
-import ./helpers { open_saved }
+import ./helpers { coordinate, open_saved }
 import ./sketches { Lyric, Sketch, Step, Wish }
 
 with test_tabs
@@ -17,10 +17,6 @@ fn read_verse(tab: BrowserTab, part: Str, number: Int) -> List<Text> {
   }
 
   found
-}
-
-fn coordinate(tab: BrowserTab, target: Str, name: Str) -> F64 {
-  tab.attribute(target, name)?.to_float() else panic("it's drawn")
 }
 
 fn expect_drawn(tab: BrowserTab, part: Str, row: Int, number: Int, lyrics: [Lyric]) {

@@ -1,11 +1,29 @@
 import json
-import test_tabs { BrowserTab, css, open_tab }
+import test_tabs { BrowserTab, TestFile, css, open_tab }
 import ./helpers {
-  leave_out, lit_in_turn, open_hey_ho, open_o_come, open_song, pinned, refrain_underlaid,
-  saved_song, underlaid,
+  leave_out, lit_in_turn, open_hey_ho, open_o_come, open_song, open_stored, pinned,
+  refrain_underlaid, saved_song, underlaid,
 }
 
 with test_tabs
+
+// The browser isn't the one that `open_song` uses, so it has no song of hers to replace.
+fn open_file(body: [u8], browser: Str = "friend") -> BrowserTab {
+  tab = open_tab("/", browser: browser)
+  tab.add_file("Song.json", "application/json", body)
+  tab.type(css("input[type=file]"), "Song.json")
+  tab
+}
+
+// The test runs twice, with the text in a file and in the browser's storage.
+fn open_each_way(text: Str) -> BrowserTab {
+  if each(false, true) { open_file(text.bytes, browser: "hers") } else { open_stored(text) }
+}
+
+fn save_to_file(tab: BrowserTab) -> TestFile {
+  for button in ["Songs", "Save to a file"] { tab.click(button) }
+  tab.downloads()[0]
+}
 
 test "a sample is replaced at once, but her own work only if she agrees" {
   tab = open_tab("/")
@@ -23,18 +41,14 @@ test "a sample is replaced at once, but her own work only if she agrees" {
 test "a song is saved to a file, and opens in another browser with its pins" {
   tab = open_song("C4:4 D4:4", ["one two"])
   tab.click("two, verse 1")
-  for button in ["Pin it earlier", "Songs", "Save to a file"] { tab.click(button) }
-  other = open_tab("/", browser: "friend")
-  other.add_file("Song.json", "application/json", tab.downloads()[0].body)
-  other.type(css("input[type=file]"), "Song.json")
+  tab.click("Pin it earlier")
+  other = open_file(save_to_file(tab).body)
   expect underlaid(other, 0) == "one1 two+"
 }
 
 test "a file that isn't a song is refused" {
-  tab = open_tab("/")
   text = each("hello", "\{}", `{"verses":[]}`, `{"verses":[{"id":1}],"tune":{"tempo":0}}`)
-  tab.add_file("odd.json", "application/json", text.bytes)
-  tab.type(css("input[type=file]"), "odd.json")
+  tab = open_file(text.bytes)
   expect tab.has_text(css(".toast"), "isn’t a song") and tab.value("Title") == "Silent Night"
 }
 
@@ -52,12 +66,10 @@ test "a file with values that the page never writes can be worked on like any ot
     .replace("FAR", "{furthest}")
     .replace("MOST", "{most}")
     .replace("LEAST", "{least}")
-  tab = open_tab("/")
-  tab.add_file("odd.json", "application/json", text.bytes)
-  tab.type(css("input[type=file]"), "odd.json")
+  tab = open_file(text.bytes)
   tab.click("Add a verse")
   expect tab.count(css("textarea")) == 3
-  expect underlaid(tab, 0) == "one1 two2" and tab.texts(css(".syllable:has(.pin)")) == ["one"]
+  expect underlaid(tab, 0) == "one1 two2" and pinned(tab) == ["one"]
   tab.click(css("#note-0"))
   tab.press("i")
   for key in ["ctrl+home", "a", "space"] { tab.press_in("Verse 1", key) }
@@ -65,7 +77,7 @@ test "a file with values that the page never writes can be worked on like any ot
   tab.reload()
 
   // The pickup is cut to 7 ticks, so the second note is tied over the barline and has two heads.
-  expect underlaid(tab, 0) == "a1 one2 two4" and tab.texts(css(".syllable:has(.pin)")) == ["one"]
+  expect underlaid(tab, 0) == "a1 one2 two4" and pinned(tab) == ["one"]
   expect tab.count(css("textarea")) == 2
 }
 
@@ -78,26 +90,13 @@ const bread_and_wine = `{"title":"","credit":"","tune":{"notes":[NOTES],"meter":
 const saved_note =
   `{"pitch":PITCH,"length":"quarter","has_breath":false,"may_divide":false,"stretch":"allowed"}`
 
-fn open_file(browser: Str, body: [u8]) -> BrowserTab {
-  tab = open_tab("/", browser: browser)
-  tab.add_file("Song.json", "application/json", body)
-  tab.type(css("input[type=file]"), "Song.json")
-  tab
-}
-
 fn expect_pin_on_wine(tab: BrowserTab) {
   expect underlaid(tab, 0) == "bread1 &2 wine3 too4"
-  expect tab.texts(css(".syllable:has(.pin)")) == ["wine"]
+  expect pinned(tab) == ["wine"]
 }
 
 test "a pin that was saved before “&” was sung stays on its syllable, through any saves" {
-  is_from_file = each(false, true)
-  tab = if is_from_file { open_file("hers", bread_and_wine.bytes) } else { open_tab("/") }
-  if not is_from_file {
-    tab.store(:unsent, "song", bread_and_wine)
-    tab.reload()
-  }
-
+  tab = open_each_way(bread_and_wine)
   expect_pin_on_wine(tab)
   for title in ["Bread", "Wine"] {
     tab.type("Title", title)
@@ -105,8 +104,7 @@ test "a pin that was saved before “&” was sung stays on its syllable, throug
     expect_pin_on_wine(tab)
   }
 
-  for button in ["Songs", "Save to a file"] { tab.click(button) }
-  other = open_file("friend", tab.downloads()[0].body)
+  other = open_file(save_to_file(tab).body)
   expect_pin_on_wine(other)
   other.reload()
   expect_pin_on_wine(other)
@@ -116,9 +114,9 @@ test "a refrain and its pin are still there after a reload, and in a file" {
   set_time_limit(120s)
   first = open_hey_ho()
   first.click("sing, refrain")
-  for button in ["Pin or unpin", "Songs", "Save to a file"] { first.click(button) }
-  is_from_file = each(false, true)
-  tab = if is_from_file { open_file("friend", first.downloads()[0].body) } else { open_tab("/") }
+  first.click("Pin or unpin")
+  file = save_to_file(first)
+  tab = if each(false, true) { open_file(file.body) } else { open_tab("/") }
   tab.reload()
   expect saved_song(tab) == saved_song(first) and pinned(tab) == ["sing"]
   expect tab.texts(css(".badge, .passage")) == ["Refrain", "Refrain", "Fits", "Fits", "Fits"]
@@ -132,13 +130,7 @@ test "a refrain and its pin are still there after a reload, and in a file" {
 const before_refrains = `{"title":"","credit":"","tune":{"notes":[{"pitch":60,"length":"quarter","has_breath":false,"may_divide":true,"stretch":"allowed"},{"pitch":62,"length":"quarter","has_breath":true,"may_divide":true,"stretch":"allowed"},{"pitch":64,"length":"quarter","has_breath":false,"may_divide":true,"stretch":"allowed"},{"pitch":65,"length":"quarter","has_breath":false,"may_divide":true,"stretch":"allowed"}],"meter":"four_four","pickup":0,"key":0,"tempo":96},"verses":[{"stet_version":2,"id":1,"text":"one two three","pins":[{"syllable":1,"place":{"note":2,"is_second":false},"letter":0}]}]}`
 
 test "a song from before refrains opens with the same fit and pin, and no refrain" {
-  is_from_file = each(false, true)
-  tab = if is_from_file { open_file("hers", before_refrains.bytes) } else { open_tab("/") }
-  if not is_from_file {
-    tab.store(:unsent, "song", before_refrains)
-    tab.reload()
-  }
-
+  tab = open_each_way(before_refrains)
   expect underlaid(tab, 0) == "one1 two3 three4" and pinned(tab) == ["two"]
   expect tab.count(css(".verse-card")) == 1 and tab.count(css(".passage, .refrain-row")) == 0
 }
@@ -146,8 +138,8 @@ test "a song from before refrains opens with the same fit and pin, and no refrai
 test "a note is still left out of its own verse after a reload, and in a file" {
   first = open_o_come()
   leave_out(first, 2, 0)
-  for button in ["Songs", "Save to a file"] { first.click(button) }
-  tab = if each(false, true) { open_file("friend", first.downloads()[0].body) } else { first }
+  file = save_to_file(first)
+  tab = if each(false, true) { open_file(file.body) } else { first }
   tab.reload()
   expect tab.texts(css(".tally")) == ["6 syllables", "5 syllables · 1 note left out"]
   expect underlaid(tab, 0) == "O1 come,2 all3 ye4 faith5 ful6"
@@ -158,13 +150,7 @@ test "a note is still left out of its own verse after a reload, and in a file" {
 const before_leaving_out = `{"title":"","credit":"","tune":{"notes":[{"pitch":60,"length":"quarter","has_breath":false,"may_divide":false,"stretch":"allowed","is_refrain":false},{"pitch":62,"length":"quarter","has_breath":false,"may_divide":false,"stretch":"allowed","is_refrain":false},{"pitch":64,"length":"quarter","has_breath":true,"may_divide":false,"stretch":"allowed","is_refrain":false},{"pitch":65,"length":"quarter","has_breath":false,"may_divide":false,"stretch":"allowed","is_refrain":true},{"pitch":67,"length":"quarter","has_breath":false,"may_divide":false,"stretch":"allowed","is_refrain":true},{"pitch":69,"length":"quarter","has_breath":false,"may_divide":false,"stretch":"allowed","is_refrain":true}],"meter":"four_four","pickup":0,"key":0,"tempo":96},"verses":[{"stet_version":2,"id":1,"text":"one two","pins":[{"syllable":1,"place":{"note":2,"is_second":false},"letter":0}]}],"refrain":{"stet_version":2,"id":0,"text":"hey ho","pins":[{"syllable":1,"place":{"note":5,"is_second":false},"letter":0}]}}`
 
 test "an older song with pins and a refrain opens with the same fits, and nothing left out" {
-  is_from_file = each(false, true)
-  tab = if is_from_file { open_file("hers", before_leaving_out.bytes) } else { open_tab("/") }
-  if not is_from_file {
-    tab.store(:unsent, "song", before_leaving_out)
-    tab.reload()
-  }
-
+  tab = open_each_way(before_leaving_out)
   expect underlaid(tab, 0) == "one1 two3" and refrain_underlaid(tab) == "hey4 ho6"
   expect tab.texts(css(".tally")) == List.filled(2, "2 syllables · 1 stretched · 1 pin")
   expect pinned(tab) == ["two", "ho"] and tab.count(css(".small-rest")) == 0
@@ -183,9 +169,8 @@ fn six_notes(is_refrain: Bool) -> Text {
 test "a song from before a dash ended a word keeps its pins and choices, through any saves" {
   saved =
     `{"tune":TUNE,"verses":[WORDS]}`.replace("TUNE", six_notes(false)).replace("WORDS", grace_how)
-  first = if each(false, true) { open_file("hers", saved.bytes) } else { open_stored(saved) }
-  for button in ["Songs", "Save to a file"] { first.click(button) }
-  second = open_file("friend", first.downloads()[0].body)
+  first = open_each_way(saved)
+  second = open_file(save_to_file(first).body)
   second.reload()
   for tab in [first, second] {
     expect tab.value("Verse 1") == "grace—how sweet it" and pinned(tab) == ["grace—", "it"]
@@ -202,13 +187,6 @@ test "so does its refrain, and a song from before “&” was sung" {
   tab = open_stored(each(saved, older))
   expect pinned(tab) == ["grace—", "it"]
   expect refrain_underlaid(tab).starts_with("grace—1") and refrain_underlaid(tab).ends_with("it5")
-}
-
-fn open_stored(text: Str) -> BrowserTab {
-  tab = open_tab("/")
-  tab.store(:unsent, "song", text)
-  tab.reload()
-  tab
 }
 
 fn expect_rescued(tab: BrowserTab, text: Str) {

@@ -5,6 +5,8 @@ import ./music/tune { Tune }
 import ./songs/song { Song }
 import ./songs/verse { Verse }
 
+pub const four_notes = "C4:4 D4:4 E4:4 F4:4"
+
 pub fn open_song(melody: Str, texts: [Str], refrain: Str = "") -> BrowserTab {
   verses = List.filled_by(texts.size, at => Verse { id: at + 1, text: texts[at] })
   open_saved(Song {
@@ -52,9 +54,12 @@ pub fn open_o_come() -> BrowserTab {
   })
 }
 
-pub fn open_saved(song: Song) -> BrowserTab {
+pub fn open_saved(song: Song) -> BrowserTab { open_stored(json.encode(song)) }
+
+// Opens the page in a browser that has this text as its song.
+pub fn open_stored(text: Str) -> BrowserTab {
   tab = open_tab("/")
-  tab.store(:unsent, "song", json.encode(song))
+  tab.store(:unsent, "song", text)
   tab.reload()
   tab
 }
@@ -81,8 +86,7 @@ fn read_off(tab: BrowserTab, group: Str, id: Str) -> Text {
     })
 
     for text in tab.texts(css("{system} {group} .lyric")) {
-      x = tab.attribute(css("#syllable-{id}-{found.size} text"), "x")?.to_float()
-        else panic("a lyric has an x")
+      x = coordinate(tab, css("#syllable-{id}-{found.size} text"), "x")
       head = heads.find_where(it => (it - x).abs() < 0.1)
       found.push(if head is some(index) { "{text}{earlier_heads + index + 1}" } else { "{text}+" })
     }
@@ -118,6 +122,11 @@ pub fn said(tab: BrowserTab, card: Str) -> List<Text> {
 
 pub fn pinned(tab: BrowserTab) -> List<Text> { tab.texts(css(".syllable:has(.pin)")) }
 
+// An attribute that says where something is drawn, such as its "x".
+pub fn coordinate(tab: BrowserTab, target: Str, name: Str) -> F64 {
+  tab.attribute(target, name)?.to_float() else panic("it's drawn")
+}
+
 pub fn carry(tab: BrowserTab, syllable: Str, to: Str) {
   tab.point_at(css(syllable), 10, 10)
   tab.pointer_down()
@@ -130,11 +139,15 @@ pub fn drop_on(tab: BrowserTab, syllable: Str, note: Int) {
   tab.pointer_up()
 }
 
+pub fn start_singing(tab: BrowserTab, tempo: Int = 60) {
+  tab.type("Tempo", "{tempo}")
+  tab.click("Sing along")
+}
+
 // Sings along at one quarter a second, and reads what's lit halfway through each.
 pub fn lit_in_turn(tab: BrowserTab, quarter_count: Int) -> Text {
-  tab.type("Tempo", "60")
   tab.set_frame_rate(10)
-  tab.click("Sing along")
+  start_singing(tab)
   var lit = List<Text>()
   for at in 0..quarter_count {
     wait(if at == 0 { 500ms } else { 1s })

@@ -1,6 +1,6 @@
 import test_tabs { BrowserTab, css, open_tab }
 import ./fitting/rules { Pin, Place }
-import ./helpers { open_saved, open_song, saved_song }
+import ./helpers { four_notes, open_saved, open_song, saved_song }
 import ./music/shorthand { notes }
 import ./music/tune { Tune }
 import ./songs/song { Song }
@@ -8,8 +8,6 @@ import ./songs/verse { Verse }
 import ./state/commands
 
 with test_tabs
-
-const four_notes = "C4:4 D4:4 E4:4 F4:4"
 
 test "the arrows on the tempo slider set the tempo, and leave the chosen note alone" {
   tab = open_song(four_notes, ["one"])

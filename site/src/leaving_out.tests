@@ -1,8 +1,8 @@
 // Leaving a note out of one verse, and what the cards and the score show of it.
 import test_tabs { BrowserTab, css }
 import ./helpers {
-  drop_on, leave_out, leave_out_button, pinned, mark_refrain, open_o_come, open_song, quarters,
-  refrain_underlaid, said, saved_song, strict, underlaid,
+  drop_on, four_notes, leave_out, leave_out_button, mark_refrain, open_o_come, open_song, pinned,
+  quarters, refrain_underlaid, said, saved_song, strict, underlaid,
 }
 
 with test_tabs
@@ -57,12 +57,12 @@ test "neither a rest nor a note of the refrain can be left out" {
   expect tab.is_disabled(leave_out_button) and tab.is_disabled("Undo")
 }
 
-fn open_four_notes() -> BrowserTab {
+fn open_three_and_four_words() -> BrowserTab {
   open_song(strict("C4 D4 E4 F4"), ["one two three", "red green blue white"])
 }
 
 test "a note that's left out isn't short of words, and can't carry any" {
-  tab = open_four_notes()
+  tab = open_three_and_four_words()
   expect said(tab, ".verse-0") == ["Ends early", "1 note has no words yet."]
   leave_out(tab, 1, 1)
   fitted: List<Text> = ["one1 two3 three4", "3 syllables · 1 note left out", "Fits"]
@@ -97,7 +97,7 @@ fn left_out(tab: BrowserTab) -> List<List<Int?>> {
 }
 
 fn open_without_d4() -> BrowserTab {
-  tab = open_four_notes()
+  tab = open_three_and_four_words()
   leave_out(tab, 1, 1)
   tab
 }
@@ -150,7 +150,7 @@ test "the choice is set aside for as long as its note is the refrain's" {
 }
 
 test "a drag to a note that's left out is refused, in that verse alone" {
-  tab = open_song(quarters("C4 D4 E4 F4"), ["one two", "red blue"])
+  tab = open_song(four_notes, ["one two", "red blue"])
   leave_out(tab, 1, 2)
   before = saved_song(tab)
   drop_on(tab, "0-1", 2)

@@ -2,8 +2,8 @@
 import test_tabs { BrowserTab, wait }
 import ./fitting/rules { Place }
 import ./helpers {
-  four_bars, leave_out, mark_refrain, open_o_come, open_saved, open_song, saved_song, strict,
-  two_verses,
+  four_bars, leave_out, mark_refrain, open_o_come, open_saved, open_song, saved_song, start_singing,
+  strict, two_verses,
 }
 import ./music/tune { Length, Note, Tune }
 import ./sketches { Sketch }
@@ -62,16 +62,15 @@ fn expect_heard(start: F64, expected: [Written]) {
 }
 
 // Returns when it began. It first waits out the sample of any note that has just been chosen.
-fn start_singing(tab: BrowserTab, tempo: Int) -> F64 {
+fn start_listening(tab: BrowserTab, tempo: Int) -> F64 {
   wait(1s)
-  tab.type("Tempo", "{tempo}")
   start = now()
-  tab.click("Sing along")
+  start_singing(tab, tempo: tempo)
   start
 }
 
 fn expect_preview(tab: BrowserTab, expected: [Written], tempo: Int = 60) {
-  start = start_singing(tab, tempo)
+  start = start_listening(tab, tempo)
   wait(Duration.from_ms(saved_song(tab).tune.ticks() * 15_000 / tempo + 100))
   expect tab.is_visible("Sing along")
   expect_heard(start, expected)
@@ -110,7 +109,7 @@ test "a divided note is heard in two parts, in its own verse alone" {
 
 test "Stop ends the sound" {
   tab = open_song("A4:4! C5:4!", ["one two"])
-  start = start_singing(tab, 60)
+  start = start_listening(tab, 60)
   wait(500ms)
   tab.click("Stop")
   wait(2s)
@@ -150,7 +149,7 @@ test "each note after the verse's end is struck, even under a slur" {
 
 test "a tone keeps to its notes when the tempo is changed under it" {
   tab = open_song("A4:8 A4:4~ r:4", ["ah"])
-  start = start_singing(tab, 60)
+  start = start_listening(tab, 60)
   wait(1s)
   (tempo, beat) = each((30, 2.0), (120, 0.5))
   tab.type("Tempo", "{tempo}")

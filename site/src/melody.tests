@@ -1,5 +1,5 @@
 import test_tabs { BrowserTab, css }
-import ./helpers { open_song, underlaid }
+import ./helpers { four_notes, open_song, underlaid }
 
 with test_tabs
 
@@ -62,7 +62,7 @@ test "a new breath moves a word out of its way, as far as the notes allow" {
 }
 
 test "a note can be made to carry a syllable on, or to take a new one" {
-  tab = open_song("C4:4 D4:4 E4:4 F4:4", ["one two three"])
+  tab = open_song(four_notes, ["one two three"])
   expect underlaid(tab, 0) == "one1 two2 three3"
   tab.click(css("#note-2"))
   tab.click("Slur from the note before")

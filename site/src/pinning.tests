@@ -1,9 +1,7 @@
 import test_tabs { BrowserTab, css, wait }
-import ./helpers { carry, open_song, pinned, underlaid }
+import ./helpers { carry, four_notes, open_song, pinned, underlaid }
 
 with test_tabs
-
-const four_notes = "C4:4 D4:4 E4:4 F4:4"
 
 fn type_and_in_front(tab: BrowserTab) {
   for key in ["home", "a", "n", "d", "space"] { tab.press_in("Verse 1", key) }

@@ -1,16 +1,10 @@
 import test_tabs { BrowserTab, css, wait }
-import ./helpers { leave_out, lit_in_turn, open_hey_ho, open_o_come, open_song, strict, underlaid }
+import ./helpers {
+  coordinate, leave_out, lit_in_turn, open_hey_ho, open_o_come, open_song, start_singing, strict,
+  underlaid,
+}
 
 with test_tabs
-
-fn number(tab: BrowserTab, selector: Str, name: Str) -> F64 {
-  tab.attribute(css(selector), name)?.to_float() else panic("it's drawn")
-}
-
-fn start_singing(tab: BrowserTab) {
-  tab.type("Tempo", "60")
-  tab.click("Sing along")
-}
 
 test "the ball follows the chosen verse in time, through a division and a stretch" {
   tab = open_song("C4:8 D4:4! E4:4~", ["one two", "mer-ri-ly"])
@@ -18,9 +12,14 @@ test "the ball follows the chosen verse in time, through a division and a stretc
   start_singing(tab)
   wait(500ms)
   expect tab.texts(css(".singing")) == ["mer"]
-  (from, to) = (number(tab, "#syllable-1-0 text", "x"), number(tab, "#syllable-1-1 text", "x"))
-  expect 0.4 < (number(tab, ".ball", "cx") - from) / (to - from) < 0.6
-  expect 20.0 < number(tab, "#syllable-1-0 text", "y") - number(tab, ".ball", "cy") < 50.0
+  (from, to) = (
+    coordinate(tab, css("#syllable-1-0 text"), "x"),
+    coordinate(tab, css("#syllable-1-1 text"), "x"),
+  )
+  expect 0.4 < (coordinate(tab, css(".ball"), "cx") - from) / (to - from) < 0.6
+  expect 20.0
+    < coordinate(tab, css("#syllable-1-0 text"), "y") - coordinate(tab, css(".ball"), "cy")
+    < 50.0
   for syllable in ["ri", "ly", "ly"] {
     wait(1s)
     expect tab.texts(css(".singing")) == [syllable]
@@ -82,8 +81,8 @@ test "the ball goes up to the refrain's row, and back to the verse's" {
   wait(50ms)
   for syllable in ["1-0", "refrain-0", "1-1"] {
     word = "#syllable-{syllable} text"
-    expect (number(tab, word, "x") - number(tab, ".ball", "cx")).abs() < 10.0
-    expect 15.0 < number(tab, word, "y") - number(tab, ".ball", "cy") < 30.0
+    expect (coordinate(tab, css(word), "x") - coordinate(tab, css(".ball"), "cx")).abs() < 10.0
+    expect 15.0 < coordinate(tab, css(word), "y") - coordinate(tab, css(".ball"), "cy") < 30.0
     wait(1s)
   }
 }

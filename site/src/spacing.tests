@@ -193,27 +193,37 @@ table Words | text: Str {
 data Drawn { notes: List<Note>, key: KeySignature, verses: (Words, Words, Words) }
   where 1 <= notes.size <= 4
 
-test "the marks are clear of each other in any song" (drawn: Drawn) {
+// The third words are the refrain's.
+fn Drawn.song(self) -> Song {
+  Song {
+    tune: Tune { notes: @notes, key: @key },
+    verses: [Verse { id: 1, text: @verses.0.text }, Verse { id: 2, text: @verses.1.text }],
+    refrain: Verse { id: 0, text: @verses.2.text },
+  }
+}
+
+test "the marks are clear of each other in any song of three verses" (drawn: Drawn) {
   set_time_limit(180s)
-  notes = drawn.notes.map(note => Note { ..note, is_refrain: false })
-  texts = [drawn.verses.0.text, drawn.verses.1.text, drawn.verses.2.text]
-  verses = List.filled_by(3, at => Verse { id: at + 1, text: texts[at] })
-  tab = open_saved(Song { tune: Tune { notes, key: drawn.key }, verses })
-  expect_clear_on_screen_and_sheet(tab)
+  var song = drawn.song()
+  for edit note in song.tune.notes { note.is_refrain = false }
+  song.verses.push(Verse { ..song.refrain, id: 3 })
+  song.refrain.text = ""
+  expect_clear_on_screen_and_sheet(open_saved(song))
 }
 
 test "the marks are clear of each other in any song with a refrain" (drawn: Drawn) {
   set_time_limit(180s)
-  tab = open_saved(Song {
-    tune: Tune { notes: drawn.notes, key: drawn.key },
-    verses: [
-      Verse { id: 1, text: drawn.verses.0.text },
-      Verse { id: 2, text: drawn.verses.1.text },
-    ],
-    refrain: Verse { id: 0, text: drawn.verses.2.text },
-  })
+  expect_clear_on_screen_and_sheet(open_saved(drawn.song()))
+}
 
-  expect_clear_on_screen_and_sheet(tab)
+test "the marks are clear of each other in any song that leaves notes out" (
+  drawn: Drawn,
+  chosen: (u8, u8),
+) {
+  set_time_limit(180s)
+  var song = drawn.song()
+  for at, note in [chosen.0, chosen.1] { song.verses[at].toggle_note(note % drawn.notes.size) }
+  expect_clear_on_screen_and_sheet(open_saved(song))
 }
 
 test "a small rest of any length is clear of a low note, of words and of the small notes below" {
@@ -229,24 +239,6 @@ test "a small rest of any length is clear of a low note, of words and of the sma
   })
 
   expect boxes(tab, ".score", ".small-rest").size == 3
-  expect_clear_on_screen_and_sheet(tab)
-}
-
-test "the marks are clear of each other in any song that leaves notes out" (
-  drawn: Drawn,
-  chosen: (u8, u8),
-) {
-  set_time_limit(180s)
-  (first, second) = (Size(chosen.0 % drawn.notes.size), Size(chosen.1 % drawn.notes.size))
-  tab = open_saved(Song {
-    tune: Tune { notes: drawn.notes, key: drawn.key },
-    verses: [
-      Verse { id: 1, text: drawn.verses.0.text, left_out: Set.of([first]) },
-      Verse { id: 2, text: drawn.verses.1.text, left_out: Set.of([second]) },
-    ],
-    refrain: Verse { id: 0, text: drawn.verses.2.text },
-  })
-
   expect_clear_on_screen_and_sheet(tab)
 }
 

@@ -1,14 +1,12 @@
 import test_tabs { css }
 import ./fitting/rules { Pin, Place }
-import ./helpers { open_saved, open_song, saved_song }
+import ./helpers { four_notes, open_saved, open_song, pinned, saved_song }
 import ./music/shorthand { notes }
 import ./music/tune { Tune }
 import ./songs/song { Song }
 import ./songs/verse { Verse }
 
 with test_tabs
-
-const four_notes = "C4:4 D4:4 E4:4 F4:4"
 
 test "Undo brings back a verse that was wiped just after it was typed" {
   tab = open_song(four_notes, [""])
@@ -72,7 +70,7 @@ test "Ctrl+Z in a verse's box brings back a syllable with its pin" {
     tab.press_in("Verse 1", key)
   }
 
-  expect tab.value("Verse 1") == "one two" and tab.texts(css(".syllable:has(.pin)")) == ["two"]
+  expect tab.value("Verse 1") == "one two" and pinned(tab) == ["two"]
 }
 
 test "the keys in a verse's box take the whole song back and forth, whatever was typed" {

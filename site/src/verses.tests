@@ -1,9 +1,7 @@
 import test_tabs { css, open_tab }
-import ./helpers { open_song, quarters, underlaid }
+import ./helpers { four_notes, open_song, open_stored, pinned, underlaid }
 
 with test_tabs
-
-const four_notes = "C4:4 D4:4 E4:4 F4:4"
 
 test "a verse is fitted as it's typed, and dividing a note leaves the other verse alone" {
   tab = open_song(four_notes, ["*star *shin-ing", ""])
@@ -70,9 +68,7 @@ test "undo can't erase another tab's work" {
 }
 
 test "a saved song that's damaged is reported" {
-  tab = open_tab("/")
-  tab.store(:unsent, "song", "nonsense")
-  tab.reload()
+  tab = open_stored("nonsense")
   expect tab.has_text(css(".alert"), "couldn’t be read")
 }
 
@@ -115,13 +111,13 @@ test "an “&” takes a star and a pin, and is named in what's said of it" {
   tab.click("&,, verse 1")
   for key in ["p", "*"] { tab.press(key) }
   expect tab.value("Verse 1") == "bread *&, wine too"
-  expect tab.texts(css(".syllable:has(.pin)")) == ["&,"]
+  expect pinned(tab) == ["&,"]
   expect tab.texts(css(".remark")) == ["“&” is stressed, but falls on a weak beat in bar 1."]
 }
 
 test "a dash or an ellipsis between two words ends the first" {
   mark = each("—", "–", "…", "...")
-  tab = open_song(quarters("C4 D4 E4 F4"), [""])
+  tab = open_song(four_notes, [""])
   tab.type("Verse 1", "*grace{mark}how *sweet it")
   expect underlaid(tab, 0) == "grace{mark}1 how2 sweet3 it4" and tab.count(css(".hyphen")) == 0
   expect tab.texts(css(".badge, .tally")) == ["Fits", "4 syllables"]
