@@ -36,7 +36,7 @@ test "a slur over a barline to another pitch in the same space has its sign, and
   expect_sign(tab, 5, sign)
 }
 
-test "so has one that only some of the verses make" {
+test "a dashed slur to another pitch in the same space has its sign" {
   tab = open_song("{quarters("G4 A4 C5 Bb4", limits: "!^")} B4:4! C5:4!^", [
     "one two three four five",
     "one two three four five six",

@@ -39,13 +39,13 @@ test "nothing that's pressed or typed makes the page panic" {
   open_tab("/").run_random_steps(150)
 }
 
-test "nor does it in a song with a refrain" {
+test "nothing that's pressed or typed makes the page panic in a song with a refrain" {
   set_time_limit(180s)
   open_song("C4:4 D4:4, [E4:4 r:4 F4:8] G4:4", ["a-way now", "go"], refrain: "hey ho")
     .run_random_steps(150)
 }
 
-test "nor does it in a song that leaves notes out" {
+test "nothing that's pressed or typed makes the page panic in a song that leaves notes out" {
   set_time_limit(180s)
   tab = open_song("C4:4 D4:4 E4:4~, [F4:8] G4:4", ["a-way now", "go"], refrain: "hey")
   for (verse, note) in [(1, 4), (2, 1)] { leave_out(tab, verse, note) }

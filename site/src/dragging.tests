@@ -54,7 +54,7 @@ test "near the foot of the window, the score holds still under a drag" {
   expect pin_places(tab, 2) == [Place { note: 21, is_second: true }]
 }
 
-test "and so it does just under the top bar" {
+test "just under the top bar, the score holds still under a drag" {
   tab = open_window(1366, 768)
   tab.scroll_by(css("main"), 0, 230)
   drag_steadily(tab, tab.bounding_box(css("#syllable-0-1")), -30.0)
@@ -114,13 +114,13 @@ test "in any window, however it's scrolled, the score holds still from the press
   drag_steadily(tab, at_the_edges(tab)[each(0, 1)], 20.0)
 }
 
-test "it holds still when it's scrolled to its end, and the tools get shorter" {
+test "a score that's scrolled to its end holds still under a drag, though the tools get shorter" {
   tab = open_window(1000, 650)
   tab.scroll_by(css("#system-0"), 0, 5000)
   drag_steadily(tab, at_the_edges(tab)[0], 20.0)
 }
 
-test "it holds still under a finger too" {
+test "the score holds still under a finger's drag" {
   tab = open_window(412, 780)
   (before, syllable) = (score(tab), at_the_edges(tab)[1])
   (x, y) = (syllable.x + syllable.width / 2.0, syllable.y + syllable.height / 2.0)
@@ -162,7 +162,7 @@ test "wherever a syllable is carried, it only aims at a place that she can see" 
   expect is_landing_in_sight(tab)
 }
 
-test "if she scrolls during a drag, it aims at what has come under the pointer" {
+test "a drag aims at what has come under the pointer, if she scrolls the score" {
   tab = open_window(1366, 768)
   drag_steadily(tab, tab.bounding_box(css("#syllable-0-1")), -30.0)
   before = score(tab)

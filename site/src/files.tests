@@ -179,7 +179,7 @@ test "a song from before a dash ended a word keeps its pins and choices, through
   }
 }
 
-test "so does its refrain, and a song from before “&” was sung" {
+test "a refrain keeps its pins from before a dash ended a word, or before “&” was sung" {
   saved = `{"tune":TUNE,"verses":[{"id":1}],"refrain":WORDS}`
     .replace("TUNE", six_notes(true))
     .replace("WORDS", grace_how)
@@ -206,13 +206,17 @@ test "a saved song that can't be read can be downloaded, until an edit replaces 
   expect tab.count(css(".alert")) == 0
 }
 
-test "whatever can't be read is downloaded byte for byte" (before: Text, cut: u8, after: Text) {
+test "any saved text that can't be read is downloaded byte for byte" (
+  before: Text,
+  cut: u8,
+  after: Text,
+) {
   set_time_limit(120s)
   text = "{before}{bread_and_wine.first_bytes(cut)}{after}"
   expect_rescued(open_stored(text), text)
 }
 
-test "text that's odd, or that's JSON but not a song, is downloaded byte for byte" {
+test "saved text that's odd, or that's JSON but not a song, is downloaded byte for byte" {
   text = each(
     "",
     "\u{feff} a\r\nb\r\u{0}星🎵\n",
@@ -222,7 +226,7 @@ test "text that's odd, or that's JSON but not a song, is downloaded byte for byt
   expect_rescued(open_stored(text), text)
 }
 
-test "looking and listening leave it there, and it's the newest text that's downloaded" {
+test "looking and listening leave an unreadable song stored, and its newest text is downloaded" {
   tab = open_stored("older")
   tab.store(:unsent, "song", cut_off)
   tab.click(css("#note-1"))

@@ -38,7 +38,7 @@ test "leaving the pickup out cures a misplaced stress, in that verse alone" {
   expect fit_of(tab, 1) == second and not is_on(tab) and tab.count(css(".small-rest")) == 0
 }
 
-test "L does the same, and each press is one step of Undo" {
+test "L leaves a note out or gives it back, and each press is one step of Undo" {
   tab = open_song(strict("C4 D4 E4"), ["one"])
   tab.click(css("#note-0"))
   for key in ["l", "right", "l", "l"] { tab.press(key) }
@@ -83,7 +83,7 @@ test "a verse divides the notes that it has left, and may leave out every one" {
   expect tallies(tab) == ["2 syllables · 2 notes left out"]
 }
 
-test "the word that it would break is named" {
+test "the word that would be broken by a note that's left out is named" {
   tab = open_song(strict("C4 D4 E4"), ["a-way"])
   leave_out(tab, 1, 1)
   expect said(tab, ".verse-0")
@@ -102,33 +102,33 @@ fn open_without_d4() -> BrowserTab {
   tab
 }
 
-test "the choice stays on its note when another is inserted before it" {
+test "a note stays left out when another is inserted before it" {
   tab = open_without_d4()
   tab.click(css("#note-0"))
   tab.click("Insert a note before")
   expect left_out(tab) == [[62], []] and tallies(tab)[0].ends_with("1 note left out")
 }
 
-test "the choice stays with its verse when that's retyped" {
+test "a note stays left out when its verse is retyped" {
   tab = open_without_d4()
   tab.type("Verse 1", "four five six")
   expect left_out(tab) == [[62], []] and underlaid(tab, 0) == "four1 five3 six4"
 }
 
-test "the choice stays with its verse when that's moved" {
+test "a note stays left out of the same verse when that's moved" {
   tab = open_without_d4()
   tab.focus("Move one two three")
   for key in ["space", "down", "space"] { tab.press(key) }
   expect left_out(tab) == [[], [62]] and underlaid(tab, 1) == "one1 two3 three4"
 }
 
-test "the small rest follows its note's length" {
+test "a small rest follows the length of the note that's left out" {
   tab = open_without_d4()
   tab.click("Length: half")
   expect_one_rest(tab, ".verse-0 .small-rest.half", 1)
 }
 
-test "the choice goes with its note or its verse, and Undo brings both back" {
+test "the choice to leave a note out goes with the note or the verse, and Undo brings both back" {
   tab = open_without_d4()
   for button in each(["Delete the note", "Add a verse"], ["Delete verse 1", "Add a verse"]) {
     tab.click(button)
@@ -139,7 +139,7 @@ test "the choice goes with its note or its verse, and Undo brings both back" {
   expect left_out(tab) == [[62], []] and underlaid(tab, 0) == "one1 two3 three4"
 }
 
-test "the choice is set aside for as long as its note is the refrain's" {
+test "the choice to leave a note out is set aside for as long as the note is the refrain's" {
   tab = open_song(strict("C4, D4 E4"), ["one"], refrain: "hey ho")
   leave_out(tab, 1, 1)
   mark_refrain(tab, 1)

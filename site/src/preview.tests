@@ -47,7 +47,7 @@ test "the preview stops if its verse stops fitting" {
   expect tab.is_disabled("Sing along")
 }
 
-test "the space bar still presses a button that has the focus" {
+test "Space presses a button that has the focus, and doesn't start the preview" {
   tab = open_song("C4:16", ["one"])
   tab.press_in("Add a verse", "space")
   expect tab.count(css("textarea")) == 2 and tab.is_visible("Sing along")
@@ -60,7 +60,7 @@ test "the light passes between the chosen verse and the refrain, in the tune's o
     == "red green blue white hey ho hey ho black brown yel low sing it a gain"
 }
 
-test "from a syllable of the refrain, it starts at that phrase and goes on in the last verse" {
+test "from a syllable of the refrain, the preview starts at its phrase, in the verse last chosen" {
   tab = open_hey_ho()
   tab.click("green, verse 2")
   tab.focus("Refrain")
@@ -68,7 +68,7 @@ test "from a syllable of the refrain, it starts at that phrase and goes on in th
   expect lit_in_turn(tab, 12) == "hey ho hey ho black brown yel low sing it a gain"
 }
 
-test "it starts where the parts meet, though no breath is marked there" {
+test "the preview starts where the parts meet, though no breath is marked there" {
   tab = open_song("C4:4! [D4:4! E4:4!] F4:4!", ["one two"], refrain: "hey ho")
   tab.click("ho, refrain")
   expect lit_in_turn(tab, 3) == "hey ho two"

@@ -23,7 +23,7 @@ test "the refrain has one card, which can't be moved or deleted" {
   expect tab.count(css(".verse-card.refrain button")) == 0
 }
 
-test "the card is shown while the refrain has notes or words, or its box has the focus" {
+test "the refrain's card is shown while it has notes or words, or its box has the focus" {
   tab = open_song("C4:4, D4:4", ["one"])
   expect not tab.is_visible(css("#words-refrain"))
   mark_refrain(tab, 1)

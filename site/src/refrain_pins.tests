@@ -24,7 +24,7 @@ test "a drag to the other part's note is refused, and changes nothing" {
   expect saved_song(tab) == before
 }
 
-test "so is a drag to one that's slurred, though a note of its own part is next to it" {
+test "a drag to the other part's slurred note is refused, though one of its own part is next to it" {
   tab = open_song("C4:4 [D4:8 E4:1~] F4:4", ["one two"], refrain: "hey")
   drop_on(tab, "0-1", 2)
   expect tab.has_text(css(".toast"), "That note belongs to the refrain.") and pinned(tab) == []
@@ -57,7 +57,7 @@ test "a pin whose note changes part blocks its words, until it's removed or the 
   }
 }
 
-test "the refrain's pin blocks it in the same way" {
+test "a pin whose note is given to the verses blocks the refrain, until it's removed" {
   tab = open_song(quarters("[C4 D4], [E4], F4"), ["one"], refrain: "hey ho")
   drop_on(tab, "refrain-1", 2)
   mark_refrain(tab, 2)

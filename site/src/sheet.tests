@@ -16,7 +16,7 @@ test "the sheet has the verses that fit, aligned and with their pins kept" {
     == ["Verse 2 doesn’t fit the tune yet, so it’s left off the sheet."]
 }
 
-test "a verse that's left out takes its cue notes and their footnote with it" {
+test "a verse that's unticked takes its small notes and their footnote off the sheet" {
   tab = open_song("C4:16", ["a-way", "go"])
   tab.click("Print sheet")
   expect tab.count(css(".printout .cue")) == 2 and tab.has_text(css(".printout"), "Small notes")
@@ -35,7 +35,7 @@ test "large print takes more lines, and only the sheet reaches the paper" {
   expect not tab.is_visible("Large print") and not tab.is_visible(css("#score"))
 }
 
-test "both sizes have a small rest and its footnote, unless its verse is unticked" {
+test "both sizes of sheet have a small rest and its footnote, unless its verse is unticked" {
   tab = open_o_come()
   leave_out(tab, 2, 0)
   tab.click("Print sheet")

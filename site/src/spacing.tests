@@ -169,7 +169,7 @@ test "the sign that a slur leads to is clear of it, and the slur of the words an
   expect_turn_clear(tab, ".printout")
 }
 
-test "so is one at the start of a line" {
+test "at the start of a line, the sign that a slur leads to is clear of it" {
   tab = open_song("F#4:16~ F4:16~ ".repeat(12), [""])
   expect tab.count(css(".score .system")) > 1
   expect_turn_clear(tab, ".score")
@@ -300,7 +300,7 @@ test "every letter of a script has room, even in bold and three at a time" {
   expect_within_their_boxes(letters_in(script).map(letter => letter.repeat(3)))
 }
 
-test "the refrain's italics have room too" {
+test "the refrain's italic syllables don't run into each other" {
   words: List<Text> = ["fluff", "jiffy", "strength", "WWW", "ЖМЫШЬ", "тттт", "ψωμ", "ᙱᙱᖅ"]
   tab = open_song("[{"G4:1 ".repeat(16)}", [""], refrain: words.map(it => "*{it} *{it}").join(" "))
   expect boxes(tab, ".score", ".lyric").size == 16

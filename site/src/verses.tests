@@ -83,7 +83,7 @@ test "a dash that's typed with hyphens is shown, and doesn't move the breath" {
   expect underlaid(open_song(two_phrases, [typed]), 0) == "I1 love2 you3 {middle} love6 me7 too8"
 }
 
-test "any other hyphen joins a word" {
+test "a hyphen joins a word, unless it stands alone at either end of a line" {
   tab = open_song(two_phrases, [
     "I love you be-\nyond the deep sea",
     "I love you be - yond the deep sea",

@@ -20,7 +20,7 @@ test "a hyphen carries a word on, even across spaces and lines" {
   expect word_at(verse, 0) == "a-way" and word_at(verse, 1) == "a-way"
 }
 
-test "blank lines add nothing" {
+test "blank lines in a verse add no syllable and no line" {
   expect syllables("\na b\r\n\nc d").map(it => it.ends_line) == [false, true, false, true]
 }
 
@@ -288,7 +288,7 @@ fn as_typed(verse: Str) -> List<(Syllable, Text)> {
   syllables(verse).map(it => (Syllable { ..it, from: 0, to: 0 }, "{verse[it.from..it.to]}"))
 }
 
-test "one that lacks a word on either side stays where it was typed, and so do two dots" {
+test "a dash or an ellipsis that isn't between two words ends none, and nor do two dots" {
   mark = each(Pause.all).typed
   expect texts("{mark}a {mark}b c{mark}” d..e") == ["{mark}a", "{mark}b", "c{mark}”", "d..e"]
 }

@@ -244,7 +244,10 @@ test "no edit puts pins out of order" (
   expect pairs(verse.pins).map(it => it.1) == verse.pins.map(pin => Int(pin.place.note))
 }
 
-test "marking a stress changes that alone" (pieces: List<Piece>, choice: u8) {
+test "marking a stress changes no other stress, no syllable and no pin" (
+  pieces: List<Piece>,
+  choice: u8,
+) {
   before = pinned_throughout(pieces + [Piece.space, :la])
   var verse = copy before
   toggled = choice % before.pins.size
