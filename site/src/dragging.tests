@@ -29,8 +29,8 @@ fn press_on(tab: BrowserTab, box: BoundingBox) -> (F64, F64) {
 
 fn score(tab: BrowserTab) -> BoundingBox { tab.bounding_box(css("#score")) }
 
-// It's held for a second, and not let go.
-fn drag_steadily(tab: BrowserTab, syllable: BoundingBox, across: F64) {
+// It's held, and not let go.
+fn drag_steadily(tab: BrowserTab, syllable: BoundingBox, across: F64, held: Duration = 1s) {
   before = score(tab)
   (x, y) = press_on(tab, syllable)
   for part in [0.5, 1.0] {
@@ -38,7 +38,7 @@ fn drag_steadily(tab: BrowserTab, syllable: BoundingBox, across: F64) {
     expect score(tab) == before
   }
 
-  wait(1s)
+  wait(held)
   expect score(tab) == before and tab.count(css(".landing")) == 1
 }
 
@@ -84,6 +84,24 @@ test "a syllable that's let go over the tools isn't pinned to a note behind them
 fn in_sight(tab: BrowserTab) -> (F64, F64) {
   bar = tab.bounding_box(css(".top-bar"))
   (bar.y + bar.height, tab.bounding_box(css(".dock")).y)
+}
+
+fn is_ball_in_sight(tab: BrowserTab) -> Bool {
+  ((top, bottom), ball) = (in_sight(tab), tab.bounding_box(css(".ball")))
+  top <= ball.y and ball.y + ball.height <= bottom
+}
+
+test "the score doesn't follow the ball out of sight during a drag, and does after the drop" {
+  set_time_limit(120s)
+  tab = open_window(1366, 768)
+  start_singing(tab, tempo: 200)
+  before = score(tab)
+  drag_steadily(tab, tab.bounding_box(css("#syllable-0-1")), -30.0, held: 8s)
+  expect tab.count(css("#system-2 .ball")) == 1 and not is_ball_in_sight(tab)
+  tab.pointer_up()
+  expect pinned(tab) == ["le"] and pin_places(tab, 0) == [Place { note: 1 }]
+  wait(1s)
+  expect score(tab).y < before.y and is_ball_in_sight(tab)
 }
 
 // The highest and the lowest of the syllables that are in full view.

@@ -46,6 +46,13 @@ test "a song is saved to a file, and opens in another browser with its pins" {
   expect underlaid(other, 0) == "one1 two+"
 }
 
+test "a saved file is named after the song's title, if it has one" {
+  (title, name) = each((" Suo Gân ", "Suo Gân.json"), ("", "Song.json"))
+  tab = open_tab("/")
+  tab.type("Title", title)
+  expect save_to_file(tab).name == name
+}
+
 test "a file that isn't a song is refused" {
   text = each("hello", "\{}", `{"verses":[]}`, `{"verses":[{"id":1}],"tune":{"tempo":0}}`)
   tab = open_file(text.bytes)

@@ -1,8 +1,8 @@
 // Leaving a note out of one verse, and what the cards and the score show of it.
 import test_tabs { BrowserTab, css }
 import ./helpers {
-  drop_on, four_notes, leave_out, leave_out_button, mark_refrain, open_o_come, open_song, pinned,
-  quarters, refrain_underlaid, said, saved_song, strict, underlaid,
+  drop_on, four_notes, leave_out, leave_out_button, mark_refrain, open_o_come, open_saved,
+  open_song, pinned, quarters, refrain_underlaid, said, saved_song, strict, underlaid,
 }
 
 with test_tabs
@@ -167,6 +167,26 @@ test "a nudge passes over a note that's left out, and stops before one at the en
   for _ in 0..2 { tab.click("Pin it later") }
   expect underlaid(tab, 0) == "one1 two4" and pinned(tab) == ["two"]
   expect tab.has_text(css(".toast"), "There are no more notes for this verse that way.")
+}
+
+test "neither the tally nor a nudge speaks of a note that was left out and is now the refrain's" {
+  tab = open_song(quarters("C4 D4, E4 F4", limits: "!"), ["one two"], refrain: "hey ho")
+  leave_out(tab, 1, 3)
+  mark_refrain(tab, 3)
+  expect tab.texts(css(".verse-0 .tally")) == ["2 syllables"]
+  tab.click("two, verse 1")
+  tab.click("Pin it later")
+  expect tab.has_text(css(".toast"), "There are no more notes for the verses that way.")
+}
+
+test "a rest that a hand-written file leaves out isn't counted, but refuses a drag" {
+  var song = saved_song(open_song("C4:4! D4:4! r:4 E4:4!", ["one two"]))
+  song.verses[0].toggle_note(2)
+  tab = open_saved(song)
+  expect not tab.has_text(css(".tally"), "left out") and tab.count(css(".small-rest")) == 0
+  drop_on(tab, "0-1", 2)
+  expect tab.has_text(css(".toast"), "It can’t go there. The pins would leave some notes")
+  expect saved_song(tab) == song
 }
 
 test "a pin on a note that's then left out blocks its verse, until one of them goes" {

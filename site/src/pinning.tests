@@ -1,5 +1,5 @@
 import test_tabs { BrowserTab, css, wait }
-import ./helpers { carry, four_notes, open_song, pinned, underlaid }
+import ./helpers { carry, four_notes, open_song, pinned, quarters, underlaid }
 
 with test_tabs
 
@@ -158,4 +158,13 @@ test "a long word can be nudged past a breath" {
   tab.click("i, verse 1")
   tab.press("shift+right")
   expect pinned(tab) == ["i"] and underlaid(tab, 0).starts_with("oh1 i9 nuk10")
+}
+
+test "a nudge past either end of the tune pins nothing, and says why" {
+  (syllable, button) = each(("four", "Pin it later"), ("one", "Pin it earlier"))
+  tab = open_song(quarters("C4 D4 E4 F4", limits: "!"), ["one two three four"])
+  tab.click("{syllable}, verse 1")
+  tab.click(button)
+  expect tab.has_text(css(".toast"), "The tune goes no further.")
+  expect pinned(tab) == [] and tab.is_disabled("Undo")
 }

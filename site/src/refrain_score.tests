@@ -87,6 +87,8 @@ test "the refrain's stretches have solid slurs, and its small notes are drawn on
   expect tab.texts(css(".footnote")) == ["Small notes show how the words below them divide a note."]
 }
 
+const long_refrain = strict("{"G4 ".repeat(15)}G4, [{"G4 ".repeat(47)}G4]")
+
 fn expect_long_refrain(tab: BrowserTab, part: Str) {
   words = tab.texts(css("{part} .lyric"))
   expect (words.count(it => it == "la"), words.count(it => it == "lo")) == (64, 48)
@@ -104,11 +106,21 @@ fn expect_long_refrain(tab: BrowserTab, part: Str) {
 
 test "a line with only the refrain has one row and no numbers, and a mixed one gains no row" {
   set_time_limit(120s)
-  melody = strict("{"G4 ".repeat(15)}G4, [{"G4 ".repeat(47)}G4]")
-  tab = open_song(melody, List.filled(4, "la ".repeat(16)), refrain: "lo ".repeat(48))
+  tab = open_song(long_refrain, List.filled(4, "la ".repeat(16)), refrain: "lo ".repeat(48))
   expect_long_refrain(tab, ".score")
   tab.click("Print sheet")
   expect_long_refrain(tab, ".printout")
   tab.click("Large print")
   expect_long_refrain(tab, ".printout")
+}
+
+test "a refrain that doesn't fit only has a notice on the lines that it has to itself" {
+  tab = open_song(long_refrain, ["la ".repeat(16)], refrain: "lo ".repeat(49))
+  tab.resize(1400, 900)
+  expect tab.count(css(".score .system")) == 3 and tab.count(css("#system-0 .lyric")) == 16
+  expect tab.texts(css("#system-0 :is(.passage, .verse-number, .unfitted)")) == ["Refrain", "1."]
+  for line in [1, 2] {
+    expect tab.texts(css("#system-{line} :is(.verse-number, .unfitted)"))
+      == ["The refrain doesn’t fit yet."]
+  }
 }

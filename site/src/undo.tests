@@ -105,3 +105,27 @@ test "typing stays in its verse after Ctrl+Z has put another in front of it" {
   tab.press("s")
   expect saved_song(tab).verses.map(verse => verse.text) == ["one", "twos", "three"]
 }
+
+test "a shorter time signature cuts a long pickup, and only Undo brings it back" {
+  tab = open_saved(Song {
+    tune: Tune { notes: notes(four_notes), pickup: 12 },
+    verses: [Verse { id: 1 }],
+  })
+
+  for time in ["2/4", "4/4"] {
+    tab.type("Time", time)
+    expect tab.texts(css(".settings option:checked"))[..2] == [time, "1 quarter"]
+  }
+
+  for _ in 0..2 { tab.click("Undo") }
+  expect tab.texts(css(".settings option:checked"))[..2] == ["4/4", "3 quarters"]
+}
+
+test "Undo keeps the last 200 steps" {
+  set_time_limit(120s)
+  tab = open_song("C4:4 D4:4", [""])
+  tab.click(css("#note-0"))
+  for _ in 0..201 { tab.press(",") }
+  for _ in 0..200 { tab.click("Undo") }
+  expect tab.is_disabled("Undo") and saved_song(tab).tune.notes == notes("C4:4, D4:4")
+}
