@@ -1,27 +1,25 @@
-import ../fitting/lyrics { syllables }
 import ../fitting/performance { with_refrain }
-import ../fitting/rules { Problem }
 import ../music/meter { Meter }
 import ../music/pitch { KeySignature, Spelling, key_shift }
 import ../music/shorthand { notes }
 import ../music/tune { Length, Note, Pickup, Stretch }
 import ../sketches { Sketch, barlines_before }
 import ../songs/samples
-import ../songs/song { Song, problem_for }
+import ../songs/song { Song }
 import ../songs/verse { Verse }
 import ./bounce { ball_at }
 import ./underlay { Label }
 
-const no_refrain = Setting { syllables: [], pins: [], fit: :fitted([]) }
+fn engraved(song: Song, width: F64) -> List<Line> {
+  engrave(song.tune, song.settings(), song.refrain_setting(), width)
+}
+
+fn with_verses(tune: Tune, texts: [Str]) -> Song {
+  Song { tune, verses: List.filled_by(texts.size, at => Verse { id: at + 1, text: texts[at] }) }
+}
 
 fn one_line(melody: Str, verses: [Str]) -> Line {
-  tune = Tune { notes: notes(melody) }
-  engrave(
-    tune,
-    verses.map(text => Setting(Problem { tune, syllables: syllables(text) })),
-    no_refrain,
-    900.0,
-  )[0]
+  engraved(with_verses(Tune { notes: notes(melody) }, verses), 900.0)[0]
 }
 
 test "a stretch has hyphens inside a word, and a line at its end" {
@@ -48,8 +46,8 @@ test "a divided note gets cue notes in its own verse, and the staff keeps one he
 
 test "at any width, every syllable is drawn once, in order, clear of its neighbors" {
   (song, width) = (samples.all()[each(0..4)], each(300.0, 640.0, 1100.0))
-  verses = song.verses.map(verse => Setting(problem_for(song.tune, :verses, verse)))
-  lines = engrave(song.tune, verses, song.refrain_setting(), width)
+  verses = song.settings()
+  lines = engraved(song, width)
   for at, verse in verses {
     expect labels_of(lines, at).map(it => it.1.text) == verse.syllables.map(it => it.text)
     for line in lines {
@@ -78,7 +76,7 @@ test "on any tune, each syllable is drawn once, in order, at its own moment" (
 ) {
   (song, lyrics) = sketch.song()
   verses = song.settings()
-  lines = engrave(song.tune, verses, song.refrain_setting(), F64(width))
+  lines = engraved(song, F64(width))
   for row, verse in verses {
     labels = labels_of(lines, row)
     expect labels.map(it => it.1.text) == lyrics[row].map(it => it.text)
@@ -103,7 +101,7 @@ test "on any tune, a word has a hyphen between its syllables, and no breath or r
   width: Width,
 ) {
   (song, lyrics) = sketch.song()
-  lines = engrave(song.tune, song.settings(), song.refrain_setting(), F64(width))
+  lines = engraved(song, F64(width))
   var gaps = List<(Int, F64)>()
   for line in lines {
     for column in line.system.columns {
@@ -127,7 +125,7 @@ test "on any tune, a word has a hyphen between its syllables, and no breath or r
 test "on any tune, the ball lands on each syllable as it begins" (sketch: Sketch, width: Width) {
   song = sketch.song().0
   verses = song.settings()
-  lines = engrave(song.tune, verses, song.refrain_setting(), F64(width))
+  lines = engraved(song, F64(width))
   for row, verse in verses {
     sung = verse.sounds().filter(sound => sound.voice is :begins(_))
     expect sung.map(
@@ -156,9 +154,8 @@ test "a row only moves down if something is in its way" {
 }
 
 test "only the line that needs more height gets it" {
-  tune = Tune { notes: notes("G3:16 G4:16!") }
-  verse = Setting(Problem { tune, syllables: syllables("la la la") })
-  expect engrave(tune, [verse], no_refrain, 100.0).map(line => line.height()) == [153.5, 136.0]
+  song = with_verses(Tune { notes: notes("G3:16 G4:16!") }, ["la la la"])
+  expect engraved(song, 100.0).map(line => line.height()) == [153.5, 136.0]
 }
 
 fn is_refrain_at(tune: Tune, note: Int) -> Bool? {
@@ -170,7 +167,7 @@ test "on any tune, each part's syllables are drawn once, in order, under its own
   width: Width,
 ) {
   (song, lyrics, refrain_lyrics) = sketch.song_with_refrain()
-  lines = engrave(song.tune, song.settings(), song.refrain_setting(), F64(width))
+  lines = engraved(song, F64(width))
   in_refrain = lines.flat_map(line => (line.refrain?.labels else []).map(it => (line.index, it)))
   for (labels, expected, is_refrain) in [
     (labels_of(lines, 0), lyrics[0], false),
@@ -199,7 +196,7 @@ test "on any tune, nothing of one part's runs under the other's notes" (
   width: Width,
 ) {
   song = sketch.song_with_refrain().0
-  for line in engrave(song.tune, song.settings(), song.refrain_setting(), F64(width)) {
+  for line in engraved(song, F64(width)) {
     for column in line.system.columns {
       is_refrain = is_refrain_at(song.tune, column.note) else continue
       others = if is_refrain { line.rows.flat_map(spans) } else { spans(line.refrain else Row {}) }
@@ -233,7 +230,7 @@ test "on any tune, each passage has a heading, and a breath or a rest at each en
   width: Width,
 ) {
   song = sketch.song_with_refrain().0
-  lines = engrave(song.tune, song.settings(), song.refrain_setting(), F64(width))
+  lines = engraved(song, F64(width))
   var was_refrain = false, has_breathed = true
   for line in lines {
     for column in line.system.columns {
@@ -258,7 +255,7 @@ test "a verse's notice stands clear of the refrain in its row, or is left out" {
     refrain: Verse { id: 0, text: "hey" },
   }
 
-  line = engrave(song.tune, song.settings(), song.refrain_setting(), width)[0]
+  line = engraved(song, width)[0]
   word = line.refrain?.labels[0] else panic("the refrain fits")
   expect (line.rows[0].notice is some(x) and x > word.right()) == is_shown
   expect (line.rows[0].notice is not none) == is_shown and line.rows[1].notice == 34.0
@@ -269,7 +266,7 @@ test "on any tune, the ball lands on each syllable of the verse and the refrain,
   width: Width,
 ) {
   song = sketch.song_with_refrain().0
-  lines = engrave(song.tune, song.settings(), song.refrain_setting(), F64(width))
+  lines = engraved(song, F64(width))
   for at, verse in song.settings() {
     var written = List<(Int, F64, F64)>()
     for line in lines {
@@ -298,8 +295,7 @@ test "a slur is dashed if a verse leaves out a note under it" {
     ],
   }
 
-  expect engrave(song.tune, song.settings(), no_refrain, 900.0)[0].slurs.map(it => it.stroke)
-    == [:dashed]
+  expect engraved(song, 900.0)[0].slurs.map(it => it.stroke) == [:dashed]
 }
 
 test "on any tune, a verse that fits has a small rest for each note that it leaves out" (
@@ -316,7 +312,7 @@ test "on any tune, a verse that fits has a small rest for each note that it leav
   song.verses[1].left_out = left_out
   verses = song.settings()
   expect verses[0].obstacle() is none
-  lines = engrave(song.tune, verses, song.refrain_setting(), F64(width))
+  lines = engraved(song, F64(width))
   for at, verse in verses {
     var drawn = List<(Int, Length)>(), expected = List<(Int, Length)>()
     for line in lines {
@@ -394,12 +390,9 @@ test "on any tune, a musician reads the pitches that are played" (
     pickup: pickup % meter.bar_ticks,
   }
 
-  verses = word_counts[..min(word_counts.size, 2)].map(count => Setting(Problem {
-    tune,
-    syllables: syllables("la ".repeat(count % (drawn.size + 1))),
-  }))
-
-  lines = engrave(tune, verses, no_refrain, F64(width))
+  texts =
+    word_counts[..min(word_counts.size, 2)].map(count => "la ".repeat(count % (drawn.size + 1)))
+  lines = engraved(with_verses(tune, texts.map(text => text[..])), F64(width))
   played = lines
     .flat_map(line => line.system.columns.filter(it => it.head is not none))
     .map(column => tune.notes[column.note].pitch.map(it => Int(it)))

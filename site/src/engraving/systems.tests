@@ -34,8 +34,11 @@ test "systems are evened out, and reach the margin" {
 
 test "wide syllables don't touch, even on a divided note in a narrow window" {
   tune = Tune { notes: notes("C4:4") }
-  system =
-    lay_out(tune, [Setting(Problem { tune, syllables: syllables("strength strength") })], 100.0)[0]
+  system = lay_out(
+    tune,
+    [Setting(:verse(0), Problem { tune, syllables: syllables("strength strength") })],
+    100.0,
+  )[0]
   (some(first), some(second)) = (
     system.x_of(Place { note: 0 }),
     system.x_of(Place { note: 0, is_second: true }),

@@ -6,21 +6,31 @@ import ./lyrics { Syllable }
 import ./promises
 import ./rules { Pin, Place, Problem }
 import ./sounds { Sound }
+import ./stanza { Stanza }
 
 // `left_out` has the notes that are rests for this verse alone.
 pub data Setting {
+  stanza: Stanza,
   syllables: List<Syllable>,
   pins: List<Pin>,
   left_out: Set<Size> = Set(),
   fit: Fit,
 }
 
-pub fn Setting.new(problem: Problem, left_out: Set<Size> = Set()) -> Setting {
+pub fn Setting.new(stanza: Stanza, problem: Problem, left_out: Set<Size> = Set()) -> Setting {
   claim result.syllables == problem.syllables and fitter.is_fair(problem, result.fit)
   claim result.shows(problem)
 
-  Setting { syllables: problem.syllables, pins: problem.pins, left_out, fit: fitter.fit(problem) }
+  Setting {
+    stanza,
+    syllables: problem.syllables,
+    pins: problem.pins,
+    left_out,
+    fit: fitter.fit(problem),
+  }
 }
+
+pub fn Setting.part(self) -> Part { @stanza.part() }
 
 // What the views read from a setting: sounds that keep every promise, or none and a reason.
 pub spec fn Setting.shows(self, problem: Problem) -> Bool {
@@ -89,10 +99,10 @@ pub fn Setting.stretched_syllables(self) -> Int {
   Set.of(@sounds().filter(sound => sound.voice is :holds(_)).map(sound => sound.voice)).size
 }
 
-pub fn Setting.wordless_notes(self, tune: Tune, part: Part) -> Int {
+pub fn Setting.wordless_notes(self, tune: Tune) -> Int {
   @sounds().count(
     sound => sound.voice == :wordless
-      and tune.notes[sound.place.note].part() == part
+      and tune.notes[sound.place.note].part() == @part()
       and not @leaves_out(sound.place)
   )
 }

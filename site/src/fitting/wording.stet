@@ -16,9 +16,9 @@ pub fn describe_note(tune: Tune, at: Int) -> Text {
   "{name}, {tune.notes[at].length.label}, in {bar_name(tune, tune.start_of(at))}{part}"
 }
 
-pub fn explain(obstacle: Obstacle, tune: Tune, part: Part, verse: Setting) -> Text {
+pub fn explain(obstacle: Obstacle, tune: Tune, verse: Setting) -> Text {
   match obstacle {
-    :too_many_syllables(extra) if part == :refrain =>
+    :too_many_syllables(extra) if verse.stanza == :refrain =>
       "It has {extra.with_noun("syllable", "syllables")} too many for its notes."
     :too_many_syllables(extra) =>
       "It has {extra.with_noun("syllable", "syllables")} more than the tune can carry."
@@ -36,7 +36,7 @@ pub fn explain(obstacle: Obstacle, tune: Tune, part: Part, verse: Setting) -> Te
     :pins => {
       for pin in verse.pins {
         stray = verse.syllables.get(pin.syllable) else continue
-        reason = why_closed(tune, part, verse, pin.place) else continue
+        reason = why_closed(tune, verse, pin.place) else continue
         return "“{stray.bare()}” is pinned to a note that {reason}."
       }
 
@@ -46,22 +46,17 @@ pub fn explain(obstacle: Obstacle, tune: Tune, part: Part, verse: Setting) -> Te
 }
 
 // Why a new pin at this place was refused.
-pub fn explain_refusal(
-  obstacle: Obstacle,
-  tune: Tune,
-  part: Part,
-  verse: Setting,
-  place: Place,
-) -> Text {
-  if why_closed(tune, part, verse, place) is some(reason) { return "That note {reason}." }
-  explain(obstacle, tune, part, verse)
+pub fn explain_refusal(obstacle: Obstacle, tune: Tune, verse: Setting, place: Place) -> Text {
+  if why_closed(tune, verse, place) is some(reason) { return "That note {reason}." }
+  explain(obstacle, tune, verse)
 }
 
 // Why these words can't have the note at this place, if other words can.
-fn why_closed(tune: Tune, part: Part, verse: Setting, place: Place) -> Text? {
+fn why_closed(tune: Tune, verse: Setting, place: Place) -> Text? {
   if verse.leaves_out(place) { return "is left out of this verse" }
-  if tune.notes.get(place.note)?.part() != part.other() { return none }
-  "belongs to {part_name(part.other())}"
+  other = verse.part().other()
+  if tune.notes.get(place.note)?.part() != other { return none }
+  "belongs to {part_name(other)}"
 }
 
 pub fn part_name(part: Part) -> Text { "the {part.name}" }

@@ -2,15 +2,16 @@ import ../music/meter { Meter }
 import ../music/shorthand { notes }
 import ../music/tune { Length, Note }
 import ../sketches { Sketch }
+import ../songs/song { Song }
+import ../songs/verse { Verse }
 import ./lyrics { syllables }
 import ./rules { Pin, Problem }
 
 fn remarks(melody: Str, text: Str, pins: [(Size, Size)] = []) -> List<Text> {
   tune = Tune { notes: notes(melody) }
   pinned = pins.map(((syllable, note)) => Pin { syllable, place: Place { note } })
-  verse =
-    Setting(Problem { tune: tune.for_part(:verses), syllables: syllables(text), pins: pinned })
-  if verse.obstacle() is some(obstacle) { return [explain(obstacle, tune, :verses, verse)] }
+  verse = Song { tune, verses: [Verse { id: 1, text, pins: pinned }] }.settings()[0]
+  if verse.obstacle() is some(obstacle) { return [explain(obstacle, tune, verse)] }
   var said: List<Text> = [summarize(verse)]
   for at in verse.misplaced_stresses(tune) { said.push(describe_stress(verse, tune, at)) }
   said
@@ -46,7 +47,7 @@ test "a word is reported if a light syllable has a first beat, and not if only i
   starts = [0, lengths.0.ticks, lengths.0.ticks + lengths.1.ticks]
   for pickup in 0..meter.bar_ticks {
     tune = Tune { notes: melody, meter, pickup }
-    verse = Setting(Problem { tune, syllables: syllables("a-*maz-ing") })
+    verse = Setting(:verse(0), Problem { tune, syllables: syllables("a-*maz-ing") })
     is_first_beat = starts.map(start => start % meter.bar_ticks == pickup)
     if is_first_beat[0] or is_first_beat[2] {
       expect verse.misplaced_stresses(tune).size == 1
@@ -81,9 +82,9 @@ test "a pin on the other part's note is named, if it has a syllable" {
 }
 
 test "any problem gets a fit or a reason" (problem: Problem) {
-  verse = Setting(problem)
+  verse = Setting(:verse(0), problem)
   if verse.obstacle() is some(obstacle) {
-    expect not explain(obstacle, problem.tune, :verses, verse).is_empty()
+    expect not explain(obstacle, problem.tune, verse).is_empty()
   } else {
     expect verse.sounds().count(it => it.begun() is not none) == problem.syllables.size
   }
@@ -101,7 +102,7 @@ test "the reason that's given for a verse that doesn't fit is true" (
     pins: if has_pins { typed.pins } else { [] },
   }
 
-  obstacle = Setting(problem).obstacle() else return
+  obstacle = Setting(:verse(0), problem).obstacle() else return
   match obstacle {
     :too_many_syllables(extra) => {
       most = problem.syllables.size - extra
@@ -114,5 +115,5 @@ test "the reason that's given for a verse that doesn't fit is true" (
 }
 
 fn can_carry_words(tune: Tune, count: Int) -> Bool {
-  Setting(Problem { tune, syllables: syllables("la ".repeat(count)) }).obstacle() is none
+  Setting(:verse(0), Problem { tune, syllables: syllables("la ".repeat(count)) }).obstacle() is none
 }

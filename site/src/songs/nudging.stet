@@ -1,7 +1,8 @@
 // Moves a syllable earlier or later without a pointer.
 import ../fitting/fitter { Obstacle }
 import ../fitting/rules { Place, open_places }
-import ./song { Song, Stanza }
+import ../fitting/stanza { Stanza }
+import ./song { Song }
 
 // A refusal has what's in the way at the very next place, and that place.
 pub type Nudge = pinned(Song) | refused(Obstacle, Place) | at_end

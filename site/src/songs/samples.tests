@@ -1,9 +1,7 @@
 // The fitter should find the settings that people really sing.
-import ../fitting/setting { Setting }
-import ./song { problem_for }
 
 fn sung(song: Song, verse: Int) -> Text {
-  set = Setting(problem_for(song.tune, :verses, song.verses[verse]))
+  set = song.settings()[verse]
   pieces = set.sounds().map(sound => {
     text = sound.begun().map(at => set.syllables[at].bare()) else "_"
     if sound.place.is_second { "+{text}" } else { " {text}" }
@@ -39,7 +37,7 @@ test "Deck the Halls has a syllable to each note, and its fa-la-las are typed on
   song = deck_the_halls()
   expect song.verses.size == 3 and song.tune.ticks() == 16 * 16
   for set in song.settings() {
-    expect set.syllables.size == 32 and set.wordless_notes(song.tune, :verses) == 0
+    expect set.syllables.size == 32 and set.wordless_notes(song.tune) == 0
     expect set.obstacle() is none and set.misplaced_stresses(song.tune) == []
     expect (set.divided_notes(), set.stretched_syllables()) == (0, 0)
   }

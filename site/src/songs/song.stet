@@ -7,6 +7,7 @@ import ../fitting/promises { are_kept, cannot_be_kept, keeps_off, keeps_to_part 
 import ../fitting/rules { Pin, Place, Problem }
 import ../fitting/setting { Setting }
 import ../fitting/sounds { Sound }
+import ../fitting/stanza { Stanza }
 import ../music/tune { Note, Part, Tune }
 import ./verse { Verse }
 
@@ -22,18 +23,6 @@ pub data Song {
 pub Song is Json { is_saved = true }
 
 pub fn Song.new() -> Song { Song { verses: [Verse { id: 1 }] } }
-
-// Names one set of words: the verse at a position, or the refrain.
-pub type Stanza = verse(Int) | refrain
-
-pub fn Stanza.part(self) -> Part {
-  if self is :refrain { :refrain } else { :verses }
-}
-
-// What tells its box and its syllables from the others' on the page.
-pub fn Stanza.id(self) -> Text {
-  if self is :verse(at) { "{at}" } else { "refrain" }
-}
 
 pub fn Song.words(self, stanza: Stanza) -> edit Verse {
   match stanza {
@@ -52,15 +41,19 @@ pub fn problem_for(tune: Tune, part: Part, words: Verse) -> Problem {
   Problem { tune: words.own_tune(tune, part), syllables: syllables(words.text), pins: words.pins }
 }
 
-fn verse_setting(tune: Tune, verse: Verse) -> Setting {
+fn verse_setting(tune: Tune, at: Int, verse: Verse) -> Setting {
   left_out = verse.left_out.filter(note => tune.notes.get(note)?.part() == :verses)
-  Setting(problem_for(tune, :verses, verse), left_out: left_out)
+  Setting(:verse(at), problem_for(tune, :verses, verse), left_out: left_out)
 }
 
 // Everything that the page draws, plays or prints of the verses comes from these.
 pub fn Song.settings(self) -> List<Setting> {
   claim result.size == @verses.size
-  claim every at, verse in @verses { result[at] == verse_setting(@tune, verse) }
+  claim every at, verse in @verses { result[at] == verse_setting(@tune, at, verse) }
+  claim every at, verse in @verses {
+    result[at].fit == fitter.fit(problem_for(@tune, :verses, verse))
+  }
+
   claim every at, verse in @verses { result[at].shows(problem_for(@tune, :verses, verse)) }
   claim every set in result {
     set.obstacle() is not none or keeps_to_part(@tune, :verses, set.syllables, set.sounds())
@@ -77,7 +70,7 @@ pub fn Song.settings(self) -> List<Setting> {
     }
   }
 
-  @verses.map(verse => verse_setting(@tune, verse))
+  List.filled_by(@verses.size, at => verse_setting(@tune, at, @verses[at]))
 }
 
 // There's just this one, for all the verses.
@@ -86,7 +79,7 @@ pub fn Song.refrain_setting(self) -> Setting {
   claim result.obstacle() is not none
     or keeps_to_part(@tune, :refrain, result.syllables, result.sounds())
 
-  Setting(problem_for(@tune, :refrain, @refrain))
+  Setting(:refrain, problem_for(@tune, :refrain, @refrain))
 }
 
 // No verse's words or pins can change the refrain's fit, and the refrain's can't change a verse's.

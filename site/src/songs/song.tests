@@ -94,7 +94,8 @@ test "words fit just if they'd fit their own part's notes as a tune of its own" 
   words = Verse { id: 1, text: breaks.map(it => if it { "la " } else { "la-" }).join("") }
   song = Song { tune: Tune { notes: melody }, verses: [words], refrain: words }
   set = if part == :refrain { song.refrain_setting() } else { song.settings()[0] }
-  alone = Setting(Problem { tune: Tune { notes: own }, syllables: syllables(words.text) })
+  alone =
+    Setting(:verse(0), Problem { tune: Tune { notes: own }, syllables: syllables(words.text) })
   expect (set.obstacle() is none) == (alone.obstacle() is none)
   if alone.obstacle() is some(:too_many_syllables(_)) { expect set.obstacle() == alone.obstacle() }
 }

@@ -5,8 +5,8 @@ import extra/sortable/dragging
 import ../engraving/engraving { Line }
 import ../engraving/heights { middle_line, step_y }
 import ../fitting/rules { Place, open_places }
+import ../fitting/stanza { Stanza }
 import ../music/pitch { spell }
-import ../songs/song { Stanza }
 import ./editor
 import ./layout
 import ./pinning

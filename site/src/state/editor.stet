@@ -3,10 +3,11 @@ import storage
 import extra/undo { History }
 import widgets/toasts
 import ../fitting/setting { Setting }
+import ../fitting/stanza { Stanza }
 import ../songs/change { find_change }
 import ../songs/opening { read_song }
 import ../songs/samples
-import ../songs/song { Song, Stanza }
+import ../songs/song { Song }
 
 pub type Field = title | credit | words(verse_id: Int) | refrain
 

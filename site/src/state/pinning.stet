@@ -44,6 +44,6 @@ pub fn toggle_stress() {
 
 fn refuse(obstacle: Obstacle, place: Place) {
   set = editor.setting_of(selection.stanza) else return
-  reason = explain_refusal(obstacle, editor.tune, selection.stanza.part(), set, place)
+  reason = explain_refusal(obstacle, editor.tune, set, place)
   toasts.show("It can’t go there. {reason}", kind: :warning)
 }

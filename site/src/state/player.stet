@@ -2,9 +2,9 @@
 import ../engraving/bounce { ball_at, sound_at }
 import ../fitting/performance { with_refrain }
 import ../fitting/sounds { Sound }
+import ../fitting/stanza { Stanza }
 import ../fitting/tones { Tone, tone_at }
 import ../music/meter { ticks_per_quarter }
-import ../songs/song { Stanza }
 import ./carrying
 import ./editor
 import ./layout

@@ -1,8 +1,8 @@
 // What's being worked on. Undo or another tab can take that away at any time, so the public values
 // are checked against the song as it is now.
 import ../fitting/sounds { Sound }
+import ../fitting/stanza { Stanza }
 import ../music/tune { Part }
-import ../songs/song { Stanza }
 import ./carrying
 import ./editor
 

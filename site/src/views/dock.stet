@@ -7,7 +7,7 @@ import ./syllable_tools { SyllableTools }
 
 pub view Dock() {
   if selection.syllable is some(at) and editor.setting_of(selection.stanza) is some(set) {
-    <SyllableTools set={set} part={selection.stanza.part()} at={at}/>
+    <SyllableTools set={set} at={at}/>
   } else {
     <NoteGuide/>
     <NoteTools/>

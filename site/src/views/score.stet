@@ -2,7 +2,7 @@
 import ../engraving/engraving { Line }
 import ../engraving/lettering { text_width }
 import ../engraving/underlay { Label, Row }
-import ../songs/song { Stanza }
+import ../fitting/stanza { Stanza }
 import ../state/carrying
 import ../state/editor
 import ../state/layout

@@ -2,14 +2,18 @@
 import icons { Icon }
 import ../fitting/setting { Setting }
 import ../fitting/wording { describe_syllable, part_name }
-import ../music/tune { Part }
 import ../state/editor
 import ./tool { Tool }
 
-pub view SyllableTools(set: Setting, part: Part, at: Int) {
+pub view SyllableTools(set: Setting, at: Int) {
   syllable = set.syllables.get(at) else return
-  target = if editor.tune.has_refrain() { "any note of {part_name(part)}" } else { "any note" }
-  words = if part == :refrain { "the refrain" } else { "this verse" }
+  target = if editor.tune.has_refrain() {
+    "any note of {part_name(set.part())}"
+  } else {
+    "any note"
+  }
+
+  words = if set.stanza == :refrain { "the refrain" } else { "this verse" }
 
   <p class="guide" role="status"><strong>{describe_syllable(set, editor.tune, at)}</strong></p>
   <div class="tools">

@@ -3,10 +3,10 @@ import icons { Icon }
 import extra/sortable { Sortable }
 import widgets/toasts
 import ../fitting/setting { Setting }
+import ../fitting/stanza { Stanza }
 import ../fitting/wording { describe_stress, explain, summarize }
-import ../music/tune { Part }
 import ../songs/change { find_change }
-import ../songs/song { Stanza, workable_pins }
+import ../songs/song { workable_pins }
 import ../songs/verse { Verse }
 import ../state/commands
 import ../state/editor
@@ -55,7 +55,7 @@ view VerseCard(typed: Verse, at: Int) {
   <div class="verse-card verse-{at % 6}" class.active={at == selection.verse}>
     <div class="top">
       <label for="words-{at}">"Verse {at + 1}"</label>
-      <Verdict set={set} part={:verses}/>
+      <Verdict set={set}/>
       <button
         class="ghost icon small"
         aria-label="Delete verse {at + 1}"
@@ -66,7 +66,7 @@ view VerseCard(typed: Verse, at: Int) {
       </button>
     </div>
     <WordsBox typed={typed} stanza={:verse(at)} placeholder="*Twin-kle, *twin-kle, *lit-tle *star"/>
-    <Report typed={typed} set={set} stanza={:verse(at)}/>
+    <Report typed={typed} set={set}/>
   </div>
 }
 
@@ -81,7 +81,7 @@ view RefrainCard() {
   <div class="verse-card refrain" class.active={selection.stanza == :refrain}>
     <div class="top">
       <label for="words-refrain">"Refrain"</label>
-      <Verdict set={editor.refrain} part={:refrain}/>
+      <Verdict set={editor.refrain}/>
     </div>
     <WordsBox
       typed={typed}
@@ -90,7 +90,7 @@ view RefrainCard() {
       on.focusin={@is_typing = true}
       on.focusout={@is_typing = false}
     />
-    <Report typed={typed} set={editor.refrain} stanza={:refrain}/>
+    <Report typed={typed} set={editor.refrain}/>
   </div>
 }
 
@@ -143,14 +143,14 @@ view WordsBox(typed: Verse, stanza: Stanza, ...textarea) {
   ></textarea>
 }
 
-fn lacks_notes(part: Part) -> Bool { part == :refrain and not editor.tune.has_refrain() }
+fn lacks_notes(set: Setting) -> Bool { set.stanza == :refrain and not editor.tune.has_refrain() }
 
-view Verdict(set: Setting, part: Part) {
+view Verdict(set: Setting) {
   if set.syllables.is_empty() { return }
 
   clashes = set.misplaced_stresses(editor.tune).size
 
-  if lacks_notes(part) {
+  if lacks_notes(set) {
     <span class="badge">"Has no notes"</span>
   } else if editor.tune.notes.is_empty() {
     <span class="badge">"Needs a tune"</span>
@@ -158,7 +158,7 @@ view Verdict(set: Setting, part: Part) {
     <span class="badge danger">"Doesn’t fit"</span>
   } else if clashes > 0 {
     <span class="badge warning">{clashes.with_noun("misplaced stress", "misplaced stresses")}</span>
-  } else if set.wordless_notes(editor.tune, part) > 0 {
+  } else if set.wordless_notes(editor.tune) > 0 {
     <span class="badge">"Ends early"</span>
   } else {
     <span class="badge success">"Fits"</span>
@@ -166,35 +166,35 @@ view Verdict(set: Setting, part: Part) {
 }
 
 // All that's under a box.
-view Report(typed: Verse, set: Setting, stanza: Stanza) {
-  if lacks_notes(stanza.part()) {
+view Report(typed: Verse, set: Setting) {
+  if lacks_notes(set) {
     <p class="remark">
       "The refrain has no notes. To give it a phrase, choose a note and press Refrain."
     </p>
   } else if not set.syllables.is_empty() and not editor.tune.notes.is_empty() {
-    <Remarks set={set} stanza={stanza}/>
+    <Remarks set={set}/>
   }
   if set.obstacle() is not none and not typed.pins.is_empty() {
-    <Unblock typed={typed} stanza={stanza}/>
+    <Unblock typed={typed} stanza={set.stanza}/>
   }
   <div class="bottom">
     <p class="tally">{summarize(set)}</p>
     if not typed.pins.is_empty() {
-      <button class="link" on.click={editor.change(song => song.words(stanza).pins.clear())}>
+      <button class="link" on.click={editor.change(song => song.words(set.stanza).pins.clear())}>
         "Remove pins"
       </button>
     }
   </div>
 }
 
-view Remarks(set: Setting, stanza: Stanza) {
-  wordless = set.wordless_notes(editor.tune, stanza.part())
+view Remarks(set: Setting) {
+  wordless = set.wordless_notes(editor.tune)
 
   if set.obstacle() is some(obstacle) {
-    <p class="remark clash">{explain(obstacle, editor.tune, stanza.part(), set)}</p>
+    <p class="remark clash">{explain(obstacle, editor.tune, set)}</p>
   }
   for syllable in set.misplaced_stresses(editor.tune) {
-    <button class="plain remark clash" on.click={selection.choose_syllable(stanza, syllable)}>
+    <button class="plain remark clash" on.click={selection.choose_syllable(set.stanza, syllable)}>
       {describe_stress(set, editor.tune, syllable)}
     </button>
   }
