@@ -19,7 +19,7 @@ pub fn joins(tune: Tune, verses: [Setting]) -> List<Stroke?> {
       match sound.voice {
         :holds(_) => held.add(sound.place.note)
         :begins(_) => cut.add(sound.place.note)
-        :wordless if verse.leaves_out(sound.place) => cut.add(sound.place.note)
+        :wordless if verse.leaves_out(sound.place.note) => cut.add(sound.place.note)
         :wordless => {}
       }
     }

@@ -35,13 +35,11 @@ pub fn System.x_of(self, place: Place) -> F64? {
   @columns.first_where(column => column.place == place)?.x
 }
 
-// The other part's notes and those that are left out count as well as the open places, so that a
-// drop on one of those is refused, and doesn't land somewhere else.
-pub fn System.nearest(self, places: [Place], part: Part, left_out: Set<Size>, x: F64) -> Place? {
+// The notes that are closed to these words count as well as the open places, so that a drop on one
+// of those is refused, and doesn't land somewhere else.
+pub fn System.nearest(self, places: [Place], words: Setting, x: F64) -> Place? {
   targets = @columns.filter(
-    it => it.part == part.other()
-      or left_out.has(it.note)
-      or (it.place is some(place) and places.has(place))
+    it => words.closed.has(it.note) or (it.place is some(place) and places.has(place))
   )
   column = try targets.min_by(it => (it.x - x).abs())
   column.place else Place { note: column.note }

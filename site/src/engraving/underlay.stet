@@ -58,7 +58,7 @@ pub fn row_under(tune: Tune, system: System, verse: Setting) -> Row {
         row.hyphens.push(x)
         open_end = none
       }
-      :wordless if verse.leaves_out(sound.place) => row.rests.push((x, sound.length))
+      :wordless if verse.leaves_out(sound.place.note) => row.rests.push((x, sound.length))
       :wordless => {}
     }
   }

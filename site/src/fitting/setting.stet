@@ -4,20 +4,25 @@ import ./costs { is_misplaced }
 import ./fitter { Fit, Obstacle }
 import ./lyrics { Syllable }
 import ./promises
-import ./rules { Pin, Place, Problem }
+import ./rules { Pin, Problem }
 import ./sounds { Sound }
-import ./stanza { Stanza }
+import ./stanza { Closure, Stanza }
 
-// `left_out` has the notes that are rests for this verse alone.
+// `closed` has the notes that these words can't have, and why. The page asks this, and not the
+// verse's own `left_out`, which also has the choices that aren't in force.
 pub data Setting {
   stanza: Stanza,
   syllables: List<Syllable>,
   pins: List<Pin>,
-  left_out: Set<Size> = Set(),
+  closed: Map<Size, Closure> = Map(),
   fit: Fit,
 }
 
-pub fn Setting.new(stanza: Stanza, problem: Problem, left_out: Set<Size> = Set()) -> Setting {
+pub fn Setting.new(
+  stanza: Stanza,
+  problem: Problem,
+  closed: Map<Size, Closure> = Map(),
+) -> Setting {
   claim result.syllables == problem.syllables and fitter.is_fair(problem, result.fit)
   claim result.shows(problem)
 
@@ -25,7 +30,7 @@ pub fn Setting.new(stanza: Stanza, problem: Problem, left_out: Set<Size> = Set()
     stanza,
     syllables: problem.syllables,
     pins: problem.pins,
-    left_out,
+    closed,
     fit: fitter.fit(problem),
   }
 }
@@ -58,7 +63,14 @@ pub fn Setting.sound_of(self, syllable: Int) -> Sound? {
 
 pub fn Setting.is_pinned(self, syllable: Int) -> Bool { @pins.any(pin => pin.syllable == syllable) }
 
-pub fn Setting.leaves_out(self, place: Place) -> Bool { @left_out.has(place.note) }
+pub fn Setting.leaves_out(self, note: Size) -> Bool { @closed.get(note) == :left_out }
+
+// The notes that are rests for this verse alone.
+pub fn Setting.silent_notes(self) -> Set<Size> {
+  claim every note: Size { result.has(note) == @leaves_out(note) }
+
+  Set.of(@closed.keys().filter(note => @leaves_out(note)))
+}
 
 pub fn Setting.is_misplaced(self, tune: Tune, sound: Sound) -> Bool {
   at = sound.begun() else return false
@@ -102,7 +114,7 @@ pub fn Setting.stretched_syllables(self) -> Int {
 pub fn Setting.wordless_notes(self, tune: Tune) -> Int {
   @sounds().count(
     sound => sound.voice == :wordless
-      and tune.notes[sound.place.note].part() == @part()
-      and not @leaves_out(sound.place)
+      and not tune.notes[sound.place.note].is_rest()
+      and not @closed.has(sound.place.note)
   )
 }

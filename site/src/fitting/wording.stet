@@ -23,7 +23,7 @@ pub fn explain(obstacle: Obstacle, tune: Tune, verse: Setting) -> Text {
     :too_many_syllables(extra) =>
       "It has {extra.with_noun("syllable", "syllables")} more than the tune can carry."
     :broken_word(syllable, note) => {
-      gap = if verse.leaves_out(Place { note: Size(note) }) {
+      gap = if verse.leaves_out(Size(note)) {
         "note that’s left out"
       } else if tune.notes[note].is_rest() {
         "rest"
@@ -36,7 +36,7 @@ pub fn explain(obstacle: Obstacle, tune: Tune, verse: Setting) -> Text {
     :pins => {
       for pin in verse.pins {
         stray = verse.syllables.get(pin.syllable) else continue
-        reason = why_closed(tune, verse, pin.place) else continue
+        reason = why_closed(verse, pin.place) else continue
         return "“{stray.bare()}” is pinned to a note that {reason}."
       }
 
@@ -47,16 +47,17 @@ pub fn explain(obstacle: Obstacle, tune: Tune, verse: Setting) -> Text {
 
 // Why a new pin at this place was refused.
 pub fn explain_refusal(obstacle: Obstacle, tune: Tune, verse: Setting, place: Place) -> Text {
-  if why_closed(tune, verse, place) is some(reason) { return "That note {reason}." }
+  if why_closed(verse, place) is some(reason) { return "That note {reason}." }
   explain(obstacle, tune, verse)
 }
 
 // Why these words can't have the note at this place, if other words can.
-fn why_closed(tune: Tune, verse: Setting, place: Place) -> Text? {
-  if verse.leaves_out(place) { return "is left out of this verse" }
-  other = verse.part().other()
-  if tune.notes.get(place.note)?.part() != other { return none }
-  "belongs to {part_name(other)}"
+fn why_closed(verse: Setting, place: Place) -> Text? {
+  match try verse.closed.get(place.note) {
+    :other_part => "belongs to {part_name(verse.part().other())}"
+    :left_out => "is left out of this verse"
+    :left_out_rest => none
+  }
 }
 
 pub fn part_name(part: Part) -> Text { "the {part.name}" }
@@ -88,10 +89,8 @@ pub fn summarize(verse: Setting) -> Text {
     parts.push("{verse.divided_notes().with_noun("note", "notes")} divided")
   }
 
-  if verse.left_out.size > 0 {
-    parts.push("{verse.left_out.size.with_noun("note", "notes")} left out")
-  }
-
+  left_out = verse.silent_notes().size
+  if left_out > 0 { parts.push("{left_out.with_noun("note", "notes")} left out") }
   if verse.pins.size > 0 { parts.push(verse.pins.size.with_noun("pin", "pins")) }
   parts.join(" · ")
 }

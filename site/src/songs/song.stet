@@ -41,15 +41,15 @@ pub fn problem_for(tune: Tune, part: Part, words: Verse) -> Problem {
   Problem { tune: words.own_tune(tune, part), syllables: syllables(words.text), pins: words.pins }
 }
 
-fn verse_setting(tune: Tune, at: Int, verse: Verse) -> Setting {
-  left_out = verse.left_out.filter(note => tune.notes.get(note)?.part() == :verses)
-  Setting(:verse(at), problem_for(tune, :verses, verse), left_out: left_out)
+fn setting_for(tune: Tune, stanza: Stanza, words: Verse) -> Setting {
+  closed = stanza.closed_notes(tune, words.left_out)
+  Setting(stanza, problem_for(tune, stanza.part(), words), closed: closed)
 }
 
 // Everything that the page draws, plays or prints of the verses comes from these.
 pub fn Song.settings(self) -> List<Setting> {
   claim result.size == @verses.size
-  claim every at, verse in @verses { result[at] == verse_setting(@tune, at, verse) }
+  claim every at, verse in @verses { result[at] == setting_for(@tune, :verse(at), verse) }
   claim every at, verse in @verses {
     result[at].fit == fitter.fit(problem_for(@tune, :verses, verse))
   }
@@ -62,7 +62,7 @@ pub fn Song.settings(self) -> List<Setting> {
   claim every at, verse in @verses { keeps_off(verse.left_out, result[at].sounds()) }
   claim every row, verse in @verses {
     every at: Size {
-      result[row].left_out.has(at)
+      result[row].leaves_out(at)
         == (verse.left_out.has(at)
           and @tune.notes.get(at) is some(note)
           and note.pitch is not none
@@ -70,7 +70,7 @@ pub fn Song.settings(self) -> List<Setting> {
     }
   }
 
-  List.filled_by(@verses.size, at => verse_setting(@tune, at, @verses[at]))
+  List.filled_by(@verses.size, at => setting_for(@tune, :verse(at), @verses[at]))
 }
 
 // There's just this one, for all the verses.
@@ -79,7 +79,7 @@ pub fn Song.refrain_setting(self) -> Setting {
   claim result.obstacle() is not none
     or keeps_to_part(@tune, :refrain, result.syllables, result.sounds())
 
-  Setting(:refrain, problem_for(@tune, :refrain, @refrain))
+  setting_for(@tune, :refrain, @refrain)
 }
 
 // No verse's words or pins can change the refrain's fit, and the refrain's can't change a verse's.
@@ -93,6 +93,14 @@ pub proof fn verses_are_fitted_apart(song: Song, verses: List<Verse>, at: Size) 
   require at < song.verses.size and at < verses.size and identical(verses[at], song.verses[at])
   claim if song.settings() returns before {
     if (Song { ..song, verses }).settings() returns after { after[at].fit == before[at].fit }
+  }
+}
+
+// The notes that the page calls closed to a stanza are just those that its fit has to rest through.
+pub proof fn closed_notes_are_rests(tune: Tune, stanza: Stanza, words: Verse) {
+  claim every at, note in tune.notes {
+    words.own_tune(tune, stanza.part()).notes[at].is_rest()
+      == (note.is_rest() or stanza.closed_notes(tune, words.left_out).has(at))
   }
 }
 

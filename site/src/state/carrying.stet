@@ -20,6 +20,7 @@ live drag = dragging.drag<(Stanza, Int)>(
 )
 
 live words = editor.current.words(selection.stanza)
+live setting = editor.setting_of(selection.stanza)
 
 var height_at_lift = 0.0
 
@@ -69,7 +70,7 @@ fn place_under(pointer: dragging.Point) -> Place? {
   box = try page.rect("#{id}")
   scale = box.width / line.system.width
   x = (pointer.x - box.x) / scale
-  place = try line.system.nearest(@places, selection.stanza.part(), @words.left_out, x)
+  place = try line.system.nearest(@places, try @setting, x)
   is_in_sight = heights_of(line, place)
     .any(y => line_seen_at(pointer.x, box.y + (y - line.top()) * scale) == id)
   if is_in_sight { place } else { none }

@@ -14,7 +14,7 @@ pub live chosen: Note? = selection.note.map(at => editor.tune.notes[at])
 
 // Whether the verse to sing is silent on the chosen note.
 pub live is_left_out =
-  selection.note is some(at) and editor.settings[selection.verse].left_out.has(at)
+  selection.note is some(at) and editor.settings[selection.verse].leaves_out(at)
 
 // A new note is as long as the one that it's added after.
 pub live length = @chosen?.length else @pen

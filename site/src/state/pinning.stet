@@ -20,7 +20,7 @@ pub fn nudge(way: Int) {
   match nudging.nudge(editor.current, selection.stanza, at, from, way) {
     :pinned(next) => editor.save(next)
     :refused(obstacle, place) => refuse(obstacle, place)
-    :at_end if editor.setting_of(selection.stanza)?.left_out.is_empty() == false =>
+    :at_end if editor.setting_of(selection.stanza)?.silent_notes().is_empty() == false =>
       toasts.show("There are no more notes for this verse that way.")
     :at_end if editor.tune.has_refrain() =>
       toasts.show("There are no more notes for {part_name(selection.stanza.part())} that way.")

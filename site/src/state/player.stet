@@ -21,7 +21,7 @@ live sung: List<Sound> = with_refrain(
 )
 
 // A note that's left out isn't struck, as one that merely has no words is.
-live heard_tune = editor.tune.without(editor.current.verses[selection.verse].left_out)
+live heard_tune = editor.tune.without(editor.settings[selection.verse].silent_notes())
 
 live ticks_per_second = F64(editor.tune.tempo * ticks_per_quarter) / 60.0
 
