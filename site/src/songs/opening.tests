@@ -1,5 +1,6 @@
 import ../music/tune { Note }
 import ../fitting/rules { Place }
+import ./renumbering { insert_note, remove_note }
 import ./song { workable_pins }
 
 test "a song reads back from its file" (song: Song) {
@@ -22,7 +23,7 @@ test "whatever a file holds, every edit can be made to it" (saved: Song, note: N
 
   in_text_box = typed.replace("\r", "\n")
   song.add_verse()
-  song.insert_note(0, note)
+  insert_note(edit song, 0, note)
   for at, verse in song.settings() {
     _ = workable_pins(song.tune, :verses, song.verses[at])
     if not verse.syllables.is_empty() { song.verses[at].toggle_stress(0) }
@@ -34,7 +35,7 @@ test "whatever a file holds, every edit can be made to it" (saved: Song, note: N
   _ = song.refrain.retype("{in_text_box}{song.refrain.text}", caret: in_text_box.size)
   song.verses[0].toggle_note(0)
   if not note.is_rest() { song.tune.toggle_refrain(0) }
-  song.remove_note(song.tune.notes.size - 1)
+  remove_note(edit song, song.tune.notes.size - 1)
 
   // The page's own edits leave nothing to mend.
   expect read_song(json.encode(song)) == song

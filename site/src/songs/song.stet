@@ -8,7 +8,7 @@ import ../fitting/rules { Pin, Place, Problem }
 import ../fitting/setting { Setting }
 import ../fitting/sounds { Sound }
 import ../fitting/stanza { Stanza }
-import ../music/tune { Note, Part, Tune }
+import ../music/tune { Part, Tune }
 import ./verse { Verse }
 
 // The refrain is typed and pinned just as a verse is. Its id isn't used, and it leaves no note out.
@@ -190,124 +190,6 @@ pub fn Song.add_verse(edit self) {
   var id = 1
   while @verses.any(verse => verse.id == id) { id += 1 }
   @verses.push(Verse { id })
-}
-
-pub fn Song.insert_note(edit self, at: Int, note: Note) {
-  require 0 <= at <= @tune.notes.size
-  claim @tune.notes == old @tune.notes[..at] + [note] + old @tune.notes[at..]
-  claim has_same_words(old @verses, @verses)
-  claim every row, verse in old @verses { are_shifted(verse.pins, @verses[row].pins, at, 1) }
-  claim every row, verse in old @verses {
-    are_on_like_notes(old @tune, verse.pins, @tune, @verses[row].pins)
-  }
-
-  claim every row, verse in old @verses {
-    now = @verses[row].left_out
-    not now.has(Size(at)) and every was in 0..old @tune.notes.size {
-      now.has(if was < at { was } else { was + 1 }) == verse.left_out.has(was)
-    }
-  }
-
-  claim @refrain.text == old @refrain.text
-  claim are_shifted(old @refrain.pins, @refrain.pins, at, 1)
-  claim are_on_like_notes(old @tune, old @refrain.pins, @tune, @refrain.pins)
-
-  @tune.notes.insert(at, note)
-  for edit verse in @verses {
-    shift(edit verse.pins, at, 1)
-    verse.left_out = after_inserting(verse.left_out, at)
-  }
-
-  shift(edit @refrain.pins, at, 1)
-}
-
-// The pins on the note go with it, and so does any choice to leave it out.
-pub fn Song.remove_note(edit self, at: Size) {
-  require at < @tune.notes.size
-  claim @tune.notes == old @tune.notes[..at] + old @tune.notes[at + 1..]
-  claim has_same_words(old @verses, @verses)
-  claim every row, verse in old @verses {
-    others = verse.pins.filter(pin => pin.place.note != at)
-    are_shifted(others, @verses[row].pins, at + 1, -1)
-      and are_on_like_notes(old @tune, others, @tune, @verses[row].pins)
-  }
-
-  claim every row, verse in old @verses {
-    every now in 0..old @tune.notes.size {
-      @verses[row].left_out.has(now) == verse.left_out.has(if now < at { now } else { now + 1 })
-    }
-  }
-
-  spec kept = old @refrain.pins.filter(pin => pin.place.note != at)
-  claim @refrain.text == old @refrain.text
-  claim are_shifted(kept, @refrain.pins, at + 1, -1)
-  claim are_on_like_notes(old @tune, kept, @tune, @refrain.pins)
-
-  _ = @tune.notes.remove(at)
-  for edit verse in @verses {
-    close_up(edit verse.pins, at)
-    verse.left_out = after_removing(verse.left_out, at)
-  }
-
-  close_up(edit @refrain.pins, at)
-}
-
-fn close_up(edit pins: List<Pin>, removed: Size) {
-  pins.retain(pin => pin.place.note != removed)
-  shift(edit pins, removed + 1, -1)
-}
-
-fn shift(edit pins: List<Pin>, from: Int, steps: Int) {
-  claim are_shifted(old pins, pins, from, steps)
-
-  for edit pin in pins {
-    if pin.place.note >= from { pin.place.note += steps }
-  }
-}
-
-fn after_inserting(notes: Set<Size>, inserted: Int) -> Set<Size> {
-  Set.of(notes.map(note => if note < inserted { note } else { Size(note + 1) }))
-}
-
-fn after_removing(notes: Set<Size>, removed: Size) -> Set<Size> {
-  claim every now in 0..Size.largest() {
-    result.has(now) == notes.has(if now < removed { now } else { now + 1 })
-  }
-
-  var kept = Set<Size>()
-  for note in notes {
-    invariant every now in 0..Size.largest() {
-      was = if now < removed { now } else { now + 1 }
-      kept.has(now) == (notes.has(was) and not _rest.has(was))
-    }
-
-    if note < removed { kept.add(note) } else if note > removed { kept.add(note - 1) }
-  }
-
-  kept
-}
-
-pub spec fn has_same_words(before: [Verse], after: [Verse]) -> Bool {
-  after.size == before.size
-    and every row, verse in before { after[row].id == verse.id and after[row].text == verse.text }
-}
-
-// Whether the pins are as they were, except that those from the note `from` on have moved.
-pub spec fn are_shifted(before: [Pin], after: [Pin], from: Int, steps: Int) -> Bool {
-  after.size == before.size and every at, pin in before {
-    after[at].syllable == pin.syllable
-      and after[at].letter == pin.letter
-      and after[at].last_letter == pin.last_letter
-      and after[at].place.is_second == pin.place.is_second
-      and after[at].place.note == pin.place.note + if pin.place.note >= from { steps } else { 0 }
-  }
-}
-
-// No pin has slipped onto a note that sounds different, or off the end of the tune.
-pub spec fn are_on_like_notes(old_tune: Tune, before: [Pin], tune: Tune, after: [Pin]) -> Bool {
-  after.size == before.size and every at, pin in before {
-    tune.notes.get(after[at].place.note) == old_tune.notes.get(pin.place.note)
-  }
 }
 
 pub fn Song.pin_count(self) -> Int { @verses.sum(verse => verse.pins.size) + @refrain.pins.size }

@@ -1,4 +1,6 @@
 import ../music/shorthand { notes }
+import ../music/tune { Note }
+import ./renumbering { insert_note, remove_note }
 
 fn two_verses() -> Song {
   Song {
@@ -30,11 +32,11 @@ test "pins stay on their notes as others come and go" {
   var song = two_verses()
   song.pin(:verse(0), 1, Place { note: 1 })
   song.pin(:verse(1), 2, Place { note: 2 })
-  song.insert_note(1, Note { pitch: 72, length: :quarter })
+  insert_note(edit song, 1, Note { pitch: 72, length: :quarter })
   expect pinned_pitches(song) == [62, 64]
-  song.remove_note(0)
+  remove_note(edit song, 0)
   expect pinned_pitches(song) == [62, 64]
-  song.remove_note(1)
+  remove_note(edit song, 1)
   expect pinned_pitches(song) == [64]
 }
 
@@ -65,11 +67,11 @@ test "no word reaches across the other part, though no breath is marked" {
 test "the refrain's pins stay on their notes as others come and go" {
   var song = with_refrain("C4:4 D4:4, [E4:4 F4:4 G4:4]", "one two", "hey ho")
   song.pin(:refrain, 1, Place { note: 4 })
-  song.insert_note(0, Note { pitch: 72, length: :quarter })
+  insert_note(edit song, 0, Note { pitch: 72, length: :quarter })
   expect notes_of(song.refrain_setting()) == [3, 5]
-  song.remove_note(2)
+  remove_note(edit song, 2)
   expect notes_of(song.refrain_setting()) == [2, 4] and song.pin_count() == 1
-  song.remove_note(4)
+  remove_note(edit song, 4)
   expect song.pin_count() == 0
 }
 
@@ -157,10 +159,10 @@ test "the notes that are left out stay the same ones as others come and go" (
   for (kind, number) in edits {
     if kind == :insert or model.is_empty() {
       at = number % (model.size + 1)
-      song.insert_note(at, Note { pitch: 60, length: :quarter })
+      insert_note(edit song, at, Note { pitch: 60, length: :quarter })
       model.insert(at, false)
     } else if kind == :remove {
-      song.remove_note(number % model.size)
+      remove_note(edit song, number % model.size)
       _ = model.remove(number % model.size)
     } else {
       song.verses[0].toggle_note(number % model.size)

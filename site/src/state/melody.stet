@@ -1,6 +1,7 @@
 // Entering and changing notes.
 import ../music/pitch { Pitch, nearest_with_letter, pitch_at, spell }
 import ../music/tune { Length, Note }
+import ../songs/renumbering { insert_note, remove_note }
 import ./editor
 import ./selection
 import ./speaker
@@ -25,7 +26,7 @@ pub fn add(pitch: Pitch?) {
   at = @next_position
   is_refrain = pitch is not none and editor.tune.part_before(at) == :refrain
   note = Note { pitch, length: @length, is_refrain }
-  editor.change(song => song.insert_note(at, note))
+  editor.change(song => insert_note(edit song, at, note))
   pick(at)
 }
 
@@ -39,7 +40,7 @@ pub fn add_letter(letter: Int) {
 pub fn add_before() {
   (some(at), some(note)) = (selection.note, @chosen) else return
   added = Note { pitch: note.pitch, length: note.length, is_refrain: note.is_refrain }
-  editor.change(song => song.insert_note(at, added))
+  editor.change(song => insert_note(edit song, at, added))
   pick(at)
 }
 
@@ -51,7 +52,7 @@ pub fn pick(at: Size) {
 
 pub fn remove() {
   at = selection.note else return
-  editor.change_and_count_pins(song => song.remove_note(at))
+  editor.change_and_count_pins(song => remove_note(edit song, at))
   selection.choose_note(max(at - 1, 0))
 }
 
