@@ -7,6 +7,8 @@ import ./helpers {
 }
 import ./music/tune { Length, Note, Tune }
 import ./sketches { Sketch }
+import ./songs/fits { verse_settings }
+import ./songs/pins { add_pin }
 import ./songs/song { Song }
 import ./songs/verse { Verse }
 import ./state/synthesizer { Synthesizer }
@@ -131,7 +133,7 @@ test "a tie is one tone, and a new pitch or a new syllable is struck" {
 
 test "a stretch over one pitch is one tone, in its own verse alone" {
   var song = saved_song(open_song("A4:4! A4:4! C5:8!", ["one two", "one two three"]))
-  song.pin(:verse(0), 1, Place { note: 2 })
+  add_pin(edit song, :verse(0), 1, Place { note: 2 })
   tab = open_saved(song)
   expect_preview(tab, [written(a4, 0.0, [1.0, 1.0]), written(c5, 2.0, [2.0])])
   tab.type("Verse to sing", "verse 2")
@@ -220,7 +222,7 @@ test "on any tune, what's heard is what's written for the verse" (
   set_time_limit(120s)
   (song, row) = (sketch.song().0, if is_second_verse { 1 } else { 0 })
   var expected = List<Written>(), from = 0.0, previous: Int? = none
-  for sound in song.settings()[row].sounds() {
+  for sound in verse_settings(song)[row].sounds() {
     (pitch, seconds) = (song.tune.notes[sound.place.note].pitch, 0.1 * F64(sound.length.ticks))
     if sound.voice is :holds(_) and pitch == previous {
       expected[expected.size - 1].lengths.push(seconds)

@@ -4,6 +4,7 @@ import ../music/pitch { KeySignature, Spelling, key_shift }
 import ../music/shorthand { notes }
 import ../music/tune { Length, Note, Pickup, Stretch }
 import ../sketches { Sketch, barlines_before }
+import ../songs/fits { refrain_setting, verse_settings }
 import ../songs/samples
 import ../songs/song { Song }
 import ../songs/verse { Verse }
@@ -11,7 +12,7 @@ import ./bounce { ball_at }
 import ./underlay { Label }
 
 fn engraved(song: Song, width: F64) -> List<Line> {
-  engrave(song.tune, song.settings(), song.refrain_setting(), width)
+  engrave(song.tune, verse_settings(song), refrain_setting(song), width)
 }
 
 fn with_verses(tune: Tune, texts: [Str]) -> Song {
@@ -46,7 +47,7 @@ test "a divided note gets cue notes in its own verse, and the staff keeps one he
 
 test "at any width, every syllable is drawn once, in order, clear of its neighbors" {
   (song, width) = (samples.all()[each(0..4)], each(300.0, 640.0, 1100.0))
-  verses = song.settings()
+  verses = verse_settings(song)
   lines = engraved(song, width)
   for at, verse in verses {
     expect labels_of(lines, at).map(it => it.1.text) == verse.syllables.map(it => it.text)
@@ -75,7 +76,7 @@ test "on any tune, each syllable is drawn once, in order, at its own moment" (
   width: Width,
 ) {
   (song, lyrics) = sketch.song()
-  verses = song.settings()
+  verses = verse_settings(song)
   lines = engraved(song, F64(width))
   for row, verse in verses {
     labels = labels_of(lines, row)
@@ -124,7 +125,7 @@ test "on any tune, a word has a hyphen between its syllables, and no breath or r
 
 test "on any tune, the ball lands on each syllable as it begins" (sketch: Sketch, width: Width) {
   song = sketch.song().0
-  verses = song.settings()
+  verses = verse_settings(song)
   lines = engraved(song, F64(width))
   for row, verse in verses {
     sung = verse.sounds().filter(sound => sound.voice is :begins(_))
@@ -213,8 +214,8 @@ test "on any tune, the refrain only has a row to itself where no verse has one" 
   shown: u8,
 ) {
   song = sketch.song_with_refrain().0
-  verses = song.settings()[..shown % 3]
-  for line in engrave(song.tune, verses, song.refrain_setting(), F64(width)) {
+  verses = verse_settings(song)[..shown % 3]
+  for line in engrave(song.tune, verses, refrain_setting(song), F64(width)) {
     parts = line.system.columns.filter_map(it => is_refrain_at(song.tune, it.note))
     expect line.rows.size == if parts.has(true) and not parts.has(false) { 0 } else { verses.size }
     expect (line.refrain is not none) == parts.has(true)
@@ -267,7 +268,7 @@ test "on any tune, the ball lands on each syllable of the verse and the refrain,
 ) {
   song = sketch.song_with_refrain().0
   lines = engraved(song, F64(width))
-  for at, verse in song.settings() {
+  for at, verse in verse_settings(song) {
     var written = List<(Int, F64, F64)>()
     for line in lines {
       for row in [line.rows.get(at) else Row {}, line.refrain else Row {}] {
@@ -275,7 +276,7 @@ test "on any tune, the ball lands on each syllable of the verse and the refrain,
       }
     }
 
-    sung = with_refrain(song.tune, verse.sounds(), song.refrain_setting().sounds())
+    sung = with_refrain(song.tune, verse.sounds(), refrain_setting(song).sounds())
     var landed = List<(Int, F64, F64)>()
     for sound in sung {
       ball = ball_at(lines, at, sung, F64(sound.start)) else panic("it's always somewhere")
@@ -310,7 +311,7 @@ test "on any tune, a verse that fits has a small rest for each note that it leav
   left_out = Set.of(chosen.map(it => Size(it % song.tune.notes.size)))
   song.verses[0] = sketch.verse_without(left_out)
   song.verses[1].left_out = left_out
-  verses = song.settings()
+  verses = verse_settings(song)
   expect verses[0].obstacle() is none
   lines = engraved(song, F64(width))
   for at, verse in verses {

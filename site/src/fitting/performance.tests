@@ -1,4 +1,5 @@
 import ../sketches { Sketch }
+import ../songs/fits { refrain_setting, verse_settings }
 
 test "every verse fills the tune's time, and has the same sounds on the refrain's notes" (
   sketch: Sketch,
@@ -10,8 +11,8 @@ test "every verse fills the tune's time, and has the same sounds on the refrain'
   }
 
   var on_refrain = List<List<Sound>>()
-  for verse in song.settings() {
-    sung = with_refrain(song.tune, verse.sounds(), song.refrain_setting().sounds())
+  for verse in verse_settings(song) {
+    sung = with_refrain(song.tune, verse.sounds(), refrain_setting(song).sounds())
     expect [0] + sung.map(it => it.end()) == sung.map(it => it.start) + [song.tune.ticks()]
     on_refrain.push(sung.filter(it => song.tune.notes[it.place.note].is_refrain))
     if is_overfull {

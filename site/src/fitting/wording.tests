@@ -2,6 +2,7 @@ import ../music/meter { Meter }
 import ../music/shorthand { notes }
 import ../music/tune { Length, Note }
 import ../sketches { Sketch }
+import ../songs/fits { verse_settings }
 import ../songs/song { Song }
 import ../songs/verse { Verse }
 import ./lyrics { syllables }
@@ -10,7 +11,7 @@ import ./rules { Pin, Problem }
 fn remarks(melody: Str, text: Str, pins: [(Size, Size)] = []) -> List<Text> {
   tune = Tune { notes: notes(melody) }
   pinned = pins.map(((syllable, note)) => Pin { syllable, place: Place { note } })
-  verse = Song { tune, verses: [Verse { id: 1, text, pins: pinned }] }.settings()[0]
+  verse = verse_settings(Song { tune, verses: [Verse { id: 1, text, pins: pinned }] })[0]
   if verse.obstacle() is some(obstacle) { return [explain(obstacle, tune, verse)] }
   var said: List<Text> = [summarize(verse)]
   for at in verse.misplaced_stresses(tune) { said.push(describe_stress(verse, tune, at)) }

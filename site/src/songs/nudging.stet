@@ -2,6 +2,7 @@
 import ../fitting/fitter { Obstacle }
 import ../fitting/rules { Place, open_places }
 import ../fitting/stanza { Stanza }
+import ./pins { add_pin }
 import ./song { Song }
 
 // A refusal has what's in the way at the very next place, and that place.
@@ -15,7 +16,7 @@ pub fn nudge(song: Song, stanza: Stanza, syllable: Size, from: Place, way: Int) 
   var next = copy song, outcome = Nudge.at_end
   for distance in 1..places.size {
     place = places.get(here + way * distance) else break
-    next.pin(stanza, syllable, place) catch obstacle {
+    add_pin(edit next, stanza, syllable, place) catch obstacle {
       if outcome is :at_end { outcome = :refused(obstacle, place) }
 
       // A broken word may be whole again further on. But if the notes on one side have too many

@@ -1,4 +1,6 @@
 import ../music/tune { Note, Tune }
+import ./fits { refrain_setting, verse_settings }
+import ./pins { add_pin }
 import ./verse { Verse }
 
 // The song after a drop at the nearest place that takes one, however far away that is.
@@ -11,7 +13,7 @@ fn dropped(song: Song, stanza: Stanza, syllable: Size, from: Place, way: Int) ->
   if way < 0 { places.reverse() }
   for place in places[(places.find(from) else panic("it's in the tune")) + 1..] {
     var next = copy song
-    next.pin(stanza, syllable, place) catch _ { continue }
+    add_pin(edit next, stanza, syllable, place) catch _ { continue }
     return next
   }
 
@@ -42,14 +44,17 @@ test "a nudge goes to the nearest place that a drag could" (
   var song = Song { tune: Tune { notes: melody }, verses: [typed], refrain: typed }
   for note in left_out { song.verses[0].toggle_note(note % melody.size) }
   stanza: Stanza = if is_refrain { :refrain } else { :verse(0) }
-  count = song.settings()[0].syllables.size
+  count = verse_settings(song)[0].syllables.size
   for (syllable, note, is_second) in drops {
-    song.pin(stanza, syllable % count, Place { note: note % melody.size, is_second }) catch _ {
+    add_pin(edit song, stanza, syllable % count, Place {
+      note: note % melody.size,
+      is_second,
+    }) catch _ {
       continue
     }
   }
 
-  set = if is_refrain { song.refrain_setting() } else { song.settings()[0] }
+  set = if is_refrain { refrain_setting(song) } else { verse_settings(song)[0] }
   for sound in set.sounds() {
     syllable = sound.begun() else continue
     for way in [-1, 1] {

@@ -1,7 +1,8 @@
 import ../music/tune { Note }
 import ../fitting/rules { Place }
+import ./fits { refrain_setting, verse_settings }
+import ./pins { workable_pins }
 import ./renumbering { insert_note, remove_note }
-import ./song { workable_pins }
 
 test "a song reads back from its file" (song: Song) {
   expect json.try_decode<Song>(json.encode(song)) == song
@@ -24,14 +25,14 @@ test "whatever a file holds, every edit can be made to it" (saved: Song, note: N
   in_text_box = typed.replace("\r", "\n")
   song.add_verse()
   insert_note(edit song, 0, note)
-  for at, verse in song.settings() {
+  for at, verse in verse_settings(song) {
     _ = workable_pins(song.tune, :verses, song.verses[at])
     if not verse.syllables.is_empty() { song.verses[at].toggle_stress(0) }
     _ = song.verses[at].retype("{in_text_box}{song.verses[at].text}", caret: in_text_box.size)
   }
 
   _ = workable_pins(song.tune, :refrain, song.refrain)
-  if not song.refrain_setting().syllables.is_empty() { song.refrain.toggle_stress(0) }
+  if not refrain_setting(song).syllables.is_empty() { song.refrain.toggle_stress(0) }
   _ = song.refrain.retype("{in_text_box}{song.refrain.text}", caret: in_text_box.size)
   song.verses[0].toggle_note(0)
   if not note.is_rest() { song.tune.toggle_refrain(0) }

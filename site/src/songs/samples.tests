@@ -1,7 +1,9 @@
+import ./fits { refrain_setting, verse_settings }
+
 // The fitter should find the settings that people really sing.
 
 fn sung(song: Song, verse: Int) -> Text {
-  set = song.settings()[verse]
+  set = verse_settings(song)[verse]
   pieces = set.sounds().map(sound => {
     text = sound.begun().map(at => set.syllables[at].bare()) else "_"
     if sound.place.is_second { "+{text}" } else { " {text}" }
@@ -36,13 +38,13 @@ test "Ar Hyd y Nos has a syllable to each note" {
 test "Deck the Halls has a syllable to each note, and its fa-la-las are typed once" {
   song = deck_the_halls()
   expect song.verses.size == 3 and song.tune.ticks() == 16 * 16
-  for set in song.settings() {
+  for set in verse_settings(song) {
     expect set.syllables.size == 32 and set.wordless_notes(song.tune) == 0
     expect set.obstacle() is none and set.misplaced_stresses(song.tune) == []
     expect (set.divided_notes(), set.stretched_syllables()) == (0, 0)
   }
 
-  begun = song.refrain_setting().sounds().filter(it => it.begun() is not none)
+  begun = refrain_setting(song).sounds().filter(it => it.begun() is not none)
   expect begun.map(it => song.tune.notes[it.place.note].is_refrain) == List.filled(36, true)
-  expect song.tune.notes.size == 32 + 36 and song.refrain_setting().divided_notes() == 0
+  expect song.tune.notes.size == 32 + 36 and refrain_setting(song).divided_notes() == 0
 }

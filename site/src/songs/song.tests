@@ -1,5 +1,12 @@
+// Tests a song's fits and its edits, which are in fits.stet, pins.stet and renumbering.stet.
+import ../fitting/fitter
+import ../fitting/lyrics { syllables }
+import ../fitting/rules { Place, Problem }
+import ../fitting/setting { Setting }
 import ../music/shorthand { notes }
-import ../music/tune { Note }
+import ../music/tune { Note, Part }
+import ./fits { refrain_setting, verse_settings }
+import ./pins { add_pin }
 import ./renumbering { insert_note, remove_note }
 
 fn two_verses() -> Song {
@@ -17,21 +24,21 @@ fn pinned_pitches(song: Song) -> List<Int?> {
 
 test "a pin that would put a breath inside a word is refused" {
   var song = two_verses()
-  expect song.pin(:verse(0), 2, Place { note: 3 }) fails fitter.Obstacle.broken_word(1, 2)
+  expect add_pin(edit song, :verse(0), 2, Place { note: 3 }) fails fitter.Obstacle.broken_word(1, 2)
   expect song == two_verses()
 }
 
 test "pinning a syllable again moves its pin" {
   var song = two_verses()
-  song.pin(:verse(0), 1, Place { note: 1 })
-  song.pin(:verse(0), 1, Place { note: 2 })
+  add_pin(edit song, :verse(0), 1, Place { note: 1 })
+  add_pin(edit song, :verse(0), 1, Place { note: 2 })
   expect pinned_pitches(song) == [64]
 }
 
 test "pins stay on their notes as others come and go" {
   var song = two_verses()
-  song.pin(:verse(0), 1, Place { note: 1 })
-  song.pin(:verse(1), 2, Place { note: 2 })
+  add_pin(edit song, :verse(0), 1, Place { note: 1 })
+  add_pin(edit song, :verse(1), 2, Place { note: 2 })
   insert_note(edit song, 1, Note { pitch: 72, length: :quarter })
   expect pinned_pitches(song) == [62, 64]
   remove_note(edit song, 0)
@@ -55,22 +62,23 @@ fn notes_of(set: Setting) -> List<Int> {
 
 test "each part's words pass over the other's notes" {
   song = with_refrain("[C4:4!] D4:4! E4:4! [F4:4! r:4 G4:4!] A4:4!", "a b c", "x y z")
-  expect notes_of(song.settings()[0]) == [1, 2, 6] and notes_of(song.refrain_setting()) == [0, 3, 5]
+  expect notes_of(verse_settings(song)[0]) == [1, 2, 6]
+    and notes_of(refrain_setting(song)) == [0, 3, 5]
 }
 
 test "no word reaches across the other part, though no breath is marked" {
   song = with_refrain("C4:4! [D4:4!] E4:4! [F4:4!]", "a-way", "a-gain")
-  expect song.settings()[0].obstacle() == :broken_word(0, 0)
-  expect song.refrain_setting().obstacle() == :broken_word(0, 1)
+  expect verse_settings(song)[0].obstacle() == :broken_word(0, 0)
+  expect refrain_setting(song).obstacle() == :broken_word(0, 1)
 }
 
 test "the refrain's pins stay on their notes as others come and go" {
   var song = with_refrain("C4:4 D4:4, [E4:4 F4:4 G4:4]", "one two", "hey ho")
-  song.pin(:refrain, 1, Place { note: 4 })
+  add_pin(edit song, :refrain, 1, Place { note: 4 })
   insert_note(edit song, 0, Note { pitch: 72, length: :quarter })
-  expect notes_of(song.refrain_setting()) == [3, 5]
+  expect notes_of(refrain_setting(song)) == [3, 5]
   remove_note(edit song, 2)
-  expect notes_of(song.refrain_setting()) == [2, 4] and song.pin_count() == 1
+  expect notes_of(refrain_setting(song)) == [2, 4] and song.pin_count() == 1
   remove_note(edit song, 4)
   expect song.pin_count() == 0
 }
@@ -95,7 +103,7 @@ test "words fit just if they'd fit their own part's notes as a tune of its own" 
 
   words = Verse { id: 1, text: breaks.map(it => if it { "la " } else { "la-" }).join("") }
   song = Song { tune: Tune { notes: melody }, verses: [words], refrain: words }
-  set = if part == :refrain { song.refrain_setting() } else { song.settings()[0] }
+  set = if part == :refrain { refrain_setting(song) } else { verse_settings(song)[0] }
   alone =
     Setting(:verse(0), Problem { tune: Tune { notes: own }, syllables: syllables(words.text) })
   expect (set.obstacle() is none) == (alone.obstacle() is none)
@@ -112,17 +120,17 @@ fn leaving_out(melody: Str, text: Str, left_out: [Size]) -> Song {
 test "a verse passes over a note that it leaves out, wherever that is, and no other verse does" {
   (note, expected) = each((0, [1, 2, 3]), (1, [0, 2, 3]), (3, [0, 1, 2]))
   song = leaving_out("C4:4!^ ".repeat(4), "a b c", [note])
-  expect song.settings().map(notes_of) == [expected, [0, 1, 2]]
+  expect verse_settings(song).map(notes_of) == [expected, [0, 1, 2]]
 }
 
 test "no word reaches across a note that's left out" {
-  expect leaving_out("C4:4! D4:4! E4:4!", "a-way", [1]).settings()[0].obstacle()
+  expect verse_settings(leaving_out("C4:4! D4:4! E4:4!", "a-way", [1]))[0].obstacle()
     == :broken_word(0, 1)
 }
 
 test "a note that's left out cuts a slur" {
   song = leaving_out("C4:4! D4:4!~ E4:4!~ F4:4!", "a b", [0])
-  expect song.settings().map(notes_of) == [[1, 3], [0, 3]]
+  expect verse_settings(song).map(notes_of) == [[1, 3], [0, 3]]
 }
 
 // The model writes rests into the tune itself.
@@ -144,9 +152,9 @@ test "a verse is sung as it would be if the notes that it leaves out were rests"
     if not note.is_refrain { model.tune.notes[at].pitch = none }
   }
 
-  expect song.settings()[0].sounds() == model.settings()[0].sounds()
-  expect song.settings()[1] == whole.settings()[1]
-  expect song.refrain_setting() == whole.refrain_setting()
+  expect verse_settings(song)[0].sounds() == verse_settings(model)[0].sounds()
+  expect verse_settings(song)[1] == verse_settings(whole)[1]
+  expect refrain_setting(song) == refrain_setting(whole)
 }
 
 type NoteEdit = insert | remove | toggle

@@ -5,6 +5,7 @@ import widgets/toasts
 import ../fitting/setting { Setting }
 import ../fitting/stanza { Stanza }
 import ../songs/change { find_change }
+import ../songs/fits { refrain_setting, verse_settings }
 import ../songs/opening { read_song }
 import ../songs/samples
 import ../songs/song { Song }
@@ -29,8 +30,8 @@ var last_burst: Burst? = none
 
 pub live current = @saved.value
 pub live tune = @current.tune
-pub live settings = @current.settings()
-pub live refrain = @current.refrain_setting()
+pub live settings = verse_settings(@current)
+pub live refrain = refrain_setting(@current)
 pub live is_unreadable = @saved.is_unreadable
 pub live can_undo = @history.can_undo()
 pub live can_redo = @history.can_redo()

@@ -4,13 +4,14 @@ import ../fitting/fitter { Obstacle }
 import ../fitting/rules { Place }
 import ../fitting/wording { explain_refusal, part_name }
 import ../songs/nudging
+import ../songs/pins { add_pin }
 import ./editor
 import ./selection
 
 pub fn pin_to(place: Place) {
   var next = copy editor.current
   at = selection.syllable else return
-  next.pin(selection.stanza, at, place) catch obstacle { return refuse(obstacle, place) }
+  add_pin(edit next, selection.stanza, at, place) catch obstacle { return refuse(obstacle, place) }
   editor.save(next)
 }
 

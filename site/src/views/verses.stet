@@ -6,7 +6,7 @@ import ../fitting/setting { Setting }
 import ../fitting/stanza { Stanza }
 import ../fitting/wording { describe_stress, explain, summarize }
 import ../songs/change { find_change }
-import ../songs/song { workable_pins }
+import ../songs/pins { workable_pins }
 import ../songs/verse { Verse }
 import ../state/commands
 import ../state/editor
