@@ -1,4 +1,8 @@
 // Reads a verse as it's typed, such as "*twin-kle, *lit-tle *star".
+//
+// A saved pin names its syllable by counting, so changing what counts as one here moves the pins in
+// songs that are already saved. Such a change needs a new version of `Verse`, whose upgrade counts
+// the pins again, as those in songs/older_verses.stet do.
 import unicode
 
 // A free syllable sits well on any beat.
@@ -17,7 +21,7 @@ pub data Syllable {
 // A dash or an ellipsis between two words is read as if a space followed it.
 pub fn syllables(verse: Str) -> List<Syllable> {
   breaks = word_breaks(verse)
-  if breaks.is_empty() { return unparted_syllables(verse) }
+  if breaks.is_empty() { return split_at_separators(verse) }
   var spaced = "", added = List<Size>()
   for (at, char) in unicode.char_indices(verse) {
     if breaks.get(added.size) == at {
@@ -28,7 +32,7 @@ pub fn syllables(verse: Str) -> List<Syllable> {
     spaced.push_char(char)
   }
 
-  unparted_syllables(spaced).map(found => {
+  split_at_separators(spaced).map(found => {
     shift = added.partition_point(at => at < found.from)
     Syllable { ..found, from: found.from - shift, to: found.to - shift }
   })
@@ -54,8 +58,13 @@ pub fn word_breaks(verse: Str) -> List<Int> {
   breaks
 }
 
-// Here "grace—how" is one syllable, which is how the pins in an older song count it.
-pub fn unparted_syllables(verse: Str) -> List<Syllable> {
+// Every verse is read by this, which only splits at spaces, line ends and hyphens. So "grace—how"
+// is one syllable here, unless `syllables` has put a space in it.
+//
+// Don't change what this, `word_breaks` or their helpers find, even for a new version of `Verse`.
+// The upgrades use them to count as the older pages did, so that would move those songs' pins, and
+// `stet check` refuses it. Add a new rule in `syllables`, where the one for dashes is.
+pub fn split_at_separators(verse: Str) -> List<Syllable> {
   var reader = Reader {}
   var from = 0, dash_end = 0
   for (at, char) in unicode.char_indices(verse) {

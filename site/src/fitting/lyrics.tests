@@ -298,6 +298,6 @@ test "a syllable begins just where one used to, or at a break between two words"
   drawn: List<(Keystroke, Pause?, Piece?)>,
 ) {
   verse = drawn.map(it => "{typed(it.0)}{it.1?.typed else ""}{it.2?.typed else ""}").join("")
-  starts = unparted_syllables(verse).map(it => it.from) + word_breaks(verse)
+  starts = split_at_separators(verse).map(it => it.from) + word_breaks(verse)
   expect syllables(verse).map(it => it.from) == starts.sorted()
 }

@@ -1,93 +1,19 @@
 // A verse as it's typed, with pins that stay on their syllables while the words change round them.
 import json { Json }
-import ../fitting/lyrics { Syllable, syllables, unparted_syllables, word_breaks }
+import ../fitting/lyrics { syllables }
 import ../fitting/rules { Pin }
 import ../music/tune { Part, Tune }
 import ./change { is_typed_at }
+import ./older_verses { VerseV2 }
 import ./revision { Revision }
 
 // `left_out` has the positions of the notes that it's silent on.
 pub data Verse { key id: Int, text: Text = "", pins: List<Pin> = [], left_out: Set<Size> = Set() }
 
+// older_verses.stet has the versions before this one.
 pub Verse is Json {
   version = 3
-  fn upgrade(take old: VerseV2) -> Verse {
-    same = Verse { id: old.id, text: old.text, pins: old.pins, left_out: old.left_out }
-
-    // This lets Stet see that a song with no refrain still opens with an empty one.
-    if old.pins.is_empty() { return same }
-    starts = unparted_syllables(old.text).map(it => it.from)
-    Verse { ..same, pins: counting_parts(old.pins, starts, word_breaks(old.text)) }
-  }
-}
-
-// A verse from before a dash or an ellipsis ended a word. Its pins count "grace—how" as one.
-data VerseV2 { key id: Int, text: Text = "", pins: List<Pin> = [], left_out: Set<Size> = Set() }
-
-pub VerseV2 is Json {
-  version = 2
-  fn upgrade(take old: VerseV1) -> VerseV2 {
-    pins = counting_signs(old.pins, unparted_syllables(old.text))
-    VerseV2 { id: old.id, text: old.text, pins }
-  }
-}
-
-// A verse from before "&" was sung. Its pins count only the syllables that have letters.
-data VerseV1 { key id: Int, text: Text = "", pins: List<Pin> = [] }
-
-pub VerseV1 is Json
-
-// `before` has where each syllable began, and a new one begins at each of `breaks`. A pin goes to
-// the one that begins where its own did.
-fn counting_parts(pins: [Pin], before: [Int], breaks: [Int]) -> List<Pin> {
-  spec all = (before + breaks).sorted()
-  claim every pin in result {
-    any was in pins { begins_alike(was, before, pin, all) }
-  }
-
-  claim every was in pins {
-    was.syllable >= before.size or any pin in result { begins_alike(was, before, pin, all) }
-  }
-
-  now = (before + breaks).sorted()
-  pins.filter_map(pin => Pin { ..pin, syllable: try now.find(try before.get(pin.syllable)) })
-}
-
-spec fn begins_alike(was: Pin, before: [Int], pin: Pin, now: [Int]) -> Bool {
-  pin == (Pin { ..was, syllable: pin.syllable })
-    and before.get(was.syllable) is some(start)
-    and now.get(pin.syllable) == start
-}
-
-// A pin that was on no syllable is left out, so that it doesn't land on one.
-fn counting_signs(pins: [Pin], sung: [Syllable]) -> List<Pin> {
-  claim every pin in result {
-    any was in pins { is_same_pin(was, pin, sung) }
-  }
-
-  claim every was in pins {
-    was.syllable >= sung.count(it => not it.is_sign())
-      or any pin in result { is_same_pin(was, pin, sung) }
-  }
-
-  var lettered = List<Size>()
-  for at, syllable in sung {
-    invariant lettered.size == sung[..at].count(it => not it.is_sign())
-    invariant every was, now in lettered { is_nth_with_letters(sung, was, now) }
-
-    if not syllable.is_sign() { lettered.push(at) }
-  }
-
-  pins.filter_map(pin => Pin { ..pin, syllable: try lettered.get(pin.syllable) })
-}
-
-spec fn is_same_pin(was: Pin, pin: Pin, sung: [Syllable]) -> Bool {
-  pin == (Pin { ..was, syllable: pin.syllable })
-    and is_nth_with_letters(sung, was.syllable, pin.syllable)
-}
-
-spec fn is_nth_with_letters(sung: [Syllable], nth: Int, at: Size) -> Bool {
-  at < sung.size and not sung[at].is_sign() and sung[..at].count(it => not it.is_sign()) == nth
+  fn upgrade(take old: VerseV2) -> Verse { old.upgraded() }
 }
 
 // The tune that these words are fitted to.
