@@ -1,6 +1,7 @@
 // Where the bouncing ball is at each moment of a verse.
 import ../fitting/rules { Place }
 import ../fitting/sounds { Sound }
+import ../fitting/stanza { Stanza }
 import ./engraving { Line }
 
 // `lift` is its height above the words, which stand on `baseline`.
@@ -37,16 +38,12 @@ pub fn ball_at(lines: [Line], verse: Int, sung: [Sound], tick: F64) -> Ball? {
   }
 }
 
-// The x and the baseline of the words at a place. Through a rest, the ball stays in its row.
+// The x and the baseline of the words at a place. Through a rest, the ball stays in its row, and on
+// a line where the verse has no row, it's in the refrain's.
 fn spot(line: Line, verse: Int, place: Place) -> (F64, F64)? {
   columns = line.system.columns
   at = try columns.find_where(column => column.place == place)
   part = columns[..at + 1].last_where(column => column.part is not none)?.part
-  baseline = if part != :refrain and line.rows.get(verse) is some(row) {
-    row.baseline
-  } else {
-    try line.refrain?.baseline
-  }
-
-  (columns[at].x, baseline)
+  singer: Stanza = if part == :refrain { :refrain } else { :verse(verse) }
+  (columns[at].x, line.row_of(singer)?.baseline else try line.row_of(:refrain)?.baseline)
 }

@@ -1,61 +1,31 @@
 // All that's drawn for a song at one width.
 import ../fitting/setting { Setting }
+import ../fitting/stanza { Stanza }
 import ../music/tune { Tune }
 import ./slurs { Slur, joins, slurs_on }
 import ./stacking { stacked }
 import ./systems { System, lay_out }
-import ./underlay { Row, row_under }
+import ./underlay { Row, rows_under }
 import ./heights
 
 const heading_gap = 13.0
 
-// `rows` has one row for each verse, unless all the line's notes are the refrain's. `refrain` is
-// there if any are, and is level with the first of `rows`.
-pub data Line {
-  key index: Int,
-  system: System,
-  slurs: List<Slur>,
-  rows: List<Row> = [],
-  refrain: Row? = none,
-  is_last: Bool,
-}
+// `rows` has the words of each stanza that's on the line, with the refrain's last.
+pub data Line { key index: Int, system: System, slurs: List<Slur>, rows: List<Row>, is_last: Bool }
 
 pub fn engrave(tune: Tune, verses: [Setting], refrain: Setting, width: F64) -> List<Line> {
   stanzas = verses + [refrain]
   (laid_out, strokes) = (lay_out(tune, stanzas, width), joins(tune, stanzas))
   List.filled_by(laid_out.size, index => {
     system = laid_out[index]
-    var line = Line {
-      index,
-      system,
-      slurs: slurs_on(system, strokes),
-      is_last: index == laid_out.size - 1,
-    }
-
-    line.add_words(tune, verses, refrain)
-    line
+    slurs = slurs_on(system, strokes)
+    rows = stacked(system, slurs, rows_under(tune, system, stanzas))
+    Line { index, system, slurs, rows, is_last: index == laid_out.size - 1 }
   })
 }
 
-fn Line.add_words(edit self, tune: Tune, verses: [Setting], refrain: Setting) {
-  if not @system.has_part(:refrain) {
-    @rows = stacked(@system, @slurs, verses.map(verse => row_under(tune, @system, verse)))
-    return
-  }
-
-  own = row_under(tune, @system, refrain)
-  if verses.is_empty() or not @system.has_part(:verses) {
-    @refrain = stacked(@system, @slurs, [own])[0]
-    return
-  }
-
-  // The row has no room for a second notice, so an unfitted refrain only has one on its own lines.
-  var rows = verses.map(verse => row_under(tune, @system, verse))
-  var sharing = Row { ..own, notice: none }
-  rows[0].move_notice_off_refrain(@system)
-  @rows = stacked(@system, @slurs, rows, refrain: sharing)
-  sharing.baseline = @rows[0].baseline
-  @refrain = sharing
+pub fn Line.row_of(self, stanza: Stanza) -> read Row? {
+  @rows.first_where(row => row.stanza == stanza)
 }
 
 pub fn Line.top(self) -> F64 {
@@ -80,6 +50,5 @@ pub fn Line.low_heading(self) -> F64 {
 }
 
 pub fn Line.height(self) -> F64 {
-  heights.system_height(if @rows.last() is some(row) { row.baseline } else { @refrain?.baseline })
-    - @top()
+  heights.system_height(@rows.map(row => row.baseline).max()) - @top()
 }

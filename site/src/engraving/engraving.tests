@@ -2,7 +2,7 @@ import ../fitting/performance { with_refrain }
 import ../music/meter { Meter }
 import ../music/pitch { KeySignature, Spelling, key_shift }
 import ../music/shorthand { notes }
-import ../music/tune { Length, Note, Pickup, Stretch }
+import ../music/tune { Length, Note, Part, Pickup, Stretch }
 import ../sketches { Sketch, barlines_before }
 import ../songs/fits { refrain_setting, verse_settings }
 import ../songs/samples
@@ -52,7 +52,7 @@ test "at any width, every syllable is drawn once, in order, clear of its neighbo
   for at, verse in verses {
     expect labels_of(lines, at).map(it => it.1.text) == verse.syllables.map(it => it.text)
     for line in lines {
-      labels = line.rows.get(at)?.labels else []
+      labels = line.row_of(:verse(at))?.labels else []
       for next in 1..labels.size { expect labels[next - 1].right() < labels[next].left() }
     }
   }
@@ -63,7 +63,9 @@ type Width = Int where 100 <= it <= 920
 
 // Each label of a verse, with the line that it's on.
 fn labels_of(lines: [Line], verse: Int) -> List<(Int, Label)> {
-  lines.flat_map(line => (line.rows.get(verse)?.labels else []).map(label => (line.index, label)))
+  lines.flat_map(
+    line => (line.row_of(:verse(verse))?.labels else []).map(label => (line.index, label))
+  )
 }
 
 fn drawn_barlines_before(lines: [Line], index: Int, x: F64) -> Int {
@@ -169,7 +171,8 @@ test "on any tune, each part's syllables are drawn once, in order, under its own
 ) {
   (song, lyrics, refrain_lyrics) = sketch.song_with_refrain()
   lines = engraved(song, F64(width))
-  in_refrain = lines.flat_map(line => (line.refrain?.labels else []).map(it => (line.index, it)))
+  in_refrain =
+    lines.flat_map(line => (line.row_of(:refrain)?.labels else []).map(it => (line.index, it)))
   for (labels, expected, is_refrain) in [
     (labels_of(lines, 0), lyrics[0], false),
     (labels_of(lines, 1), lyrics[1], false),
@@ -192,6 +195,8 @@ fn spans(row: Row) -> List<(F64, F64)> {
     + row.extenders
 }
 
+fn rows_of(line: Line, part: Part) -> List<Row> { line.rows.filter(it => it.stanza.part() == part) }
+
 test "on any tune, nothing of one part's runs under the other's notes" (
   sketch: Sketch,
   width: Width,
@@ -200,7 +205,7 @@ test "on any tune, nothing of one part's runs under the other's notes" (
   for line in engraved(song, F64(width)) {
     for column in line.system.columns {
       is_refrain = is_refrain_at(song.tune, column.note) else continue
-      others = if is_refrain { line.rows.flat_map(spans) } else { spans(line.refrain else Row {}) }
+      others = rows_of(line, if is_refrain { :verses } else { :refrain }).flat_map(spans)
       for (from, to) in others {
         expect to <= column.x - column.left or column.x + column.right <= from
       }
@@ -217,10 +222,16 @@ test "on any tune, the refrain only has a row to itself where no verse has one" 
   verses = verse_settings(song)[..shown % 3]
   for line in engrave(song.tune, verses, refrain_setting(song), F64(width)) {
     parts = line.system.columns.filter_map(it => is_refrain_at(song.tune, it.note))
-    expect line.rows.size == if parts.has(true) and not parts.has(false) { 0 } else { verses.size }
-    expect (line.refrain is not none) == parts.has(true)
-    if line.refrain is some(row) {
-      expect row.baseline == (line.rows.first()?.baseline else row.baseline)
+    shown_verses = if parts.has(true) and not parts.has(false) {
+      []
+    } else {
+      verses.map(it => it.stanza)
+    }
+
+    expect line.rows.map(it => it.stanza)
+      == shown_verses + if parts.has(true) { [Stanza.refrain] } else { [] }
+    if line.row_of(:refrain) is some(row) {
+      expect row.baseline == line.rows[0].baseline
       expect 119.0 <= row.baseline < line.top() + line.height()
     }
   }
@@ -257,7 +268,7 @@ test "a verse's notice stands clear of the refrain in its row, or is left out" {
   }
 
   line = engraved(song, width)[0]
-  word = line.refrain?.labels[0] else panic("the refrain fits")
+  word = line.row_of(:refrain)?.labels[0] else panic("the refrain fits")
   expect (line.rows[0].notice is some(x) and x > word.right()) == is_shown
   expect (line.rows[0].notice is not none) == is_shown and line.rows[1].notice == 34.0
 }
@@ -271,7 +282,7 @@ test "on any tune, the ball lands on each syllable of the verse and the refrain,
   for at, verse in verse_settings(song) {
     var written = List<(Int, F64, F64)>()
     for line in lines {
-      for row in [line.rows.get(at) else Row {}, line.refrain else Row {}] {
+      for row in line.rows.filter(it => it.stanza == :verse(at) or it.stanza == :refrain) {
         written.extend(row.labels.map(label => (line.index, label.x, row.baseline)))
       }
     }
@@ -317,11 +328,11 @@ test "on any tune, a verse that fits has a small rest for each note that it leav
   for at, verse in verses {
     var drawn = List<(Int, Length)>(), expected = List<(Int, Length)>()
     for line in lines {
-      row = line.rows.get(at) else continue
+      row = line.row_of(:verse(at)) else continue
       for (x, length) in row.rests {
         column = line.system.columns.first_where(it => it.x == x) else panic("it's in one")
         drawn.push((column.start, length))
-        for (from, to) in spans(row) + spans(line.refrain else Row {}) {
+        for (from, to) in spans(row) + rows_of(line, :refrain).flat_map(spans) {
           expect to < x - 8.0 or x + 8.0 < from
         }
       }

@@ -1,4 +1,4 @@
-// Puts each verse's row under the one before it, and lower than usual only where it would
+// Puts each level of words under the one before it, and lower than usual only where it would
 // otherwise touch something.
 import ./columns { Column }
 import ./heights { cue_lift, first_baseline, middle_line, row_height, step_y }
@@ -18,31 +18,34 @@ const cue_rise = cue_lift + 15.0
 // One edge of a mark that's drawn by views/. The sizes below are taken from those drawings.
 data Edge { left: F64, right: F64, y: F64 }
 
-// The refrain's words, if the line has any, count as a part of the first row.
-pub fn stacked(
-  system: System,
-  slurs: [Slur],
-  take rows: List<Row>,
-  refrain: Row = Row {},
-) -> List<Row> {
+pub fn stacked(system: System, slurs: [Slur], take rows: List<Row>) -> List<Row> {
+  lowest = rows.map(row => row.level).max() else return rows
   var above = system.columns.flat_map(note_bottoms) + slurs.filter_map(slur_bottom)
-  var usual = first_baseline
-  for at, edit row in rows {
-    beside = if at == 0 { refrain } else { Row {} }
-    row.baseline = usual
-    for top in tops(row) + tops(beside) {
-      for bottom in above {
-        if top.left < bottom.right + clearance and bottom.left < top.right + clearance {
-          row.baseline = max(row.baseline, bottom.y + clearance - top.y)
-        }
-      }
-    }
-
-    above = (bottoms(row) + bottoms(beside)).map(edge => Edge { ..edge, y: row.baseline + edge.y })
-    usual = row.baseline + row_height
+  var baselines = List<F64>(), usual = first_baseline
+  for level in 0..=lowest {
+    sharing = rows.filter(row => row.level == level)
+    baseline = clear_baseline(sharing.flat_map(tops), above, usual)
+    baselines.push(baseline)
+    above = sharing.flat_map(bottoms).map(edge => Edge { ..edge, y: baseline + edge.y })
+    usual = baseline + row_height
   }
 
+  for edit row in rows { row.baseline = baselines[row.level] }
   rows
+}
+
+// The highest baseline, from `usual` down, on which these edges are clear of those above.
+fn clear_baseline(edges: [Edge], above: [Edge], usual: F64) -> F64 {
+  var baseline = usual
+  for top in edges {
+    for bottom in above {
+      if top.left < bottom.right + clearance and bottom.left < top.right + clearance {
+        baseline = max(baseline, bottom.y + clearance - top.y)
+      }
+    }
+  }
+
+  baseline
 }
 
 // A rest is too high up to matter.

@@ -1,8 +1,9 @@
-// Places one stanza's syllables under one system, with the hyphens and lines that join them.
+// Places each stanza's syllables under one system, with the hyphens and lines that join them.
 import ../fitting/lyrics { Syllable }
 import ../fitting/setting { Setting }
 import ../fitting/sounds { Sound }
-import ../music/tune { Length, Tune }
+import ../fitting/stanza { Stanza }
+import ../music/tune { Length, Part, Tune }
 import ./lettering { text_width }
 import ./systems { System }
 
@@ -24,22 +25,56 @@ pub data Label {
 pub fn Label.left(self) -> F64 { @x - @width / 2.0 }
 pub fn Label.right(self) -> F64 { @x + @width / 2.0 }
 
-// An extender is the line that follows the last syllable of a word for as long as it's held.
-// `rests` has the x and the length of each note that's left out. `notice` is where it's said that
-// the words don't fit. `baseline` is set once the rows are stacked.
+// One stanza's words on one line.
 pub data Row {
+  stanza: Stanza,
+
+  // Rows are stacked by level, from 0 at the top. Those on one level get the same baseline.
+  level: Int = 0,
+  baseline: F64 = 0.0,
+
+  // Where it's said that the words don't fit.
   notice: F64? = none,
   labels: List<Label> = [],
   hyphens: List<F64> = [],
+
+  // The line that follows the last syllable of a word for as long as it's held.
   extenders: List<(F64, F64)> = [],
+
+  // The x and the length of each note that's left out.
   rests: List<(F64, Length)> = [],
-  baseline: F64 = 0.0,
 }
 
 pub fn Row.has_cues(self) -> Bool { @labels.any(label => label.cue is not none) }
 
-pub fn row_under(tune: Tune, system: System, verse: Setting) -> Row {
-  var row = Row {}
+// `stanzas` ends with the refrain. Each verse has a level of its own, and the refrain shares the
+// first verse's.
+pub fn rows_under(tune: Tune, system: System, stanzas: [Setting]) -> List<Row> {
+  var rows = List<Row>()
+  for words in stanzas {
+    if not has_rows_for(system, words.part()) { continue }
+    var row = row_under(tune, system, words)
+    if words.stanza == :refrain and edit rows.first() is some(first) {
+      // A level has no room for a second notice.
+      row.notice = none
+      first.move_notice_off_refrain(system)
+    } else {
+      row.level = rows.size
+    }
+
+    rows.push(row)
+  }
+
+  rows
+}
+
+// A line that has only rests, or no notes at all, is the verses'.
+fn has_rows_for(system: System, part: Part) -> Bool {
+  system.has_part(part) or (part == :verses and not system.has_part(:refrain))
+}
+
+fn row_under(tune: Tune, system: System, verse: Setting) -> Row {
+  var row = Row { stanza: verse.stanza }
   if verse.obstacle() is not none { row.notice = notice_margin }
 
   // This is where the last syllable ended, while its word still needs a hyphen.
@@ -94,8 +129,8 @@ fn Row.extend(edit self, system: System, to: F64) {
   }
 }
 
-// For the row that the refrain shares. The notice is left out if no gap is wide enough.
-pub fn Row.move_notice_off_refrain(edit self, system: System) {
+// For the row whose level the refrain shares. The notice is left out if no gap is wide enough.
+fn Row.move_notice_off_refrain(edit self, system: System) {
   var x = @notice else return
   for column in system.columns {
     if column.part == :refrain and column.x - column.left < x + notice_width {

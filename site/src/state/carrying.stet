@@ -84,6 +84,6 @@ fn line_seen_at(x: F64, y: F64) -> Text? {
 // How far down a line a note's head is, and the middle of the dragged syllable's row if it has one.
 fn heights_of(line: Line, place: Place) -> List<F64> {
   step = editor.tune.notes[place.note].pitch.map(it => spell(editor.tune.key, it).step)
-  row = if selection.stanza is :verse(at) { line.rows.get(at) } else { line.refrain }
+  row = line.row_of(selection.stanza)
   [some(step_y(step else middle_line)), row.map(it => it.baseline - 5.0)].filter_map(y => y)
 }

@@ -31,8 +31,12 @@ pub view Score() {
       >
         <NoteButtons system={line.system}/>
         <Staff tune={editor.tune} line={line} heading_y={line.high_heading()}/>
-        for at, row in line.rows key at { <VerseRow line={line} row={row} verse={at}/> }
-        if line.refrain is some(row) { <RefrainRow line={line} row={row}/> }
+        for row in line.rows key row.stanza.id() {
+          match row.stanza {
+            :verse(at) => <VerseRow line={line} row={row} verse={at}/>
+            :refrain => <RefrainRow line={line} row={row}/>
+          }
+        }
         <Ball line={line}/>
       </svg>
     }
@@ -48,27 +52,27 @@ view Ball(line: Line) {
 view VerseRow(line: Line, row: Row, verse: Int) {
   <g class="verse-row verse-{verse % 6}" class.active={verse == selection.verse}>
     <rect class="band" y={row.baseline - 17.0} width={line.system.right()} height="24" rx="6"/>
-    <RowMarks row={row} number={verse + 1}/>
-    <Words line={line} row={row} stanza={:verse(verse)} notice="This verse doesn’t fit yet."/>
+    <RowMarks row={row}/>
+    <Words line={line} row={row} notice="This verse doesn’t fit yet."/>
   </g>
 }
 
 view RefrainRow(line: Line, row: Row) {
   <g class="refrain-row refrain">
     <RowMarks row={row}/>
-    <Words line={line} row={row} stanza={:refrain} notice="The refrain doesn’t fit yet."/>
+    <Words line={line} row={row} notice="The refrain doesn’t fit yet."/>
   </g>
 }
 
-view Words(line: Line, row: Row, stanza: Stanza, notice: Str) {
+view Words(line: Line, row: Row, notice: Str) {
   if row.notice is some(x) {
     <text class="unfitted" x={x} y={row.baseline}>{notice}</text>
   }
   for label in row.labels {
-    <SyllableButton label={label} stanza={stanza} y={row.baseline}/>
+    <SyllableButton label={label} stanza={row.stanza} y={row.baseline}/>
   }
-  if carrying.is_lifted and stanza == selection.stanza {
-    <Landings line={line} stanza={stanza} y={row.baseline}/>
+  if carrying.is_lifted and row.stanza == selection.stanza {
+    <Landings line={line} stanza={row.stanza} y={row.baseline}/>
   }
 }
 

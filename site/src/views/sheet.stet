@@ -2,6 +2,7 @@
 import icons { Icon }
 import widgets/dialog
 import ../engraving/engraving { Line, engrave }
+import ../engraving/underlay { Row }
 import ../fitting/setting { Setting }
 import ../state/editor
 import ./staff { Staff }
@@ -52,7 +53,7 @@ pub view SheetDialog(on.close) {
     <article class="printout">
       <h2>{editor.current.title}</h2>
       <p class="credit">{editor.current.credit}</p>
-      for line in @lines { <PrintedLine line={line} verses={@printed}/> }
+      for line in @lines { <PrintedLine line={line}/> }
       <Footnote lines={@lines}/>
     </article>
   </dialog.Dialog>
@@ -72,8 +73,7 @@ view Warnings() {
   }
 }
 
-// A verse keeps its own number, even if one before it is left out.
-view PrintedLine(line: Line, verses: [Int]) {
+view PrintedLine(line: Line) {
   <svg
     class="system"
     viewBox="0 {line.top()} {line.system.width} {line.height()}"
@@ -81,17 +81,22 @@ view PrintedLine(line: Line, verses: [Int]) {
     aria-label="Line {line.index + 1}"
   >
     <Staff tune={editor.tune} line={line} heading_y={line.low_heading()}/>
-    for at, row in line.rows key at {
-      <RowMarks row={row} number={verses[at] + 1}/>
-      for label in row.labels { <Lettering label={label} baseline={row.baseline}/> }
-    }
-    if line.refrain is some(row) {
-      <g class="refrain-row">
-        <RowMarks row={row}/>
-        for label in row.labels { <Lettering label={label} baseline={row.baseline}/> }
-      </g>
+    for row in line.rows key row.stanza.id() {
+      match row.stanza {
+        :verse(_) => <PrintedWords row={row}/>
+        :refrain => <g class="refrain-row"><PrintedWords row={row}/></g>
+      }
     }
   </svg>
+}
+
+view PrintedWords(row: Row) {
+  <RowMarks row={row}/>
+  for label in row.labels { <Lettering label={label} baseline={row.baseline}/> }
+}
+
+fn has_row(lines: [Line], is_wanted: fn(Row) -> Bool) -> Bool {
+  lines.any(line => line.rows.any(is_wanted))
 }
 
 view Footnote(lines: [Line]) {
@@ -99,12 +104,12 @@ view Footnote(lines: [Line]) {
     if lines.any(line => line.slurs.any(slur => slur.stroke == :dashed)) {
       "A dashed slur is for some verses only. "
     }
-    if lines.any(line => line.rows.any(row => not row.rests.is_empty())) {
+    if has_row(lines, row => not row.rests.is_empty()) {
       "A small rest shows that its verse leaves out the note above it. "
     }
-    if lines.any(line => line.refrain?.has_cues() == true) {
+    if has_row(lines, row => row.stanza == :refrain and row.has_cues()) {
       "Small notes show how the words below them divide a note."
-    } else if lines.any(line => line.rows.any(row => row.has_cues())) {
+    } else if has_row(lines, row => row.has_cues()) {
       "Small notes show how the verse below them divides a note."
     }
   </p>

@@ -5,11 +5,11 @@ import ../music/tune { Length }
 import ./glyphs { At, NoteSign, RestSign }
 
 // A row's number, hyphens, extenders and small rests. The refrain has no number.
-pub view RowMarks(row: Row, number: Int? = none) {
+pub view RowMarks(row: Row) {
   y = row.baseline
 
   <g aria-hidden="true">
-    if number is some(shown) { <text class="verse-number" x="8" y={y}>"{shown}."</text> }
+    if row.stanza is :verse(at) { <text class="verse-number" x="8" y={y}>"{at + 1}."</text> }
     for at, x in row.hyphens key at { <path class="hyphen" d="M{x - 2.5} {y - 4.0}h5"/> }
     for at, line in row.extenders key at { <path class="extender" d="M{line.0} {y}H{line.1}"/> }
     for at, rest in row.rests key at { <SmallRest x={rest.0} baseline={y} length={rest.1}/> }
