@@ -4,8 +4,8 @@ import ../fitting/rules { Place }
 import ../fitting/setting { Setting }
 import ../music/pitch { key_shift, spell }
 import ../music/tune { Length, Part, Tune, divide }
+import ./joins { Join, slurs_onto, tie_for }
 import ./lettering { text_width }
-import ./slurs { Stroke, joins }
 
 const word_gap = 4.0
 const hyphen_gap = 11.0
@@ -16,15 +16,10 @@ const accidental_width = 20.0
 const heading_reach = 46.0
 
 // A written note, or a rest if it has no step. One note becomes several tied heads at a barline.
-// It `looks_tied` if it's slurred from another pitch on its own line or space, and it `needs_tie`
-// if only its tie says that it isn't the key's pitch.
-pub data Head {
-  length: Length,
-  step: Int?,
-  accidental: Int? = none,
-  looks_tied: Bool = false,
-  needs_tie: Bool = false,
-}
+pub data Head { length: Length, step: Int?, join: Join?, accidental: Int? = none }
+
+// Whether it carries on the note or the rest of the head before it.
+pub fn Head.is_tied(self) -> Bool { @join is some(:tie(_)) }
 
 // `left` and `right` are the room that it needs on each side of `x`, which is set with its system.
 pub data Column {
@@ -43,10 +38,10 @@ pub data Column {
 pub data Bar { number: Int, columns: List<Column> }
 
 pub fn bars(tune: Tune, verses: [Setting]) -> List<Bar> {
-  (room, strokes) = (room_for_words(verses), joins(tune, verses))
+  (room, slurs) = (room_for_words(verses), slurs_onto(tune, verses))
   var found = List<Bar>()
   for note in 0..tune.notes.size {
-    for bare in take columns_of(tune, note) {
+    for bare in take columns_of(tune, note, slurs[note]) {
       number = tune.bar_at(bare.start)
       if found.last()?.number != number { found.push(Bar { number, columns: [] }) }
       found[found.size - 1].columns.push(widened(bare, room))
@@ -54,21 +49,22 @@ pub fn bars(tune: Tune, verses: [Setting]) -> List<Bar> {
   }
 
   for edit bar in found {
-    bar.add_accidentals(tune, strokes)
+    bar.add_accidentals(tune)
     bar.make_room_for_heading()
   }
 
   found
 }
 
-fn columns_of(tune: Tune, at: Size) -> List<Column> {
+// `slur` is what joins the note to the one before it.
+fn columns_of(tune: Tune, at: Size, slur: Join?) -> List<Column> {
   (note, start) = (tune.notes[at], tune.start_of(at))
-  step = note.pitch.map(it => spell(tune.key, it).step)
+  written = note.pitch.map(it => spell(tune.key, it))
   var found = tied_lengths(tune, start, note.length).map(((tick, length)) => Column {
     note: at,
     start: tick,
     part: note.part(),
-    head: Head { length, step },
+    head: Head { length, step: written?.step, join: if tick == start { slur } else { tie_for(tune.key, written) } },
     left: 9.0,
     right: 8.0 + 4.0 * F64(length.ticks).sqrt(),
   })
@@ -130,25 +126,15 @@ fn widened(column: Column, room: Map<Place, (F64, F64)>) -> Column {
   wider
 }
 
-// An accidental lasts to the end of its bar, and isn't repeated on a tied head. So a head that only
-// looks tied has to have one.
-fn Bar.add_accidentals(edit self, tune: Tune, strokes: [Stroke?]) {
+// An accidental lasts to the end of its bar, and isn't repeated on a tied head.
+fn Bar.add_accidentals(edit self, tune: Tune) {
   var shifts = Map<Int, Int>()
   for edit column in @columns {
     edit head = column.head else continue
+    if head.is_tied() { continue }
     written = spell(tune.key, tune.notes[column.note].pitch else continue)
     in_force = shifts.get(written.step) else key_shift(tune.key, written.step)
-    if column.place != (Place { note: column.note }) {
-      head.needs_tie = written.shift != key_shift(tune.key, written.step)
-      continue
-    }
-
-    if strokes[column.note] is not none and tune.notes[column.note - 1].pitch is some(pitch) {
-      before = spell(tune.key, pitch)
-      head.looks_tied = before.step == written.step and before.shift != written.shift
-    }
-
-    if written.shift != in_force or head.looks_tied {
+    if written.shift != in_force or head.join?.needs_sign() == true {
       head.accidental = written.shift
       column.left = max(column.left, accidental_width)
       shifts[written.step] = written.shift

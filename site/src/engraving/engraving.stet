@@ -2,7 +2,7 @@
 import ../fitting/setting { Setting }
 import ../fitting/stanza { Stanza }
 import ../music/tune { Tune }
-import ./slurs { Slur, joins, slurs_on }
+import ./slurs { Slur, slurs_on }
 import ./stacking { stacked }
 import ./systems { System, lay_out }
 import ./underlay { Row, rows_under }
@@ -15,10 +15,10 @@ pub data Line { key index: Int, system: System, slurs: List<Slur>, rows: List<Ro
 
 pub fn engrave(tune: Tune, verses: [Setting], refrain: Setting, width: F64) -> List<Line> {
   stanzas = verses + [refrain]
-  (laid_out, strokes) = (lay_out(tune, stanzas, width), joins(tune, stanzas))
+  laid_out = lay_out(tune, stanzas, width)
   List.filled_by(laid_out.size, index => {
     system = laid_out[index]
-    slurs = slurs_on(system, strokes)
+    slurs = slurs_on(system)
     rows = stacked(system, slurs, rows_under(tune, system, stanzas))
     Line { index, system, slurs, rows, is_last: index == laid_out.size - 1 }
   })

@@ -1,59 +1,38 @@
-// Slurs and ties. As in a hymnal, a slur is dashed if only some of the verses stretch under it.
-import ../fitting/setting { Setting }
+// The curves that are drawn for slurs and ties. One curve takes in a run of joins of one stroke.
 import ../music/pitch { Spelling }
-import ../music/tune { Tune }
 import ./heights { middle_line, step_y }
+import ./joins { Stroke }
 import ./systems { System }
 
-pub type Stroke = solid | dashed
-
 // `heads` has the x and the step of each head under it. `signs` has the accidentals that it has to
-// go round, which are those that tell it from a tie.
-pub data Slur { stroke: Stroke, heads: List<(F64, Int)>, signs: List<Spelling> = [] }
-
-// For each note, the slur that joins it to the note before, if there's one.
-pub fn joins(tune: Tune, verses: [Setting]) -> List<Stroke?> {
-  var held = Set<Int>(), cut = Set<Int>()
-  for verse in verses {
-    for sound in verse.sounds() {
-      match sound.voice {
-        :holds(_) => held.add(sound.place.note)
-        :begins(_) => cut.add(sound.place.note)
-        :wordless if verse.leaves_out(sound.place.note) => cut.add(sound.place.note)
-        :wordless => {}
-      }
-    }
-  }
-
-  List.filled_by(tune.notes.size, note => {
-    if not held.has(note) and not tune.is_slurred(note) { return none }
-    if cut.has(note) { Stroke.dashed } else { Stroke.solid }
-  })
+// go round, which are those that tell it from a tie. `is_own_tie` is for a tie that needs its own
+// curve.
+pub data Slur {
+  stroke: Stroke,
+  is_own_tie: Bool,
+  heads: List<(F64, Int)>,
+  signs: List<Spelling> = [],
 }
 
-pub fn slurs_on(system: System, strokes: [Stroke?]) -> List<Slur> {
-  var found = List<Slur>(), previous: (F64, Int)? = none, was_own_tie = false
+pub fn slurs_on(system: System) -> List<Slur> {
+  var found = List<Slur>(), previous: (F64, Int)? = none
   for column in system.columns {
     head = column.head else continue
     step = head.step else continue
-    is_tied = column.place?.is_second != false
-    join: Stroke? = if is_tied { :solid } else { strokes[column.note] }
 
     // A slur from the system above comes in at the margin.
     from = previous else (system.left - 4.0, step)
     previous = (column.x, step)
-    stroke = join else continue
-
-    // A tie that carries an accidental over mustn't be lost in a longer slur.
+    join = head.join else continue
+    (stroke, is_own_tie) = (join.stroke(), join.needs_own_curve())
     runs_on = found.last() is some(last)
       and last.stroke == stroke
+      and last.is_own_tie == is_own_tie
       and last.heads.last() == from
-      and was_own_tie == head.needs_tie
-    was_own_tie = head.needs_tie
-    if not runs_on { found.push(Slur { stroke, heads: [from] }) }
+    if not runs_on { found.push(Slur { stroke, is_own_tie, heads: [from] }) }
     edit slur = found[found.size - 1]
     slur.heads.push((column.x, step))
-    if head.looks_tied and head.accidental is some(shift) {
+    if join.needs_sign() and head.accidental is some(shift) {
       slur.signs.push(Spelling { step, shift })
     }
   }

@@ -30,7 +30,7 @@ pub fn targets(system: System) -> List<Target> {
     found.push(Target {
       note: column.note,
       start: column.start,
-      is_tied: column.place?.is_second != false,
+      is_tied: head.is_tied(),
       x: column.x,
       left,
       right: column.x + 15.0,
