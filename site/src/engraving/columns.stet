@@ -64,7 +64,11 @@ fn columns_of(tune: Tune, at: Size, slur: Join?) -> List<Column> {
     note: at,
     start: tick,
     part: note.part(),
-    head: Head { length, step: written?.step, join: if tick == start { slur } else { tie_for(tune.key, written) } },
+    head: Head {
+      length,
+      step: written?.step,
+      join: if tick == start { slur } else { tie_for(tune.key, written) },
+    },
     left: 9.0,
     right: 8.0 + 4.0 * F64(length.ticks).sqrt(),
   })

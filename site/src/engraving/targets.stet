@@ -1,10 +1,17 @@
 // Where a click chooses each note. Every head has a box that takes in its own marks, and some of
 // the blank space round them.
 import ./heights { middle_line, step_y }
+import ./sizes { flag_reach }
 import ./systems { System }
 
-// How far a flag or a dot reaches to the right of its head, as views/ draws them.
-const flag_reach = 13.5
+// How far a box reaches from the middle of its head, unless a neighbor is in the way.
+const reach_left = 13.0
+const reach_past_accidental = 20.0
+const reach_right = 15.0
+const reach_down = 14.0
+
+// Every box goes down at least this far, which is past the stems and short of the words.
+const usual_bottom = 98.0
 
 // It reaches from the top of the system down to `bottom`. `x` is the middle of its head.
 pub data Target {
@@ -21,7 +28,7 @@ pub fn targets(system: System) -> List<Target> {
   var found = List<Target>()
   for column in system.columns {
     head = column.head else continue
-    var left = column.x - if head.accidental is none { 13.0 } else { 20.0 }
+    var left = column.x - if head.accidental is none { reach_left } else { reach_past_accidental }
     if edit found.last() is some(before) {
       left = max(left, before.x + flag_reach)
       before.right = min(before.right, left)
@@ -33,8 +40,8 @@ pub fn targets(system: System) -> List<Target> {
       is_tied: head.is_tied(),
       x: column.x,
       left,
-      right: column.x + 15.0,
-      bottom: max(98.0, step_y(head.step else middle_line) + 14.0),
+      right: column.x + reach_right,
+      bottom: max(usual_bottom, step_y(head.step else middle_line) + reach_down),
     })
   }
 
