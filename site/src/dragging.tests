@@ -62,6 +62,15 @@ test "just under the top bar, the score holds still under a drag" {
   expect pinned(tab) == ["le"] and pin_places(tab, 0) == [Place { note: 1 }]
 }
 
+test "a click on a syllable near the foot of the window scrolls the score once she lets go" {
+  tab = open_window(1366, 768)
+  before = score(tab)
+  _ = press_on(tab, tab.bounding_box(sae))
+  expect score(tab) == before
+  tab.pointer_up()
+  expect score(tab).y < before.y
+}
+
 test "the arrow keys bring the choice into view" {
   tab = open_window(1366, 768)
   tab.click(each(sae, css("#note-21")))

@@ -10,6 +10,7 @@ import ../music/pitch { spell }
 import ./editor
 import ./layout
 import ./pinning
+import ./scrolling
 import ./selection
 
 live drag = dragging.drag<(Stanza, Int)>(
@@ -32,9 +33,10 @@ pub live places = open_places(@words.own_tune(editor.tune, selection.stanza.part
 // slide down.
 pub live dock_height: F64? = if @is_lifted { @height_at_lift } else { none }
 
-// The page never scrolls by itself while she has hold of a syllable.
-pub fn bring_into_view(id: Str) {
-  if not @drag.is_pressed { Window.scroll_into_view(id) }
+task hold_score_still {
+  restart on @drag.is_pressed
+
+  scrolling.set_held(@drag.is_pressed)
 }
 
 pub fn press(stanza: Stanza, syllable: Int, event: PointerEvent) {

@@ -8,6 +8,7 @@ import ../songs/samples
 import ../songs/song { Song }
 import ./editor
 import ./player
+import ./scrolling
 import ./selection
 
 // The browser keeps one song, and Undo doesn't outlast a reload, so this asks before work is lost.
@@ -33,7 +34,7 @@ pub action open_song(next: Song) {
 
   // With the focus on the menu, the space bar would open that again.
   Window.focus("song")
-  Window.scroll("song", 0, 0)
+  scrolling.go_to_top()
 }
 
 pub action open_file(file: File) {

@@ -5,9 +5,9 @@ import ../fitting/sounds { Sound }
 import ../fitting/stanza { Stanza }
 import ../fitting/tones { Tone, tone_at }
 import ../music/meter { ticks_per_quarter }
-import ./carrying
 import ./editor
 import ./layout
+import ./scrolling
 import ./selection
 import ./speaker
 
@@ -78,7 +78,7 @@ task advance {
 task follow_ball {
   restart on @sounding
 
-  if @ball is some(drawn) { carrying.bring_into_view("system-{drawn.line}") }
+  if @ball is some(drawn) { scrolling.show_line(drawn.line) }
 }
 
 task strike_each_tone {

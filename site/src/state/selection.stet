@@ -3,8 +3,8 @@
 import ../fitting/sounds { Sound }
 import ../fitting/stanza { Stanza }
 import ../music/tune { Part }
-import ./carrying
 import ./editor
+import ./scrolling
 
 type Choice = nothing | note(Size) | syllable(Part, Size)
 
@@ -36,7 +36,7 @@ pub live syllable: Size? = if @choice is :syllable(_, at) and @sound is not none
 
 pub fn choose_note(at: Size) {
   @choice = :note(at)
-  carrying.bring_into_view("note-{at}")
+  scrolling.show_note(at)
 }
 
 pub fn choose_verse(row: Int) {
@@ -47,7 +47,7 @@ pub fn choose_verse(row: Int) {
 pub fn choose_syllable(within: Stanza, at: Size) {
   if within is :verse(row) { choose_verse(row) }
   @choice = :syllable(within.part(), at)
-  carrying.bring_into_view("syllable-{within.id()}-{at}")
+  scrolling.show_syllable(within, at)
 }
 
 pub fn clear() { @choice = :nothing }
