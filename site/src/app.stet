@@ -2,9 +2,8 @@ import widgets/dialog
 import widgets/toasts
 import widgets/tooltips
 import ./state/carrying
-import ./state/commands
 import ./state/editor
-import ./state/focus
+import ./state/keys
 import ./state/library
 import ./state/synthesizer { Synthesizer, WebAudio }
 import ./views/dock { Dock }
@@ -16,7 +15,7 @@ import ./views/verses { Verses }
 with Synthesizer = WebAudio {}
 
 view Page() {
-  <div class="app" on.keydown={commands.press(event)} on.mount={focus.watch()}>
+  <div class="app" on.keydown={keys.press(event)} on.mount={keys.watch_clicks()}>
     <div class="top-bar"><TopBar/></div>
     <main id="song" tabindex="-1">
       if editor.is_unreadable {

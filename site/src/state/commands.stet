@@ -1,11 +1,10 @@
 // What the keys and the buttons do. One list feeds the shortcuts, the tooltips and the help.
-import widgets/shortcuts { Command, Listener }
+// keys.stet says when a key is a command's.
+import widgets/shortcuts { Command }
 import ../music/pitch { letters }
 import ../music/tune { Length, plain_lengths }
 import ./editor
-import ./focus
 import ./melody
-import ./piano
 import ./pinning
 import ./player
 import ./selection
@@ -33,8 +32,6 @@ pub type Action =
   | stress
 
 pub const all = list_commands()
-
-var listener = Listener()
 
 fn command(id: Action, keys: shortcuts.Keys, label: Str) -> Command<Action> {
   Command { id, keys, label }
@@ -76,31 +73,6 @@ fn list_commands() -> List<Command<Action>> {
   }
 
   found
-}
-
-pub fn press(key: KeyEvent) {
-  if piano.press(key) { return }
-
-  // Space belongs to a button that she has gone to by the keys. It doesn't press one that she has
-  // clicked, even when there's nothing to sing.
-  if key.key == " " and not key.in_text_field {
-    if focus.is_from_click() and not is_on_page("[aria-expanded=true]") {
-      key.prevent_default()
-    } else if is_on_page("button:focus") {
-      return
-    }
-  }
-
-  // A slider and a menu use keys too, so those that work on the score keep out of them.
-  is_in_control = is_on_page("input[type=range]:focus, [role=menu]:focus-within")
-  heard = all.filter(it => not is_in_control or it.id is :play | :undo | :redo | :deselect)
-  if @listener.press(key, heard.filter(it => is_possible(it.id))) is some(action) { run(action) }
-}
-
-fn is_on_page(selector: Str) -> Bool { not Window.find(selector, "").is_empty() }
-
-pub fn undo_or_redo(key: KeyEvent) -> Action? {
-  all.first_where(it => it.id is :undo | :redo and it.keys == shortcuts.keys_of(key))?.id
 }
 
 pub fn is_possible(action: Action) -> Bool {

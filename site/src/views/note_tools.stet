@@ -86,7 +86,7 @@ view PianoKey(sounds: Pitch) {
     class.chosen={melody.chosen?.pitch == sounds}
     aria-label="Add {written.name()}"
     tabindex={if sounds == piano.stop { 0 } else { -1 }}
-    on.focus={piano.note_focus(sounds)}
+    on.focus={piano.set_stop(sounds)}
     on.click={melody.add(sounds)}
   >
     if not is_black { {written.letter()} }

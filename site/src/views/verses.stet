@@ -10,6 +10,7 @@ import ../songs/pins { workable_pins }
 import ../songs/verse { Verse }
 import ../state/commands
 import ../state/editor
+import ../state/keys
 import ../state/selection
 
 fn position_of(id: Int) -> Int? { editor.current.verses.find_where(it => it.id == id) }
@@ -109,9 +110,8 @@ view WordsBox(typed: Verse, stanza: Stanza, ...textarea) {
     }
   }
 
-  // The browser's own undo would bring back the words without their pins.
   fn undo_by_key(key: KeyEvent) {
-    action = commands.undo_or_redo(key) else return
+    action = keys.undo_or_redo(key) else return
     key.prevent_default()
     before = copy editor.current.words(stanza).text
     commands.run(action)
