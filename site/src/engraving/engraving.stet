@@ -50,5 +50,5 @@ pub fn Line.low_heading(self) -> F64 {
 }
 
 pub fn Line.height(self) -> F64 {
-  heights.system_height(@rows.map(row => row.baseline).max()) - @top()
+  heights.system_height(@rows.max_by(row => row.level)?.baseline) - @top()
 }
