@@ -2,6 +2,7 @@
 import ../fitting/setting { Setting }
 import ../fitting/stanza { Stanza }
 import ../music/tune { Tune }
+import ./sizes { arch_depth }
 import ./slurs { Slur, slurs_on }
 import ./stacking { stacked }
 import ./systems { System, lay_out }
@@ -32,7 +33,7 @@ pub fn Line.top(self) -> F64 {
   if @system.columns.any(column => column.has_heading) {
     @high_heading() - heights.room_over_heading
   } else {
-    @over_slurs(0.0, 6.0)
+    @over_slurs(0.0, arch_depth)
   }
 }
 

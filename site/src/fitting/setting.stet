@@ -6,7 +6,7 @@ import ./lyrics { Syllable }
 import ./promises
 import ./rules { Pin, Problem }
 import ./sounds { Sound }
-import ./stanza { Closure, Stanza }
+import ./stanza { Stanza, WhyClosed }
 
 // `closed` has the notes that these words can't have, and why. The page asks this, and not the
 // verse's own `left_out`, which also has the choices that aren't in force.
@@ -14,14 +14,14 @@ pub data Setting {
   stanza: Stanza,
   syllables: List<Syllable>,
   pins: List<Pin>,
-  closed: Map<Size, Closure> = Map(),
+  closed: Map<Size, WhyClosed> = Map(),
   fit: Fit,
 }
 
 pub fn Setting.new(
   stanza: Stanza,
   problem: Problem,
-  closed: Map<Size, Closure> = Map(),
+  closed: Map<Size, WhyClosed> = Map(),
 ) -> Setting {
   claim result.syllables == problem.syllables and fitter.is_fair(problem, result.fit)
   claim result.shows(problem)

@@ -15,10 +15,10 @@ pub fn Stanza.id(self) -> Text {
 
 // Why a stanza can't have a note. Only a file that was written by hand can leave out a rest. That
 // choice isn't shown or counted, but a syllable that's dropped there is refused.
-pub type Closure = other_part | left_out | left_out_rest
+pub type WhyClosed = other_part | left_out | left_out_rest
 
 // A choice to leave a note out is set aside for as long as the note is the refrain's.
-table closure(part: Part, owner: Part?, is_chosen: Bool) -> Closure? {
+table why_closed(part: Part, owner: Part?, is_chosen: Bool) -> WhyClosed? {
   :verses  | some(:refrain) | _    => :other_part
   :refrain | some(:verses)  | _    => :other_part
   :verses  | some(:verses)  | true => :left_out
@@ -27,19 +27,19 @@ table closure(part: Part, owner: Part?, is_chosen: Bool) -> Closure? {
 }
 
 // `chosen` has every note that she has chosen to leave out of this stanza.
-pub fn Stanza.closed_notes(self, tune: Tune, chosen: Set<Size>) -> Map<Size, Closure> {
+pub fn Stanza.closed_notes(self, tune: Tune, chosen: Set<Size>) -> Map<Size, WhyClosed> {
   claim every at: Size {
     result.get(at)
       == if tune.notes.get(at) is some(note) {
-        closure(@part(), note.part(), chosen.has(at))
+        why_closed(@part(), note.part(), chosen.has(at))
       } else {
         none
       }
   }
 
-  var closed = Map<Size, Closure>()
+  var closed = Map<Size, WhyClosed>()
   for at, note in tune.notes {
-    if closure(@part(), note.part(), chosen.has(at)) is some(reason) { closed[at] = reason }
+    if why_closed(@part(), note.part(), chosen.has(at)) is some(reason) { closed[at] = reason }
   }
 
   closed

@@ -36,7 +36,7 @@ pub fn explain(obstacle: Obstacle, tune: Tune, verse: Setting) -> Text {
     :pins => {
       for pin in verse.pins {
         stray = verse.syllables.get(pin.syllable) else continue
-        reason = why_closed(verse, pin.place) else continue
+        reason = describe_closed(verse, pin.place) else continue
         return "“{stray.bare()}” is pinned to a note that {reason}."
       }
 
@@ -47,12 +47,12 @@ pub fn explain(obstacle: Obstacle, tune: Tune, verse: Setting) -> Text {
 
 // Why a new pin at this place was refused.
 pub fn explain_refusal(obstacle: Obstacle, tune: Tune, verse: Setting, place: Place) -> Text {
-  if why_closed(verse, place) is some(reason) { return "That note {reason}." }
+  if describe_closed(verse, place) is some(reason) { return "That note {reason}." }
   explain(obstacle, tune, verse)
 }
 
 // Why these words can't have the note at this place, if other words can.
-fn why_closed(verse: Setting, place: Place) -> Text? {
+fn describe_closed(verse: Setting, place: Place) -> Text? {
   match try verse.closed.get(place.note) {
     :other_part => "belongs to {part_name(verse.part().other())}"
     :left_out => "is left out of this verse"

@@ -7,7 +7,8 @@ import ./change { is_typed_at }
 import ./older_verses { VerseV2 }
 import ./revision { Revision }
 
-// `left_out` has the positions of the notes that it's silent on.
+// `left_out` has the position of every note that she has chosen to leave out, even one that's now
+// the refrain's. A `Setting` says which of them are in force.
 pub data Verse { key id: Int, text: Text = "", pins: List<Pin> = [], left_out: Set<Size> = Set() }
 
 // older_verses.stet has the versions before this one.
